@@ -1,0 +1,160 @@
+// Exact fractions of any size.
+import big { Integer }
+import ./ratio { Ratio }
+
+// A fraction is kept in its lowest terms, so `==` compares values.
+pub type Fraction { pub readonly numerator: Integer, pub readonly denominator: Integer }
+  claim @denominator.value() > 0
+
+pub spec fn Fraction.value(self) -> Ratio {
+  Ratio { top: @numerator.value(), bottom: @denominator.value() }
+}
+
+pub const zero: Fraction = whole(0)
+
+pub fn whole(n: Int) -> Fraction {
+  claim result.value() == ratio.whole(n)
+
+  Fraction { numerator: Integer.from_int(n), denominator: Integer.from_int(1) }
+}
+
+pub fn of(numerator: Int, denominator: Int) -> Fraction {
+  require denominator > 0
+
+  reduced(Integer.from_int(numerator), Integer.from_int(denominator))
+}
+
+fn reduced(numerator: Integer, denominator: Integer) -> Fraction {
+  proved require denominator.value() > 0
+  claim ratio.equal(result.value(), Ratio { top: numerator.value(), bottom: denominator.value() })
+
+  common = numerator.magnitude.gcd(denominator.magnitude).to_integer()
+  Fraction {
+    numerator: divide_by_factor(numerator, common),
+    denominator: divide_by_factor(denominator, common),
+  }
+}
+
+// The library's gcd isn't proved, so this checks that it gave a factor.
+fn divide_by_factor(n: Integer, factor: Integer) -> Integer {
+  claim result.value() * factor.value() == n.value()
+
+  division = n.div_rem_truncated(factor) else panic("a denominator's factor isn't zero")
+  if not division.remainder.is_zero() { panic("a factor leaves no remainder") }
+  division.quotient
+}
+
+pub fn Fraction.plus(self, other: Fraction) -> Fraction {
+  claim ratio.equal(result.value(), ratio.sum(@value(), other.value()))
+
+  reduced(
+    @numerator.mul(other.denominator).add(other.numerator.mul(@denominator)),
+    @denominator.mul(other.denominator),
+  )
+}
+
+pub fn Fraction.negated(self) -> Fraction {
+  claim result.value() == ratio.negative(@value())
+
+  Fraction { numerator: @numerator.neg(), denominator: @denominator }
+}
+
+pub fn Fraction.minus(self, other: Fraction) -> Fraction {
+  claim ratio.equal(result.value(), ratio.difference(@value(), other.value()))
+
+  @plus(other.negated())
+}
+
+pub fn Fraction.times(self, other: Fraction) -> Fraction {
+  claim ratio.equal(result.value(), ratio.product(@value(), other.value()))
+
+  reduced(@numerator.mul(other.numerator), @denominator.mul(other.denominator))
+}
+
+pub fn Fraction.over(self, divisor: Fraction) -> Fraction {
+  require not divisor.is_zero()
+  claim ratio.equal(ratio.product(result.value(), divisor.value()), @value())
+
+  top = @numerator.mul(divisor.denominator)
+  bottom = @denominator.mul(divisor.numerator)
+  if divisor.is_negative() { reduced(top.neg(), bottom.neg()) } else { reduced(top, bottom) }
+}
+
+pub fn Fraction.is_zero(self) -> Bool { @numerator.is_zero() }
+
+pub fn Fraction.is_negative(self) -> Bool { @numerator.negative }
+
+pub fn Fraction.abs(self) -> Fraction {
+  if @is_negative() { @negated() } else { self }
+}
+
+pub fn Fraction.is_below(self, other: Fraction) -> Bool {
+  claim result == ratio.less(@value(), other.value())
+
+  @numerator.mul(other.denominator).compare(other.numerator.mul(@denominator)) < 0
+}
+
+pub fn sum(terms: [Fraction]) -> Fraction {
+  var total = zero
+  for term in terms { total = total.plus(term) }
+  total
+}
+
+// Reads a number with no sign, such as 12, 2.5, .5 or 10/3.
+pub fn parse(text: Str) -> Fraction? {
+  (top, bottom) = text.cut('/')
+  number = try parse_decimal(top)
+  divisor = try parse_decimal(bottom else "1")
+  if divisor.is_zero() { none } else { number.over(divisor) }
+}
+
+fn parse_decimal(text: Str) -> Fraction? {
+  (units, after_point) = text.cut('.')
+  decimals = after_point else ""
+  digits = try big.Nat.parse_decimal(units + decimals, text.size)
+  reduced(digits.to_integer(), power_of_ten(decimals.size))
+}
+
+fn power_of_ten(exponent: Size) -> Integer { Integer.from_int(10).pow(exponent) }
+
+const most_exact_places = 6
+const fewest_rounded_places = 3
+const fewest_rounded_digits = 4
+
+// A number is shown as a decimal if a short one is exact, and otherwise as in "20/3 ≈ 6.667".
+pub Fraction is Shown {
+  fn text(self) -> Text {
+    if @is_short_decimal() { @decimal() } else { "{@numerator}/{@denominator} ≈ {@decimal()}" }
+  }
+}
+
+// Returns just the decimal, marked with ≈ if it's rounded.
+pub fn Fraction.brief(self) -> Text {
+  if @is_short_decimal() { @decimal() } else { "≈{@decimal()}" }
+}
+
+fn Fraction.is_short_decimal(self) -> Bool {
+  power_of_ten(most_exact_places).div_rem_floor(@denominator) is some(division)
+    and division.remainder.is_zero()
+}
+
+fn Fraction.decimal(self) -> Text {
+  if @is_short_decimal() { return @rounded(most_exact_places).without_trailing_zeros() }
+
+  // A small number gets more places, so that it never reads as zero.
+  var places: Size = fewest_rounded_places
+  while @shifted(places).magnitude.decimal().size < fewest_rounded_digits { places += 1 }
+  @rounded(places)
+}
+
+fn Fraction.rounded(self, places: Size) -> Text {
+  digits = @shifted(places).magnitude.decimal().pad_start(places + 1, '0')
+  point = digits.size - places
+  "{if @is_negative() { "-" } else { "" }}{digits[..point]}.{digits[point..]}"
+}
+
+// Returns the whole number that's nearest to this one times 10^places.
+fn Fraction.shifted(self, places: Size) -> Integer {
+  @numerator.mul(power_of_ten(places)).div_rounded(@denominator, :half_up)
+    else panic("a denominator isn't zero")
+}
