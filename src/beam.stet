@@ -3,6 +3,8 @@
 // Positions are measured from the left end. A load is positive if it points down, and a support's
 // force is positive if it points up.
 import ./fraction { Fraction }
+import ./ratio
+import ./statics
 
 // `unknowns` counts what balance has to find: an upright force, and for a wall a moment too.
 pub table SupportKind | label: Str     | unknowns: Size | stops_sliding: Bool {
@@ -20,7 +22,7 @@ pub type Load =
 pub data Beam { length: Fraction, supports: List<Support>, loads: List<Load> }
 
 // What one support does to the beam. `couple` is positive if it's anticlockwise.
-pub data Reaction { at: Fraction, force: Fraction, couple: Fraction = fraction.zero }
+pub data Reaction { at: Fraction, force: Fraction, couple: Fraction = fraction.whole(0) }
 
 pub type Unsolvable = no_support | tips | slides | indeterminate(unknowns: Int)
 
@@ -38,6 +40,8 @@ pub Unsolvable is Shown {
 }
 
 pub fn Load.weight(self) -> Fraction {
+  claim ratio.equal(result.value(), statics.weight(self))
+
   match self {
     :point(_, force) => force
     :spread(from, to, intensity) => intensity.times(to.minus(from))
@@ -45,17 +49,73 @@ pub fn Load.weight(self) -> Fraction {
 }
 
 fn Load.center(self) -> Fraction {
+  claim ratio.equal(result.value(), statics.center(self))
+
   match self {
     :point(at, _) => at
     :spread(from, to, _) => from.plus(to).times(fraction.of(1, 2))
   }
 }
 
-pub fn total_weight(loads: [Load]) -> Fraction { fraction.sum(loads.map(load => load.weight())) }
+fn Load.turning(self) -> Fraction {
+  claim ratio.equal(result.value(), statics.turning(self))
+
+  weight = @weight()
+  center = @center()
+  turning = weight.times(center)
+  proof ratio.product_of_equals(
+    turning.value(),
+    weight.value(),
+    statics.weight(self),
+    center.value(),
+    statics.center(self),
+  )
+  turning
+}
+
+pub fn total_weight(loads: [Load]) -> Fraction {
+  claim ratio.equal(result.value(), statics.total_weight(loads))
+
+  var total = fraction.whole(0)
+  for index, load in loads {
+    invariant ratio.equal(total.value(), statics.total_weight(loads[..index]))
+
+    weight = load.weight()
+    next = total.plus(weight)
+    proof ratio.sum_of_equals(
+      next.value(),
+      total.value(),
+      statics.total_weight(loads[..index]),
+      weight.value(),
+      statics.weight(load),
+    )
+    total = next
+  }
+
+  total
+}
 
 // The loads' clockwise turning effect about the left end.
 pub fn total_turning(loads: [Load]) -> Fraction {
-  fraction.sum(loads.map(load => load.weight().times(load.center())))
+  claim ratio.equal(result.value(), statics.total_turning(loads))
+
+  var total = fraction.whole(0)
+  for index, load in loads {
+    invariant ratio.equal(total.value(), statics.total_turning(loads[..index]))
+
+    turning = load.turning()
+    next = total.plus(turning)
+    proof ratio.sum_of_equals(
+      next.value(),
+      total.value(),
+      statics.total_turning(loads[..index]),
+      turning.value(),
+      statics.turning(load),
+    )
+    total = next
+  }
+
+  total
 }
 
 // This depends on the supports alone, since a seesaw is unstable even when its loads are level.
@@ -69,19 +129,88 @@ fn obstacle(supports: [Support]) -> Unsolvable? {
 
 // Returns a reaction for each support, in the same order.
 pub fn Beam.reactions(self) -> List<Reaction> {
+  claim succeeds == statics.is_determinate(@supports)
+  claim if succeeds { statics.act_at_supports(result, @supports) }
+  claim if succeeds {
+    ratio.equal(statics.total_lift(result), statics.total_weight(@loads))
+  }
+
+  claim if succeeds {
+    ratio.equal(statics.total_resistance(result), statics.total_turning(@loads))
+  }
+
   if obstacle(@supports) is some(reason) { fail reason }
 
   weight = total_weight(@loads)
   turning = total_turning(@loads)
-  match @supports {
-    [wall] => [
-      Reaction { at: wall.at, force: weight, couple: turning.minus(weight.times(wall.at)) },
-    ]
-    [first, second] => {
-      // Take moments about the first support, whose own force then drops out.
-      force = turning.minus(weight.times(first.at)).over(second.at.minus(first.at))
-      [Reaction { at: first.at, force: weight.minus(force) }, Reaction { at: second.at, force }]
-    }
+  reactions = match @supports {
+    [wall] => hold_by_wall(wall.at, weight, turning)
+    [first, second] => hold_at_two_points(first.at, second.at, weight, turning)
     else => panic("two unknowns are one wall or two other supports")
   }
+
+  proof ratio.equality_is_transitive(
+    statics.total_lift(reactions),
+    weight.value(),
+    statics.total_weight(@loads),
+  )
+  proof ratio.equality_is_transitive(
+    statics.total_resistance(reactions),
+    turning.value(),
+    statics.total_turning(@loads),
+  )
+  reactions
+}
+
+fn hold_by_wall(at: Fraction, weight: Fraction, turning: Fraction) -> List<Reaction> {
+  claim ratio.equal(statics.total_lift(result), weight.value())
+  claim ratio.equal(statics.total_resistance(result), turning.value())
+
+  [Reaction { at, force: weight, couple: turning_about(at, weight, turning) }]
+}
+
+fn hold_at_two_points(
+  first: Fraction,
+  second: Fraction,
+  weight: Fraction,
+  turning: Fraction,
+) -> List<Reaction> {
+  require first != second
+  claim ratio.equal(statics.total_lift(result), weight.value())
+  claim ratio.equal(statics.total_resistance(result), turning.value())
+
+  // Take moments about the first support, whose own force then drops out.
+  moment = turning_about(first, weight, turning)
+  span = second.minus(first)
+  force = moment.over(span)
+  rest = weight.minus(force)
+  proof statics.law_of_the_lever(
+    first.value(),
+    second.value(),
+    span.value(),
+    weight.value(),
+    turning.value(),
+    moment.value(),
+    rest.value(),
+    force.value(),
+  )
+  [Reaction { at: first, force: rest }, Reaction { at: second, force }]
+}
+
+// Turns the loads' turning effect about the left end into that about `pivot`.
+fn turning_about(pivot: Fraction, weight: Fraction, turning: Fraction) -> Fraction {
+  claim ratio.equal(
+    ratio.sum(ratio.product(weight.value(), pivot.value()), result.value()),
+    turning.value(),
+  )
+
+  shift = weight.times(pivot)
+  moment = turning.minus(shift)
+  proof ratio.sum_undoes_difference(
+    moment.value(),
+    turning.value(),
+    shift.value(),
+    ratio.product(weight.value(), pivot.value()),
+  )
+  moment
 }

@@ -20,6 +20,7 @@ pub fn whole(n: Int) -> Fraction {
 
 pub fn of(numerator: Int, denominator: Int) -> Fraction {
   require denominator > 0
+  claim ratio.equal(result.value(), Ratio { top: numerator, bottom: denominator })
 
   reduced(Integer.from_int(numerator), Integer.from_int(denominator))
 }
