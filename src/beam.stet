@@ -60,17 +60,7 @@ fn Load.center(self) -> Fraction {
 fn Load.turning(self) -> Fraction {
   claim ratio.equal(result.value(), statics.turning(self))
 
-  weight = @weight()
-  center = @center()
-  turning = weight.times(center)
-  proof ratio.product_of_equals(
-    turning.value(),
-    weight.value(),
-    statics.weight(self),
-    center.value(),
-    statics.center(self),
-  )
-  turning
+  @weight().times(@center())
 }
 
 pub fn total_weight(loads: [Load]) -> Fraction {
@@ -80,16 +70,7 @@ pub fn total_weight(loads: [Load]) -> Fraction {
   for index, load in loads {
     invariant ratio.equal(total.value(), statics.total_weight(loads[..index]))
 
-    weight = load.weight()
-    next = total.plus(weight)
-    proof ratio.sum_of_equals(
-      next.value(),
-      total.value(),
-      statics.total_weight(loads[..index]),
-      weight.value(),
-      statics.weight(load),
-    )
-    total = next
+    total = total.plus(load.weight())
   }
 
   total
@@ -103,16 +84,7 @@ pub fn total_turning(loads: [Load]) -> Fraction {
   for index, load in loads {
     invariant ratio.equal(total.value(), statics.total_turning(loads[..index]))
 
-    turning = load.turning()
-    next = total.plus(turning)
-    proof ratio.sum_of_equals(
-      next.value(),
-      total.value(),
-      statics.total_turning(loads[..index]),
-      turning.value(),
-      statics.turning(load),
-    )
-    total = next
+    total = total.plus(load.turning())
   }
 
   total
@@ -143,23 +115,11 @@ pub fn Beam.reactions(self) -> List<Reaction> {
 
   weight = total_weight(@loads)
   turning = total_turning(@loads)
-  reactions = match @supports {
+  match @supports {
     [wall] => hold_by_wall(wall.at, weight, turning)
     [first, second] => hold_at_two_points(first.at, second.at, weight, turning)
     else => panic("two unknowns are one wall or two other supports")
   }
-
-  proof ratio.equality_is_transitive(
-    statics.total_lift(reactions),
-    weight.value(),
-    statics.total_weight(@loads),
-  )
-  proof ratio.equality_is_transitive(
-    statics.total_resistance(reactions),
-    turning.value(),
-    statics.total_turning(@loads),
-  )
-  reactions
 }
 
 fn hold_by_wall(at: Fraction, weight: Fraction, turning: Fraction) -> List<Reaction> {

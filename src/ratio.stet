@@ -24,20 +24,29 @@ pub spec fn equal(a: Ratio, b: Ratio) -> Bool {
 pub spec fn less(a: Ratio, b: Ratio) -> Bool { a.top * b.bottom < b.top * a.bottom }
 
 pub proof fn equality_is_transitive(a: Ratio, b: Ratio, c: Ratio) {
+  about equal(a, b), equal(b, c)
+
   require equal(a, b), equal(b, c)
+
   claim equal(a, c)
 }
 
 // If `total` is a + b, then it's also the sum of anything that equals them.
 pub proof fn sum_of_equals(total: Ratio, a: Ratio, same_a: Ratio, b: Ratio, same_b: Ratio) {
+  about equal(total, sum(a, b)), equal(a, same_a), equal(b, same_b)
+
   require equal(total, sum(a, b)), equal(a, same_a), equal(b, same_b)
+
   claim equal(total, sum(same_a, same_b))
 
   equality_is_transitive(total, sum(a, b), sum(same_a, same_b))
 }
 
 pub proof fn product_of_equals(total: Ratio, a: Ratio, same_a: Ratio, b: Ratio, same_b: Ratio) {
+  about equal(total, product(a, b)), equal(a, same_a), equal(b, same_b)
+
   require equal(total, product(a, b)), equal(a, same_a), equal(b, same_b)
+
   claim equal(total, product(same_a, same_b))
 
   equality_is_transitive(total, product(a, b), product(same_a, same_b))
