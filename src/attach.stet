@@ -1,0 +1,76 @@
+// Decides which part of the drawing each label belongs to.
+import ./page { Label, mistake }
+
+// The rows and columns that something is drawn in, with all four edges included.
+pub data Area { top: Int, bottom: Int, left: Int, right: Int }
+
+// What a label can belong to. `hint` says what to do about one that can't be attached.
+pub table Target | noun: Str        | may_be_above: Bool | hint: Str {
+  support        | "support"        | true               | "put a name under its support, and begin a note with #"
+  arrow          | "arrow"          | false              | "put a force over its own arrow, or write a spread load as in 2 kN/m"
+  row            | "row of arrows"  | false              | "put it over two or more evenly spaced arrows"
+  load           | "load"           | false              | "put a name over its arrow, and begin a note with #"
+  dimension      | "dimension line" | true               | "write it between two ticks, as in |<-- 2 m -->|"
+}
+
+const most_spaces_beside = 2
+
+// These are 0 where the two overlap, and 1 where they touch.
+fn Area.rows_from(self, label: Label) -> Int {
+  max(max(@top - label.at.row, label.at.row - @bottom), 0)
+}
+
+fn Area.columns_from(self, label: Label) -> Int {
+  max(max(@left - label.last, label.at.column - @right), 0)
+}
+
+// Returns the indexes of the areas that a reader could take the label to mean.
+fn candidates(label: Label, areas: [Area], target: Target) -> List<Int> {
+  var around = List<Int>(), beside = List<Int>(), stacked = List<Int>(), in_line = List<Int>()
+  for index, area in areas {
+    if area.bottom < label.at.row and not target.may_be_above { continue }
+    match (area.rows_from(label), area.columns_from(label)) {
+      (0, 0) => around.push(index)
+      (0, columns) if columns <= most_spaces_beside + 1 => beside.push(index)
+      (1, 0) => stacked.push(index)
+      (_, 0 | 1) => in_line.push(index)
+      else => {}
+    }
+  }
+
+  if not around.is_empty() { return around }
+
+  // A label beside one arrow may have a whole row of others underneath, which it isn't about.
+  if not beside.is_empty() and stacked.size > 1 { return beside }
+  if not (beside.is_empty() and stacked.is_empty()) { return beside + stacked }
+
+  nearest = in_line.map(index => areas[index].rows_from(label)).min()
+  in_line.filter(index => areas[index].rows_from(label) == nearest)
+}
+
+data Choice { label: Label, options: List<Int> }
+
+// Returns each area's label, if it has one. A label is attached only once it has a single candidate
+// left, so this fails unless there's exactly one way to attach them all.
+pub fn labels_for(areas: [Area], labels: [Label], target: Target) -> List<Label?> {
+  var attached = List<Label?>.filled(areas.size, none)
+  var open = labels.map(label => Choice { label, options: candidates(label, areas, target) })
+  while not open.is_empty() {
+    choice = open.remove(open.find_where(each => each.options.size <= 1) else 0)
+    [index] = choice.options else fail unattached(choice, target)
+    attached[index] = choice.label
+    for edit other in open { other.options.retain(option => option != index) }
+  }
+
+  attached
+}
+
+fn unattached(choice: Choice, target: Target) -> page.Mistake {
+  problem = if choice.options.is_empty() {
+    "has no {target.noun} of its own"
+  } else {
+    "could belong to more than one {target.noun}"
+  }
+
+  mistake(choice.label.at, "\"{choice.label.text}\" {problem}: {target.hint}")
+}
