@@ -1,0 +1,143 @@
+// Reads the beam's line and its supports from a page.
+import ./attach { Area }
+import ./beam { SupportKind }
+import ./page { Cell, Mistake, Page, Stroke, mistake }
+
+pub data DrawnSupport { kind: SupportKind, column: Int, area: Area, name: Text = "" }
+
+// `left` and `right` are the columns of the beam's ends. The supports are in order from the left.
+pub data Frame { row: Int, left: Int, right: Int, supports: List<DrawnSupport> = [] }
+
+pub fn Frame.spans(self, column: Int) -> Bool { @left <= column <= @right }
+
+pub fn read_beam(edit drawing: Page) -> Frame {
+  starts =
+    drawing.cells_where((at, _) => [0, 1, 2].all(step => drawing.has(at.moved(0, step), :beam)))
+  start = starts.first() else fail Mistake {
+    at: none,
+    message: "there's no beam: draw it as a line of =, as in =======",
+  }
+
+  var frame = Frame { row: start.row, left: start.column, right: start.column - 1 }
+  while drawing.erase(Cell { row: frame.row, column: frame.right + 1 }, :beam) { frame.right += 1 }
+
+  if drawing.cells_where((_, stroke) => stroke == :beam).first() is some(stray) {
+    fail mistake(
+      stray,
+      "this = is apart from the beam, which has to be one line with no gaps or hinges",
+    )
+  }
+
+  frame
+}
+
+// Call this once the dimension lines are read, so that their dashes aren't taken for the ground.
+pub fn Frame.read_supports(edit self, edit drawing: Page) {
+  has_left_wall = erase_wall(edit drawing, Cell { row: @row, column: @left - 1 }, -1)
+  has_right_wall = erase_wall(edit drawing, Cell { row: @row, column: @right + 1 }, 1)
+  if has_left_wall { @left -= 1 }
+  if has_right_wall { @right += 1 }
+
+  var supports =
+    drawing.cells_where((at, _) => at.row == @row + 1).filter_map(at => @support_at(drawing, at))
+  for support in supports {
+    if not @spans(support.column) {
+      fail mistake(
+        Cell { row: @row + 1, column: support.column },
+        "this support isn't under the beam",
+      )
+    }
+
+    erase_with_base(edit drawing, @row + 1, support.area)
+  }
+
+  if has_left_wall { supports.insert(0, @wall_at(@left)) }
+  if has_right_wall { supports.push(@wall_at(@right)) }
+
+  names = drawing.take_labels(label => label.at.row >= @row and label.quantity is none)
+  for index, label in attach.labels_for(supports.map(support => support.area), names, :support) {
+    if label is some(name) { supports[index].name = name.text }
+  }
+
+  @supports = supports
+}
+
+fn Frame.wall_at(self, column: Int) -> DrawnSupport {
+  DrawnSupport {
+    kind: :wall,
+    column,
+    area: Area { top: @row, bottom: @row + 1, left: column, right: column },
+  }
+}
+
+// Erases a line of | that passes through `at`, with the hatching behind it, if there is one.
+fn erase_wall(edit drawing: Page, at: Cell, outward: Int) -> Bool {
+  if not drawing.has(at, :upright) { return false }
+  var face = at
+  while drawing.has(face.moved(-1, 0), :upright) { face = face.moved(-1, 0) }
+  while drawing.erase(face, :upright) {
+    var behind = face.moved(0, outward)
+    while drawing.erase(behind, :slash) or drawing.erase(behind, :backslash) {
+      behind = behind.moved(0, outward)
+    }
+
+    face = face.moved(1, 0)
+  }
+
+  true
+}
+
+// Returns the support whose leftmost stroke is at `at`, just under the beam.
+fn Frame.support_at(self, drawing: Page, at: Cell) -> DrawnSupport? {
+  last = try last_column_of_support(drawing, at)
+
+  // The apex of /\ is between two columns. It takes the left one, unless the right is a beam end.
+  (left_of_apex, right_of_apex) = ((at.column + last) / 2, (at.column + last + 1) / 2)
+  column = if right_of_apex == @left or right_of_apex == @right {
+    right_of_apex
+  } else {
+    left_of_apex
+  }
+
+  // A wheel may be the whole support, or be under a triangle or its base.
+  has_wheel = [0, 1, 2].any(down => [-1, 0, 1].any(across => {
+    drawing.has(Cell { row: at.row + down, column: column + across }, :wheel)
+  }))
+
+  area = Area { top: @row, bottom: at.row, left: at.column, right: last }
+  DrawnSupport { kind: if has_wheel { :roller } else { :pin }, column, area }
+}
+
+fn last_column_of_support(drawing: Page, at: Cell) -> Int? {
+  match try drawing.strokes.get(at) {
+    :caret | :triangle | :wheel => at.column
+    :slash => {
+      var next = at.moved(0, 1)
+      while drawing.has(next, :underscore) { next = next.moved(0, 1) }
+      if drawing.has(next, :backslash) { next.column } else { none }
+    }
+    else => none
+  }
+}
+
+const base_strokes: List<Stroke> = [:slash, :backslash, :underscore, :dash, :wheel]
+
+// Erases a support, and the base, wheels and hatched ground that touch it from below.
+fn erase_with_base(edit drawing: Page, row: Int, area: Area) {
+  var erased = List<Cell>()
+  for column in area.left..=area.right {
+    _ = drawing.strokes.swap_remove(Cell { row, column })
+    erased.push(Cell { row, column })
+  }
+
+  while erased.pop() is some(at) {
+    for down in 0..=1 {
+      for across in -1..=1 {
+        next = at.moved(down, across)
+        if next.row > row and base_strokes.any(stroke => drawing.erase(next, stroke)) {
+          erased.push(next)
+        }
+      }
+    }
+  }
+}
