@@ -1,0 +1,160 @@
+// Reads the load arrows above a beam, and gives each load its label.
+import ./attach { Area }
+import ./fraction { Fraction }
+import ./frame { Frame }
+import ./page { Cell, Label, Page, Stroke, mistake }
+import ./units { Quantity }
+
+// A single arrow, or a row of them. `label` is the text that `quantity` came from, with any name.
+pub data DrawnLoad { area: Area, is_upward: Bool, label: Text, quantity: Quantity }
+
+pub fn DrawnLoad.is_spread(self) -> Bool { @quantity.unit is :intensity(_, _) }
+
+// Returns the force or the intensity, which is positive if it's downward.
+pub fn DrawnLoad.value(self) -> Fraction {
+  if @is_upward { @quantity.value().negated() } else { @quantity.value() }
+}
+
+data Arrow { head: Cell, area: Area, is_upward: Bool, has_force: Bool = false }
+
+// Returns the loads in order from the left.
+pub fn read_loads(edit drawing: Page, outline: Frame) -> List<DrawnLoad> {
+  var arrows = read_arrows(edit drawing, outline), loads = List<DrawnLoad>()
+
+  forces = drawing.take_labels(
+    label => label.at.row < outline.row and label.quantity?.unit is some(:force(_))
+  )
+  for index, label in attach.labels_for(arrows.map(arrow => arrow.area), forces, :arrow) {
+    if label is some(force) {
+      arrows[index].has_force = true
+      loads.push(labeled(arrows[index].area, arrows[index].is_upward, force))
+    }
+  }
+
+  rows = rows_of(arrows).filter(row => row.size > 1 and not row.all(arrow => arrow.has_force))
+  intensities = drawing.take_labels(
+    label => label.at.row < outline.row and label.quantity?.unit is some(:intensity(_, _))
+  )
+  var in_spreads = Set<Cell>()
+  for index, label in attach.labels_for(rows.map(row => area_of(row)), intensities, :row) {
+    if label is some(intensity) {
+      in_spreads.extend(rows[index].map(arrow => arrow.head))
+      loads.push(labeled(area_of(rows[index]), rows[index][0].is_upward, intensity))
+    }
+  }
+
+  if arrows.first_where(arrow => not arrow.has_force and not in_spreads.has(arrow.head))
+      is some(bare) {
+    fail mistake(
+      bare.head,
+      "this arrow has no label, such as 10 kN, or 2 kN/m for an evenly spaced row",
+    )
+  }
+
+  names = drawing.take_labels(label => label.at.row < outline.row and label.quantity is none)
+  for index, label in attach.labels_for(loads.map(load => load.area), names, :load) {
+    if label is some(name) { loads[index].label = "{name.text} {loads[index].label}" }
+  }
+
+  loads.sorted_by(load => (load.area.left, load.area.right))
+}
+
+fn labeled(area: Area, is_upward: Bool, label: Label) -> DrawnLoad {
+  quantity = label.quantity else panic("a load's label was chosen by its unit")
+  DrawnLoad { area, is_upward, label: label.text, quantity }
+}
+
+// Returns the arrows in reading order, and erases them with any bars that join their tails.
+fn read_arrows(edit drawing: Page, outline: Frame) -> List<Arrow> {
+  heads =
+    drawing.cells_where((at, stroke) => at.row < outline.row and stroke is :down | :up | :caret)
+  var arrows = List<Arrow>()
+  for head in heads {
+    if not outline.spans(head.column) { fail mistake(head, "this arrow misses the beam") }
+    is_upward = not drawing.has(head, :down)
+    step = if is_upward { 1 } else { -1 }
+    var tail = head
+    while tail.row + step < outline.row and drawing.erase(tail.moved(step, 0), :upright) {
+      tail = tail.moved(step, 0)
+    }
+
+    if is_upward and tail != head and drawing.has(tail.moved(1, 0), :down) {
+      fail mistake(head, "this arrow has a head at each end")
+    }
+
+    _ = drawing.strokes.swap_remove(head)
+    area = Area {
+      top: min(head.row, tail.row),
+      bottom: max(head.row, tail.row),
+      left: head.column,
+      right: head.column,
+    }
+
+    arrows.push(Arrow { head, area, is_upward })
+  }
+
+  for arrow in arrows {
+    erase_bar(edit drawing, Cell { row: arrow.area.top - 1, column: arrow.head.column })
+  }
+
+  arrows
+}
+
+fn is_bar(drawing: Page, at: Cell) -> Bool {
+  drawing.strokes.get(at) is some(:dash | :underscore | :cross)
+}
+
+// A lone dash isn't a bar. It may be a minus sign, which mustn't be dropped.
+fn erase_bar(edit drawing: Page, at: Cell) {
+  if not is_bar(drawing, at) { return }
+  var first = at, last = at
+  while is_bar(drawing, first.moved(0, -1)) { first = first.moved(0, -1) }
+  while is_bar(drawing, last.moved(0, 1)) { last = last.moved(0, 1) }
+  if first == last { return }
+  for column in first.column..=last.column {
+    _ = drawing.strokes.swap_remove(Cell { row: at.row, column })
+  }
+}
+
+// Splits the arrows into rows, where an arrow that's by itself is a row of one.
+fn rows_of(arrows: [Arrow]) -> List<List<Arrow>> {
+  var rows = List<List<Arrow>>()
+  for _, line in arrows.group_by(arrow => (arrow.head.row, arrow.is_upward)) {
+    for index, arrow in line {
+      if index == 0 or not continues_row(line, index) { rows.push([]) }
+      rows[rows.size - 1].push(arrow)
+    }
+  }
+
+  rows
+}
+
+// An arrow continues a row if the gap before it is no wider than the gaps on either side of that.
+// One of those may be a column narrower, as it is when a row's last arrow is squeezed in to fit,
+// but that allowance never draws a point load into a row.
+fn continues_row(line: [Arrow], index: Int) -> Bool {
+  gap = gap_before(line, index)
+  neighbors = [index - 1, index + 1]
+    .filter(other => 0 < other < line.size)
+    .map(other => gap_before(line, other))
+  if neighbors.all(other => gap <= other) { return true }
+
+  not (line[index - 1].has_force or line[index].has_force)
+    and neighbors.any(other => gap <= other)
+    and neighbors.all(other => gap <= other + 1)
+}
+
+fn gap_before(line: [Arrow], index: Int) -> Int {
+  line[index].head.column - line[index - 1].head.column
+}
+
+// The area is as tall as the shortest arrow, since a taller one may be a point load.
+fn area_of(row: [Arrow]) -> Area {
+  var area = Area { ..row[0].area, right: row[row.size - 1].area.right }
+  for arrow in row {
+    area.top = max(area.top, arrow.area.top)
+    area.bottom = min(area.bottom, arrow.area.bottom)
+  }
+
+  area
+}

@@ -1,0 +1,76 @@
+// Returns the loads that are drawn over a beam of 30 columns, or the refusal.
+fn described(lines: [Str]) -> Text {
+  {
+    var drawing = page.parse(lines.join("\n") + "\n" + "=".repeat(30))
+    outline = frame.read_beam(edit drawing)
+    loads = read_loads(edit drawing, outline).map(load => {
+      "{load.label} {if load.is_upward { "up" } else { "down" }} {load.area.left}-{load.area.right}"
+    })
+
+    loads.join(", ") + if drawing.strokes.is_empty() { "" } else { " (more)" }
+  } catch e {
+    "{e}"
+  }
+}
+
+test "an arrow points down or up, with or without a shaft" {
+  sketch = ["1 kN          3 kN", " |     2 kN    ^    4 kN", " v      ↓      |     ↑"]
+
+  expect described(sketch) == "1 kN down 1-1, 2 kN down 8-8, 3 kN up 15-15, 4 kN up 21-21"
+}
+
+test "a row may be dense, sparse or squeezed at its end" {
+  expect described([
+    "  2 kN/m",
+    each("vvvvvvvvvvvv", "v  v  v  v v", "v v v v v vv", "v          v"),
+  ]) == "2 kN/m down 0-11"
+}
+
+test "a row may have a bar, with its label over or in it" {
+  expect described(["  2 kN/m", "_________", "|   |   |", "v   v   v"]) == "2 kN/m down 0-8"
+  expect described(["+-- 2 kN/m --+", "v            v"]) == "2 kN/m down 0-13"
+}
+
+test "a wider gap separates two rows, or a row from a point load" {
+  expect described(["1 kN/m  2 kN/m", "vvvvvvv vvvvvv"]) == "1 kN/m down 0-6, 2 kN/m down 8-13"
+  expect described(["1 kN  2 kN   3 kN/m", "v     v    v   v   v"])
+    == "1 kN down 0-0, 2 kN down 6-6, 3 kN/m down 11-19"
+}
+
+test "evenly spaced arrows that each have a force aren't a row" {
+  expect described(["1 kN  2 kN  3 kN", "v     v     v"])
+    == "1 kN down 0-0, 2 kN down 6-6, 3 kN down 12-12"
+}
+
+test "a point load may stand in a row or over it" {
+  expect described(["          5 kN", "2 kN/m     |", "vvvvvvvvvvvv"])
+    == "2 kN/m down 0-11, 5 kN down 11-11"
+  expect described(["2 kN/m  v 5 kN", "vvvvvvvvvvvvvvvv"]) == "2 kN/m down 0-15, 5 kN down 8-8"
+}
+
+test "rows may be stacked" {
+  expect described(["1 kN/m", "vvvvvv 3 kN/m", "vvvvvvvvvvvvvvvv"])
+    == "1 kN/m down 0-5, 3 kN/m down 0-15"
+}
+
+test "a name over a load joins its label" {
+  expect described(["cabin", "8 kN", " v"]) == "cabin 8 kN down 1-1"
+}
+
+test "a minus sign isn't dropped" { expect described(["-5 kN", "v"]).ends_with("(more)") }
+
+test "an arrow with no label is refused, even next to a row" {
+  expect described(["v"]).starts_with("line 1, column 1: this arrow has no label")
+  expect described(["2 kN/m", "vvvvvv   v       v"])
+    .starts_with("line 2, column 10: this arrow has no label")
+}
+
+test "a label of the wrong kind is refused" {
+  expect described(["12 kN", "vvvvvv"]).contains("or write a spread load as in 2 kN/m")
+  expect described(["2 kN/m", "v"]).contains("has no row of arrows of its own")
+}
+
+test "an arrow that misses the beam, or points both ways, is refused" {
+  expect described([" ".repeat(30) + "v 1 kN"]) == "line 1, column 31: this arrow misses the beam"
+  expect described(["^", "| 1 kN", "v"]) == "line 1, column 1: this arrow has a head at each end"
+}
