@@ -1,0 +1,44 @@
+// Returns each dimension's columns and length, or the refusal.
+fn described(lines: [Str]) -> Text {
+  {
+    var drawing = page.parse(lines.join("\n"))
+    read_dimensions(edit drawing, -1)
+      .map(each => "{each.left}-{each.right}: {each.length}")
+      .join(", ")
+  } catch e {
+    "{e}"
+  }
+}
+
+test "a chain of dimensions may be drawn in several styles" {
+  expect described([
+    each(
+      "|<- 2 m ->|<- 3 m ->|",
+      "|---2m----|---3m----|",
+      "+-- 2 m --+-- 3 m --+",
+      "|   2 m   | 3000 mm |",
+      "<-- 2 m --><- 3 m -->",
+      "├── 2 m ──┼─ L=3 m ─┤",
+    ),
+  ]) == "0-10: 2, 10-20: 3"
+}
+
+test "a length may be over or under its line, or beside a narrow one" {
+  expect described(["  2 m   3 m", "|-----|-----|"]) == "0-6: 2, 6-12: 3"
+  expect described(["|-----|-----|", "  2 m   3 m", "|-----------|", "     5 m"])
+    == "0-6: 2, 6-12: 3, 0-12: 5"
+  expect described(["|--| 0.3 m"]) == "0-3: 0.3"
+}
+
+test "extension lines and blank spans give no length" {
+  expect described(["|     |     |", "|-2 m-|-----|"]) == "0-6: 2"
+  expect described(["|     |", "  2 m", "|-----|"]) == "0-6: 2"
+}
+
+test "a length that has no span to itself is refused" {
+  expect described(["--- 2 m ---"]).starts_with("line 1, column 5: \"2 m\" has no dimension line")
+  expect described(["| 5 ft 6 in |"])
+    .starts_with("line 1, column 8: \"6 in\" has no dimension line")
+  expect described(["|--|--|", "  2 m"]).contains("could belong to more than one dimension line")
+  expect described(["| 0 m |"]) == "line 1, column 3: a dimension can't be zero"
+}
