@@ -33,3 +33,49 @@ pub fn Sample.beam(self) -> Beam {
 
   Beam { length: whole(length), supports, loads }
 }
+
+// A way to type a sample, with any spacing between its stations.
+pub type Gap = Int where 4 <= it <= 12
+pub data Typing { margin: Station, gaps: [Gap; length], is_chained: Bool, has_shafts: Bool }
+
+pub fn Typing.column(self, station: Int) -> Int { @margin + @gaps[..station].sum() }
+
+// Draws each load on its own lines, and dimensions every station that has something at it.
+pub fn Sample.typed(self, typing: Typing) -> Text {
+  var lines = List<Text>(), used = Set.of([0, length])
+  for load in @loads {
+    (from, to, value, unit) = match load {
+      :point(at, force) => (at, at, Int(force), "N")
+      :spread(stretch, intensity) => (stretch.from, stretch.to, Int(intensity), "N/m")
+    }
+
+    used.extend([from, to])
+    indent = " ".repeat(typing.column(from))
+    width = typing.column(to) - typing.column(from) + 1
+    lines.push("{indent}{value.abs()} {unit}")
+    if value < 0 { lines.push(indent + "^".repeat(width)) }
+    if typing.has_shafts { lines.push(indent + "|".repeat(width)) }
+    if value >= 0 { lines.push(indent + "v".repeat(width)) }
+  }
+
+  margin = " ".repeat(typing.margin)
+  bar = "=".repeat(typing.gaps.sum())
+  match @holding {
+    :left_wall => lines.push("{margin}|{bar}")
+    :right_wall => lines.push("{margin}{bar}|")
+    :two_supports(span) => {
+      used.extend([span.from, span.to])
+      lines.push("{margin}={bar}")
+      lines.push("^".pad_start(typing.column(span.from) + 1).pad_end(typing.column(span.to)) + "o")
+    }
+  }
+
+  stations = used.keys().sorted()
+  for index in 1..stations.size {
+    (from, to) = (stations[if typing.is_chained { index - 1 } else { 0 }], stations[index])
+    inside = "{to - from} m".pad_end(typing.column(to) - typing.column(from) - 1, '-')
+    lines.push("{" ".repeat(typing.column(from))}|{inside}|")
+  }
+
+  lines.join("\n") + "\n"
+}
