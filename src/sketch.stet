@@ -18,10 +18,7 @@ pub fn parse(text: Str) -> Sketch {
   loads = arrows.read_loads(edit drawing, outline)
   check_all_is_read(drawing, outline.row)
 
-  var points = outline.supports.map(support => support.column)
-  points.extend([outline.left, outline.right])
-  for load in loads { points.extend([load.area.left, load.area.right]) }
-  scale = Layout(points, written)
+  scale = Layout(points_of(outline, loads), written)
 
   for load in loads {
     if load.is_spread()
@@ -34,6 +31,14 @@ pub fn parse(text: Str) -> Sketch {
   }
 
   Sketch { outline, loads, scale, length_unit: written[0].unit }
+}
+
+// Returns the columns of the beam's ends, its supports and its loads' ends.
+pub fn points_of(outline: Frame, loads: [DrawnLoad]) -> List<Int> {
+  var points = outline.supports.map(support => support.column)
+  points.extend([outline.left, outline.right])
+  for load in loads { points.extend([load.area.left, load.area.right]) }
+  points
 }
 
 fn check_all_is_read(drawing: Page, beam_row: Int) {

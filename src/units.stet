@@ -57,3 +57,30 @@ pub fn Quantity.value(self) -> Fraction {
     :intensity(force, length) => force.size().over(length.size())
   })
 }
+
+// Returns the force in a unit of load, such as the kN of kN/m.
+pub fn Unit.force_part(self) -> ForceUnit? {
+  match self {
+    :length(_) => none
+    :force(force) | :intensity(force, _) => force
+  }
+}
+
+// A unit that results are given in. `size` is in newtons and meters.
+pub data Measure { symbol: Text, size: Fraction }
+
+pub fn LengthUnit.for_results(self) -> Measure {
+  unit = if self is :millimeter | :centimeter { LengthUnit.meter } else { self }
+  Measure { symbol: unit.symbol, size: unit.size() }
+}
+
+pub fn ForceUnit.for_results(self) -> Measure {
+  unit = if self is :kilogram | :tonne { ForceUnit.kilonewton } else { self }
+  Measure { symbol: unit.symbol, size: unit.size() }
+}
+
+pub fn Measure.times(self, other: Measure) -> Measure {
+  Measure { symbol: "{@symbol}·{other.symbol}", size: @size.times(other.size) }
+}
+
+pub fn Measure.show(self, value: Fraction) -> Text { "{value.over(@size)} {@symbol}" }

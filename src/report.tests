@@ -1,0 +1,76 @@
+import tasks
+
+const station: [u8] = embed "../examples/station.txt"
+
+// Returns the lines under a heading, without their indentation.
+fn lines_under(title: Str, sketch_lines: [Str]) -> List<Text> {
+  output = write(sketch_lines.join("\n"))
+  body = output.cut_text("\n{title}\n").1 else panic("the report has the section")
+  body.cut_text("\n\n").0.lines().map(line => line.trim())
+}
+
+test "an overhanging beam matches a calculation by hand" {
+  lines = station.utf8_lossy()
+  expect lines_under("Loads", [lines])
+    == ["3 kN/m       from 0 m to 7 m  21 kN down", "cabin 10 kN  at 9 m           10 kN down"]
+
+  // B = (21 × 3.5 + 10 × 9) / 7, and the sagging peak is A² / (2 × 3), at A / 3.
+  expect lines_under("Support forces", [lines])
+    == ["A (pin)     at 0 m  107/14 ≈ 7.643 kN up", "B (roller)  at 7 m  327/14 ≈ 23.357 kN up"]
+  expect lines_under("Balance", [lines]) == [
+    "forces              loads 31 kN down            supports 31 kN up",
+    "about the left end  loads 163.5 kN·m clockwise  supports 163.5 kN·m anticlockwise",
+  ]
+
+  expect lines_under("Peaks", [lines]) == [
+    "positive shear  10 kN                    from 7 m to 9 m",
+    "negative shear  -187/14 ≈ -13.357 kN     at 7 m",
+    "sagging moment  11449/1176 ≈ 9.736 kN·m  at 107/42 ≈ 2.548 m",
+    "hogging moment  -20 kN·m                 at 7 m",
+  ]
+}
+
+test "a wall gives a moment, and results are in the sketch's units" {
+  expect lines_under("Support forces", ["        v 2 kip", "|========", "|-10 ft-|"])
+    == ["built-in end  at 0 ft  2 kip up, and 20 kip·ft anticlockwise"]
+  expect lines_under("Support forces", ["v 1000 kg", "==========|", "|-2000 mm-|"])
+    == ["built-in end  at 2 m  9.80665 kN up, and 19.6133 kN·m clockwise"]
+}
+
+test "a support that has to hold the beam down says so" {
+  expect lines_under("Support forces", ["    ^ 4 N", "=========", "^       ^", "|1 m|1 m|"])[0]
+    == "pin  at 0 m  2 N down (it holds the beam down)"
+}
+
+test "a position that comes from spacing is marked, and no other is" {
+  loose = ["  v 4 N", "=========", "^       ^", "|--4 m--|"]
+  expect lines_under("Loads", loose) == ["4 N  at 1 m*  4 N down"]
+  expect lines_under("Beam", loose)[1].starts_with("* Estimated from character spacing")
+  expect not write(station.utf8_lossy()).contains("*")
+}
+
+test "a beam with no loads has no peaks" {
+  expect lines_under("Peaks", ["=======", "^     ^", "|-4 m-|"])
+    == ["shear   0 kN    everywhere", "moment  0 kN·m  everywhere"]
+}
+
+test "a note can't send control codes to the terminal" {
+  expect write("# \u{1b}[2J\tx\n=======\n^     ^\n|-4 m-|").starts_with("# \u{fffd}[2J x\n")
+}
+
+const typos = " \n=|+-_/\\^ov<>019.mkN#é"
+
+test "a damaged sketch is solved or refused" (damage: [(u16, u8, Bool); 3]) {
+  var characters = station.utf8_lossy().char_list()
+  for (position, choice, is_inserted) in damage {
+    index = Int(position) % characters.size
+    typo = typos.char_list()[Int(choice) % typos.char_count()]
+    if is_inserted { characters.insert(index, typo) } else { characters[index] = typo }
+  }
+
+  text = characters.map(character => "{character}").join("")
+  _ = tasks.isolated(
+    limits: tasks.Limits { cpu: :total(1s), memory: 1 << 28 },
+    () => write(text) catch e { "{e}" },
+  )
+}
