@@ -95,6 +95,9 @@ pub fn Fraction.is_below(self, other: Fraction) -> Bool {
   @numerator.mul(other.denominator).compare(other.numerator.mul(@denominator)) < 0
 }
 
+// Returns none if it's too large for an Int.
+pub fn Fraction.nearest_int(self) -> Int? { @shifted(0).to_int() }
+
 pub fn sum(terms: [Fraction]) -> Fraction {
   var total = zero
   for term in terms { total = total.plus(term) }

@@ -6,6 +6,7 @@ import ./beam { Beam, Load, Reaction }
 import ./diagram { Diagram, Effect, Stretch }
 import ./fraction { Fraction }
 import ./frame { DrawnSupport }
+import ./graph
 import ./sketch { Sketch }
 import ./units { Measure }
 
@@ -33,6 +34,8 @@ pub fn write(text: Str) -> Text {
 
   sections = [
     echo(text),
+    report.graph_section(:shear, "Shear"),
+    report.graph_section(:moment, "Bending moment"),
     report.beam_section(),
     report.load_section(),
     report.support_section(),
@@ -60,6 +63,18 @@ fn Report.measure(self, effect: Effect) -> Measure {
     :shear => @force
     :moment => @force.times(@length)
   }
+}
+
+fn Report.graph_section(self, effect: Effect, title: Str) -> Text {
+  outline = @drawn.outline
+  positions = List.filled_by(
+    outline.right - outline.left + 1,
+    index => @drawn.scale.position(outline.left + index).at,
+  )
+  measure = @measure(effect)
+  margin = " ".repeat(outline.left)
+  lines = graph.draw(@curves, effect, positions, measure.size)
+  "{title} ({measure.symbol})\n" + lines.map(line => "{(margin + line).trim_end()}\n").join("")
 }
 
 fn Report.position(self, column: Int) -> Text {

@@ -1,4 +1,6 @@
 import tasks
+import ./fraction { whole }
+import ./samples { Sample, Typing }
 
 const station: [u8] = embed "../examples/station.txt"
 
@@ -56,6 +58,44 @@ test "a beam with no loads has no peaks" {
 
 test "a note can't send control codes to the terminal" {
   expect write("# \u{1b}[2J\tx\n=======\n^     ^\n|-4 m-|").starts_with("# \u{fffd}[2J x\n")
+}
+
+// Returns whether a graph has anything over its axis in a column, and anything under it.
+fn sides_drawn(output: Str, title: Str, column: Int) -> (Bool, Bool) {
+  body = output.cut_text("\n{title}\n").1 else panic("the report has the graph")
+  cells = body.cut_text("\n\n").0.lines().map(line => line.char_list().get(column) else ' ')
+  axis = cells.find('─') else panic("the axis runs under the whole beam")
+  (cells[..axis].any(cell => cell != ' '), cells[axis + 1..].any(cell => cell != ' '))
+}
+
+test "under each dimensioned point, the graphs show the signs that the beam has there" (
+  sample: Sample,
+  typing: Typing,
+) {
+  text = sample.typed(typing)
+  output = write(text)
+  subject = sample.beam()
+  segments = Diagram(subject, subject.reactions()).segments
+  drawn = sketch.parse(text)
+  for meters in 0..=samples.length {
+    column = typing.column(meters)
+    if not sketch.points_of(drawn.outline, drawn.loads).has(column) { continue }
+    at = whole(meters)
+    for (effect, title) in [(Effect.shear, "Shear (N)"), (Effect.moment, "Bending moment (N·m)")] {
+      values = segments
+        .filter(each => each.from == at or each.to == at)
+        .map(each => each.value(effect, at))
+      (above, below) = sides_drawn(output.replace("(kN", "(N"), title, column)
+      is_positive = values.any(value => fraction.zero.is_below(value))
+      is_negative = values.any(value => value.is_negative())
+      expect (above or not is_positive) and (below or not is_negative)
+
+      // Only a spread load can have a peak between columns, which is drawn as well.
+      if sample.loads.all(load => load is :point(_, _)) {
+        expect (above, below) == (is_positive, is_negative)
+      }
+    }
+  }
 }
 
 const typos = " \n=|+-_/\\^ov<>019.mkN#é"
