@@ -136,7 +136,11 @@ fn eat_equals(edit scanner: Scanner) -> Bool {
 // The words of a label are one space apart.
 fn read_label(edit scanner: Scanner, at: Cell) -> Quantity? {
   while not starts_number(scanner) {
-    _ = scanner.eat_chars_while(is_in_word)
+    word = scanner.eat_chars_while(is_in_word)
+    if starts_number(scanner) {
+      fail mistake(at, "\"{word}\" runs into a number: put a space or = after a name")
+    }
+
     var ahead = scanner
     has_equals = eat_equals(edit ahead)
     if not (starts_number(ahead) or (starts_name(ahead) and not has_equals)) { return none }

@@ -38,3 +38,8 @@ test "what can't be read is refused, with its place" {
   expect refusal_of("v\tv").starts_with("line 1, column 2: a tab has no fixed width")
   expect refusal_of("v ?").starts_with("line 1, column 3: '?' isn't part of a sketch")
 }
+
+test "a name doesn't take the first digits of its number" {
+  expect refusal_of("W2.5 kN")
+    == "line 1, column 1: \"W2\" runs into a number: put a space or = after a name"
+}
