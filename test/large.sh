@@ -1,0 +1,32 @@
+#!/bin/sh
+# Runs sketches that are far larger than anyone would type through the built program, $PROGRAM.
+set -eu
+
+# Prints the first argument as many times as the second says, with no newline.
+repeat() { awk -v text="$1" -v count="$2" 'BEGIN { while (count-- > 0) printf "%s", text }'; }
+
+expect_line() {
+  grep -qE -- "$1" out || { echo "expected a line like '$1' in: $(tail -n 12 out)"; exit 1; }
+}
+
+# 1,999 loads P at spacing a on a span of n = 2,000 spacings peak at P a n² / 8.
+{
+  echo "        $(repeat '3 kN    ' 1999)"
+  echo "        $(repeat 'v       ' 1999)"
+  echo "=$(repeat '========' 2000)"
+  echo "^$(repeat ' ' 15999)o"
+  echo "|$(repeat '-1.1 m-|' 2000)"
+} > points
+"$PROGRAM" points > out
+expect_line 'roller +at 2200 m +2998.5 kN up'
+expect_line 'sagging moment +1650000 kN·m +at 1100 m'
+
+# 999 stacked loads of a third each, over a length that doesn't fit in 64 bits, peak at w L² / 8.
+{
+  repeat "1/3 kN/m\n$(repeat v 41)\n" 999
+  echo "$(repeat = 41)"
+  echo "^$(repeat ' ' 39)o"
+  echo "|------ 200000000000000000000 m --------|"
+} > stacked
+"$PROGRAM" stacked > out
+expect_line 'sagging moment +16650{39} kN·m +at 10{20} m'
