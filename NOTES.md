@@ -18,3 +18,22 @@ SPEC.md is a brief, so these were decided without the owner.
 4. No arrow, support or number in my sketch is dropped, and no label goes to an arrow by a guess.
 5. The peaks are the true peaks: nowhere on the beam is the shear or the bending moment beyond them.
 6. Each column of a graph shows the point of the beam that's drawn above it.
+
+## Other rules
+- Results are in the units of the leftmost load and the first dimension, except that mm and cm give
+  m, and kg and t give kN, at a gravity of 9.80665 m/s². With no loads, forces are in kN.
+- A result is a decimal if six places hold it exactly. Otherwise it's a fraction and a rounded decimal.
+- A load's direction comes from its arrow, so a minus sign is refused. So is a force over a row of
+  arrows, as it could be a total or a slip for kN/m.
+- Loads are drawn above the beam only, since a `^` below it is a support.
+- A point load whose arrow keeps the rhythm of a row, on the same line, is also part of that row.
+- A name has to belong to a support or a load. A loose one is refused, since an `A` may be meant as
+  a triangle.
+- A tick that marks no end, support or load is refused, since it was probably meant for one.
+- Dimensions may put two points in the same place, but not in the opposite order to the drawing.
+- A dimension that isn't tied to the others keeps its length, and spacing decides where it sits.
+- A single pin or roller is unstable even if its loads are level.
+- Tabs are refused outside notes, because their width is unknown.
+- A peak that's reached in several places lists them all.
+- In a graph, a column at a jump shows both sides of it, a peak between columns is drawn in the
+  nearer one, and any value but zero gets at least half a row.

@@ -3,6 +3,7 @@ import ./fraction { whole }
 import ./samples { Sample, Typing }
 
 const station: [u8] = embed "../examples/station.txt"
+const readme: [u8] = embed "../README.md"
 
 // Returns the lines under a heading, without their indentation.
 fn lines_under(title: Str, sketch_lines: [Str]) -> List<Text> {
@@ -30,6 +31,10 @@ test "an overhanging beam matches a calculation by hand" {
     "sagging moment  11449/1176 ≈ 9.736 kN·m  at 107/42 ≈ 2.548 m",
     "hogging moment  -20 kN·m                 at 7 m",
   ]
+}
+
+test "the README shows the whole output for its example" {
+  expect readme.contains("```text\n{write(station.utf8_lossy())}```")
 }
 
 test "a wall gives a moment, and results are in the sketch's units" {
