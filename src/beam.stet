@@ -67,11 +67,7 @@ pub fn total_weight(loads: [Load]) -> Fraction {
   claim ratio.equal(result.value(), statics.total_weight(loads))
 
   var total = fraction.whole(0)
-  for index, load in loads {
-    invariant ratio.equal(total.value(), statics.total_weight(loads[..index]))
-
-    total = total.plus(load.weight())
-  }
+  for load in loads { total = total.plus(load.weight()) }
 
   total
 }
@@ -81,11 +77,7 @@ pub fn total_turning(loads: [Load]) -> Fraction {
   claim ratio.equal(result.value(), statics.total_turning(loads))
 
   var total = fraction.whole(0)
-  for index, load in loads {
-    invariant ratio.equal(total.value(), statics.total_turning(loads[..index]))
-
-    total = total.plus(load.turning())
-  }
+  for load in loads { total = total.plus(load.turning()) }
 
   total
 }

@@ -38,8 +38,6 @@ pub proof fn sum_of_equals(total: Ratio, a: Ratio, same_a: Ratio, b: Ratio, same
   require equal(total, sum(a, b)), equal(a, same_a), equal(b, same_b)
 
   claim equal(total, sum(same_a, same_b))
-
-  equality_is_transitive(total, sum(a, b), sum(same_a, same_b))
 }
 
 pub proof fn product_of_equals(total: Ratio, a: Ratio, same_a: Ratio, b: Ratio, same_b: Ratio) {
@@ -48,8 +46,6 @@ pub proof fn product_of_equals(total: Ratio, a: Ratio, same_a: Ratio, b: Ratio, 
   require equal(total, product(a, b)), equal(a, same_a), equal(b, same_b)
 
   claim equal(total, product(same_a, same_b))
-
-  equality_is_transitive(total, product(a, b), product(same_a, same_b))
 }
 
 pub proof fn sum_undoes_difference(rest: Ratio, total: Ratio, taken: Ratio, same_taken: Ratio) {

@@ -102,7 +102,13 @@ pub proof fn law_of_the_lever(
     product(at_b, b),
     product(at_b, b),
   )
+
+  // Put in the force at `a`, and collect the terms that have the force at `b`.
   ratio.regroup(load, at_b, a, b)
+
+  // That gives held = expanded = regrouped,
   ratio.equality_is_transitive(held, expanded, regrouped)
+
+  // which is the loads' turning effect about the left end.
   ratio.equality_is_transitive(held, regrouped, about_end)
 }
