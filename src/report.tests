@@ -119,3 +119,49 @@ test "a damaged sketch is solved or refused" (damage: [(u16, u8, Bool); 3]) {
     () => write(text) catch e { "{e}" },
   )
 }
+
+// Returns the support forces of a beam that has 10 kN in column 10, given the lines under it.
+fn forces_with(lines: [Str]) -> List<Text> {
+  top = "        10 kN\n          v\n  ====================="
+  lines_under("Support forces", [top, lines.join("\n")])
+}
+
+const forces_over_6_m: List<Text> = [
+  "pin     at 0 m  20/3 ≈ 6.667 kN up",
+  "roller  at 6 m  10/3 ≈ 3.333 kN up",
+]
+
+test "an extension line that crosses a dimension doesn't end it" {
+  expect forces_with([
+    "  ^       |           o",
+    "  |<------|- 6 m ---->|",
+    "  |       |           |",
+    "  |<-2 m->|           |",
+  ]) == forces_over_6_m
+}
+
+test "an extension line that passes beside a length doesn't take it from its arrow" {
+  expect forces_with([
+    "  ^       |           o",
+    "  |       |  6 m      |",
+    "  |<----------------->|",
+    "  |  2 m  |           |",
+    "  |<----->|           |",
+  ]) == forces_over_6_m
+}
+
+test "a dimension ends at its arrowhead, short of the next extension line" {
+  expect forces_with([
+    "  ^                   o",
+    "  |<-2 m-->           |",
+    "  |<------ 6 m ------>|",
+  ]) == forces_over_6_m
+  expect forces_with(["  ^                   o", "  |<-2 m-->           |"])
+    == ["pin     at 0 m   6 kN up", "roller  at 5 m*  4 kN up"]
+  expect forces_with(["  ^                   o", "  |       <--- 3 m -->|"])
+    == ["pin     at 0 m*  6 kN up", "roller  at 5 m   4 kN up"]
+}
+
+test "a crossed dimension is two, if each part has a length" {
+  expect forces_with(["  ^                   o", "  |<-2 m--|--- 4 m -->|"]) == forces_over_6_m
+}
