@@ -1,10 +1,15 @@
+import ./samples { Stretch }
+
 // Returns each dimension's columns and length, or the refusal.
 fn described(lines: [Str]) -> Text {
   {
     var drawing = page.parse(lines.join("\n"))
-    read_dimensions(edit drawing, -1)
-      .map(each => "{each.left}-{each.right}: {each.length}")
-      .join(", ")
+    written = read_dimensions(edit drawing, -1)
+    if drawing.cells_where((_, stroke) => stroke != :upright).first() is some(at) {
+      fail mistake(at, "this mark is left unread")
+    }
+
+    written.map(each => "{each.left}-{each.right}: {each.length}").join(", ")
   } catch e {
     "{e}"
   }
@@ -41,4 +46,83 @@ test "a length that has no span to itself is refused" {
     .starts_with("line 1, column 8: \"6 in\" has no dimension line")
   expect described(["|--|--|", "  2 m"]).contains("could belong to more than one dimension line")
   expect described(["| 0 m |"]) == "line 1, column 3: a dimension can't be zero"
+}
+
+type Gap = Int where 7 <= it <= 12
+type Place = inside | over | under
+
+// The stations where a row has an extension line.
+type Extensions = [Bool; 7]
+
+// An arrow between two stations, with its length anywhere along it. Each end has a tick if an
+// extension line is there, and otherwise just its head.
+data DrawnArrow {
+  stretch: Stretch,
+  place: Place,
+  offset: u8,
+  on_line: Extensions,
+  by_length: Extensions,
+  has_crosses: Bool,
+}
+
+type DrawnArrows = List<DrawnArrow> where 1 <= it.size <= 4
+
+fn overwrite(edit row: Text, column: Int, text: Str) {
+  row = "{row[..column]}{text}{row[column + text.size..]}"
+}
+
+// `heads` is the left and the right one, with a dash for one that's missing.
+fn DrawnArrow.typed(self, columns: [Int], heads: Str, length: Str) -> List<Text> {
+  (from, to) = (@stretch.from, @stretch.to)
+  (left, right) = (columns[from], columns[to])
+  var line = " ".repeat(columns[6] + 1), beside = " ".repeat(columns[6] + 1)
+  overwrite(edit line, left, "-".repeat(right - left + 1))
+  for station, column in columns {
+    if @on_line[station] {
+      overwrite(edit line, column, if @has_crosses { "+" } else { "|" })
+    }
+
+    if @by_length[station] { overwrite(edit beside, column, "|") }
+  }
+
+  overwrite(edit line, if @on_line[from] { left + 1 } else { left }, heads[..1])
+  overwrite(edit line, if @on_line[to] { right - 1 } else { right }, heads[1..])
+  column = left + 2 + Int(@offset) % (right - left - 2 - length.size)
+  if @place == :inside {
+    overwrite(edit line, column, length)
+  } else {
+    overwrite(edit beside, column, length)
+  }
+
+  if @place == :over { [beside, line] } else { [line, beside] }
+}
+
+// Returns the lines of a sketch, and how its dimensions should be described. The lengths are all
+// different, so that they can't be swapped unseen.
+fn stacked(drawn: [DrawnArrow], gaps: [Gap], heads: Str) -> (List<Text>, List<Text>) {
+  columns = List.filled_by(7, station => gaps[..station].sum())
+  var lines = List<Text>(), meant = List<Text>()
+  for index, arrow in drawn {
+    lines.extend(arrow.typed(columns, heads, "{index + 1} m"))
+    meant.push("{columns[arrow.stretch.from]}-{columns[arrow.stretch.to]}: {index + 1}")
+  }
+
+  (lines.filter(line => line.chars.any(each => each is not ' ' | '|')), meant)
+}
+
+test "a length measures from head to head, whatever extension lines pass by" (
+  drawn: DrawnArrows,
+  gaps: [Gap; 6],
+) {
+  (lines, meant) = stacked(drawn, gaps, "<>")
+  expect described([lines.join("\n")]) == meant.join(", ")
+}
+
+test "an arrow with one head measures its own stretch, or is refused" (
+  drawn: DrawnArrows,
+  gaps: [Gap; 6],
+) {
+  (lines, meant) = stacked(drawn, gaps, each("<-", "->"))
+  found = described([lines.join("\n")])
+  if not found.starts_with("line ") { expect found == meant.join(", ") }
 }
