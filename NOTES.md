@@ -8,6 +8,9 @@ SPEC.md is a brief, so these were decided without the owner.
   pushes sideways.
 - **Are hinges, applied couples, sloping arrows or tapering loads needed?** SPEC.md names none, so
   they're refused. A built-in end is read, since a cantilever can't be drawn without one.
+- **Should a line with no arrowheads take a length as an arrow does?** It doesn't, as the owner asked
+  for those to stay as they were. So `|   | 6 m |` just over `|---------|` measures only the gap
+  that the 6 m is in.
 
 ## Rules that must always hold
 1. The support forces and their turning effects balance the loads exactly.
@@ -18,6 +21,7 @@ SPEC.md is a brief, so these were decided without the owner.
 4. No arrow, support or number in my sketch is dropped, and no label goes to an arrow by a guess.
 5. The peaks are the true peaks: nowhere on the beam is the shear or the bending moment beyond them.
 6. Each column of a graph shows the point of the beam that's drawn above it.
+7. A written length measures the stretch that its arrow spans, or the sketch is refused.
 
 ## Other rules
 - Results are in the units of the leftmost load and the first dimension, except that mm and cm give
@@ -30,6 +34,10 @@ SPEC.md is a brief, so these were decided without the owner.
 - A name has to belong to a support or a load. A loose one is refused, since an `A` may be meant as
   a triangle.
 - A tick that marks no end, support or load is refused, since it was probably meant for one.
+- A length between two dimension lines goes to the one that has no other. If neither has, it's refused.
+- A crossed arrow with one length in it, and the other parts' between extension lines over or under
+  it, is refused if its own length is large enough to be the overall one.
+- A length beside an arrow that's too short to hold it is refused if it's also between two ticks.
 - Dimensions may put two points in the same place, but not in the opposite order to the drawing.
 - A dimension that isn't tied to the others keeps its length, and spacing decides where it sits.
 - A single pin or roller is unstable even if its loads are level.

@@ -95,6 +95,26 @@ A beam is solved if it has one built-in end, or two separate supports that aren'
 Any other is refused as unstable or as not solvable by balance alone. So is a sketch with
 contradictory dimensions, a label that could belong to two arrows, or a mark that means nothing.
 
+### Which stretch a length measures
+
+A dimension with both arrowheads runs from one to the other. Each end is the tick that its head
+touches, or else the head's own column, and `><` is a single tick. A `|` or `+` that crosses it
+doesn't end it, unless each part has its own length. If it has no length in it, a single one just
+over or under it is its length, whatever extension lines pass by.
+
+    |<------|- 6 m ---->|    6 m overall
+    |<-2 m--|--- 4 m -->|    2 m, and then 4 m
+    |<-2 m-->           |    2 m, as far as the head
+
+Where that leaves a doubt, the sketch is refused, with the line and column. That happens if several
+parts have a length but not all, if two lengths could be one arrow's, or if one could be either of
+two lines'. An arrow with one head has to run from a tick to the next, or have a length for each
+part.
+
+These rules need arrowheads. Without them every `|` ends a dimension, and a length that's alone
+between two, as in `|  2 m  |`, measures from one to the other. That's so even if there's a plain
+line just under it, or an arrow two lines away.
+
 ## What's proved, and what's tested
 
 **Proved,** for any supports and loads that the solver is given, whenever it returns:
@@ -109,7 +129,8 @@ contradictory dimensions, a label that could belong to two arrows, or a mark tha
 - No shear or bending moment is left over past the right end.
 - Reducing a fraction leaves no remainder.
 
-**Only tested:** reading the sketch, attaching labels, converting units, estimating by spacing,
-which reason a refusal gives, the shear and moment values, their peaks, the graphs and the printed
-figures. Generated beams are typed with random spacing and read back, and their diagrams and peaks
-are compared with the method of sections.
+**Only tested:** reading the sketch, attaching labels, which stretch a length measures, converting
+units, estimating by spacing, which reason a refusal gives, the shear and moment values, their
+peaks, the graphs and the printed figures. Generated beams are typed with random spacing and read
+back, and their diagrams and peaks are compared with the method of sections. Generated dimension
+arrows are drawn among extension lines and read back.

@@ -1,8 +1,9 @@
 // Decides which part of the drawing each label belongs to.
 import ./page { Label, mistake }
 
-// The rows and columns that something is drawn in, with all four edges included.
-pub data Area { top: Int, bottom: Int, left: Int, right: Int }
+// The rows and columns that something is drawn in, with all four edges included. If it needs a
+// label, it's a candidate for any that's just over or under it, whatever is beside that label.
+pub data Area { top: Int, bottom: Int, left: Int, right: Int, needs_label: Bool = false }
 
 // What a label can belong to. `hint` says what to do about one that can't be attached.
 pub table Target | noun: Str        | may_be_above: Bool | hint: Str {
@@ -24,8 +25,16 @@ fn Area.columns_from(self, label: Label) -> Int {
   max(max(@left - label.last, label.at.column - @right), 0)
 }
 
+pub fn Area.is_stacked_with(self, label: Label) -> Bool {
+  @rows_from(label) == 1 and @columns_from(label) == 0
+}
+
+pub fn Area.is_beside(self, label: Label) -> Bool {
+  @rows_from(label) == 0 and @columns_from(label) <= most_spaces_beside + 1
+}
+
 // Returns the indexes of the areas that a reader could take the label to mean.
-fn candidates(label: Label, areas: [Area], target: Target) -> List<Int> {
+pub fn candidates(label: Label, areas: [Area], target: Target) -> List<Int> {
   var around = List<Int>(), beside = List<Int>(), stacked = List<Int>(), in_line = List<Int>()
   for index, area in areas {
     if area.bottom < label.at.row and not target.may_be_above { continue }
@@ -41,7 +50,12 @@ fn candidates(label: Label, areas: [Area], target: Target) -> List<Int> {
   if not around.is_empty() { return around }
 
   // A label beside one arrow may have a whole row of others underneath, which it isn't about.
-  if not beside.is_empty() and stacked.size > 1 { return beside }
+  if not beside.is_empty()
+      and stacked.size > 1
+      and not stacked.any(index => areas[index].needs_label) {
+    return beside
+  }
+
   if not (beside.is_empty() and stacked.is_empty()) { return beside + stacked }
 
   nearest = in_line.map(index => areas[index].rows_from(label)).min()

@@ -126,3 +126,63 @@ test "an arrow with one head measures its own stretch, or is refused" (
   found = described([lines.join("\n")])
   if not found.starts_with("line ") { expect found == meant.join(", ") }
 }
+
+test "an arrow ends at the tick that its head touches, or else at the head" {
+  expect described([each("|<- 2 m -->|", "|<<-|2 m->>|", "<-+ 2 m --->   |")]) == "0-11: 2"
+  expect described(["<|--|2 m--|>"]) == "1-10: 2"
+  expect described(["| <- 2 m -> |"]) == "2-10: 2"
+  expect described(["|<- 2 m --><- 3 m -->|"]) == "0-10: 2, 10-21: 3"
+}
+
+test "each part of a crossed arrow may have its length in, over or under it" {
+  expect described(
+    each(
+      ["|<- 2 m -|- 4 m ->|", ""],
+      ["|<- 2 m -|------->|", "            4 m"],
+      ["|<- 2 m -|------->|", "|        |  4 m   |"],
+      ["|  2 m   |  4 m   |", "|<-------|------->|"],
+      ["   2 m      4 m", "|<-------+------->|"],
+    )
+  ) == "0-9: 2, 9-18: 4"
+}
+
+test "lengths between ticks keep their own stretches if no arrow needs them" {
+  chain = "|  2 m   |  4 m   |"
+  expect described([chain, "|<--------------->|"]) == "0-9: 2, 9-18: 4"
+  expect described([chain, "|<-------|- 6 m ->|"]) == "0-9: 2, 9-18: 4, 0-18: 6"
+  expect described([chain, "|<--------------->|", "  6 m"]) == "0-9: 2, 9-18: 4, 0-18: 6"
+  expect described(["|--2 m---|--------|", "|          6 m    |", "|<--------------->|"])
+    == "0-9: 2, 0-18: 6"
+}
+
+test "one head is enough from a tick to the next, and heads may point in from outside" {
+  expect described([each("|- 2 m ->|- 4 m ->|", "|- 2 m --|- 4 m ->|")]) == "0-9: 2, 9-18: 4"
+  expect described(["|<- 2 m -|   |- 4 m ->|"]) == "0-9: 2, 13-22: 4"
+  expect described([each("-->|1 m|<--", "|->|1 m|<-|")]) == "3-7: 1"
+}
+
+test "a length whose stretch is in doubt is refused, with its place" {
+  cases: List<(Text, Text)> = [
+    // Some parts have a length, but not all.
+    ("|<-2 m-|---|-3 m->|", "line 1, column 14"),
+    // The 6 m could be the whole arrow's, or that of a part.
+    ("|<-----|- 6 m --->|\n| 2 m  |", "line 1, column 11"),
+    ("|<-2 m-|--------->|\n|         6 m     |", "line 2, column 11"),
+    // Either length could be the arrow's.
+    ("|      |  6 m     |\n|<--------------->|\n| 2 m  |", "line 1, column 11"),
+    ("|<---->|\n| 2 m  |  6 m     |\n|<--------------->|", "line 2, column 11"),
+    // The length could be the arrow's, or that of the gap beside it.
+    (each("|<->| 1 m        |", "|<->  1 m        |"), "line 1, column 7"),
+    // It could be two arrows, or one with a piece missing.
+    ("|<---|    |-6 m-->|", "line 1, column 13"),
+    // There's one head, and the line doesn't run from a tick to the next.
+    (each("|-2 m-->    |", "|-2 m-|---->|", "|<2 m-----|--", "|-2 m-|---->"), "line 1, column 3"),
+  ]
+
+  for (sketch, place) in cases {
+    expect described([sketch]).starts_with("{place}: it isn't clear which stretch")
+  }
+
+  expect described(["|<--------------->|", "| 2 m  |", each("|<---->|", "|------|")])
+    .starts_with("line 2, column 3: \"2 m\" could belong to more than one dimension line")
+}

@@ -1,0 +1,214 @@
+// Decides which stretches the lengths measure, where extension lines allow more than one reading.
+//
+// An arrow that ticks cross may be one dimension or several. And a length between two ticks may be
+// a dimension by itself, as in | 2 m |, or belong to the arrow just over or under it.
+import ./attach { Area }
+import ./fraction { Fraction }
+import ./page { Cell, Label, Mistake, mistake }
+import ./spans { Line, Span }
+
+// A length that isn't in a line. `gap` is the span between the ticks on either side of it, if any.
+data Length { label: Label, gap: Span? }
+
+data Choice {
+  line: Line,
+  inside: List<Label> = [],
+  nearby: List<Length> = [],  // the other lengths that it could have
+  open: List<Length> = [],    // those of them that it hasn't lost to another line
+  is_settled: Bool = false,   // whether it has taken the ones that it needs
+}
+
+// A span, and the length that it needs from outside its line.
+data Reading { span: Span, length: Length? = none }
+
+fn doubt(label: Label) -> Mistake {
+  mistake(
+    label.at,
+    "it isn't clear which stretch \"{label.text}\" measures: write each length in an arrow of its "
+      + "own, as in |<-- 2 m -->|",
+  )
+}
+
+// Returns the spans that have a length, in reading order, each with that length.
+pub fn measure(lines: [Line], lengths: [Label]) -> List<(Span, Label)> {
+  gaps = lines.filter(line => line.kind == :gap).map(line => line.whole)
+  var choices = choices_for(lines.filter(line => line.kind != :gap), gaps, lengths)
+  share_out(edit choices)
+  for choice in choices { choice.check_none_is_beside(gaps, lengths) }
+  readings = choices.flat_map(choice => choice.readings())
+
+  // A gap stands in for an arrow that has the same ends, and gives way to one that has others.
+  given_up = Set.of(readings.filter_map(reading => {
+    gap = try reading.length?.gap
+    if reading.span.is_clear and gap.is_clear and gap.ends() == reading.span.ends() {
+      none
+    } else {
+      gap
+    }
+  }))
+
+  kept = gaps.filter(gap => not given_up.has(gap)).map(span => Reading { span })
+    + readings.filter(reading => not (reading.length?.gap is some(gap) and not given_up.has(gap)))
+  ordered = kept.sorted_by(reading => (reading.span.row, reading.span.left))
+
+  areas = ordered.map(each => Area { ..each.span.area(), needs_label: each.length is not none })
+  var measured = List<(Span, Label)>()
+  for index, attached in attach.labels_for(areas, lengths, :dimension) {
+    label = attached else continue
+    if not ordered[index].span.is_clear { fail doubt(label) }
+    measured.push((ordered[index].span, label))
+  }
+
+  measured
+}
+
+fn choices_for(lines: [Line], gaps: [Span], lengths: [Label]) -> List<Choice> {
+  var choices = lines.map(line => Choice { line })
+  areas = lines.map(line => line.whole.area())
+  for label in lengths {
+    if lines.find_where(line => line.whole.holds(label)) is some(index) {
+      choices[index].inside.push(label)
+      continue
+    }
+
+    length = Length { label, gap: gaps.first_where(gap => gap.holds(label)) }
+    others = if length.gap is none { attach.candidates(label, areas, :dimension) } else { [] }
+    for index, area in areas {
+      if area.is_stacked_with(label) or others.has(index) { choices[index].nearby.push(length) }
+    }
+  }
+
+  for edit choice in choices { choice.open = choice.nearby }
+  choices
+}
+
+// Takes each length that one line needs away from the others, which may leave them one choice too.
+// Two lines that need the same length both keep it, and attaching it then fails.
+fn share_out(edit choices: [Choice]) {
+  loop {
+    var needed = Set<Cell>()
+    for edit choice in choices {
+      if choice.is_settled or not choice.needs_closest() { continue }
+      choice.is_settled = true
+      needed.extend(choice.closest().map(length => length.label.at))
+    }
+
+    if needed.is_empty() { return }
+    for edit choice in choices {
+      if not choice.is_settled {
+        choice.open.retain(length => not needed.has(length.label.at))
+      }
+    }
+  }
+}
+
+// Returns the open lengths that are just over or under the line, or if there are none, the rest.
+fn Choice.closest(self) -> List<Length> {
+  stacked = @open.filter(length => @line.whole.area().is_stacked_with(length.label))
+  if stacked.is_empty() { @open } else { stacked }
+}
+
+// A line with no length in it needs its only one, or a row of them that has one for each part.
+fn Choice.needs_closest(self) -> Bool {
+  if not @inside.is_empty() { return false }
+  labels = @closest().map(length => length.label)
+  labels.size == 1
+    or (labels.all(label => label.at.row == labels[0].at.row)
+      and @one_for_each_part(labels) is not none)
+}
+
+// Returns the labels in the order of the parts, if each part has just one.
+fn Choice.one_for_each_part(self, labels: [Label]) -> List<Label>? {
+  if labels.size != @line.parts.size { return none }
+  areas = @line.parts.map(part => part.area())
+  attached = attach.labels_for(areas, labels, :dimension) catch _ { return none }
+  attached.filter_map(label => label)
+}
+
+fn Choice.readings(self) -> List<Reading> {
+  if @line.kind == :plain { return [Reading { span: @line.whole }] }
+
+  if @line.parts.size > 1 {
+    loose = @open.filter(length => length.gap is none)
+    if (@in_parts(@open) else @in_parts(loose)) is some(readings) {
+      check_gaps_match(readings)
+      @check_is_not_overall(readings)
+      return readings
+    }
+
+    if @inside.get(1) is some(second) { fail doubt(second) }
+  }
+
+  if not @inside.is_empty() { return [Reading { span: @line.whole }] }
+
+  if @closest() is [length] {
+    is_alone = @nearby.count(other => other.label.at.row == length.label.at.row) == 1
+    if length.gap is not none and not is_alone { fail doubt(length.label) }
+    return [Reading { span: @line.whole, length }]
+  }
+
+  if @open.all(length => length.gap is not none) { @check_may_be_blank() }
+  [Reading { span: @line.whole }]
+}
+
+// Reads the arrow as a dimension for each part, if that uses just these lengths and its own.
+fn Choice.in_parts(self, outside: [Length]) -> List<Reading>? {
+  labels = try @one_for_each_part(@inside + outside.map(length => length.label))
+  List.filled_by(labels.size, index => Reading {
+    span: @line.parts[index],
+    length: outside.first_where(length => length.label.at == labels[index].at),
+  })
+}
+
+// Lengths that are scattered over several rows are only the parts' own if their ticks agree.
+fn check_gaps_match(readings: [Reading]) {
+  rows = readings.map(reading => reading.length?.label.at.row else reading.span.row)
+  if rows.all(row => row == rows[0]) { return }
+  for reading in readings {
+    length = reading.length else continue
+    if length.gap is some(gap) and gap.ends() != reading.span.ends() { fail doubt(length.label) }
+  }
+}
+
+// An arrow's only length may be an overall one, if the others are shorter and can do without it.
+fn Choice.check_is_not_overall(self, readings: [Reading]) {
+  [own] = @inside else return
+  var left_over = meters(own)
+  for length in readings.filter_map(reading => reading.length) {
+    if length.gap is none { return }
+    left_over = left_over.minus(meters(length.label))
+  }
+
+  if not left_over.is_negative() { fail doubt(own) }
+}
+
+fn meters(label: Label) -> Fraction {
+  (label.quantity else panic("a length has a quantity")).value()
+}
+
+// An arrow may go without a length if the gaps over or under it measure it, whole or in a chain.
+fn Choice.check_may_be_blank(self) {
+  whole = @line.whole
+  touching = @open.filter_map(length => length.gap)
+  if whole.is_clear and touching.any(gap => gap.ends() == whole.ends()) { return }
+  for chain in touching.chunks_by(gap => gap.row) {
+    var end = whole.left
+    for gap in chain {
+      if gap.left == end { end = gap.right }
+    }
+
+    if end != whole.right { fail doubt(@open[0].label) }
+  }
+}
+
+// A length may be written beside an arrow that's too short to hold it, and so land in a gap.
+fn Choice.check_none_is_beside(self, gaps: [Span], lengths: [Label]) {
+  if not (@line.kind == :two_headed and @inside.is_empty() and @open.is_empty()) { return }
+  area = @line.whole.area()
+  for label in lengths {
+    fits_between_heads = label.last - label.at.column <= area.right - area.left - 2
+    if area.is_beside(label) and not fits_between_heads and gaps.any(gap => gap.holds(label)) {
+      fail doubt(label)
+    }
+  }
+}
