@@ -54,3 +54,25 @@ test "a reader that goes away ends the tool with 141" with scenarios {
     expect process.wait_for_exit(1m) == 141
   })
 }
+
+test "a spread load whose arrows differ in height is refused" with scenarios {
+  tapering = [
+    "                6 kN/m",
+    "                   |",
+    "               |   |",
+    "           |   |   |",
+    "       |   |   |   |",
+    "   v   v   v   v   v",
+  ].join("\n")
+  force_forgotten = ["           |", "    2 kN/m |", "   v v v v v v v v v"].join("\n")
+  span = "\n   =================\n   ^               o\n   |<---- 6 m ---->|\n"
+  reason = "this arrow differs in height from others in its row: a spread load must be even, and a "
+    + "point load needs its own force"
+
+  with_tool(() => {
+    expect run_command("", input: tapering + span)
+      == CommandResult { exit_code: 1, stderr: "beams: line 6, column 8: {reason}\n" }
+    expect run_command("", input: force_forgotten + span)
+      == CommandResult { exit_code: 1, stderr: "beams: line 3, column 12: {reason}\n" }
+  })
+}

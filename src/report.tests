@@ -165,3 +165,16 @@ test "a dimension ends at its arrowhead, short of the next extension line" {
 test "a crossed dimension is two, if each part has a length" {
   expect forces_with(["  ^                   o", "  |<-2 m--|--- 4 m -->|"]) == forces_over_6_m
 }
+
+test "a boxed spread load may have a taller point load in it" {
+  expect lines_under("Loads", [
+    "         10 kN",
+    "           |",
+    "   +-2 kN/m|-------+",
+    "   |       |       |",
+    "   v v v v v v v v v",
+    "   =================",
+    "   ^               o",
+    "   |<-2 m->|<-4 m->|",
+  ]) == ["2 kN/m  from 0 m to 6 m  12 kN down", "10 kN   at 2 m           10 kN down"]
+}
