@@ -74,3 +74,48 @@ test "an arrow that misses the beam, or points both ways, is refused" {
   expect described([" ".repeat(30) + "v 1 kN"]) == "line 1, column 31: this arrow misses the beam"
   expect described(["^", "| 1 kN", "v"]) == "line 1, column 1: this arrow has a head at each end"
 }
+
+type Height = Int where 1 <= it <= 4
+type Heights = List<Height> where 2 <= it.size <= 7
+
+// Draws arrows four columns apart. They stand on the beam, or else hang from one line.
+fn row_of(heights: [Height], is_upward: Bool, is_hanging: Bool) -> List<Text> {
+  tallest = heights.max() else panic("a row has arrows")
+  List.filled_by(tallest, row => {
+    cells = heights.map(height => {
+      top = if is_hanging { 0 } else { tallest - height }
+      bottom = top + height - 1
+      if row < top or row > bottom {
+        " "
+      } else if is_upward {
+        if row == top { "^" } else { "|" }
+      } else {
+        if row == bottom { "v" } else { "|" }
+      }
+    })
+
+    cells.join("   ")
+  })
+}
+
+test "a row is read as one spread load just if it's level or a box" (
+  heights: Heights,
+  is_upward: Bool,
+  is_hanging: Bool,
+  label_over: u8,
+) {
+  last = heights.size - 1
+  label = " ".repeat(Int(label_over) % (4 * last + 1)) + "2 kN/m"
+  found = described([label, row_of(heights, is_upward, is_hanging).join("\n")])
+
+  inner = heights[1..last]
+  is_level = heights.all(height => height == heights[0])
+  is_box = heights[0] == heights[last] and inner.all(height => height == inner[0] < heights[0])
+  has_level_heads = is_upward == is_hanging
+  if is_level or (is_box and has_level_heads) {
+    expect found == "2 kN/m {if is_upward { "up" } else { "down" }} 0-{4 * last}"
+  } else {
+    expect found.starts_with("line ")
+    expect found.contains("height") == not is_box
+  }
+}
