@@ -6,8 +6,8 @@ SPEC.md is a brief, so these were decided without the owner.
   report marks it. A sketch with no dimension at all has no scale, and is refused.
 - **Are two triangles "solvable by balance alone"?** Yes. All loads are vertical, so neither one
   pushes sideways.
-- **Are hinges, applied couples, sloping arrows or tapering loads needed?** SPEC.md names none, so
-  they're refused. A built-in end is read, since a cantilever can't be drawn without one.
+- **Are hinges, applied couples or sloping arrows needed?** SPEC.md names none, so they're
+  refused. A built-in end is read, since a cantilever can't be drawn without one.
 - **Should a line with no arrowheads take a length as an arrow does?** It doesn't, as the owner asked
   for those to stay as they were. So `|   | 6 m |` just over `|---------|` measures only the gap
   that the 6 m is in.
@@ -22,6 +22,7 @@ SPEC.md is a brief, so these were decided without the owner.
 5. The peaks are the true peaks: nowhere on the beam is the shear or the bending moment beyond them.
 6. Each column of a graph shows the point of the beam that's drawn above it.
 7. A written length measures the stretch that its arrow spans, or the sketch is refused.
+8. A spread load whose arrows differ in height, by the rule in README.md, is never solved as even.
 
 ## Other rules
 - Results are in the units of the leftmost load and the first dimension, except that mm and cm give

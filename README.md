@@ -81,7 +81,7 @@ It exits with 0 if the beam is solved, and 1 if it's refused, with the reason on
 | A support's name | a word under or beside it |
 | A point load | `v` or `↓` above the beam, with a label such as `10 kN` or `cabin = 800 kg` over or beside it. It may have a shaft of `\|` |
 | An upward load | the same, with `^` or `↑` |
-| A spread load | evenly spaced arrows, as in `vvvvv` or `v  v  v`, with a label such as `2 kN/m`. It runs from the first arrow to the last |
+| A spread load | evenly spaced arrows, as in `vvvvv` or `v  v  v`, with a label such as `2 kN/m`. It runs from the first arrow to the last, and they have to be the same height |
 | A dimension | `\|<-- 2 m -->\|` or `+-- 2 m --+` below the beam, with the length in, over or under the line. Use as many lines as you like |
 | A note or a title | a line that begins with `#` |
 
@@ -115,6 +115,21 @@ These rules need arrowheads. Without them every `|` ends a dimension, and a leng
 between two, as in `|  2 m  |`, measures from one to the other. That's so even if there's a plain
 line just under it, or an arrow two lines away.
 
+### A spread load must be even
+
+A spread load whose arrows differ in height is refused, upward or downward. These don't count as
+differing:
+- an arrow that has a force of its own;
+- an arrow whose shaft is cut short by a label written across it, or runs into a built-in end;
+- the two end arrows, when they're as tall as each other and taller than the rest, as in a box.
+
+A label excuses only the arrows in its own columns, and never one that's taller than the rest. Nor
+does it excuse them if just one arrow is clear of it, and that one rises past it. An end arrow with
+a force of its own still has to match the other end to make a box.
+
+Some uneven loads can't be told from these, and are solved as even: a row whose short arrows all
+stop right at a label, and one whose only tall arrows are two equal ends.
+
 ## What's proved, and what's tested
 
 **Proved,** for any supports and loads that the solver is given, whenever it returns:
@@ -129,8 +144,9 @@ line just under it, or an arrow two lines away.
 - No shear or bending moment is left over past the right end.
 - Reducing a fraction leaves no remainder.
 
-**Only tested:** reading the sketch, attaching labels, which stretch a length measures, converting
-units, estimating by spacing, which reason a refusal gives, the shear and moment values, their
-peaks, the graphs and the printed figures. Generated beams are typed with random spacing and read
-back, and their diagrams and peaks are compared with the method of sections. Generated dimension
-arrows are drawn among extension lines and read back.
+**Only tested:** reading the sketch, attaching labels, which stretch a length measures, whether a
+spread load is even, converting units, estimating by spacing, which reason a refusal gives, the
+shear and moment values, their peaks, the graphs and the printed figures. Generated beams are typed
+with random spacing and read back, and their diagrams and peaks are compared with the method of
+sections. Generated dimension arrows among extension lines, and rows of arrows of mixed heights, are
+read back too.

@@ -15,7 +15,23 @@ pub fn DrawnLoad.value(self) -> Fraction {
   if @is_upward { @quantity.value().negated() } else { @quantity.value() }
 }
 
-data Arrow { head: Cell, area: Area, is_upward: Bool, has_force: Bool = false }
+// The shaft may go on unseen past its tail, for `rows_in_label` or `rows_in_wall`.
+data Arrow {
+  head: Cell,
+  area: Area,
+  is_upward: Bool,
+  rows_in_label: Int,
+  rows_in_wall: Int,
+  has_force: Bool = false,
+}
+
+fn Arrow.height(self) -> Int { @area.bottom - @area.top + 1 }
+
+fn Arrow.hidden_rows(self) -> Int { @rows_in_label + @rows_in_wall }
+
+fn Arrow.tail_row(self) -> Int {
+  if @is_upward { @area.bottom + @rows_in_wall } else { @area.top }
+}
 
 // Returns the loads in order from the left.
 pub fn read_loads(edit drawing: Page, outline: Frame) -> List<DrawnLoad> {
@@ -31,12 +47,37 @@ pub fn read_loads(edit drawing: Page, outline: Frame) -> List<DrawnLoad> {
     }
   }
 
-  rows = rows_of(arrows).filter(row => row.size > 1 and not row.all(arrow => arrow.has_force))
   intensities = drawing.take_labels(
     label => label.at.row < outline.row and label.quantity?.unit is some(:intensity(_, _))
   )
-  var in_spreads = Set<Cell>()
-  for index, label in attach.labels_for(rows.map(row => area_of(row)), intensities, :row) {
+  loads.extend(spread_loads(arrows, intensities))
+
+  names = drawing.take_labels(label => label.at.row < outline.row and label.quantity is none)
+  for index, label in attach.labels_for(loads.map(load => load.area), names, :load) {
+    if label is some(name) { loads[index].label = "{name.text} {loads[index].label}" }
+  }
+
+  loads.sorted_by(load => (load.area.left, load.area.right))
+}
+
+// Fails unless each arrow with no force is in an even row that has a label.
+fn spread_loads(arrows: [Arrow], intensities: [Label]) -> List<DrawnLoad> {
+  rows = rows_of(arrows, arrow => arrow.head.row)
+
+  // A taper with level tails has no row of heads. It fails below, and this gives the real reason.
+  var by_tails = List<List<Arrow>>()
+  if not intensities.is_empty() {
+    for row in rows { check_is_even(row) }
+    by_tails = rows_by_tails(arrows)
+  }
+
+  labels = attach.labels_for(rows.map(row => area_of(row)), intensities, :row) catch e {
+    for row in by_tails { check_is_even(row) }
+    fail e
+  }
+
+  var loads = List<DrawnLoad>(), in_spreads = Set<Cell>()
+  for index, label in labels {
     if label is some(intensity) {
       in_spreads.extend(rows[index].map(arrow => arrow.head))
       loads.push(labeled(area_of(rows[index]), rows[index][0].is_upward, intensity))
@@ -45,18 +86,17 @@ pub fn read_loads(edit drawing: Page, outline: Frame) -> List<DrawnLoad> {
 
   if arrows.first_where(arrow => not arrow.has_force and not in_spreads.has(arrow.head))
       is some(bare) {
+    for row in by_tails {
+      if row.any(arrow => arrow.head == bare.head) { check_is_even(row) }
+    }
+
     fail mistake(
       bare.head,
       "this arrow has no label, such as 10 kN, or 2 kN/m for an evenly spaced row",
     )
   }
 
-  names = drawing.take_labels(label => label.at.row < outline.row and label.quantity is none)
-  for index, label in attach.labels_for(loads.map(load => load.area), names, :load) {
-    if label is some(name) { loads[index].label = "{name.text} {loads[index].label}" }
-  }
-
-  loads.sorted_by(load => (load.area.left, load.area.right))
+  loads
 }
 
 fn labeled(area: Area, is_upward: Bool, label: Label) -> DrawnLoad {
@@ -68,7 +108,11 @@ fn labeled(area: Area, is_upward: Bool, label: Label) -> DrawnLoad {
 fn read_arrows(edit drawing: Page, outline: Frame) -> List<Arrow> {
   heads =
     drawing.cells_where((at, stroke) => at.row < outline.row and stroke is :down | :up | :caret)
-  var arrows = List<Arrow>()
+  var arrows = List<Arrow>(), written = Set<Cell>()
+  for label in drawing.labels {
+    for column in label.at.column..=label.last { written.add(Cell { row: label.at.row, column }) }
+  }
+
   for head in heads {
     if not outline.spans(head.column) { fail mistake(head, "this arrow misses the beam") }
     is_upward = not drawing.has(head, :down)
@@ -90,7 +134,11 @@ fn read_arrows(edit drawing: Page, outline: Frame) -> List<Arrow> {
       right: head.column,
     }
 
-    arrows.push(Arrow { head, area, is_upward })
+    var rows_in_label = 0
+    while written.has(tail.moved(step * (rows_in_label + 1), 0)) { rows_in_label += 1 }
+    meets_wall = is_upward and outline.has_wall_top(tail.moved(1, 0))
+    rows_in_wall = if meets_wall { outline.row - tail.row - 1 } else { 0 }
+    arrows.push(Arrow { head, area, is_upward, rows_in_label, rows_in_wall })
   }
 
   for arrow in arrows {
@@ -116,17 +164,24 @@ fn erase_bar(edit drawing: Page, at: Cell) {
   }
 }
 
-// Splits the arrows into rows, where an arrow that's by itself is a row of one.
-fn rows_of(arrows: [Arrow]) -> List<List<Arrow>> {
+// Returns the rows that could be spread loads. `level` is the line that a row's arrows share, and
+// those on each line have to be in order from the left.
+fn rows_of(arrows: [Arrow], level: fn(Arrow) -> Int) -> List<List<Arrow>> {
   var rows = List<List<Arrow>>()
-  for _, line in arrows.group_by(arrow => (arrow.head.row, arrow.is_upward)) {
+  for _, line in arrows.group_by(arrow => (level(arrow), arrow.is_upward)) {
     for index, arrow in line {
       if index == 0 or not continues_row(line, index) { rows.push([]) }
       rows[rows.size - 1].push(arrow)
     }
   }
 
-  rows
+  rows.filter(row => row.size > 1 and not row.all(arrow => arrow.has_force))
+}
+
+// Where the tails are level, no label has cut a shaft short.
+fn rows_by_tails(arrows: [Arrow]) -> List<List<Arrow>> {
+  uncut = arrows.map(arrow => Arrow { ..arrow, rows_in_label: 0 })
+  rows_of(uncut.sorted_by(arrow => arrow.head.column), arrow => arrow.tail_row())
 }
 
 // An arrow continues a row if the gap before it is no wider than the gaps on either side of that.
@@ -146,6 +201,40 @@ fn continues_row(line: [Arrow], index: Int) -> Bool {
 
 fn gap_before(line: [Arrow], index: Int) -> Int {
   line[index].head.column - line[index - 1].head.column
+}
+
+fn check_is_even(row: [Arrow]) {
+  if odd_one_of(row) is some(odd) {
+    fail mistake(
+      odd,
+      "this arrow differs in height from others in its row: a spread load must be even, and a "
+        + "point load needs its own force",
+    )
+  }
+}
+
+// Returns the head of the first arrow that isn't the row's usual height, and has no excuse.
+fn odd_one_of(row: [Arrow]) -> Cell? {
+  counted =
+    (if is_box(row) { row[1..row.size - 1] } else { row }).filter(arrow => not arrow.has_force)
+  in_full = counted.filter(arrow => arrow.hidden_rows() == 0).map(arrow => arrow.height())
+  commonest = in_full.group_by(height => height).values().max_by(same => same.size)?.first()
+  usual = try (commonest else counted.map(arrow => arrow.height()).max())
+
+  counted.first_where(arrow => {
+    // A label may just rest on short arrows, so it doesn't excuse a lone one that rises past it.
+    may_be_cut_short = arrow.hidden_rows() > 0
+      and (in_full.size > 1 or arrow.height() + arrow.hidden_rows() >= usual)
+    arrow.height() > usual or (arrow.height() < usual and not may_be_cut_short)
+  })?.head
+}
+
+// A box's end arrows are as tall as each other, and taller than the rest.
+fn is_box(row: [Arrow]) -> Bool {
+  (first, last) = (row[0], row[row.size - 1])
+  height = max(first.height(), last.height())
+  [first, last].all(end => end.height() + end.rows_in_wall >= height)
+    and row[1..row.size - 1].all(arrow => arrow.has_force or arrow.height() < height)
 }
 
 // The area is as tall as the shortest arrow, since a taller one may be a point load.

@@ -119,3 +119,41 @@ test "a row is read as one spread load just if it's level or a box" (
     expect found.contains("height") == not is_box
   }
 }
+
+test "a label may cut shafts short" {
+  shafts = each(
+    "|  |2 kN/m  |",
+    "2 kN/m|  |  |",
+    "|  |2 kN/m  |\n|  |  |  |  |",
+    "|  |        |\n|  |2 kN/m  |",
+  )
+
+  expect described([shafts, "v  v  v  v  v"]) == "2 kN/m down 0-12"
+}
+
+test "a label doesn't excuse a tall arrow, or a short one that it misses" {
+  for (lines, place) in [
+    ("  2 kN/m\n    |\nv v v v v v", "line 3, column 5"),
+    ("2 kN/m  cabin\n          |\nv v v v v v", "line 3, column 11"),
+    ("|  2 kN/m | |\nv v v v v v v", "line 2, column 3"),
+    ("        |\n6 kN/m  |\nv   v   v", "line 3, column 1"),
+  ] {
+    expect described([lines]).starts_with("{place}: this arrow differs in height")
+  }
+}
+
+test "a taper is refused for its height, wherever its labels are" {
+  taper = "        |\n    |   |\nv   v   v"
+  expect described([each("1 kN/m  6 kN/m", "            6 kN/m"), taper]).contains("height")
+}
+
+test "an arrow with its own force may be any height, and doesn't excuse the rest" {
+  expect described(["2 kN/m", "|   |   |", "v   v   v   v 5 kN"])
+    == "2 kN/m down 0-12, 5 kN down 12-12"
+  expect described(["2 kN/m", "    |   |", "v   v   v   v 5 kN"]).contains("height")
+}
+
+test "upward loads of different heights may be side by side, each with its label" {
+  expect described(["         3 kN/m", "1 N/m   ^ ^ ^ ^", "^ ^ ^ ^ | | | |"])
+    == "1 N/m up 0-6, 3 kN/m up 8-14"
+}

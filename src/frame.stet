@@ -10,6 +10,12 @@ pub data Frame { row: Int, left: Int, right: Int, supports: List<DrawnSupport> =
 
 pub fn Frame.spans(self, column: Int) -> Bool { @left <= column <= @right }
 
+pub fn Frame.has_wall_top(self, at: Cell) -> Bool {
+  @supports.any(
+    each => each.kind == :wall and Cell { row: each.area.top, column: each.column } == at
+  )
+}
+
 pub fn read_beam(edit drawing: Page) -> Frame {
   starts =
     drawing.cells_where((at, _) => [0, 1, 2].all(step => drawing.has(at.moved(0, step), :beam)))
@@ -33,10 +39,10 @@ pub fn read_beam(edit drawing: Page) -> Frame {
 
 // Call this once the dimension lines are read, so that their dashes aren't taken for the ground.
 pub fn Frame.read_supports(edit self, edit drawing: Page) {
-  has_left_wall = erase_wall(edit drawing, Cell { row: @row, column: @left - 1 }, -1)
-  has_right_wall = erase_wall(edit drawing, Cell { row: @row, column: @right + 1 }, 1)
-  if has_left_wall { @left -= 1 }
-  if has_right_wall { @right += 1 }
+  left_wall = erase_wall(edit drawing, Cell { row: @row, column: @left - 1 }, -1)
+  right_wall = erase_wall(edit drawing, Cell { row: @row, column: @right + 1 }, 1)
+  if left_wall is not none { @left -= 1 }
+  if right_wall is not none { @right += 1 }
 
   var supports =
     drawing.cells_where((at, _) => at.row == @row + 1).filter_map(at => @support_at(drawing, at))
@@ -51,8 +57,8 @@ pub fn Frame.read_supports(edit self, edit drawing: Page) {
     erase_with_base(edit drawing, @row + 1, support.area)
   }
 
-  if has_left_wall { supports.insert(0, @wall_at(@left)) }
-  if has_right_wall { supports.push(@wall_at(@right)) }
+  if left_wall is some(top) { supports.insert(0, @wall_from(top)) }
+  if right_wall is some(top) { supports.push(@wall_from(top)) }
 
   names = drawing.take_labels(label => label.at.row >= @row and label.quantity is none)
   for index, label in attach.labels_for(supports.map(support => support.area), names, :support) {
@@ -62,19 +68,21 @@ pub fn Frame.read_supports(edit self, edit drawing: Page) {
   @supports = supports
 }
 
-fn Frame.wall_at(self, column: Int) -> DrawnSupport {
+fn Frame.wall_from(self, top: Cell) -> DrawnSupport {
   DrawnSupport {
     kind: :wall,
-    column,
-    area: Area { top: @row, bottom: @row + 1, left: column, right: column },
+    column: top.column,
+    area: Area { top: top.row, bottom: @row + 1, left: top.column, right: top.column },
   }
 }
 
 // Erases a line of | that passes through `at`, with the hatching behind it, if there is one.
-fn erase_wall(edit drawing: Page, at: Cell, outward: Int) -> Bool {
-  if not drawing.has(at, :upright) { return false }
-  var face = at
-  while drawing.has(face.moved(-1, 0), :upright) { face = face.moved(-1, 0) }
+// Returns its top.
+fn erase_wall(edit drawing: Page, at: Cell, outward: Int) -> Cell? {
+  if not drawing.has(at, :upright) { return none }
+  var top = at
+  while drawing.has(top.moved(-1, 0), :upright) { top = top.moved(-1, 0) }
+  var face = top
   while drawing.erase(face, :upright) {
     var behind = face.moved(0, outward)
     while drawing.erase(behind, :slash) or drawing.erase(behind, :backslash) {
@@ -84,7 +92,7 @@ fn erase_wall(edit drawing: Page, at: Cell, outward: Int) -> Bool {
     face = face.moved(1, 0)
   }
 
-  true
+  top
 }
 
 // Returns the support whose leftmost stroke is at `at`, just under the beam.

@@ -49,3 +49,10 @@ test "a spread load can't shrink to nothing" {
   expect refusal_of(["1 kN/m", "vv", "=========", "^       o", "|--4 m--|"])
     == "line 2, column 1: the dimensions leave this row of arrows no length"
 }
+
+test "an upward arrow's shaft may run into a wall" {
+  load = ["2 kN/m", "^ ^ ^ ^ ^"].join("\n")
+  shafts = each("| | | | |", "|       |", "|", "| | | | |\n|")
+  expect refusal_of([load, shafts, "|========", "|--4 m--|"]) == "accepted"
+  expect refusal_of([load, "  | | | |", "|========", "|--4 m--|"]).contains("height")
+}
