@@ -81,7 +81,7 @@ It exits with 0 if the beam is solved, and 1 if it's refused, with the reason on
 | A support's name | a word under or beside it |
 | A point load | `v` or `↓` above the beam, with a label such as `10 kN` or `cabin = 800 kg` over or beside it. It may have a shaft of `\|` |
 | An upward load | the same, with `^` or `↑` |
-| A spread load | evenly spaced arrows, as in `vvvvv` or `v  v  v`, with a label such as `2 kN/m`. It runs from the first arrow to the last, and they have to be the same height |
+| A spread load | evenly spaced arrows, as in `vvvvv` or `v  v  v`, with a label such as `2 kN/m`. It runs from the first arrow to the last, and must be even (see below) |
 | A dimension | `\|<-- 2 m -->\|` or `+-- 2 m --+` below the beam, with the length in, over or under the line. Use as many lines as you like |
 | A note or a title | a line that begins with `#` |
 
