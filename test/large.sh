@@ -21,6 +21,15 @@ expect_line() {
 expect_line 'roller +at 2200 m +2998.5 kN up'
 expect_line 'sagging moment +1650000 kN·m +at 1100 m'
 
+# The same, with one arrow that 1,999 extension lines cross, and a length over each of its parts.
+{
+  head -n 4 points
+  echo "|$(repeat ' 1.1 m |' 2000)"
+  echo "|<$(repeat '------|-' 1999)----->|"
+} > crossed
+"$PROGRAM" crossed > out
+expect_line 'sagging moment +1650000 kN·m +at 1100 m'
+
 # 999 stacked loads of a third each, over a length that doesn't fit in 64 bits, peak at w L² / 8.
 {
   repeat "1/3 kN/m\n$(repeat v 41)\n" 999
