@@ -1,5 +1,6 @@
 import tasks
 import ./fraction { whole }
+import ./page
 import ./samples { Sample, Typing }
 
 const station: [u8] = embed "../examples/station.txt"
@@ -177,4 +178,42 @@ test "a boxed spread load may have a taller point load in it" {
     "   ^               o",
     "   |<-2 m->|<-4 m->|",
   ]) == ["2 kN/m  from 0 m to 6 m  12 kN down", "10 kN   at 2 m           10 kN down"]
+}
+
+// Returns the support forces of a beam of 25 columns, given its load and its dimension.
+fn forces_between(load: Str, dimension: Str) -> List<Text> {
+  span = "  =========================\n  ^                       o"
+  lines_under("Support forces", [load, span, dimension])
+}
+
+const even_load = "            2 kN/m\n  v v v v v v v v v v v v v"
+const forces_of_6_kn: List<Text> = ["pin     at 0 m  6 kN up", "roller  at 6 m  6 kN up"]
+
+test "an arrowhead ends at the tick that's one space away" {
+  expect forces_between(even_load, "  | <------- 6 m -------> |") == forces_of_6_kn
+  expect lines_under("Support forces", [
+    "            12 kN             3 kN",
+    "              v                 v",
+    "  ===============================",
+    "  ^           |         o",
+    "  |    2 m    |",
+    "  | <-------> | <- 3 m->|",
+    "  |           |",
+    "  |<----------|- 7 m ---------> |",
+  ]) == ["pin     at 0 m  6 kN up", "roller  at 5 m  9 kN up"]
+}
+
+test "an arrowhead that could mean its tick or the end of a row is refused" {
+  load = "            2 kN/m\n    v v v v v v v v v v v"
+  expect forces_between(load, "  | <------- 6 m -------> |") fails page.Mistake {
+    at: some(page.Cell { row: 4, column: 4 }),
+    ..,
+  }
+}
+
+test "an arrowhead that's two spaces from a tick and marks nothing is called an arrowhead" {
+  expect forces_between(even_load, "  |  <------ 6 m ------>  |") fails page.Mistake {
+    at: some(page.Cell { row: 4, column: 5 }),
+    message: "this arrowhead isn't under an end of the beam, a support, an arrow or an end of a row",
+  }
 }
