@@ -127,6 +127,32 @@ test "an arrow with one head measures its own stretch, or is refused" (
   if not found.starts_with("line ") { expect found == meant.join(", ") }
 }
 
+// Moves some of the heads that touch a tick one column back from it, as the bits choose.
+fn spaced_out(sketch: Str, bits: u16) -> Text {
+  var spaced = copy sketch.bytes, count = 0
+  for (touching, apart) in [("|<-", "| <"), ("+<-", "+ <"), ("->|", "> |"), ("->+", "> +")] {
+    for at in 0..sketch.size {
+      if not sketch[at..].starts_with(touching) { continue }
+      if (bits >> (count % 16)) & 1 == 0 {
+        for step in 0..3 { spaced[at + step] = apart[step] }
+      }
+
+      count += 1
+    }
+  }
+
+  spaced.utf8_lossy()
+}
+
+test "a space between a head and its tick changes nothing" (
+  drawn: DrawnArrows,
+  gaps: [Gap; 6],
+  bits: u16,
+) {
+  sketch = stacked(drawn, gaps, each("<>", "<-", "->")).0.join("\n")
+  expect described([spaced_out(sketch, bits)]) == described([sketch])
+}
+
 test "an arrow ends at the tick that its head touches, or else at the head" {
   expect described([each("|<- 2 m -->|", "|<<-|2 m->>|", "<-+ 2 m --->   |")]) == "0-11: 2"
   expect described(["<|--|2 m--|>"]) == "1-10: 2"

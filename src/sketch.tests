@@ -56,3 +56,54 @@ test "an upward arrow's shaft may run into a wall" {
   expect refusal_of([load, shafts, "|========", "|--4 m--|"]) == "accepted"
   expect refusal_of([load, "  | | | |", "|========", "|--4 m--|"]).contains("height")
 }
+
+// What may be drawn near an end of a dimension.
+type Point = force | support | row_start | row_end | beam_start | beam_end
+
+// Returns a beam whose pin and roller are in columns 4 and 20, with one more point at the column.
+// Returns none if that kind of point can't be there.
+fn beam_with(point_kind: Point, column: Int) -> Text? {
+  (indent, bar, supports) = (" ".repeat(column), "=".repeat(25), "    ^               o")
+  lines: List<Text> = match point_kind {
+    :force => ["{indent}v 1 kN", bar, supports]
+    :support if column < 12 => [bar, "{indent}^".pad_end(20) + "o"]
+    :support => [bar, "    ^".pad_end(column) + "o"]
+    :row_start if column < 24 => [
+      "{indent}1 kN/m",
+      "{indent}{"v".repeat(25 - column)}",
+      bar,
+      supports,
+    ]
+    :row_end if column > 0 => ["1 kN/m", "v".repeat(column + 1), bar, supports]
+    :beam_start if column < 12 => ["{indent}{bar[column..]}", "            ^       o"]
+    :beam_end if column > 12 => [bar[..column + 1], "    ^       o"]
+    else => return none
+  }
+
+  lines.join("\n") + "\n"
+}
+
+test "a head that's a space from its tick gives the same beam, unless it's under another point" {
+  column = each(0..25)
+  top = beam_with(each(Point.all), column) else return
+  spaced = each(
+    "    | <--- 6 m ---> |",
+    "    | <--- 6 m ---->|",
+    "    |<---- 6 m ---> |",
+    "    | <--- 6 m -----|",
+    "    |----- 6 m ---> |",
+    "    | <-----------> |\n           6 m",
+    "    | <-----------> |\n    |      6 m      |",
+  )
+
+  touching = spaced.replace("| <", "|<-").replace("> |", "->|")
+  refusal = refusal_of([top + spaced])
+  if (column == 6 and spaced.contains("| <")) or (column == 18 and spaced.contains("> |")) {
+    expect refusal.starts_with("line {top.count("\n") + 1}, column {column + 1}: this arrowhead")
+  } else {
+    expect refusal == refusal_of([top + touching])
+    if refusal == "accepted" {
+      expect parse(top + spaced).beam() == parse(top + touching).beam()
+    }
+  }
+}
