@@ -23,6 +23,8 @@ SPEC.md is a brief, so these were decided without the owner.
 6. Each column of a graph shows the point of the beam that's drawn above it.
 7. A written length measures the stretch that its arrow spans, or the sketch is refused.
 8. A spread load whose arrows differ in height, by the rule in README.md, is never solved as even.
+9. One space between an arrowhead and its tick never changes the figures: I get the same beam as
+   without it, or a refusal that says where the doubt is.
 
 ## Other rules
 - Results are in the units of the leftmost load and the first dimension, except that mm and cm give
@@ -34,7 +36,10 @@ SPEC.md is a brief, so these were decided without the owner.
 - A point load whose arrow keeps the rhythm of a row, on the same line, is also part of that row.
 - A name has to belong to a support or a load. A loose one is refused, since an `A` may be meant as
   a triangle.
-- A tick that marks no end, support or load is refused, since it was probably meant for one.
+- A tick or an arrowhead that marks no end, support or load is refused, since it was probably meant
+  for one. The reason says which of the two it is.
+- A head that's one space from its tick is in doubt under any column of a wide support such as `/_\`,
+  unless the tick marks that support. It's refused even if its arrow has no length.
 - A length between two dimension lines goes to the one that has no other. If neither has, it's refused.
 - A crossed arrow with one length in it, and the other parts' between extension lines over or under
   it, is refused if its own length is large enough to be the overall one.

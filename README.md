@@ -98,11 +98,12 @@ contradictory dimensions, a label that could belong to two arrows, or a mark tha
 ### Which stretch a length measures
 
 A dimension with both arrowheads runs from one to the other. Each end is the tick that its head
-touches, or else the head's own column, and `><` is a single tick. A `|` or `+` that crosses it
-doesn't end it, unless each part has its own length. If it has no length in it, a single one just
-over or under it is its length, whatever extension lines pass by.
+touches or points at across a single space, or else the head's own column, and `><` is a single
+tick. A `|` or `+` that crosses it doesn't end it, unless each part has its own length. If it has no
+length in it, a single one just over or under it is its length, whatever extension lines pass by.
 
     |<------|- 6 m ---->|    6 m overall
+    | <----- 6 m -----> |    6 m, from tick to tick
     |<-2 m--|--- 4 m -->|    2 m, and then 4 m
     |<-2 m-->           |    2 m, as far as the head
 
@@ -110,6 +111,11 @@ Where that leaves a doubt, the sketch is refused, with the line and column. That
 parts have a length but not all, if two lengths could be one arrow's, or if one could be either of
 two lines'. An arrow with one head has to run from a tick to the next, or have a length for each
 part.
+
+A head that's one space from its tick is read as if it touched it, even on an arrow with one head.
+But if a different support, a point load, or an end of the beam or of a row is in that head's own
+column, either could be meant, and the sketch is refused. Across two or more spaces, a head ends at
+its own column.
 
 These rules need arrowheads. Without them every `|` ends a dimension, and a length that's alone
 between two, as in `|  2 m  |`, measures from one to the other. That's so even if there's a plain

@@ -1,6 +1,7 @@
 // Reads the dimension lines below a beam.
 import ./fraction { Fraction }
-import ./page { Label, Page, mistake }
+import ./heads
+import ./page { Cell, Label, Page, mistake }
 import ./spans { Line }
 import ./stretches
 import ./units { LengthUnit }
@@ -13,6 +14,7 @@ pub data Dimension {
   length: Fraction,
   unit: LengthUnit,
   label: Label,
+  heads: List<Int> = [],  // the columns of any ends that are arrowheads with no tick
 }
 
 // Returns the dimensions that have a length, in reading order.
@@ -20,9 +22,10 @@ pub fn read_dimensions(edit drawing: Page, beam_row: Int) -> List<Dimension> {
   lengths = drawing.take_labels(
     label => label.at.row > beam_row and label.quantity?.unit is some(:length(_))
   )
+  closed = heads.closed_up(drawing, beam_row)
   var lines = List<Line>()
-  for cells in drawing.cells_where((at, _) => at.row > beam_row).chunks_by(at => at.row) {
-    found = spans.lines_in(drawing, cells, lengths.filter(label => label.at.row == cells[0].row))
+  for cells in closed.cells_where((at, _) => at.row > beam_row).chunks_by(at => at.row) {
+    found = spans.lines_in(closed, cells, lengths.filter(label => label.at.row == cells[0].row))
     if found.is_empty() { continue }
     lines.extend(found)
 
@@ -46,6 +49,10 @@ pub fn read_dimensions(edit drawing: Page, beam_row: Int) -> List<Dimension> {
       length: quantity.value(),
       unit,
       label,
+      heads: [span.left, span.right].filter(column => closed.has_head(Cell {
+        row: span.row,
+        column,
+      })),
     })
   }
 

@@ -153,10 +153,11 @@ test "a space between a head and its tick changes nothing" (
   expect described([spaced_out(sketch, bits)]) == described([sketch])
 }
 
-test "an arrow ends at the tick that its head touches, or else at the head" {
+test "an arrow ends at the tick that its head touches or is a space from, or else at the head" {
   expect described([each("|<- 2 m -->|", "|<<-|2 m->>|", "<-+ 2 m --->   |")]) == "0-11: 2"
   expect described(["<|--|2 m--|>"]) == "1-10: 2"
-  expect described(["| <- 2 m -> |"]) == "2-10: 2"
+  expect described([each("| <- 2 m -> |", "| <<-2 m->> |", "+ <|-2 m-|> +")]) == "0-12: 2"
+  expect described([each("|  <- 2 m ->  |", " |-<- 2 m ->-|", " |A<- 2 m ->B|")]) == "3-11: 2"
   expect described(["|<- 2 m --><- 3 m -->|"]) == "0-10: 2, 10-21: 3"
 }
 

@@ -66,9 +66,10 @@ fn check_ticks_are_used(written: [Dimension], used: Set<Int>) {
   for dimension in written {
     for column in [dimension.left, dimension.right] {
       if not used.has(column) {
+        mark = if dimension.heads.has(column) { "arrowhead" } else { "tick" }
         fail mistake(
           Cell { row: dimension.row, column },
-          "this tick isn't under an end of the beam, a support, an arrow or an end of a row",
+          "this {mark} isn't under an end of the beam, a support, an arrow or an end of a row",
         )
       }
     }

@@ -52,6 +52,10 @@ pub data Page { strokes: Map<Cell, Stroke> = Map(), labels: List<Label> = [] }
 
 pub fn Page.has(self, at: Cell, stroke: Stroke) -> Bool { @strokes.get(at) == stroke }
 
+pub fn Page.has_tick(self, at: Cell) -> Bool { @strokes.get(at) is some(:upright | :cross) }
+
+pub fn Page.has_head(self, at: Cell) -> Bool { @strokes.get(at) is some(:left | :right) }
+
 // Removes the stroke if it's there, and returns whether it was.
 pub fn Page.erase(edit self, at: Cell, stroke: Stroke) -> Bool {
   @has(at, stroke) and @strokes.swap_remove(at) is not none

@@ -3,6 +3,7 @@ import ./arrows { DrawnLoad }
 import ./beam { Beam, Load, Support }
 import ./dimensions
 import ./frame { Frame }
+import ./heads
 import ./layout { Layout }
 import ./page { Cell, Page, mistake }
 import ./units { LengthUnit }
@@ -13,12 +14,15 @@ pub data Sketch { outline: Frame, loads: List<DrawnLoad>, scale: Layout, length_
 pub fn parse(text: Str) -> Sketch {
   var drawing = page.parse(text)
   var outline = frame.read_beam(edit drawing)
+  spaced = heads.find_spaced(drawing, outline.row)
   written = dimensions.read_dimensions(edit drawing, outline.row)
   outline.read_supports(edit drawing)
   loads = arrows.read_loads(edit drawing, outline)
   check_all_is_read(drawing, outline.row)
 
-  scale = Layout(points_of(outline, loads), written)
+  points = points_of(outline, loads)
+  heads.check_are_clear(spaced, Set.of(points), outline.supports)
+  scale = Layout(points, written)
 
   for load in loads {
     if load.is_spread()

@@ -57,6 +57,18 @@ test "an upward arrow's shaft may run into a wall" {
   expect refusal_of([load, "  | | | |", "|========", "|--4 m--|"]).contains("height")
 }
 
+test "a wide support over a spaced head is a doubt, unless the tick marks it" {
+  expect refusal_of(["===============", each(`^          /\`, `^         /_\`), "|---- 4 m --> |"])
+    .starts_with("line 3, column 13: this arrowhead could mean")
+  expect refusal_of(["===============", `^           /_\`, "|---- 4 m --> |"]) == "accepted"
+}
+
+test "an arrowhead that marks nothing isn't called a tick" {
+  dimension = each("|--4 m-->   |", "|<-4 m-->   |", "<--4 m-->", "   <--4 m-->|")
+  refusal = refusal_of(["=============", "^           o", dimension])
+  expect refusal.contains("arrowhead") and not refusal.contains("tick")
+}
+
 // What may be drawn near an end of a dimension.
 type Point = force | support | row_start | row_end | beam_start | beam_end
 

@@ -52,7 +52,7 @@ data Row {
 
 // A line with no | or + has its arrowheads as ticks, where >< is a single one.
 fn ticks_in(drawing: Page, cells: [Cell]) -> List<Int> {
-  ticks = cells.filter(at => is_tick(drawing, at))
+  ticks = cells.filter(at => drawing.has_tick(at))
   if not ticks.is_empty() { return ticks.map(at => at.column) }
 
   cells
@@ -63,14 +63,10 @@ fn ticks_in(drawing: Page, cells: [Cell]) -> List<Int> {
     .map(at => at.column)
 }
 
-fn is_tick(drawing: Page, at: Cell) -> Bool { drawing.strokes.get(at) is some(:upright | :cross) }
-
-fn is_head(drawing: Page, at: Cell) -> Bool { drawing.strokes.get(at) is some(:left | :right) }
-
-fn is_drawn(drawing: Page, at: Cell) -> Bool { drawing.has(at, :dash) or is_head(drawing, at) }
+fn is_drawn(drawing: Page, at: Cell) -> Bool { drawing.has(at, :dash) or drawing.has_head(at) }
 
 fn arrows_in(drawing: Page, cells: [Cell]) -> Set<(Int, Int)> {
-  heads = cells.filter(at => is_head(drawing, at))
+  heads = cells.filter(at => drawing.has_head(at))
   var arrows = Set<(Int, Int)>()
   for index in 1..heads.size {
     (first, last) = (heads[index - 1], heads[index])
@@ -89,7 +85,7 @@ fn tick_touching(drawing: Page, head: Cell) -> Int? {
   (stroke, step) = if drawing.has(head, :left) { (Stroke.left, -1) } else { (Stroke.right, 1) }
   var ahead = head
   while drawing.has(ahead, stroke) { ahead = ahead.moved(0, step) }
-  [ahead, head.moved(0, -step)].first_where(at => is_tick(drawing, at))?.column
+  [ahead, head.moved(0, -step)].first_where(at => drawing.has_tick(at))?.column
 }
 
 fn Row.at(self, column: Int) -> Cell { Cell { row: @index, column } }
@@ -135,7 +131,7 @@ fn Row.runs(self, drawing: Page, columns: [Int]) -> List<List<Span>> {
 fn Row.joins(self, drawing: Page, before: Span, after: Span) -> Bool {
   @has_line(drawing, before)
     and @has_line(drawing, after)
-    and not [-1, 0, 1].any(step => is_head(drawing, @at(after.left + step)))
+    and not [-1, 0, 1].any(step => drawing.has_head(@at(after.left + step)))
 }
 
 fn Row.lines_of(self, drawing: Page, run: [Span]) -> List<Line> {
@@ -148,7 +144,7 @@ fn Row.lines_of(self, drawing: Page, run: [Span]) -> List<Line> {
     .filter(span => is_drawn(drawing, @at(span.left + 1)) or @has_length(span))
     .map(span => Span { ..span, is_clear: @ticks.has(span.left) and @ticks.has(span.right) })
   if used.is_empty() { return [] }
-  if not @columns_where(whole, at => is_head(drawing, at)).is_empty() {
+  if not @columns_where(whole, at => drawing.has_head(at)).is_empty() {
     return [@one_headed(drawing, whole, run)]
   }
 
@@ -165,7 +161,7 @@ fn Row.two_headed(self, drawing: Page, whole: Span, run: [Span]) -> Line {
   parts = wide.filter(span => {
     @has_line(drawing, span)
       or @has_length(span)
-      or [span.left, span.right].any(end => is_head(drawing, @at(end)))
+      or [span.left, span.right].any(end => drawing.has_head(@at(end)))
   })
 
   Line { kind: :two_headed, whole: Span { ..whole, is_clear: parts.size == wide.size }, parts }
@@ -189,6 +185,6 @@ fn Row.fills(self, drawing: Page, span: Span) -> Bool {
     and filled.any(column => column <= span.left + 2)
     and filled.any(column => column >= span.right - 2)
     and filled.all(
-      column => not is_head(drawing, @at(column)) or tick_touching(drawing, @at(column)) is not none
+      column => not drawing.has_head(@at(column)) or tick_touching(drawing, @at(column)) is not none
     )
 }

@@ -25,7 +25,7 @@ fn doubt(label: Label) -> Mistake {
   mistake(
     label.at,
     "it isn't clear which stretch \"{label.text}\" measures: write each length in an arrow of its "
-      + "own, as in |<-- 2 m -->|",
+      + "own, with an arrowhead at each end, as in |<-- 2 m -->|",
   )
 }
 
