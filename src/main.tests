@@ -76,3 +76,19 @@ test "a spread load whose arrows differ in height is refused" with scenarios {
       == CommandResult { exit_code: 1, stderr: "beams: line 3, column 12: {reason}\n" }
   })
 }
+
+test "shafts that are short beyond a label's spaces are still refused" with scenarios {
+  lines = [
+    "  2 kN/m        | | | | | |",
+    "  v v v v v v v v v v v v v",
+    "  =========================",
+    "  ^                       o",
+    "  |<-------- 6 m -------->|",
+  ]
+
+  with_tool(() => {
+    result = run_command("", input: lines.join("\n"))
+    expect result.exit_code == 1 and result.stdout == ""
+    expect result.stderr.starts_with("beams: line 2, column 11: this arrow differs in height")
+  })
+}

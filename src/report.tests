@@ -217,3 +217,8 @@ test "an arrowhead that's two spaces from a tick and marks nothing is called an 
     message: "this arrowhead isn't under an end of the beam, a support, an arrow or an end of a row",
   }
 }
+
+test "a label with a space on each side doesn't make a spread load uneven" {
+  load = "  |||||||| 2 kN/m |||||||||\n  vvvvvvvvvvvvvvvvvvvvvvvvv"
+  expect forces_between(load, "  |<-------- 6 m -------->|") == forces_of_6_kn
+}
