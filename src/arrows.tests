@@ -131,6 +131,43 @@ test "a label may cut shafts short" {
   expect described([shafts, "v  v  v  v  v"]) == "2 kN/m down 0-12"
 }
 
+type Pitch = Int where 1 <= it <= 3
+type Spaces = Int where 0 <= it <= 3
+
+test "a label across an even row may have one space on each side, but no more" (
+  pitch: Pitch,
+  before: Spaces,
+  after: Spaces,
+  label_over: u8,
+  is_upward: Bool,
+  is_tall: Bool,
+) {
+  columns = List.filled_by(12 / pitch + 1, index => index * pitch)
+  first = Int(label_over) % 13
+  cut = columns.filter(column => first - before <= column < first + 6 + after)
+  tall = columns.filter(column => not cut.has(column))
+
+  var tails = marks_at(tall, "|").pad_end(19)
+  tails = "{tails[..first]}2 kN/m{tails[first + 6..]}"
+  var lines: List<Text> = [tails, marks_at(columns, if is_upward { "^" } else { "v" })]
+  if is_tall { lines.insert(1, marks_at(columns, "|")) }
+  if is_upward { lines.reverse() }
+  found = described([lines.join("\n")])
+
+  is_box = tall == [0, 12]
+  is_even = tall.is_empty() or is_box or cut.all(column => first - 1 <= column <= first + 6)
+  expect found.contains("differs in height") == not is_even
+
+  // A label that cuts an upward shaft is under its row, so it's refused for that, spaces or not.
+  if is_even and not is_upward { expect found == "2 kN/m down 0-12" }
+}
+
+fn marks_at(columns: [Int], mark: Str) -> Text {
+  var line = ""
+  for column in columns { line = line.pad_end(column) + mark }
+  line
+}
+
 test "a label doesn't excuse a tall arrow, or a short one that it misses" {
   for (lines, place) in [
     ("  2 kN/m\n    |\nv v v v v v", "line 3, column 5"),
