@@ -25,6 +25,7 @@ SPEC.md is a brief, so these were decided without the owner.
 8. A spread load whose arrows differ in height, by the rule in README.md, is never solved as even.
 9. One space between an arrowhead and its tick never changes the figures: I get the same beam as
    without it, or a refusal that says where the doubt is.
+10. A space on each side of its label doesn't get an even spread load refused for its height.
 
 ## Other rules
 - Results are in the units of the leftmost load and the first dimension, except that mm and cm give
@@ -34,6 +35,7 @@ SPEC.md is a brief, so these were decided without the owner.
   arrows, as it could be a total or a slip for kN/m.
 - Loads are drawn above the beam only, since a `^` below it is a support.
 - A point load whose arrow keeps the rhythm of a row, on the same line, is also part of that row.
+- The column beside a label only excuses a short shaft if it's blank there, and not if it has a bar.
 - A name has to belong to a support or a load. A loose one is refused, since an `A` may be meant as
   a triangle.
 - A tick or an arrowhead that marks no end, support or load is refused, since it was probably meant

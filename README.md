@@ -129,12 +129,13 @@ differing:
 - an arrow whose shaft is cut short by a label written across it, or runs into a built-in end;
 - the two end arrows, when they're as tall as each other and taller than the rest, as in a box.
 
-A label excuses only the arrows in its own columns, and never one that's taller than the rest. Nor
-does it excuse them if just one arrow is clear of it, and that one rises past it. An end arrow with
-a force of its own still has to match the other end to make a box.
+A label excuses only the arrows in its own columns, or at a single space on each side of it, as in
+`|||| 2 kN/m ||||`. It never excuses one that's taller than the rest. Nor does it excuse them if
+just one arrow is clear of it, and that one rises past it. An end arrow with a force of its own
+still has to match the other end to make a box.
 
 Some uneven loads can't be told from these, and are solved as even: a row whose short arrows all
-stop right at a label, and one whose only tall arrows are two equal ends.
+stop right at a label or its spaces, and one whose only tall arrows are two equal ends.
 
 ## What's proved, and what's tested
 

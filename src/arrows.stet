@@ -15,13 +15,15 @@ pub fn DrawnLoad.value(self) -> Fraction {
   if @is_upward { @quantity.value().negated() } else { @quantity.value() }
 }
 
-// The shaft may go on unseen past its tail, for `rows_in_label` or `rows_in_wall`.
+// The shaft may go on unseen past its tail, for `rows_in_label` or `rows_in_wall`. The first
+// includes the space on each side of a label, and `ends_at_space` says that the tail is at one.
 data Arrow {
   head: Cell,
   area: Area,
   is_upward: Bool,
   rows_in_label: Int,
   rows_in_wall: Int,
+  ends_at_space: Bool,
   has_force: Bool = false,
 }
 
@@ -108,10 +110,16 @@ fn labeled(area: Area, is_upward: Bool, label: Label) -> DrawnLoad {
 fn read_arrows(edit drawing: Page, outline: Frame) -> List<Arrow> {
   heads =
     drawing.cells_where((at, stroke) => at.row < outline.row and stroke is :down | :up | :caret)
-  var arrows = List<Arrow>(), written = Set<Cell>()
+  var arrows = List<Arrow>(), written = Set<Cell>(), spaces = Set<Cell>()
   for label in drawing.labels {
     for column in label.at.column..=label.last { written.add(Cell { row: label.at.row, column }) }
+    for side in [label.at.moved(0, -1), Cell { row: label.at.row, column: label.last + 1 }] {
+      if not drawing.strokes.has(side) { spaces.add(side) }
+    }
   }
+
+  spaces = spaces.difference(written)
+  written.add_all(spaces)
 
   for head in heads {
     if not outline.spans(head.column) { fail mistake(head, "this arrow misses the beam") }
@@ -138,7 +146,8 @@ fn read_arrows(edit drawing: Page, outline: Frame) -> List<Arrow> {
     while written.has(tail.moved(step * (rows_in_label + 1), 0)) { rows_in_label += 1 }
     meets_wall = is_upward and outline.has_wall_top(tail.moved(1, 0))
     rows_in_wall = if meets_wall { outline.row - tail.row - 1 } else { 0 }
-    arrows.push(Arrow { head, area, is_upward, rows_in_label, rows_in_wall })
+    ends_at_space = spaces.has(tail.moved(step, 0)) and not meets_wall
+    arrows.push(Arrow { head, area, is_upward, rows_in_label, rows_in_wall, ends_at_space })
   }
 
   for arrow in arrows {
@@ -217,9 +226,16 @@ fn check_is_even(row: [Arrow]) {
 fn odd_one_of(row: [Arrow]) -> Cell? {
   counted =
     (if is_box(row) { row[1..row.size - 1] } else { row }).filter(arrow => not arrow.has_force)
-  in_full = counted.filter(arrow => arrow.hidden_rows() == 0).map(arrow => arrow.height())
+  tallest = try counted.map(arrow => arrow.height()).max()
+
+  // One of the tallest is still clear of a label if it only comes up to the space beside it.
+  in_full = counted
+    .filter(
+      arrow => arrow.hidden_rows() == 0 or (arrow.ends_at_space and arrow.height() == tallest)
+    )
+    .map(arrow => arrow.height())
   commonest = in_full.group_by(height => height).values().max_by(same => same.size)?.first()
-  usual = try (commonest else counted.map(arrow => arrow.height()).max())
+  usual = commonest else tallest
 
   counted.first_where(arrow => {
     // A label may just rest on short arrows, so it doesn't excuse a lone one that rises past it.

@@ -126,9 +126,15 @@ test "a label may cut shafts short" {
     "2 kN/m|  |  |",
     "|  |2 kN/m  |\n|  |  |  |  |",
     "|  |        |\n|  |2 kN/m  |",
+    "|   2 kN/m  |",
   )
 
   expect described([shafts, "v  v  v  v  v"]) == "2 kN/m down 0-12"
+  expect described(["|  2 kN/m | |", "v v v v v v v"]) == "2 kN/m down 0-12"
+}
+
+test "a name between the tails of two whole shafts doesn't hide them" {
+  expect described([" snow", "|    |", "|    | 2 kN/m", "v    v    v"]) == "snow 2 kN/m down 0-10"
 }
 
 type Pitch = Int where 1 <= it <= 3
@@ -172,7 +178,10 @@ test "a label doesn't excuse a tall arrow, or a short one that it misses" {
   for (lines, place) in [
     ("  2 kN/m\n    |\nv v v v v v", "line 3, column 5"),
     ("2 kN/m  cabin\n          |\nv v v v v v", "line 3, column 11"),
-    ("|  2 kN/m | |\nv v v v v v v", "line 2, column 3"),
+    ("|   2 kN/m| |\nv v v v v v v", "line 2, column 3"),
+    ("|--2 kN/m-| |\nv v v v v v v", "line 2, column 3"),
+    ("  2 kN/m\n        |\nv v v v v v", "line 3, column 9"),
+    ("        |\n 6 kN/m |\nv   v   v", "line 3, column 1"),
     ("        |\n6 kN/m  |\nv   v   v", "line 3, column 1"),
   ] {
     expect described([lines]).starts_with("{place}: this arrow differs in height")
