@@ -222,3 +222,25 @@ test "a label with a space on each side doesn't make a spread load uneven" {
   load = "  |||||||| 2 kN/m |||||||||\n  vvvvvvvvvvvvvvvvvvvvvvvvv"
   expect forces_between(load, "  |<-------- 6 m -------->|") == forces_of_6_kn
 }
+
+test "an extension line that passes beside a length doesn't take it from its plain line" {
+  expect forces_with([
+    "  ^       |           o",
+    "  |       |  6 m      |",
+    "  |-------------------|",
+    "  |  2 m  |           |",
+    "  |-------|           |",
+  ]) == forces_over_6_m
+  expect lines_under("Support forces", [
+    "       5 kN       8 kN",
+    "         v         v",
+    "  ===========================",
+    "  ^      |         |        o",
+    "  +------+         |        |",
+    "  | 2 m  |         |        |",
+    "  +----------------+        |",
+    "  |      |  5 m    |        |",
+    "  +-------------------------+",
+    "  |      |   7 m   |        |",
+  ]) == ["pin     at 0 m  41/7 ≈ 5.857 kN up", "roller  at 7 m  50/7 ≈ 7.143 kN up"]
+}
