@@ -97,13 +97,26 @@ fn DrawnArrow.typed(self, columns: [Int], heads: Str, length: Str) -> List<Text>
   if @place == :over { [beside, line] } else { [line, beside] }
 }
 
+// With no heads, a line has a tick at each end and none between, and its length's ticks don't reach
+// beyond those ends.
+fn DrawnArrow.as_plain(self) -> DrawnArrow {
+  (from, to) = (@stretch.from, @stretch.to)
+  var plain = self
+  for station in from..=to { plain.on_line[station] = station == from or station == to }
+  plain.by_length[from] = @by_length[..from + 1].has(true)
+  plain.by_length[to] = @by_length[to..].has(true)
+  plain
+}
+
 // Returns the lines of a sketch, and how its dimensions should be described. The lengths are all
-// different, so that they can't be swapped unseen.
-fn stacked(drawn: [DrawnArrow], gaps: [Gap], heads: Str) -> (List<Text>, List<Text>) {
+// different, so that they can't be swapped unseen. The lines take turns at the styles of heads.
+fn stacked(drawn: [DrawnArrow], gaps: [Gap], styles: [Str]) -> (List<Text>, List<Text>) {
   columns = List.filled_by(7, station => gaps[..station].sum())
   var lines = List<Text>(), meant = List<Text>()
   for index, arrow in drawn {
-    lines.extend(arrow.typed(columns, heads, "{index + 1} m"))
+    heads = styles[index % styles.size]
+    styled = if heads == "--" { arrow.as_plain() } else { arrow }
+    lines.extend(styled.typed(columns, heads, "{index + 1} m"))
     meant.push("{columns[arrow.stretch.from]}-{columns[arrow.stretch.to]}: {index + 1}")
   }
 
@@ -114,7 +127,15 @@ test "a length measures from head to head, whatever extension lines pass by" (
   drawn: DrawnArrows,
   gaps: [Gap; 6],
 ) {
-  (lines, meant) = stacked(drawn, gaps, "<>")
+  (lines, meant) = stacked(drawn, gaps, ["<>"])
+  expect described([lines.join("\n")]) == meant.join(", ")
+}
+
+test "a length measures the whole of a plain line, whatever extension lines pass by" (
+  drawn: DrawnArrows,
+  gaps: [Gap; 6],
+) {
+  (lines, meant) = stacked(drawn, gaps, each(["--", "--"], ["--", "<>"], ["<>", "--"]))
   expect described([lines.join("\n")]) == meant.join(", ")
 }
 
@@ -122,7 +143,7 @@ test "an arrow with one head measures its own stretch, or is refused" (
   drawn: DrawnArrows,
   gaps: [Gap; 6],
 ) {
-  (lines, meant) = stacked(drawn, gaps, each("<-", "->"))
+  (lines, meant) = stacked(drawn, gaps, [each("<-", "->")])
   found = described([lines.join("\n")])
   if not found.starts_with("line ") { expect found == meant.join(", ") }
 }
@@ -149,7 +170,7 @@ test "a space between a head and its tick changes nothing" (
   gaps: [Gap; 6],
   bits: u16,
 ) {
-  sketch = stacked(drawn, gaps, each("<>", "<-", "->")).0.join("\n")
+  sketch = stacked(drawn, gaps, [each("<>", "<-", "->")]).0.join("\n")
   expect described([spaced_out(sketch, bits)]) == described([sketch])
 }
 
