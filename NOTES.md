@@ -1,16 +1,8 @@
 # Notes
 
 ## Open questions
-SPEC.md is a brief, so these were decided without the owner.
-- **Should a position with no dimension be refused?** It's placed by character spacing, and the
-  report marks it. A sketch with no dimension at all has no scale, and is refused.
-- **Are two triangles "solvable by balance alone"?** Yes. All loads are vertical, so neither one
-  pushes sideways.
-- **Are hinges, applied couples or sloping arrows needed?** SPEC.md names none, so they're
-  refused. A built-in end is read, since a cantilever can't be drawn without one.
-- **Should a line with no arrowheads take a length as an arrow does?** It doesn't, as the owner asked
-  for those to stay as they were. So `|   | 6 m |` just over `|---------|` measures only the gap
-  that the 6 m is in.
+- **Should a length that's two lines from its line, between two ticks, be that line's?** It isn't, as
+  the owner's rule says "just over or under". So `|   | 6 m |` there measures only its own gap.
 
 ## Rules that must always hold
 1. The support forces and their turning effects balance the loads exactly.
@@ -26,8 +18,13 @@ SPEC.md is a brief, so these were decided without the owner.
 9. One space between an arrowhead and its tick never changes the figures: I get the same beam as
    without it, or a refusal that says where the doubt is.
 10. A space on each side of its label doesn't get an even spread load refused for its height.
+11. An extension line that passes beside a length, between the ends of its line, never gives that
+    length to a shorter stretch, with arrowheads or without.
 
 ## Other rules
+- A sketch with no dimension at all has no scale, and is refused.
+- Two triangles are solvable, since all loads are vertical. Hinges, applied couples and sloping
+  arrows are refused.
 - Results are in the units of the leftmost load and the first dimension, except that mm and cm give
   m, and kg and t give kN, at a gravity of 9.80665 m/s². With no loads, forces are in kN.
 - A result is a decimal if six places hold it exactly. Otherwise it's a fraction and a rounded decimal.
@@ -43,6 +40,8 @@ SPEC.md is a brief, so these were decided without the owner.
 - A head that's one space from its tick is in doubt under any column of a wide support such as `/_\`,
   unless the tick marks that support. It's refused even if its arrow has no length.
 - A length between two dimension lines goes to the one that has no other. If neither has, it's refused.
+- A dimension line may stop one space short of a tick, as in `| ---- |`. If one with no arrowheads
+  stops further off, a length between other ticks just over or under it is refused as a doubt.
 - A crossed arrow with one length in it, and the other parts' between extension lines over or under
   it, is refused if its own length is large enough to be the overall one.
 - A length beside an arrow that's too short to hold it is refused if it's also between two ticks.

@@ -117,9 +117,16 @@ But if a different support, a point load, or an end of the beam or of a row is i
 column, either could be meant, and the sketch is refused. Across two or more spaces, a head ends at
 its own column.
 
-These rules need arrowheads. Without them every `|` ends a dimension, and a length that's alone
-between two, as in `|  2 m  |`, measures from one to the other. That's so even if there's a plain
-line just under it, or an arrow two lines away.
+A line without arrowheads ends at every `|` or `+` in it. If it has no length in it, a single one
+just over or under it is its length, whatever extension lines pass between its two ends. As with an
+arrow, a length that another line needs doesn't count, and a doubt is refused.
+
+    |       |  6 m      |
+    |-------------------|    6 m overall
+
+A length that's alone between two ticks, as in `|  2 m  |`, measures from one to the other if no
+line takes it. That's so if those ticks reach beyond the ends of a line without arrowheads, if the
+nearest line is two lines away, or if a chain of such lengths runs from end to end of the line.
 
 ### A spread load must be even
 
@@ -155,5 +162,5 @@ stop right at a label or its spaces, and one whose only tall arrows are two equa
 spread load is even, converting units, estimating by spacing, which reason a refusal gives, the
 shear and moment values, their peaks, the graphs and the printed figures. Generated beams are typed
 with random spacing and read back, and their diagrams and peaks are compared with the method of
-sections. Generated dimension arrows among extension lines, and rows of arrows of mixed heights, are
-read back too.
+sections. Generated dimension lines among extension lines are read back too, with and without
+arrowheads and spaces by them. So are rows of arrows of mixed heights, or with a label across them.

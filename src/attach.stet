@@ -1,9 +1,16 @@
 // Decides which part of the drawing each label belongs to.
-import ./page { Label, mistake }
+import ./page { Cell, Label, mistake }
 
 // The rows and columns that something is drawn in, with all four edges included. If it needs a
 // label, it's a candidate for any that's just over or under it, whatever is beside that label.
-pub data Area { top: Int, bottom: Int, left: Int, right: Int, needs_label: Bool = false }
+pub data Area {
+  top: Int,
+  bottom: Int,
+  left: Int,
+  right: Int,
+  needs_label: Bool = false,
+  barred: List<Cell> = [],  // where the labels are that it can't have
+}
 
 // What a label can belong to. `hint` says what to do about one that can't be attached.
 pub table Target | noun: Str        | may_be_above: Bool | hint: Str {
@@ -38,6 +45,7 @@ pub fn candidates(label: Label, areas: [Area], target: Target) -> List<Int> {
   var around = List<Int>(), beside = List<Int>(), stacked = List<Int>(), in_line = List<Int>()
   for index, area in areas {
     if area.bottom < label.at.row and not target.may_be_above { continue }
+    if area.barred.has(label.at) { continue }
     match (area.rows_from(label), area.columns_from(label)) {
       (0, 0) => around.push(index)
       (0, columns) if columns <= most_spaces_beside + 1 => beside.push(index)

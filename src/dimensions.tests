@@ -234,3 +234,54 @@ test "a length whose stretch is in doubt is refused, with its place" {
   expect described(["|<--------------->|", "| 2 m  |", each("|<---->|", "|------|")])
     .starts_with("line 2, column 3: \"2 m\" could belong to more than one dimension line")
 }
+
+test "a plain line takes the one length that no other line needs" {
+  (length, line) = ("|      |  6 m     |", "|-----------------|")
+  expect described([length, each(line, "| --------------- |")]) == "0-18: 6"
+  expect described([length, line, "| 2 m  |", "|------|"]) == "0-18: 6, 0-7: 2"
+  expect described(["|------|----------|", "| 2 m  |  4 m     |", line, length])
+    == "0-7: 2, 7-18: 4, 0-18: 6"
+}
+
+test "a line that stops a space short of its ticks isn't lost beside another" {
+  expect described(["|       |   | 4 m |", each("|--2 m--| ------- |", "|<-2 m->| ------> |")])
+    == "0-8: 2, 8-18: 4"
+}
+
+test "a tick in a plain line ends it" {
+  expect described(["|      |  6 m     |", each("|------|----------|", "+------+----------+")])
+    == "7-18: 6"
+  expect described(["|------|- 6 m ----|"]) == "7-18: 6"
+}
+
+test "a length whose ticks reach beyond a plain line isn't that line's" {
+  expect described(["|      | 6 m          |", "|-----------------|"]) == "7-22: 6"
+  expect described(["|      |  6 m     |", "|-----------------|", "|    8 m              |"])
+    == "0-18: 6, 0-22: 8"
+  expect described([
+    "|------|",
+    "| 6 m      |      |",
+    each("|-----------------|", "|<--------------->|"),
+  ]) == "0-18: 6"
+}
+
+test "lengths between ticks keep their own stretches if no plain line needs them" {
+  chain = "|  2 m   |  4 m   |"
+  expect described([chain, "|-----------------|"]) == "0-9: 2, 9-18: 4"
+  expect described([chain, "|------ 6 m ------|"]) == "0-9: 2, 9-18: 4, 0-18: 6"
+  expect described([chain, "|-----------------|", "  6 m"]) == "0-9: 2, 9-18: 4, 0-18: 6"
+  expect described(["|  2 m   |", each("|--------<- 4 m ->|", "|---     |<-4 m-->|")])
+    == "0-9: 2, 9-18: 4"
+}
+
+test "a length that may or may not be a plain line's is refused, with its place" {
+  line = "|-----------------|"
+  expect described(["|      |  6 m     |", line, "| 2 m  |"])
+    .starts_with("line 1, column 11: it isn't clear which stretch")
+  expect described([each("| 2 m  | 3 m  |   |", "| 2 m  | 3 m          |"), line])
+    .starts_with("line 1, column 3: it isn't clear which stretch")
+  expect described(["| 2 m  |          |", "|------           |"])
+    .starts_with("line 1, column 3: it isn't clear which stretch")
+  expect described([line, "| 2 m  |", "|------|"])
+    .starts_with("line 2, column 3: \"2 m\" could belong to more than one dimension line")
+}

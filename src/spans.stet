@@ -19,8 +19,9 @@ pub fn Span.ends(self) -> (Int, Int) { (@left, @right) }
 // A gap has only a length between its ticks. A plain line has no head, and the rest are arrows.
 pub type Kind = gap | plain | one_headed | two_headed
 
-// Only an arrow can have several parts, which are between the ticks that cross it.
-pub data Line { kind: Kind, whole: Span, parts: List<Span> }
+// Only an arrow can have several parts, which are between the ticks that cross it. A plain line
+// `stops_short` if it isn't drawn all the way from one tick to the next.
+pub data Line { kind: Kind, whole: Span, parts: List<Span>, stops_short: Bool = false }
 
 // Returns a row's lines from the left. `cells` are its strokes, and `lengths` are written in it.
 pub fn lines_in(drawing: Page, cells: [Cell], lengths: [Label]) -> List<Line> {
@@ -141,17 +142,18 @@ fn Row.lines_of(self, drawing: Page, run: [Span]) -> List<Line> {
   // A span with neither a line nor a length is just the space between two extension lines.
   used = run
     .filter(span => @cuts.has(span.left) and @cuts.has(span.right))
-    .filter(span => is_drawn(drawing, @at(span.left + 1)) or @has_length(span))
+    .filter(
+      span => is_drawn(drawing, @at(span.left + 1)) or @has_length(span) or @fills(drawing, span)
+    )
     .map(span => Span { ..span, is_clear: @ticks.has(span.left) and @ticks.has(span.right) })
   if used.is_empty() { return [] }
   if not @columns_where(whole, at => drawing.has_head(at)).is_empty() {
     return [@one_headed(drawing, whole, run)]
   }
 
-  used.map(span => Line {
-    kind: if @has_line(drawing, span) { :plain } else { :gap },
-    whole: span,
-    parts: [span],
+  used.map(span => {
+    if not @has_line(drawing, span) { return Line { kind: :gap, whole: span, parts: [span] } }
+    Line { kind: :plain, whole: span, parts: [span], stops_short: not @fills(drawing, span) }
   })
 }
 

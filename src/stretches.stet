@@ -1,7 +1,7 @@
 // Decides which stretches the lengths measure, where extension lines allow more than one reading.
 //
 // An arrow that ticks cross may be one dimension or several. And a length between two ticks may be
-// a dimension by itself, as in | 2 m |, or belong to the arrow just over or under it.
+// a dimension by itself, as in | 2 m |, or belong to the line just over or under it.
 import ./attach { Area }
 import ./fraction { Fraction }
 import ./page { Cell, Label, Mistake, mistake }
@@ -13,13 +13,13 @@ data Length { label: Label, gap: Span? }
 data Choice {
   line: Line,
   inside: List<Label> = [],
-  nearby: List<Length> = [],  // the other lengths that it could have
-  open: List<Length> = [],    // those of them that it hasn't lost to another line
+  nearby: List<Length> = [],  // the other lengths that are close enough to be its own
+  open: List<Length> = [],    // those of them that it may have, and hasn't lost to another line
   is_settled: Bool = false,   // whether it has taken the ones that it needs
 }
 
-// A span, and the length that it needs from outside its line.
-data Reading { span: Span, length: Length? = none }
+// A span, and the length that it needs from outside its line. `barred` is as in an Area.
+data Reading { span: Span, length: Length? = none, barred: List<Cell> = [] }
 
 fn doubt(label: Label) -> Mistake {
   mistake(
@@ -35,9 +35,14 @@ pub fn measure(lines: [Line], lengths: [Label]) -> List<(Span, Label)> {
   var choices = choices_for(lines.filter(line => line.kind != :gap), gaps, lengths)
   share_out(edit choices)
   for choice in choices { choice.check_none_is_beside(gaps, lengths) }
-  readings = choices.flat_map(choice => choice.readings())
+  readings = choices.flat_map(choice => {
+    barred = choice.nearby
+      .filter(length => not may_have(choice.line, length))
+      .map(length => length.label.at)
+    choice.readings().map(reading => Reading { ..reading, barred })
+  })
 
-  // A gap stands in for an arrow that has the same ends, and gives way to one that has others.
+  // A gap stands in for a line that has the same ends, and gives way to one that has others.
   given_up = Set.of(readings.filter_map(reading => {
     gap = try reading.length?.gap
     if reading.span.is_clear and gap.is_clear and gap.ends() == reading.span.ends() {
@@ -51,7 +56,12 @@ pub fn measure(lines: [Line], lengths: [Label]) -> List<(Span, Label)> {
     + readings.filter(reading => not (reading.length?.gap is some(gap) and not given_up.has(gap)))
   ordered = kept.sorted_by(reading => (reading.span.row, reading.span.left))
 
-  areas = ordered.map(each => Area { ..each.span.area(), needs_label: each.length is not none })
+  areas = ordered.map(each => Area {
+    ..each.span.area(),
+    needs_label: each.length is not none,
+    barred: each.barred,
+  })
+
   var measured = List<(Span, Label)>()
   for index, attached in attach.labels_for(areas, lengths, :dimension) {
     label = attached else continue
@@ -78,8 +88,17 @@ fn choices_for(lines: [Line], gaps: [Span], lengths: [Label]) -> List<Choice> {
     }
   }
 
-  for edit choice in choices { choice.open = choice.nearby }
+  for edit choice in choices {
+    choice.open = choice.nearby.filter(length => may_have(choice.line, length))
+  }
+
   choices
+}
+
+// A plain line can't have a length whose own ticks reach beyond its ends.
+fn may_have(line: Line, length: Length) -> Bool {
+  gap = length.gap else return true
+  line.kind != :plain or (line.whole.left <= gap.left and gap.right <= line.whole.right)
 }
 
 // Takes each length that one line needs away from the others, which may leave them one choice too.
@@ -126,8 +145,6 @@ fn Choice.one_for_each_part(self, labels: [Label]) -> List<Label>? {
 }
 
 fn Choice.readings(self) -> List<Reading> {
-  if @line.kind == :plain { return [Reading { span: @line.whole }] }
-
   if @line.parts.size > 1 {
     loose = @open.filter(length => length.gap is none)
     if (@in_parts(@open) else @in_parts(loose)) is some(readings) {
@@ -140,6 +157,15 @@ fn Choice.readings(self) -> List<Reading> {
   }
 
   if not @inside.is_empty() { return [Reading { span: @line.whole }] }
+
+  // A line that stops short may not mean the next tick, so it can't overrule a length's own ticks.
+  if @line.stops_short {
+    if @open.any(length => length.gap?.ends() == @line.whole.ends()) {
+      return [Reading { span: @line.whole }]
+    }
+
+    if @closest() is [length] and length.gap is not none { fail doubt(length.label) }
+  }
 
   if @closest() is [length] {
     is_alone = @nearby.count(other => other.label.at.row == length.label.at.row) == 1
@@ -186,7 +212,7 @@ fn meters(label: Label) -> Fraction {
   (label.quantity else panic("a length has a quantity")).value()
 }
 
-// An arrow may go without a length if the gaps over or under it measure it, whole or in a chain.
+// A line may go without a length if the gaps over or under it measure it, whole or in a chain.
 fn Choice.check_may_be_blank(self) {
   whole = @line.whole
   touching = @open.filter_map(length => length.gap)
