@@ -30,6 +30,24 @@ expect_line 'sagging moment +1650000 kN·m +at 1100 m'
 "$PROGRAM" crossed > out
 expect_line 'sagging moment +1650000 kN·m +at 1100 m'
 
+# The same, with a space between each head and its tick.
+{
+  head -n 4 points
+  echo "|$(repeat ' 1.1 m |' 2000)"
+  echo "|$(repeat ' <---> |' 2000)"
+} > spaced
+"$PROGRAM" spaced > out
+expect_line 'sagging moment +1650000 kN·m +at 1100 m'
+
+# The same, with 1,000 plain lines as well, and an extension line beside each one's length.
+{
+  head -n 5 points
+  echo "|$(repeat '       | 2.2 m |' 1000)"
+  echo "|$(repeat '---------------|' 1000)"
+} > plain
+"$PROGRAM" plain > out
+expect_line 'sagging moment +1650000 kN·m +at 1100 m'
+
 # 999 stacked loads of a third each, over a length that doesn't fit in 64 bits, peak at w L² / 8.
 {
   repeat "1/3 kN/m\n$(repeat v 41)\n" 999
