@@ -171,7 +171,19 @@ test "a space between a head and its tick changes nothing" (
   bits: u16,
 ) {
   sketch = stacked(drawn, gaps, [each("<>", "<-", "->")]).0.join("\n")
-  expect described([spaced_out(sketch, bits)]) == described([sketch])
+  spaced = spaced_out(sketch, bits)
+
+  // If a stray head is refused, it's at the place where it's typed.
+  var meant = described([sketch])
+  for row, line in spaced.lines() {
+    column = line.find('<') else continue
+    if line[..column].ends_with("| ")
+        and meant == "line {row + 1}, column {column}: this mark is left unread" {
+      meant = "line {row + 1}, column {column + 1}: this mark is left unread"
+    }
+  }
+
+  expect described([spaced]) == meant
 }
 
 test "an arrow ends at the tick that its head touches or is a space from, or else at the head" {
@@ -180,6 +192,10 @@ test "an arrow ends at the tick that its head touches or is a space from, or els
   expect described([each("| <- 2 m -> |", "| <<-2 m->> |", "+ <|-2 m-|> +")]) == "0-12: 2"
   expect described([each("|  <- 2 m ->  |", " |-<- 2 m ->-|", " |A<- 2 m ->B|")]) == "3-11: 2"
   expect described(["|<- 2 m --><- 3 m -->|"]) == "0-10: 2, 10-21: 3"
+}
+
+test "a stray head is refused in its own column, even a space from a tick" {
+  expect described(["| <----"]) == "line 1, column 3: this mark is left unread"
 }
 
 test "each part of a crossed arrow may have its length in, over or under it" {
