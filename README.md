@@ -151,12 +151,12 @@ stop right at a label or its spaces, and one whose only tall arrows are two equa
   add up to exactly the loads' turning effects. Each acts at its support, and only a built-in end
   gives a moment.
 - It solves just the beams that are described above, and refuses all others.
-- Fractions are added, subtracted, multiplied, divided and ordered exactly.
+- Fractions are added, subtracted, multiplied, divided and ordered exactly. They're always in lowest
+  terms, so two are equal just if they're the same number.
 
 **Checked on every run,** which stops if a check fails:
 - The positions keep every dimension that was read.
 - No shear or bending moment is left over past the right end.
-- Reducing a fraction leaves no remainder.
 
 **Only tested:** reading the sketch, attaching labels, which stretch a length measures, whether a
 spread load is even, converting units, estimating by spacing, which reason a refusal gives, the

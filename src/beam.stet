@@ -103,6 +103,10 @@ pub fn Beam.reactions(self) -> List<Reaction> {
     ratio.equal(statics.total_resistance(result), statics.total_turning(@loads))
   }
 
+  proof if @supports.size == 2 {
+    fraction.equality_is_by_value(@supports[0].at, @supports[1].at)
+  }
+
   if obstacle(@supports) is some(reason) { fail reason }
 
   weight = total_weight(@loads)

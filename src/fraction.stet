@@ -1,13 +1,31 @@
 // Exact fractions of any size.
 import big { Integer }
+import ./factors
 import ./ratio { Ratio }
 
 // A fraction is kept in its lowest terms, so `==` compares values.
 pub type Fraction { pub readonly numerator: Integer, pub readonly denominator: Integer }
   claim @denominator.value() > 0
+  claim factors.gcd(@numerator.value(), @denominator.value()) == 1
 
 pub spec fn Fraction.value(self) -> Ratio {
   Ratio { top: @numerator.value(), bottom: @denominator.value() }
+}
+
+// Two fractions are `==` just if they're the same number.
+pub proof fn equality_is_by_value(a: Fraction, b: Fraction) {
+  claim (a == b) == ratio.equal(a.value(), b.value())
+
+  a.numerator.equals_by_value(b.numerator)
+  a.denominator.equals_by_value(b.denominator)
+  if ratio.equal(a.value(), b.value()) {
+    factors.lowest_terms_are_unique(
+      a.value().top,
+      a.value().bottom,
+      b.value().top,
+      b.value().bottom,
+    )
+  }
 }
 
 pub const zero: Fraction = whole(0)
@@ -29,25 +47,29 @@ fn reduced(numerator: Integer, denominator: Integer) -> Fraction {
   proved require denominator.value() > 0
   claim ratio.equal(result.value(), Ratio { top: numerator.value(), bottom: denominator.value() })
 
-  common = numerator.magnitude.gcd(denominator.magnitude).to_integer()
-  Fraction {
-    numerator: divide_by_factor(numerator, common),
-    denominator: divide_by_factor(denominator, common),
-  }
+  common = factors.greatest_common(numerator.magnitude, denominator.magnitude).to_integer()
+  proof factors.ignores_signs(numerator.value(), denominator.value())
+  proof factors.is_common(numerator.value(), denominator.value())
+  (top, bottom) = (divide_by_factor(numerator, common), divide_by_factor(denominator, common))
+  proof factors.leaves_none(numerator.value(), denominator.value(), top.value(), bottom.value())
+  Fraction { numerator: top, denominator: bottom }
 }
 
-// The library's gcd isn't proved, so this checks that it gave a factor.
 fn divide_by_factor(n: Integer, factor: Integer) -> Integer {
+  proved require factors.divides(factor.value(), n.value())
   claim result.value() * factor.value() == n.value()
 
   division = n.div_rem_truncated(factor) else panic("a denominator's factor isn't zero")
-  if not division.remainder.is_zero() { panic("a factor leaves no remainder") }
+  prove (factors.cofactor(factor.value(), n.value()) - division.quotient.value()) * factor.value()
+    == division.remainder.value()
   division.quotient
 }
 
 pub fn Fraction.plus(self, other: Fraction) -> Fraction {
   claim ratio.equal(result.value(), ratio.sum(@value(), other.value()))
 
+  // Reducing is the slow part, and many sums have a zero in them.
+  if other.is_zero() { return self }
   reduced(
     @numerator.mul(other.denominator).add(other.numerator.mul(@denominator)),
     @denominator.mul(other.denominator),
@@ -57,6 +79,8 @@ pub fn Fraction.plus(self, other: Fraction) -> Fraction {
 pub fn Fraction.negated(self) -> Fraction {
   claim result.value() == ratio.negative(@value())
 
+  proof factors.ignores_signs(@numerator.value(), @denominator.value())
+  proof factors.ignores_signs(-@numerator.value(), @denominator.value())
   Fraction { numerator: @numerator.neg(), denominator: @denominator }
 }
 

@@ -60,8 +60,10 @@ pub spec fn act_at_supports(reactions: [Reaction], supports: [Support]) -> Bool 
 pub spec fn is_determinate(supports: [Support]) -> Bool {
   match supports {
     [only] => only.kind == :wall
-    [a, b] =>
-      a.kind != :wall and b.kind != :wall and (a.kind == :pin or b.kind == :pin) and a.at != b.at
+    [a, b] => a.kind != :wall
+      and b.kind != :wall
+      and (a.kind == :pin or b.kind == :pin)
+      and not equal(a.at.value(), b.at.value())
     else => false
   }
 }
