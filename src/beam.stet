@@ -40,7 +40,7 @@ pub Unsolvable is Shown {
 }
 
 pub fn Load.weight(self) -> Fraction {
-  claim ratio.equal(result.value(), statics.weight(self))
+  claim result.value() == statics.weight(self)
 
   match self {
     :point(_, force) => force
@@ -49,7 +49,7 @@ pub fn Load.weight(self) -> Fraction {
 }
 
 fn Load.center(self) -> Fraction {
-  claim ratio.equal(result.value(), statics.center(self))
+  claim result.value() == statics.center(self)
 
   match self {
     :point(at, _) => at
@@ -58,13 +58,13 @@ fn Load.center(self) -> Fraction {
 }
 
 fn Load.turning(self) -> Fraction {
-  claim ratio.equal(result.value(), statics.turning(self))
+  claim result.value() == statics.turning(self)
 
   @weight().times(@center())
 }
 
 pub fn total_weight(loads: [Load]) -> Fraction {
-  claim ratio.equal(result.value(), statics.total_weight(loads))
+  claim result.value() == statics.total_weight(loads)
 
   var total = fraction.whole(0)
   for load in loads { total = total.plus(load.weight()) }
@@ -74,7 +74,7 @@ pub fn total_weight(loads: [Load]) -> Fraction {
 
 // The loads' clockwise turning effect about the left end.
 pub fn total_turning(loads: [Load]) -> Fraction {
-  claim ratio.equal(result.value(), statics.total_turning(loads))
+  claim result.value() == statics.total_turning(loads)
 
   var total = fraction.whole(0)
   for load in loads { total = total.plus(load.turning()) }
@@ -95,12 +95,10 @@ fn obstacle(supports: [Support]) -> Unsolvable? {
 pub fn Beam.reactions(self) -> List<Reaction> {
   claim succeeds == statics.is_determinate(@supports)
   claim if succeeds { statics.act_at_supports(result, @supports) }
-  claim if succeeds {
-    ratio.equal(statics.total_lift(result), statics.total_weight(@loads))
-  }
+  claim if succeeds { statics.total_lift(result) == statics.total_weight(@loads) }
 
   claim if succeeds {
-    ratio.equal(statics.total_resistance(result), statics.total_turning(@loads))
+    statics.total_resistance(result) == statics.total_turning(@loads)
   }
 
   proof if @supports.size == 2 {
@@ -119,8 +117,8 @@ pub fn Beam.reactions(self) -> List<Reaction> {
 }
 
 fn hold_by_wall(at: Fraction, weight: Fraction, turning: Fraction) -> List<Reaction> {
-  claim ratio.equal(statics.total_lift(result), weight.value())
-  claim ratio.equal(statics.total_resistance(result), turning.value())
+  claim statics.total_lift(result) == weight.value()
+  claim statics.total_resistance(result) == turning.value()
 
   [Reaction { at, force: weight, couple: turning_about(at, weight, turning) }]
 }
@@ -132,41 +130,29 @@ fn hold_at_two_points(
   turning: Fraction,
 ) -> List<Reaction> {
   require first != second
-  claim ratio.equal(statics.total_lift(result), weight.value())
-  claim ratio.equal(statics.total_resistance(result), turning.value())
+  claim statics.total_lift(result) == weight.value()
+  claim statics.total_resistance(result) == turning.value()
 
   // Take moments about the first support, whose own force then drops out.
   moment = turning_about(first, weight, turning)
   span = second.minus(first)
   force = moment.over(span)
   rest = weight.minus(force)
-  proof statics.law_of_the_lever(
-    first.value(),
-    second.value(),
-    span.value(),
-    weight.value(),
-    turning.value(),
-    moment.value(),
-    rest.value(),
-    force.value(),
-  )
+  proof {
+    statics.law_of_the_lever(first.value(), second.value(), weight.value(), force.value())
+    ratio.identities(rest.value())
+    ratio.identities(ratio.product(rest.value(), first.value()))
+    ratio.identities(ratio.product(force.value(), second.value()))
+  }
+
   [Reaction { at: first, force: rest }, Reaction { at: second, force }]
 }
 
 // Turns the loads' turning effect about the left end into that about `pivot`.
 fn turning_about(pivot: Fraction, weight: Fraction, turning: Fraction) -> Fraction {
-  claim ratio.equal(
-    ratio.sum(ratio.product(weight.value(), pivot.value()), result.value()),
-    turning.value(),
-  )
+  claim ratio.sum(ratio.product(weight.value(), pivot.value()), result.value()) == turning.value()
 
   shift = weight.times(pivot)
-  moment = turning.minus(shift)
-  proof ratio.sum_undoes_difference(
-    moment.value(),
-    turning.value(),
-    shift.value(),
-    ratio.product(weight.value(), pivot.value()),
-  )
-  moment
+  proof ratio.sum_undoes_difference(turning.value(), shift.value())
+  turning.minus(shift)
 }

@@ -9,23 +9,19 @@ pub type Fraction { pub readonly numerator: Integer, pub readonly denominator: I
   claim factors.gcd(@numerator.value(), @denominator.value()) == 1
 
 pub spec fn Fraction.value(self) -> Ratio {
-  Ratio { top: @numerator.value(), bottom: @denominator.value() }
+  opaque
+
+  claim result.top == @numerator.value(), result.bottom == @denominator.value()
+
+  ratio.of(@numerator.value(), @denominator.value())
 }
 
 // Two fractions are `==` just if they're the same number.
 pub proof fn equality_is_by_value(a: Fraction, b: Fraction) {
-  claim (a == b) == ratio.equal(a.value(), b.value())
+  claim (a == b) == (a.value() == b.value())
 
   a.numerator.equals_by_value(b.numerator)
   a.denominator.equals_by_value(b.denominator)
-  if ratio.equal(a.value(), b.value()) {
-    factors.lowest_terms_are_unique(
-      a.value().top,
-      a.value().bottom,
-      b.value().top,
-      b.value().bottom,
-    )
-  }
 }
 
 pub const zero: Fraction = whole(0)
@@ -38,14 +34,14 @@ pub fn whole(n: Int) -> Fraction {
 
 pub fn of(numerator: Int, denominator: Int) -> Fraction {
   require denominator > 0
-  claim ratio.equal(result.value(), Ratio { top: numerator, bottom: denominator })
+  claim result.value() == ratio.of(numerator, denominator)
 
   reduced(Integer.from_int(numerator), Integer.from_int(denominator))
 }
 
 fn reduced(numerator: Integer, denominator: Integer) -> Fraction {
   proved require denominator.value() > 0
-  claim ratio.equal(result.value(), Ratio { top: numerator.value(), bottom: denominator.value() })
+  claim result.value() == ratio.of(numerator.value(), denominator.value())
 
   common = factors.greatest_common(numerator.magnitude, denominator.magnitude).to_integer()
   proof factors.ignores_signs(numerator.value(), denominator.value())
@@ -66,7 +62,7 @@ fn divide_by_factor(n: Integer, factor: Integer) -> Integer {
 }
 
 pub fn Fraction.plus(self, other: Fraction) -> Fraction {
-  claim ratio.equal(result.value(), ratio.sum(@value(), other.value()))
+  claim result.value() == ratio.sum(@value(), other.value())
 
   // Reducing is the slow part, and many sums have a zero in them.
   if other.is_zero() { return self }
@@ -85,27 +81,32 @@ pub fn Fraction.negated(self) -> Fraction {
 }
 
 pub fn Fraction.minus(self, other: Fraction) -> Fraction {
-  claim ratio.equal(result.value(), ratio.difference(@value(), other.value()))
+  claim result.value() == ratio.difference(@value(), other.value())
 
   @plus(other.negated())
 }
 
 pub fn Fraction.times(self, other: Fraction) -> Fraction {
-  claim ratio.equal(result.value(), ratio.product(@value(), other.value()))
+  claim result.value() == ratio.product(@value(), other.value())
 
   reduced(@numerator.mul(other.numerator), @denominator.mul(other.denominator))
 }
 
 pub fn Fraction.over(self, divisor: Fraction) -> Fraction {
   require not divisor.is_zero()
-  claim ratio.equal(ratio.product(result.value(), divisor.value()), @value())
+  claim ratio.product(result.value(), divisor.value()) == @value()
 
   top = @numerator.mul(divisor.denominator)
   bottom = @denominator.mul(divisor.numerator)
+  proof ratio.product_undoes_quotient(@value(), divisor.value())
   if divisor.is_negative() { reduced(top.neg(), bottom.neg()) } else { reduced(top, bottom) }
 }
 
-pub fn Fraction.is_zero(self) -> Bool { @numerator.is_zero() }
+pub fn Fraction.is_zero(self) -> Bool {
+  claim result == (@value() == ratio.whole(0))
+
+  @numerator.is_zero()
+}
 
 pub fn Fraction.is_negative(self) -> Bool { @numerator.negative }
 
