@@ -3,7 +3,9 @@
 // Shear is the running sum of upward forces from the left end. Bending moment is the area under
 // the shear so far, and is positive where the beam sags.
 import ./beam { Beam, Reaction }
+import ./curve { Curve }
 import ./fraction { Fraction, zero }
+import ./ratio { Ratio }
 
 pub type Effect = shear | moment
 
@@ -16,7 +18,17 @@ pub data Segment {
   moment: Fraction,
 }
 
+spec fn Segment.start(self) -> Curve {
+  Curve { intensity: @intensity.value(), shear: @shear.value(), moment: @moment.value() }
+}
+
+pub spec fn Segment.curve_at(self, at: Ratio) -> Curve {
+  @start().moved(ratio.difference(at, @from.value()))
+}
+
 pub fn Segment.value(self, effect: Effect, at: Fraction) -> Fraction {
+  claim result.value() == @curve_at(at.value()).value(effect)
+
   distance = at.minus(@from)
   shear = @shear.minus(@intensity.times(distance))
   match effect {
@@ -34,6 +46,11 @@ fn Segment.turning_point(self) -> Fraction? {
 
 // Shrinks the segment to its right end, for the next one to grow from.
 fn Segment.advance(edit self) {
+  claim @from == old @to
+  claim every at: Ratio { @curve_at(at) == (old self).curve_at(at) } by {
+    curve.moves_join((old self).start(), (old @from).value(), @from.value(), at)
+  }
+
   (shear, moment) = (@value(:shear, @to), @value(:moment, @to))
   @shear = shear
   @moment = moment

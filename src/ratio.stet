@@ -4,6 +4,8 @@
 // is too much for the prover.
 import ./factors { gcd }
 
+part proofs/algebra
+
 // It's in lowest terms, so `==` compares values.
 pub spec type Ratio { pub readonly top: Int, pub readonly bottom: Int }
   claim @bottom > 0, gcd(@top, @bottom) == 1
