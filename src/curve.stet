@@ -37,6 +37,14 @@ pub spec fn Curve.moved(self, distance: Ratio) -> Curve {
   Curve { intensity: @intensity, shear, moment: sum(@moment, area(@shear, shear, distance)) }
 }
 
+pub proof fn adds_in_any_order(a: Curve, b: Curve, c: Curve) {
+  claim a.plus(b).plus(c) == a.plus(b.plus(c)) == a.plus(c).plus(b)
+
+  ratio.adds_in_any_order(a.intensity, b.intensity, c.intensity)
+  ratio.adds_in_any_order(a.shear, b.shear, c.shear)
+  ratio.adds_in_any_order(a.moment, b.moment, c.moment)
+}
+
 pub proof fn stays_put(start: Curve) {
   claim start.moved(whole(0)) == start
 
@@ -137,6 +145,13 @@ pub proof fn when_unloaded(start: Curve, distance: Ratio) {
   ratio.distributes(start.shear, start.shear, distance)
   ratio.distributes(product(start.shear, distance), product(start.shear, distance), half())
   ratio.halves_add_up(product(start.shear, distance))
+}
+
+pub proof fn stays_flat(distance: Ratio) {
+  claim flat().moved(distance) == flat()
+
+  when_unloaded(flat(), distance)
+  ratio.identities(distance)
 }
 
 // An even load acts as its whole weight would at its middle.

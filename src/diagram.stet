@@ -2,10 +2,13 @@
 //
 // Shear is the running sum of upward forces from the left end. Bending moment is the area under
 // the shear so far, and is positive where the beam sags.
-import ./beam { Beam, Reaction }
+import ./beam { Beam, Load, Reaction }
 import ./curve { Curve }
 import ./fraction { Fraction, zero }
 import ./ratio { Ratio }
+import ./sections { Cut }
+
+part proofs/sweep
 
 pub type Effect = shear | moment
 
@@ -26,6 +29,21 @@ pub spec fn Segment.curve_at(self, at: Ratio) -> Curve {
   @start().moved(ratio.difference(at, @from.value()))
 }
 
+pub spec fn Segment.holds(self, cut: Cut) -> Bool { cut.is_between(@from.value(), @to.value()) }
+
+// All along it, its values are those that the method of sections gives.
+pub spec fn Segment.shows(self, loads: [Load], reactions: [Reaction]) -> Bool {
+  opaque
+
+  every cut: Cut {
+    every effect: Effect {
+      if @holds(cut) {
+        @curve_at(cut.at).value(effect) == sections.total(loads, reactions, effect, cut)
+      }
+    }
+  }
+}
+
 pub fn Segment.value(self, effect: Effect, at: Fraction) -> Fraction {
   claim result.value() == @curve_at(at.value()).value(effect)
 
@@ -39,6 +57,10 @@ pub fn Segment.value(self, effect: Effect, at: Fraction) -> Fraction {
 
 // Returns where the shear passes through zero, if it does so between the ends.
 fn Segment.turning_point(self) -> Fraction? {
+  claim if result is some(at) {
+    ratio.less(@from.value(), at.value()) and ratio.less(at.value(), @to.value())
+  }
+
   if @intensity.is_zero() { return none }
   at = @from.plus(@shear.over(@intensity))
   if @from.is_below(at) and at.is_below(@to) { at } else { none }
@@ -65,21 +87,85 @@ data Jump {
   moment: Fraction = zero,
 }
 
-fn jumps_in_order(subject: Beam, reactions: [Reaction]) -> List<Jump> {
-  var jumps =
-    reactions.map(each => Jump { at: each.at, shear: each.force, moment: each.couple.negated() })
-  for load in subject.loads {
-    match load {
-      :point(at, force) => jumps.push(Jump { at, shear: force.negated() })
-      :spread(from, to, intensity) => {
-        jumps.push(Jump { at: from, intensity })
-        jumps.push(Jump { at: to, intensity: intensity.negated() })
-      }
+fn Segment.add(edit self, jump: Jump) {
+  claim @from == old @from, @start() == (old self).start().plus(jump.start())
+
+  @intensity = @intensity.plus(jump.intensity)
+  @shear = @shear.plus(jump.shear)
+  @moment = @moment.plus(jump.moment)
+}
+
+fn jumps_of(load: Load) -> List<Jump> {
+  claim are_jumps_of(result, load)
+
+  match load {
+    :point(at, force) => [Jump { at, shear: force.negated() }]
+    :spread(from, to, intensity) => {
+      if to.is_below(from) { panic("a spread load runs from left to right") }
+      [Jump { at: from, intensity }, Jump { at: to, intensity: intensity.negated() }]
     }
   }
+}
 
-  jumps.push(Jump { at: subject.length })
+fn jumps_along(subject: Beam, reactions: [Reaction]) -> List<Jump> {
+  claim stand_for(result, subject.loads, reactions)
+
+  var jumps = List<Jump>()
+  for index, each in reactions {
+    invariant stand_for(jumps, [], reactions[..index])
+
+    jump = Jump { at: each.at, shear: each.force, moment: each.couple.negated() }
+    proof adds_reaction(jumps, jump, reactions, index)
+    jumps.push(jump)
+  }
+
+  for index, load in subject.loads {
+    invariant stand_for(jumps, subject.loads[..index], reactions)
+
+    more = jumps_of(load)
+    proof adds_load(jumps, more, subject.loads, index, reactions)
+    jumps.append(more)
+  }
+
+  jumps
+}
+
+// The sort can't be proved to order them, since comparing fractions may run out of memory.
+fn check_in_order(jumps: [Jump]) {
+  claim is_in_order(jumps), every jump in jumps { ratio.at_most(ratio.whole(0), jump.at.value()) }
+
+  var reached = zero
+  for index, jump in jumps {
+    invariant is_in_order(jumps[..index]), ratio.at_most(ratio.whole(0), reached.value())
+    invariant every done in jumps[..index] {
+      ratio.is_within(done.at.value(), ratio.whole(0), reached.value())
+    }
+
+    if jump.at.is_below(reached) { panic("every load and support is on the beam") }
+    prove every low: Ratio {
+      if ratio.at_most(low, reached.value()) { ratio.at_most(low, jump.at.value()) }
+    } by {
+      ratio.order_is_transitive(low, reached.value(), jump.at.value())
+    }
+
+    reached = jump.at
+  }
+}
+
+// The last one just marks the right end.
+fn jumps_in_order(subject: Beam, reactions: [Reaction]) -> List<Jump> {
+  claim stand_for(result, subject.loads, reactions), is_in_order(result)
+  claim result.size > 0,
+    ratio.at_most(ratio.whole(0), result[0].at.value()),
+    result[result.size - 1].at == subject.length
+
+  var jumps = jumps_along(subject, reactions)
+  spec unsorted = jumps
   jumps.sort_with((a, b) => a.at.is_below(b.at))
+  end = Jump { at: subject.length }
+  proof sorted_and_ended(unsorted, jumps, end, subject.loads, reactions)
+  jumps.push(end)
+  check_in_order(jumps)
   jumps
 }
 
@@ -87,20 +173,48 @@ fn jumps_in_order(subject: Beam, reactions: [Reaction]) -> List<Jump> {
 // at the end of a segment.
 pub type Diagram { pub readonly segments: List<Segment> }
 
+// Each segment has some length, and starts where the one before it stops.
+pub spec fn run_to(segments: [Segment], end: Ratio) -> Bool {
+  last = segments.last() else return end == ratio.whole(0)
+  last.to.value() == end
+    and ratio.less(last.from.value(), end)
+    and run_to(segments[..segments.size - 1], last.from.value())
+}
+
 pub fn Diagram.new(subject: Beam, reactions: [Reaction]) -> Diagram {
+  // The shear and the bending moment are right at every point of the beam.
+  claim run_to(result.segments, subject.length.value())
+  claim every segment in result.segments { segment.shows(subject.loads, reactions) }
+
+  jumps = jumps_in_order(subject, reactions)
   var segments = List<Segment>()
   var next = Segment { from: zero, to: zero, intensity: zero, shear: zero, moment: zero }
-  for jump in jumps_in_order(subject, reactions) {
+  proof carries_none(next)
+  for index, jump in jumps {
+    invariant next.from.value()
+      == if index == 0 { ratio.whole(0) } else { jumps[index - 1].at.value() }
+    invariant next.carries(jumps[..index]), run_to(segments, next.from.value())
+    invariant every segment in segments { segment.shows(subject.loads, reactions) }
+
     while next.from.is_below(jump.at) {
+      invariant ratio.at_most(next.from.value(), jump.at.value())
+      invariant next.carries(jumps[..index]), run_to(segments, next.from.value())
+      invariant every segment in segments { segment.shows(subject.loads, reactions) }
+
+      spec before = next
       next.to = jump.at
       if next.turning_point() is some(at) { next.to = at }
+      proof carries_on(before, next, jumps[..index])
+      proof stops_in_time(next, jumps, index, subject.loads, reactions)
       segments.push(next)
       next.advance()
+      proof carries_on(before, next, jumps[..index])
     }
 
-    next.intensity = next.intensity.plus(jump.intensity)
-    next.shear = next.shear.plus(jump.shear)
-    next.moment = next.moment.plus(jump.moment)
+    proof ratio.order_is_total(next.from.value(), jump.at.value())
+    spec arrived = next
+    next.add(jump)
+    proof carries_one_more(arrived, next, jumps, index)
   }
 
   if not (next.shear.is_zero() and next.moment.is_zero()) {

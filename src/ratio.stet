@@ -56,6 +56,10 @@ pub spec fn less(a: Ratio, b: Ratio) -> Bool {
 
 pub spec fn at_most(a: Ratio, b: Ratio) -> Bool { not less(b, a) }
 
+pub spec fn is_within(a: Ratio, low: Ratio, high: Ratio) -> Bool {
+  at_most(low, a) and at_most(a, high)
+}
+
 pub proof fn is_unique(a: Ratio, b: Ratio, top: Int, bottom: Int) {
   require a.stands_for(top, bottom), b.stands_for(top, bottom)
   claim a == b
@@ -159,9 +163,19 @@ pub proof fn product_undoes_quotient(a: Ratio, b: Ratio) {
 }
 
 pub proof fn order_is_total(a: Ratio, b: Ratio) {
+  about less(a, b)
+
   claim (a == b) == (at_most(a, b) and at_most(b, a)), at_most(a, b) or at_most(b, a)
 
   if at_most(a, b) and at_most(b, a) { is_unique(a, b, b.top, b.bottom) }
+}
+
+pub proof fn order_is_transitive(a: Ratio, b: Ratio, c: Ratio) {
+  about less(b, a), less(c, b), less(c, a)
+
+  require at_most(a, b), at_most(b, c)
+
+  claim at_most(a, c)
 }
 
 pub proof fn sum_undoes_difference(total: Ratio, taken: Ratio) {

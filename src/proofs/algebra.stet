@@ -1,6 +1,14 @@
 // Rules of algebra that follow from the basic laws.
 part of ratio
 
+pub proof fn adds_in_any_order(a: Ratio, b: Ratio, c: Ratio) {
+  claim sum(sum(a, b), c) == sum(a, sum(b, c)) == sum(sum(a, c), b)
+
+  sum_associates(a, b, c)
+  sum_associates(a, c, b)
+  commutes(b, c)
+}
+
 pub proof fn sums_regroup(a: Ratio, b: Ratio, c: Ratio, d: Ratio) {
   claim sum(sum(a, b), sum(c, d)) == sum(sum(a, c), sum(b, d))
 
