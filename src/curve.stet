@@ -183,3 +183,75 @@ pub proof fn past_a_load(intensity: Ratio, from: Ratio, to: Ratio, at: Ratio) {
   ratio.distributes_from_left(shear, difference(to, middle), difference(at, to))
   ratio.differences_chain(middle, to, at)
 }
+
+pub spec fn differ_in_sign(a: Ratio, b: Ratio) -> Bool { a.top < 0 < b.top or b.top < 0 < a.top }
+
+// If the load uses up the shear in `reach`, that's the one place where it can change sign.
+pub proof fn turns_once(start: Curve, from: Ratio, reach: Ratio, to: Ratio) {
+  require product(reach, start.intensity) == start.shear, ratio.less(from, to)
+
+  spec turn = sum(from, reach)
+  claim start.moved(difference(turn, from)).shear == whole(0)
+  claim if differ_in_sign(start.shear, start.moved(difference(to, from)).shear) {
+    ratio.less(from, turn) and ratio.less(turn, to)
+  }
+
+  ratio.sum_undoes_difference(reach, from)
+  ratio.commutes(reach, start.intensity)
+  ratio.identities(start.shear)
+  moves_join(start, from, turn, to)
+  prove start.moved(difference(to, from)).shear
+    == negative(product(start.intensity, difference(to, turn)))
+  ratio.sign_of_sum(from, reach)
+  ratio.sign_of_difference(to, turn)
+  ratio.sign_of_product(reach, start.intensity)
+  ratio.sign_of_product(start.intensity, difference(to, turn))
+  ratio.orders(from, turn, to)
+}
+
+// The three values are level, rising or falling.
+pub spec fn go_one_way(a: Ratio, b: Ratio, c: Ratio) -> Bool {
+  a == b == c or (ratio.less(a, b) and ratio.less(b, c)) or (ratio.less(b, a) and ratio.less(c, b))
+}
+
+// The load says which way the shear goes, and the shear says which way the moment goes.
+proof fn slopes(start: Curve, distance: Ratio) {
+  require distance.top > 0
+
+  spec end = start.moved(distance)
+  claim end.intensity == start.intensity
+  claim ratio.less(end.shear, start.shear) == (start.intensity.top > 0)
+  claim ratio.less(start.shear, end.shear) == (start.intensity.top < 0)
+  claim if not differ_in_sign(start.shear, end.shear) {
+    ratio.less(start.moment, end.moment) == (start.shear.top > 0 or end.shear.top > 0)
+      and ratio.less(end.moment, start.moment) == (start.shear.top < 0 or end.shear.top < 0)
+  }
+
+  spec sides = sum(start.shear, end.shear)
+  ratio.sign_of_product(start.intensity, distance)
+  ratio.sign_of_difference(start.shear, product(start.intensity, distance))
+  ratio.sign_of_sum(start.shear, end.shear)
+  ratio.signs_are_in_order(start.shear, sides)
+  ratio.sign_of_product(sides, distance)
+  ratio.sign_of_product(product(sides, distance), half())
+  ratio.sign_of_sum(start.moment, area(start.shear, end.shear, distance))
+}
+
+// While the shear keeps its sign, neither effect turns back.
+pub proof fn never_turns(start: Curve, from: Ratio, at: Ratio, to: Ratio) {
+  spec middle = start.moved(difference(at, from))
+  spec end = start.moved(difference(to, from))
+
+  require ratio.less(from, at), ratio.less(at, to), not differ_in_sign(start.shear, end.shear)
+
+  claim go_one_way(start.shear, middle.shear, end.shear)
+  claim go_one_way(start.moment, middle.moment, end.moment)
+
+  moves_join(start, from, at, to)
+  ratio.sign_of_difference(at, from)
+  ratio.sign_of_difference(to, at)
+  slopes(start, difference(at, from))
+  slopes(middle, difference(to, at))
+  ratio.signs_are_in_order(start.shear, middle.shear)
+  ratio.signs_are_in_order(middle.shear, end.shear)
+}

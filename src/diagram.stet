@@ -55,14 +55,29 @@ pub fn Segment.value(self, effect: Effect, at: Fraction) -> Fraction {
   }
 }
 
+// Its shear keeps one sign, so its moment doesn't turn back.
+pub spec fn Segment.is_one_way(self) -> Bool {
+  ratio.less(@from.value(), @to.value())
+    and not curve.differ_in_sign(@shear.value(), @curve_at(@to.value()).shear)
+}
+
 // Returns where the shear passes through zero, if it does so between the ends.
 fn Segment.turning_point(self) -> Fraction? {
+  proved require ratio.less(@from.value(), @to.value())
   claim if result is some(at) {
-    ratio.less(@from.value(), at.value()) and ratio.less(at.value(), @to.value())
+    ratio.less(@from.value(), at.value())
+      and ratio.less(at.value(), @to.value())
+      and @curve_at(at.value()).shear == ratio.whole(0)
+  } else {
+    @is_one_way()
   }
 
+  proof ratio.identities(ratio.difference(@to.value(), @from.value()))
+  proof ratio.identities(ratio.whole(0))
   if @intensity.is_zero() { return none }
-  at = @from.plus(@shear.over(@intensity))
+  reach = @shear.over(@intensity)
+  proof curve.turns_once(@start(), @from.value(), reach.value(), @to.value())
+  at = @from.plus(reach)
   if @from.is_below(at) and at.is_below(@to) { at } else { none }
 }
 
@@ -172,6 +187,7 @@ fn jumps_in_order(subject: Beam, reactions: [Reaction]) -> List<Jump> {
 // The segments run from end to end. Neither effect changes direction inside one, so every peak is
 // at the end of a segment.
 pub type Diagram { pub readonly segments: List<Segment> }
+  claim every segment in @segments { segment.is_one_way() }
 
 // Each segment has some length, and starts where the one before it stops.
 pub spec fn run_to(segments: [Segment], end: Ratio) -> Bool {
@@ -194,12 +210,16 @@ pub fn Diagram.new(subject: Beam, reactions: [Reaction]) -> Diagram {
     invariant next.from.value()
       == if index == 0 { ratio.whole(0) } else { jumps[index - 1].at.value() }
     invariant next.carries(jumps[..index]), run_to(segments, next.from.value())
-    invariant every segment in segments { segment.shows(subject.loads, reactions) }
+    invariant every segment in segments {
+      segment.is_one_way() and segment.shows(subject.loads, reactions)
+    }
 
     while next.from.is_below(jump.at) {
       invariant ratio.at_most(next.from.value(), jump.at.value())
       invariant next.carries(jumps[..index]), run_to(segments, next.from.value())
-      invariant every segment in segments { segment.shows(subject.loads, reactions) }
+      invariant every segment in segments {
+        segment.is_one_way() and segment.shows(subject.loads, reactions)
+      }
 
       spec before = next
       next.to = jump.at

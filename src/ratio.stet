@@ -4,7 +4,7 @@
 // is too much for the prover.
 import ./factors { gcd }
 
-part proofs/algebra
+part proofs/algebra, proofs/signs
 
 // It's in lowest terms, so `==` compares values.
 pub spec type Ratio { pub readonly top: Int, pub readonly bottom: Int }
