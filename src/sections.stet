@@ -70,3 +70,16 @@ pub spec fn total(loads: [Load], reactions: [Reaction], effect: Effect, cut: Cut
     of_reaction(reaction, effect, cut),
   )
 }
+
+// A point on the graph of shear or of bending moment.
+pub spec data Point { effect: Effect, at: Ratio, value: Ratio }
+
+// The beam has that value there, on one side or the other.
+pub spec fn has(subject: Beam, reactions: [Reaction], point: Point) -> Bool {
+  opaque
+
+  (left, right) = (Cut { at: point.at, side: :left }, Cut { at: point.at, side: :right })
+  (left.is_on(subject) and total(subject.loads, reactions, point.effect, left) == point.value)
+    or (right.is_on(subject)
+      and total(subject.loads, reactions, point.effect, right) == point.value)
+}
