@@ -17,6 +17,22 @@ pub data Dimension {
   heads: List<Int> = [],  // the columns of any ends that are arrowheads with no tick
 }
 
+pub spec fn has_tick(written: [Dimension], column: Int) -> Bool {
+  any dimension in written { column == dimension.left or column == dimension.right }
+}
+
+// Returns the columns of the dimensions' ends, in order and with no repeats.
+pub fn ends_of(written: [Dimension]) -> List<Int> {
+  claim every column: Int { result.has(column) == has_tick(written, column) }
+  claim every j in 0..result.size {
+    every i in 0..j { result[i] < result[j] }
+  }
+
+  var columns = written.flat_map(dimension => [dimension.left, dimension.right]).sorted()
+  columns.dedup()
+  columns
+}
+
 // Returns the dimensions that have a length, in reading order.
 pub fn read_dimensions(edit drawing: Page, beam_row: Int) -> List<Dimension> {
   lengths = drawing.take_labels(

@@ -1,8 +1,9 @@
 // Turns the columns of a sketch into true positions. Written dimensions come first, and character
 // spacing only shares out what they leave open.
-import ./dimensions { Dimension }
+import ./dimensions { Dimension, has_tick }
 import ./fraction { Fraction, whole }
 import ./page { Cell, Mistake, mistake }
+import ./ratio { Ratio }
 import ./ticks { Ticks }
 
 // `is_by_spacing` is true unless dimensions tie the point to the widest dimensioned stretch.
@@ -11,12 +12,43 @@ pub data Position { at: Fraction, is_by_spacing: Bool }
 // Holds a position for every column from the first point or tick to the last.
 pub type Layout { first: Int, positions: List<Position> }
 
-pub fn Layout.position(self, column: Int) -> Position { @positions[column - @first] }
+pub fn Layout.position(self, column: Int) -> Position {
+  claim @at(column) == result.at.value()
+
+  @positions[column - @first]
+}
+
+pub spec fn Layout.at(self, column: Int) -> Ratio {
+  if 0 <= column - @first < @positions.size {
+    @positions[column - @first].at.value()
+  } else {
+    ratio.whole(0)
+  }
+}
+
+// A tick marks a point in its own column, or in the next one if that has no tick.
+pub spec fn marks(tick: Int, point: Int, written: [Dimension]) -> Bool {
+  point == tick or ((point == tick - 1 or point == tick + 1) and not has_tick(written, point))
+}
+
+// Each end of a dimension marks a point, and all the points that they mark are its length apart.
+pub spec fn Layout.keeps(self, points: [Int], written: [Dimension]) -> Bool {
+  all_mark(written, points) and every dimension in written {
+    every left in points {
+      every right in points {
+        if marks(dimension.left, left, written) and marks(dimension.right, right, written) {
+          ratio.sum(@at(left), dimension.length.value()) == @at(right)
+        }
+      }
+    }
+  }
+}
 
 // `points` are the columns of the beam's ends, its supports and its loads' ends. Positions are
-// measured from the leftmost.
+// measured from the first of them.
 pub fn Layout.new(points: [Int], written: [Dimension]) -> Layout {
-  claim if succeeds { written.all(dimension => result.keeps(dimension)) }
+  claim if succeeds { result.keeps(points, written) }
+  claim if succeeds { points.size > 0 and result.at(points[0]) == ratio.whole(0) }
 
   if written.is_empty() {
     fail Mistake {
@@ -25,31 +57,113 @@ pub fn Layout.new(points: [Int], written: [Dimension]) -> Layout {
     }
   }
 
-  tick_columns = Set.of(written.flat_map(dimension => [dimension.left, dimension.right]))
-  snapped = Map.of(points, point => (point, snap(point, tick_columns)))
-  check_ticks_are_used(written, Set.of(snapped.values()))
-
+  snapped = snap_all(points, written)
   placed = ticks.place(written)
-  columns = (tick_columns.keys() + points).sorted()
-  var positions = List<Position>()
-  for column in columns[0]..=columns[columns.size - 1] {
-    positions.push(position_among(placed, snapped.get(column) else column))
-  }
-
-  origin = positions[0].at
-  for edit position in positions { position.at = position.at.minus(origin) }
-
-  layout = Layout { first: columns[0], positions }
-  if not written.all(dimension => layout.keeps(dimension)) { panic("a group moves as one piece") }
+  columns = (placed.all.map(tick => tick.column) + points).sorted()
+  (first, last) = (columns[0], columns[columns.size - 1])
+  prove every point in points { first <= point <= last }
+  origin = position_among(placed, snapped[points[0]]).at
+  layout = Layout { first, positions: positions_from(origin, first, last, placed, snapped) }
+  proof follows_ticks(layout, origin.value(), placed, points, written)
+  proof ratio.identities(origin.value())
   layout
 }
 
-fn Layout.keeps(self, dimension: Dimension) -> Bool {
-  @position(dimension.left).at.plus(dimension.length) == @position(dimension.right).at
+fn positions_from(
+  origin: Fraction,
+  first: Int,
+  last: Int,
+  placed: Ticks,
+  snapped: Map<Int, Int>,
+) -> List<Position> {
+  claim result.size == last - first + 1
+  claim every point, column in snapped {
+    if first <= point <= last {
+      result[point - first].at.value()
+        == ratio.difference(position_among(placed, column).at.value(), origin.value())
+    }
+  }
+
+  List.filled_by(last - first + 1, index => {
+    position = position_among(placed, snapped.get(first + index) else (first + index))
+    Position { ..position, at: position.at.minus(origin) }
+  })
+}
+
+// Points keep the dimensions if their ticks do, wherever they're measured from.
+proof fn follows_ticks(
+  layout: Layout,
+  origin: Ratio,
+  placed: Ticks,
+  points: [Int],
+  written: [Dimension],
+) {
+  require ticks.are_ends_of(placed.all, written),
+    ticks.keep(placed.all, written),
+    all_mark(written, points)
+  require every point in points {
+    every tick in placed.all {
+      if has_tick(written, tick.column) and marks(tick.column, point, written) {
+        layout.at(point) == ratio.difference(tick.at.value(), origin)
+      }
+    }
+  }
+
+  claim layout.keeps(points, written)
+
+  ratio.shift_keeps_lengths(ratio.negative(origin))
+}
+
+spec fn all_mark(written: [Dimension], points: [Int]) -> Bool {
+  every dimension in written {
+    (any point in points { marks(dimension.left, point, written) })
+      and any point in points { marks(dimension.right, point, written) }
+  }
+}
+
+// Returns the column that each point is taken to be in.
+fn snap_all(points: [Int], written: [Dimension]) -> Map<Int, Int> {
+  claim if succeeds { all_mark(written, points) }
+  claim if succeeds {
+    every point in points {
+      result.get(point) is some(column) and every tick: Int {
+        if has_tick(written, tick) { (column == tick) == marks(tick, point, written) }
+      }
+    }
+  }
+
+  tick_columns = Set.of(dimensions.ends_of(written))
+  prove every column: Int { tick_columns.has(column) == has_tick(written, column) }
+  var snapped = Map<Int, Int>(), used = Set<Int>()
+  for index, point in points {
+    invariant every done in points[..index] {
+      snapped.get(done) is some(column) and is_snapped(done, column, tick_columns)
+    }
+
+    invariant every column in used {
+      any done in points { is_snapped(done, column, tick_columns) }
+    }
+
+    column = snap(point, tick_columns)
+    snapped[point] = column
+    used.add(column)
+  }
+
+  check_ticks_are_used(written, used)
+  snapped
+}
+
+spec fn is_snapped(point: Int, column: Int, tick_columns: Set<Int>) -> Bool {
+  if tick_columns.has(point) { return column == point }
+  point - 1 <= column <= point + 1 and every tick in tick_columns {
+    if tick == point - 1 or tick == point + 1 { column == tick }
+  }
 }
 
 // A point that misses a tick by one column is taken to be at that tick.
 fn snap(point: Int, tick_columns: Set<Int>) -> Int {
+  claim if succeeds { is_snapped(point, result, tick_columns) }
+
   if tick_columns.has(point) { return point }
   match [point - 1, point + 1].filter(column => tick_columns.has(column)) {
     [] => point
@@ -63,6 +177,10 @@ fn snap(point: Int, tick_columns: Set<Int>) -> Int {
 
 // A tick that marks nothing was probably meant for a point nearby, which spacing would then place.
 fn check_ticks_are_used(written: [Dimension], used: Set<Int>) {
+  claim if succeeds {
+    every dimension in written { used.has(dimension.left) and used.has(dimension.right) }
+  }
+
   for dimension in written {
     for column in [dimension.left, dimension.right] {
       if not used.has(column) {
@@ -77,6 +195,12 @@ fn check_ticks_are_used(written: [Dimension], used: Set<Int>) {
 }
 
 fn position_among(placed: Ticks, column: Int) -> Position {
+  claim if ticks.is_in_order(placed.all) {
+    every tick in placed.all {
+      if tick.column == column { result.at == tick.at }
+    }
+  }
+
   next = ticks.count_left_of(placed.all, column)
   if placed.all.get(next) is some(tick) and tick.column == column {
     return Position { at: tick.at, is_by_spacing: tick.group != placed.main_group }

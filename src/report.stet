@@ -28,7 +28,7 @@ pub fn write(text: Str) -> Text {
     subject,
     reactions,
     curves: Diagram(subject, reactions),
-    length: drawn.length_unit.for_results(),
+    length: drawn.written[0].unit.for_results(),
     force: (drawn.loads.first()?.quantity.unit.force_part() else :kilonewton).for_results(),
   }
 
@@ -85,8 +85,7 @@ fn Report.position(self, column: Int) -> Text {
 fn Report.beam_section(self) -> Text {
   outline = @drawn.outline
   var rows: List<List<Text>> = [["from {@position(outline.left)} to {@position(outline.right)}"]]
-  points = sketch.points_of(outline, @drawn.loads)
-  if points.any(column => @drawn.scale.position(column).is_by_spacing) {
+  if @drawn.points.any(column => @drawn.scale.position(column).is_by_spacing) {
     rows.push([
       "* Estimated from character spacing, as no dimension fixes it. The results depend on it.",
     ])

@@ -85,7 +85,7 @@ test "under each dimensioned point, the graphs show the signs that the beam has 
   drawn = sketch.parse(text)
   for meters in 0..=samples.length {
     column = typing.column(meters)
-    if not sketch.points_of(drawn.outline, drawn.loads).has(column) { continue }
+    if not drawn.points.has(column) { continue }
     at = whole(meters)
     for (effect, title) in [(Effect.shear, "Shear (N)"), (Effect.moment, "Bending moment (N·m)")] {
       values = segments

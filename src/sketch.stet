@@ -1,15 +1,24 @@
 // Reads a whole sketch, and makes sure that no part of it goes unread.
 import ./arrows { DrawnLoad }
 import ./beam { Beam, Load, Support }
-import ./dimensions
+import ./dimensions { Dimension }
 import ./frame { Frame }
 import ./heads
 import ./layout { Layout }
 import ./page { Cell, Page, mistake }
-import ./units { LengthUnit }
+import ./ratio { Ratio }
 
-// `length_unit` is that of the first dimension.
-pub data Sketch { outline: Frame, loads: List<DrawnLoad>, scale: Layout, length_unit: LengthUnit }
+part proofs/placing
+
+pub type Sketch {
+  pub readonly outline: Frame,
+  pub readonly loads: List<DrawnLoad>,
+  pub readonly written: List<Dimension>,
+  pub readonly points: List<Int>,
+  pub readonly scale: Layout,
+}
+  claim every column: Int { @points.has(column) == is_point(@outline, @loads, column) }
+  claim @scale.keeps(@points, @written), @scale.at(@outline.left) == ratio.whole(0)
 
 pub fn parse(text: Str) -> Sketch {
   var drawing = page.parse(text)
@@ -34,15 +43,31 @@ pub fn parse(text: Str) -> Sketch {
     }
   }
 
-  Sketch { outline, loads, scale, length_unit: written[0].unit }
+  Sketch { outline, loads, written, points, scale }
 }
 
 // Returns the columns of the beam's ends, its supports and its loads' ends.
-pub fn points_of(outline: Frame, loads: [DrawnLoad]) -> List<Int> {
-  var points = outline.supports.map(support => support.column)
-  points.extend([outline.left, outline.right])
-  for load in loads { points.extend([load.area.left, load.area.right]) }
+fn points_of(outline: Frame, loads: [DrawnLoad]) -> List<Int> {
+  claim result.size > 0, result[0] == outline.left
+  claim every column: Int { result.has(column) == is_point(outline, loads, column) }
+
+  var points: List<Int> = [outline.left, outline.right]
+  for support in outline.supports { points.push(support.column) }
+  for load in loads {
+    points.push(load.area.left)
+    if load.is_spread() { points.push(load.area.right) }
+  }
+
   points
+}
+
+spec fn is_point(outline: Frame, loads: [DrawnLoad], column: Int) -> Bool {
+  column == outline.left
+    or column == outline.right
+    or (any support in outline.supports { support.column == column })
+    or any load in loads {
+      load.area.left == column or (load.is_spread() and load.area.right == column)
+    }
 }
 
 fn check_all_is_read(drawing: Page, beam_row: Int) {
@@ -63,8 +88,59 @@ fn check_all_is_read(drawing: Page, beam_row: Int) {
   }
 }
 
+// A column of the sketch, and a true position.
+pub spec data Anchor { column: Int, at: Ratio }
+
+// An end, a support or a load is drawn in that column, and the beam has it at that position.
+pub spec fn Sketch.has(self, subject: Beam, anchor: Anchor) -> Bool {
+  opaque
+
+  anchor == Anchor { column: @outline.left, at: ratio.whole(0) }
+    or anchor == Anchor { column: @outline.right, at: subject.length.value() }
+    or (any i in 0..min(@outline.supports.size, subject.supports.size) {
+      anchor == Anchor { column: @outline.supports[i].column, at: subject.supports[i].at.value() }
+    })
+    or any i in 0..min(@loads.size, subject.loads.size) {
+      is_end_of(@loads[i], subject.loads[i], anchor)
+    }
+}
+
+spec fn is_end_of(drawn: DrawnLoad, load: Load, anchor: Anchor) -> Bool {
+  match load {
+    :point(at, _) => anchor == Anchor { column: drawn.area.left, at: at.value() }
+    :spread(from, to, _) => anchor == Anchor { column: drawn.area.left, at: from.value() }
+      or anchor == Anchor { column: drawn.area.right, at: to.value() }
+  }
+}
+
+spec fn Sketch.marks(self, subject: Beam, tick: Int, anchor: Anchor) -> Bool {
+  @has(subject, anchor) and layout.marks(tick, anchor.column, @written)
+}
+
+pub spec fn Sketch.keeps(self, subject: Beam, dimension: Dimension) -> Bool {
+  opaque
+
+  (any left: Anchor { @marks(subject, dimension.left, left) })
+    and (any right: Anchor { @marks(subject, dimension.right, right) })
+    and every left: Anchor {
+      every right: Anchor {
+        if @marks(subject, dimension.left, left) and @marks(subject, dimension.right, right) {
+          ratio.sum(left.at, dimension.length.value()) == right.at
+        }
+      }
+    }
+}
+
 // Returns the beam in newtons and meters, with its supports and loads in the sketch's order.
 pub fn Sketch.beam(self) -> Beam {
+  // Each dimension runs between two of the beam's ends, supports or loads, and whichever of those
+  // it marks are its length apart in the beam that's solved.
+  claim every dimension in @written { @keeps(result, dimension) } by {
+    @placing_keeps(result, dimension)
+  }
+
+  claim @is_placed_as(result)
+
   Beam {
     length: @scale.position(@outline.right).at,
     supports: @outline.supports.map(each => Support {
@@ -76,6 +152,8 @@ pub fn Sketch.beam(self) -> Beam {
 }
 
 fn Sketch.placed(self, load: DrawnLoad) -> Load {
+  claim @places(load, result)
+
   from = @scale.position(load.area.left).at
   if load.is_spread() {
     :spread(from, @scale.position(load.area.right).at, load.value())

@@ -5,6 +5,7 @@
 import ./dimensions { Dimension }
 import ./fraction { Fraction, whole, zero }
 import ./page { Mistake, mistake }
+import ./ratio
 
 pub data Tick { column: Int, group: Int, at: Fraction = zero }
 
@@ -12,12 +13,51 @@ pub data Tick { column: Int, group: Int, at: Fraction = zero }
 // the average scale of the main group, which is the widest.
 pub data Ticks { all: List<Tick>, main_group: Int, per_column: Fraction }
 
+pub spec fn is_in_order(ticks: [Tick]) -> Bool {
+  every j in 0..ticks.size {
+    every i in 0..j { ticks[i].column < ticks[j].column }
+  }
+}
+
+// There's just one tick for each end of a dimension.
+pub spec fn are_ends_of(ticks: [Tick], written: [Dimension]) -> Bool {
+  is_in_order(ticks) and every dimension in written {
+    (any i in 0..ticks.size { ticks[i].column == dimension.left })
+      and any i in 0..ticks.size { ticks[i].column == dimension.right }
+  }
+}
+
+// Each dimension's two ticks are in one group, and its length apart.
+pub spec fn keep(ticks: [Tick], written: [Dimension]) -> Bool {
+  every dimension in written {
+    every i in 0..ticks.size {
+      every j in 0..ticks.size { suit(ticks[i], ticks[j], dimension) }
+    }
+  }
+}
+
+spec fn suit(left: Tick, right: Tick, dimension: Dimension) -> Bool {
+  left.column != dimension.left
+    or right.column != dimension.right
+    or (left.group == right.group
+      and ratio.sum(left.at.value(), dimension.length.value()) == right.at.value())
+}
+
 pub fn count_left_of(ticks: [Tick], column: Int) -> Size {
+  claim if is_in_order(ticks) {
+    every i in 0..ticks.size {
+      if ticks[i].column == column { result == i }
+    }
+  }
+
   ticks.partition_point(tick => tick.column < column)
 }
 
 pub fn place(written: [Dimension]) -> Ticks {
   require not written.is_empty()
+  claim if succeeds {
+    are_ends_of(result.all, written) and keep(result.all, written)
+  }
 
   var ticks = tie_together(written)
   groups = ticks
@@ -29,9 +69,13 @@ pub fn place(written: [Dimension]) -> Ticks {
 
   var fixed = Set.of([first.group])
   for members in groups[1..] {
+    invariant are_ends_of(ticks, written), keep(ticks, written)
+
     group = members[0].group
     shift = shift_by_spacing(ticks, fixed, group, per_column)
+    spec before = ticks
     move_group(edit ticks, group, shift, group)
+    proof moves_as_one(before, ticks, group, shift, group, written)
     fixed.add(group)
   }
 
@@ -40,24 +84,84 @@ pub fn place(written: [Dimension]) -> Ticks {
 }
 
 fn tie_together(written: [Dimension]) -> List<Tick> {
-  var columns = written.flat_map(dimension => [dimension.left, dimension.right]).sorted()
-  columns.dedup()
+  claim if succeeds { are_ends_of(result, written) and keep(result, written) }
+
+  columns = dimensions.ends_of(written)
   var ticks = columns.map(column => Tick { column, group: column })
-  for dimension in written {
-    left = ticks[count_left_of(ticks, dimension.left)]
-    right = ticks[count_left_of(ticks, dimension.right)]
-    distance = right.at.minus(left.at)
-    if left.group != right.group {
-      move_group(edit ticks, right.group, dimension.length.minus(distance), left.group)
-    } else if distance != dimension.length {
-      fail contradiction(dimension, distance)
-    }
+  prove every dimension in written { columns.has(dimension.left) and columns.has(dimension.right) }
+  prove every i in 0..columns.size { ticks[i].column == columns[i] }
+  for index in 0..written.size {
+    invariant are_ends_of(ticks, written), keep(ticks, written[..index])
+
+    tie(edit ticks, written, index)
   }
 
   ticks
 }
 
+// Adds one more dimension to those that the ticks keep.
+fn tie(edit ticks: [Tick], written: [Dimension], index: Size) {
+  proved require index < written.size, are_ends_of(ticks, written), keep(ticks, written[..index])
+  claim if succeeds {
+    are_ends_of(ticks, written) and keep(ticks, written[..index + 1])
+  }
+
+  dimension = written[index]
+  left = copy ticks[count_left_of(ticks, dimension.left)]
+  right = copy ticks[count_left_of(ticks, dimension.right)]
+  distance = right.at.minus(left.at)
+  proof ratio.sum_undoes_difference(right.at.value(), left.at.value())
+  if left.group != right.group {
+    shift = dimension.length.minus(distance)
+    spec before = ticks
+    move_group(edit ticks, right.group, shift, left.group)
+    proof {
+      moves_as_one(before, ticks, right.group, shift, left.group, written)
+      moves_as_one(before, ticks, right.group, shift, left.group, written[..index])
+      ratio.sum_undoes_difference(dimension.length.value(), distance.value())
+      ratio.sum_associates(left.at.value(), distance.value(), shift.value())
+    }
+  } else if distance != dimension.length {
+    fail contradiction(dimension, distance)
+  }
+}
+
+spec fn is_moved(
+  before: [Tick],
+  after: [Tick],
+  group: Int,
+  shift: Fraction,
+  new_group: Int,
+) -> Bool {
+  after.size == before.size and every i in 0..before.size {
+    after[i].column == before[i].column
+      and if before[i].group == group {
+        after[i].group == new_group
+          and after[i].at.value() == ratio.sum(before[i].at.value(), shift.value())
+      } else {
+        after[i] == before[i]
+      }
+  }
+}
+
+proof fn moves_as_one(
+  before: [Tick],
+  after: [Tick],
+  group: Int,
+  shift: Fraction,
+  new_group: Int,
+  written: [Dimension],
+) {
+  require is_moved(before, after, group, shift, new_group)
+  claim if are_ends_of(before, written) { are_ends_of(after, written) }
+  claim if keep(before, written) { keep(after, written) }
+
+  ratio.shift_keeps_lengths(shift.value())
+}
+
 fn move_group(edit ticks: [Tick], group: Int, shift: Fraction, new_group: Int) {
+  claim is_moved(old ticks, ticks, group, shift, new_group)
+
   for edit tick in ticks {
     if tick.group == group {
       tick.at = tick.at.plus(shift)

@@ -56,6 +56,14 @@ pub proof fn shift_keeps_difference(a: Ratio, b: Ratio, shift: Ratio) {
   identities(shift)
 }
 
+pub proof fn shift_keeps_lengths(shift: Ratio) {
+  claim every at: Ratio {
+    every length: Ratio { sum(sum(at, shift), length) == sum(sum(at, length), shift) }
+  } by {
+    adds_in_any_order(at, shift, length)
+  }
+}
+
 pub proof fn middle_is_halfway(a: Ratio, b: Ratio) {
   claim difference(b, product(sum(a, b), half())) == product(difference(b, a), half())
 
