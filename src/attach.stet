@@ -1,5 +1,6 @@
 // Decides which part of the drawing each label belongs to.
 import ./page { Cell, Label, mistake }
+import ./pairing
 
 // The rows and columns that something is drawn in, with all four edges included. If it needs a
 // label, it's a candidate for any that's just over or under it, whatever is beside that label.
@@ -70,29 +71,41 @@ pub fn candidates(label: Label, areas: [Area], target: Target) -> List<Int> {
   in_line.filter(index => areas[index].rows_from(label) == nearest)
 }
 
-data Choice { label: Label, options: List<Int> }
-
-// Returns each area's label, if it has one. A label is attached only once it has a single candidate
-// left, so this fails unless there's exactly one way to attach them all.
+// Returns each area's label, if it has one. It fails unless there's exactly one way to attach them
+// all.
 pub fn labels_for(areas: [Area], labels: [Label], target: Target) -> List<Label?> {
+  // No label is dropped, made up or attached twice.
+  claim if succeeds {
+    result.size == areas.size
+      and every label: Label { result.count_of(label) == labels.count_of(label) }
+  }
+
+  options = labels.map(label => candidates(label, areas, target))
+  chosen = pairing.only_one(options) catch e {
+    fail unattached(labels[e.index], e.has_options, target)
+  }
+
   var attached = List<Label?>.filled(areas.size, none)
-  var open = labels.map(label => Choice { label, options: candidates(label, areas, target) })
-  while not open.is_empty() {
-    choice = open.remove(open.find_where(each => each.options.size <= 1) else 0)
-    [index] = choice.options else fail unattached(choice, target)
-    attached[index] = choice.label
-    for edit other in open { other.options.retain(option => option != index) }
+  for index, label in labels {
+    invariant attached.size == areas.size
+    invariant every later in index..labels.size {
+      not (attached.get(chosen[later]) is some(some(_)))
+    }
+
+    invariant every each: Label { attached.count_of(each) == labels[..index].count_of(each) }
+
+    attached[chosen[index]] = label
   }
 
   attached
 }
 
-fn unattached(choice: Choice, target: Target) -> page.Mistake {
-  problem = if choice.options.is_empty() {
-    "has no {target.noun} of its own"
-  } else {
+fn unattached(label: Label, has_options: Bool, target: Target) -> page.Mistake {
+  problem = if has_options {
     "could belong to more than one {target.noun}"
+  } else {
+    "has no {target.noun} of its own"
   }
 
-  mistake(choice.label.at, "\"{choice.label.text}\" {problem}: {target.hint}")
+  mistake(label.at, "\"{label.text}\" {problem}: {target.hint}")
 }
