@@ -35,6 +35,9 @@ fn Arrow.tail_row(self) -> Int {
   if @is_upward { @area.bottom + @rows_in_wall } else { @area.top }
 }
 
+// A label may be beside any of its shaft, even the part that looks like the top of a wall.
+fn Arrow.whole_area(self) -> Area { Area { ..@area, bottom: @area.bottom + @rows_in_wall } }
+
 // Returns the loads in order from the left.
 pub fn read_loads(edit drawing: Page, outline: Frame) -> List<DrawnLoad> {
   var arrows = read_arrows(edit drawing, outline), loads = List<DrawnLoad>()
@@ -42,10 +45,10 @@ pub fn read_loads(edit drawing: Page, outline: Frame) -> List<DrawnLoad> {
   forces = drawing.take_labels(
     label => label.at.row < outline.row and label.quantity?.unit is some(:force(_))
   )
-  for index, label in attach.labels_for(arrows.map(arrow => arrow.area), forces, :arrow) {
+  for index, label in attach.labels_for(arrows.map(arrow => arrow.whole_area()), forces, :arrow) {
     if label is some(force) {
       arrows[index].has_force = true
-      loads.push(labeled(arrows[index].area, arrows[index].is_upward, force))
+      loads.push(labeled(arrows[index].whole_area(), arrows[index].is_upward, force))
     }
   }
 
@@ -255,10 +258,10 @@ fn is_box(row: [Arrow]) -> Bool {
 
 // The area is as tall as the shortest arrow, since a taller one may be a point load.
 fn area_of(row: [Arrow]) -> Area {
-  var area = Area { ..row[0].area, right: row[row.size - 1].area.right }
+  var area = Area { ..row[0].whole_area(), right: row[row.size - 1].area.right }
   for arrow in row {
     area.top = max(area.top, arrow.area.top)
-    area.bottom = min(area.bottom, arrow.area.bottom)
+    area.bottom = min(area.bottom, arrow.whole_area().bottom)
   }
 
   area

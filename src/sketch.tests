@@ -57,6 +57,11 @@ test "an upward arrow's shaft may run into a wall" {
   expect refusal_of([load, "  | | | |", "|========", "|--4 m--|"]).contains("height")
 }
 
+test "a label may be beside a shaft that runs into a wall" {
+  load = each("^\n| 2 kN", "^ ^ ^\n| | | 2 kN/m")
+  expect refusal_of([load, "|========", "|--4 m--|"]) == "accepted"
+}
+
 test "a wide support over a spaced head is a doubt, unless the tick marks it" {
   expect refusal_of(["===============", each(`^          /\`, `^         /_\`), "|---- 4 m --> |"])
     .starts_with("line 3, column 13: this arrowhead could mean")
