@@ -36,7 +36,9 @@ fn Arrow.tail_row(self) -> Int {
 }
 
 // A label may be beside any of its shaft, even the part that looks like the top of a wall.
-fn Arrow.whole_area(self) -> Area { Area { ..@area, bottom: @area.bottom + @rows_in_wall } }
+fn Arrow.whole_area(self) -> Area {
+  Area { ..@area, bottom: @area.bottom + @rows_in_wall, needs_label: true }
+}
 
 // Returns the loads in order from the left.
 pub fn read_loads(edit drawing: Page, outline: Frame) -> List<DrawnLoad> {
@@ -45,16 +47,16 @@ pub fn read_loads(edit drawing: Page, outline: Frame) -> List<DrawnLoad> {
   forces = drawing.take_labels(
     label => label.at.row < outline.row and label.quantity?.unit is some(:force(_))
   )
-  for index, label in attach.labels_for(arrows.map(arrow => arrow.whole_area()), forces, :arrow) {
+  intensities = drawing.take_labels(
+    label => label.at.row < outline.row and label.quantity?.unit is some(:intensity(_, _))
+  )
+  for index, label in attach.labels_for(areas_for_forces(arrows, intensities), forces, :arrow) {
     if label is some(force) {
       arrows[index].has_force = true
       loads.push(labeled(arrows[index].whole_area(), arrows[index].is_upward, force))
     }
   }
 
-  intensities = drawing.take_labels(
-    label => label.at.row < outline.row and label.quantity?.unit is some(:intensity(_, _))
-  )
   loads.extend(spread_loads(arrows, intensities))
 
   names = drawing.take_labels(label => label.at.row < outline.row and label.quantity is none)
@@ -63,6 +65,18 @@ pub fn read_loads(edit drawing: Page, outline: Frame) -> List<DrawnLoad> {
   }
 
   loads.sorted_by(load => (load.area.left, load.area.right))
+}
+
+// An arrow can only do without a force if it's in a row that has an intensity nearby.
+fn areas_for_forces(arrows: [Arrow], intensities: [Label]) -> List<Area> {
+  rows = rows_of(arrows, arrow => arrow.head.row)
+  row_areas = rows.map(row => area_of(row))
+  var in_spreads = Set<Cell>()
+  for index in intensities.flat_map(label => attach.candidates(label, row_areas, :row)) {
+    in_spreads.extend(rows[index].map(arrow => arrow.head))
+  }
+
+  arrows.map(arrow => Area { ..arrow.whole_area(), needs_label: not in_spreads.has(arrow.head) })
 }
 
 // Fails unless each arrow with no force is in an even row that has a label.

@@ -203,3 +203,32 @@ test "upward loads of different heights may be side by side, each with its label
   expect described(["         3 kN/m", "1 N/m   ^ ^ ^ ^", "^ ^ ^ ^ | | | |"])
     == "1 N/m up 0-6, 3 kN/m up 8-14"
 }
+
+// The first label is beside the tall arrow, and may be over either of the others or both.
+test "crowded point loads are read just if their labels can be shared out in one way" {
+  (first, second) = (each("1 kN", "cabin 1 kN", "full cabin = 1 kN"), each(7..=8))
+  for third in second + 2..=18 {
+    found =
+      described(["|  {first}", "v 2 kN".pad_end(second) + "v".pad_end(third - second) + "v 3 kN"])
+    if second < 3 + first.size {
+      expect found.contains("could belong to more than one arrow")
+    } else {
+      expect found == "{first} down 0-0, 2 kN down {second}-{second}, 3 kN down {third}-{third}"
+    }
+  }
+}
+
+test "a label beside one row and over two others isn't given to it by a guess" {
+  expect described(["|||  wet snow and ice = 1 N/m", "vvv  2 N/m  vvv   vvv 3 N/m"])
+    .contains("could belong to more than one row")
+}
+
+test "a name beside one load and over two others is refused" {
+  expect described(["1 N v full cabin", "   2 N v     v 3 N"])
+    .contains("could belong to more than one load")
+}
+
+test "a label beside its arrow may be over both a spread load and a point load" {
+  expect described(["1 N/m  v full cabin 2 N", "vvvvvvvvvvvvv     v 3 N"])
+    == "1 N/m down 0-12, full cabin 2 N down 7-7, 3 N down 18-18"
+}

@@ -59,10 +59,9 @@ pub fn candidates(label: Label, areas: [Area], target: Target) -> List<Int> {
   if not around.is_empty() { return around }
 
   // A label beside one arrow may have a whole row of others underneath, which it isn't about.
-  if not beside.is_empty()
-      and stacked.size > 1
-      and not stacked.any(index => areas[index].needs_label) {
-    return beside
+  if not beside.is_empty() and stacked.size > 1 {
+    needy = stacked.filter(index => areas[index].needs_label)
+    if needy.is_empty() or target == :arrow { return beside + needy }
   }
 
   if not (beside.is_empty() and stacked.is_empty()) { return beside + stacked }
