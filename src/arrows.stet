@@ -211,8 +211,8 @@ fn rows_by_tails(arrows: [Arrow]) -> List<List<Arrow>> {
 }
 
 // An arrow continues a row if the gap before it is no wider than the gaps on either side of that.
-// One of those may be a column narrower, as it is when a row's last arrow is squeezed in to fit,
-// but that allowance never draws a point load into a row.
+// If one of those matches it, the other may be a column narrower, as it is when a row's last arrow
+// is squeezed in to fit. That allowance never draws a point load into a row.
 fn continues_row(line: [Arrow], index: Int) -> Bool {
   gap = gap_before(line, index)
   neighbors = [index - 1, index + 1]
@@ -221,7 +221,7 @@ fn continues_row(line: [Arrow], index: Int) -> Bool {
   if neighbors.all(other => gap <= other) { return true }
 
   not (line[index - 1].has_force or line[index].has_force)
-    and neighbors.any(other => gap <= other)
+    and neighbors.has(gap)
     and neighbors.all(other => gap <= other + 1)
 }
 

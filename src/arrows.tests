@@ -65,6 +65,11 @@ test "an arrow with no label is refused, even next to a row" {
     .starts_with("line 2, column 10: this arrow has no label")
 }
 
+test "an arrow that's out of step doesn't join a row because another is further off" {
+  expect described(["2 kN/m", "v v v v  v" + each("", "          v 5 kN")])
+    .starts_with("line 2, column 10: this arrow has no label")
+}
+
 test "a label of the wrong kind is refused" {
   expect described(["12 kN", "vvvvvv"]).contains("or write a spread load as in 2 kN/m")
   expect described(["2 kN/m", "v"]).contains("has no row of arrows of its own")

@@ -1,12 +1,12 @@
 // Types a plan in a mix of the styles that README.md allows, and reads it back.
 import random { Rng }
-import ./crowds { Spacing }
+import ./crowds { Piece, Spacing }
 import ./page { Cell }
 import ./plans { Plan, PlannedDimension, PlannedSupport, pick }
 import ./sketch { Sketch }
 
 // The beam is in row 0.
-pub data Canvas { cells: Map<Cell, Char> = Map() }
+pub data Canvas { cells: Map<Cell, Char> = Map(), pieces: List<Piece> = [] }
 
 pub fn Canvas.write(edit self, row: Int, column: Int, text: Str) {
   for index, character in text.char_list() {
@@ -32,7 +32,8 @@ const margin = 24
 
 pub fn typed(plan: Plan, spacing: Spacing, edit rng: Rng) -> Canvas {
   columns = any_columns(plan, edit rng)
-  var canvas = Canvas {}
+  pieces = crowds.arrange(plan.loads, columns, spacing, edit rng)
+  var canvas = Canvas { pieces }
   canvas.write(0, margin, pick(edit rng, ["=", "═"]).repeat(columns[columns.size - 1] - margin + 1))
   for support in plan.supports {
     canvas.add_support(support, columns[support.station], edit rng)
@@ -43,7 +44,7 @@ pub fn typed(plan: Plan, spacing: Spacing, edit rng: Rng) -> Canvas {
     columns.map(column => column + pick(edit rng, [0, 0, -1, 1])),
     edit rng,
   )
-  for piece in crowds.arrange(plan.loads, columns, spacing, edit rng) {
+  for piece in pieces {
     for word in piece.marks + piece.labels { canvas.write(word.row, word.left, word.text) }
   }
 
@@ -196,5 +197,19 @@ test "a crowded sketch is read as it was meant, or refused" (seed: u64) {
     text = typed(plan, :crowded, edit rng).text()
     found = verdict(plan, text)
     if not found.starts_with("refused: line ") { expect (text, found) == (text, "right") }
+  }
+}
+
+test "a sketch is refused if any one load loses its label" (seed: u64) {
+  var rng = random.new(seed)
+  plan = Plan(edit rng)
+  whole = typed(plan, :crowded, edit rng)
+  for piece in whole.pieces {
+    var canvas = copy whole
+    for label in piece.labels {
+      canvas.write(label.row, label.left, " ".repeat(label.text.size))
+    }
+
+    expect sketch.parse(canvas.text()) fails page.Mistake { at: some(_), .. }
   }
 }
