@@ -139,19 +139,32 @@ fn eat_equals(edit scanner: Scanner) -> Bool {
 
 // The words of a label are one space apart.
 fn read_label(edit scanner: Scanner, at: Cell) -> Quantity? {
+  start = scanner.offset()
   while not starts_number(scanner) {
     word = scanner.eat_chars_while(is_in_word)
-    if starts_number(scanner) {
-      fail mistake(at, "\"{word}\" runs into a number: put a space or = after a name")
-    }
+    if starts_number(scanner) { fail runs_into_number(word, at) }
 
     var ahead = scanner
     has_equals = eat_equals(edit ahead)
-    if not (starts_number(ahead) or (starts_name(ahead) and not has_equals)) { return none }
+    if not (starts_number(ahead) or (starts_name(ahead) and not has_equals)) {
+      check_hides_no_quantity(scanner.text_since(start), at)
+      return none
+    }
+
     scanner = ahead
   }
 
   read_quantity(edit scanner, at)
+}
+
+fn runs_into_number(name: Str, at: Cell) -> Mistake {
+  mistake(at, "\"{name}\" runs into a number: put a space or = after a name")
+}
+
+// Over a row of arrows, "P10 kN" would pass for the row's name, and its force would be dropped.
+fn check_hides_no_quantity(name: Str, at: Cell) {
+  last_digit = name.bytes.find_last_where(byte => byte.is_digit()) else return
+  if units.parse(name[last_digit + 1..].trim()) is not none { fail runs_into_number(name, at) }
 }
 
 const number_characters = ascii_set("0123456789./")

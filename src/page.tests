@@ -43,3 +43,10 @@ test "a name doesn't take the first digits of its number" {
   expect refusal_of("W2.5 kN")
     == "line 1, column 1: \"W2\" runs into a number: put a space or = after a name"
 }
+
+test "a quantity that's run into a name isn't dropped as part of that name" {
+  label = each("P10 kN", "P10kN", "full cabin8 t", "L6 m")
+  expect refusal_of(label)
+    == "line 1, column 1: \"{label}\" runs into a number: put a space or = after a name"
+  expect labels_of("P10  R1a  P1 in cabin 5 kN") == ["P10", "R1a", "P1 in cabin 5 kN"]
+}
