@@ -108,7 +108,7 @@ fn Frame.support_at(self, drawing: Page, at: Cell) -> DrawnSupport? {
   }
 
   // A wheel may be the whole support, or be under a triangle or its base.
-  has_wheel = [0, 1, 2].any(down => [-1, 0, 1].any(across => {
+  has_wheel = drawing.has(at, :wheel) or [1, 2].any(down => [-1, 0, 1].any(across => {
     drawing.has(Cell { row: at.row + down, column: column + across }, :wheel)
   }))
 

@@ -15,6 +15,10 @@ test "triangles are pins, and wheels are rollers" {
   expect described(["=========", "^ △ /_\\ o"]) == "0-8 :pin@0 :pin@2 :pin@5 :roller@8 (0 unread)"
 }
 
+test "a roller in the next column doesn't make a pin a roller" {
+  expect described(["=========", "    ^o"]) == "0-8 :pin@4 :roller@5 (0 unread)"
+}
+
 test "a two-column triangle at an end is at that end" {
   expect described([" =======", each(`/\     /\`, ` /\   /\`)]) == "1-7 :pin@1 :pin@7 (0 unread)"
 }
