@@ -6,7 +6,13 @@ import ./page { Cell, Label, Page, Stroke, mistake }
 import ./units { Quantity }
 
 // A single arrow, or a row of them. `label` is the text that `quantity` came from, with any name.
-pub data DrawnLoad { area: Area, is_upward: Bool, label: Text, quantity: Quantity }
+pub data DrawnLoad {
+  area: Area,
+  is_upward: Bool,
+  label: Text,
+  label_area: Area,
+  quantity: Quantity,
+}
 
 pub fn DrawnLoad.is_spread(self) -> Bool { @quantity.unit is :intensity(_, _) }
 
@@ -60,7 +66,8 @@ pub fn read_loads(edit drawing: Page, outline: Frame) -> List<DrawnLoad> {
   loads.extend(spread_loads(arrows, intensities))
 
   names = drawing.take_labels(label => label.at.row < outline.row and label.quantity is none)
-  for index, label in attach.labels_for(loads.map(load => load.area), names, :load) {
+  numbers = loads.map(load => load.label_area)
+  for index, label in attach.names_for(loads.map(load => load.area), numbers, names) {
     if label is some(name) { loads[index].label = "{name.text} {loads[index].label}" }
   }
 
@@ -120,7 +127,14 @@ fn spread_loads(arrows: [Arrow], intensities: [Label]) -> List<DrawnLoad> {
 
 fn labeled(area: Area, is_upward: Bool, label: Label) -> DrawnLoad {
   quantity = label.quantity else panic("a load's label was chosen by its unit")
-  DrawnLoad { area, is_upward, label: label.text, quantity }
+  label_area = Area {
+    top: label.at.row,
+    bottom: label.at.row,
+    left: label.at.column,
+    right: label.last,
+  }
+
+  DrawnLoad { area, is_upward, label: label.text, label_area, quantity }
 }
 
 // Returns the arrows in reading order, and erases them with any bars that join their tails.

@@ -57,6 +57,13 @@ test "a name over a load joins its label" {
   expect described(["cabin", "8 kN", " v"]) == "cabin 8 kN down 1-1"
 }
 
+test "a name over a label goes with that label, and not to a load further down" {
+  expect described(["           cabin", "        v  8 kN", "2 kN/m", "vvvvvvvvvvvvvvvvvv"])
+    == "2 kN/m down 0-17, cabin 8 kN down 8-8"
+  expect described(["1 kN v cabin", "       8 kN", "        v"])
+    .contains("could belong to more than one load")
+}
+
 test "a minus sign isn't dropped" { expect described(["-5 kN", "v"]).ends_with("(more)") }
 
 test "an arrow with no label is refused, even next to a row" {

@@ -73,20 +73,71 @@ pub fn candidates(label: Label, areas: [Area], target: Target) -> List<Int> {
 // Returns each area's label, if it has one. It fails unless there's exactly one way to attach them
 // all.
 pub fn labels_for(areas: [Area], labels: [Label], target: Target) -> List<Label?> {
-  // No label is dropped, made up or attached twice.
   claim if succeeds {
-    result.size == areas.size
-      and every label: Label { result.count_of(label) == labels.count_of(label) }
+    result.size == areas.size and holds_each_once(result, labels)
   }
 
-  options = labels.map(label => candidates(label, areas, target))
+  share_out(areas.size, labels, labels.map(label => candidates(label, areas, target)), target)
+}
+
+// The same, for the names of loads. `written` has where each load's number is, since a name that's
+// just over that goes with it, and not with whatever is further down.
+pub fn names_for(areas: [Area], written: [Area], names: [Label]) -> List<Label?> {
+  claim if succeeds { result.size == areas.size and holds_each_once(result, names) }
+
+  options = names.map(name => {
+    var under = List<Int>()
+    for index, number in written {
+      if name.at.row < number.top and number.is_stacked_with(name) { under.push(index) }
+    }
+
+    near = candidates(name, areas, :load)
+    if under.is_empty() { return near }
+    for index in near {
+      if areas[index].is_beside(name) or areas[index].is_stacked_with(name) {
+        under.push_unique(index)
+      }
+    }
+
+    under
+  })
+
+  share_out(areas.size, names, options, :load)
+}
+
+// No label is dropped, made up or attached twice.
+pub spec fn holds_each_once(attached: [Label?], labels: [Label]) -> Bool {
+  every label: Label { attached.count_of(label) == labels.count_of(label) }
+}
+
+// `options` lists the indexes that each label could go to.
+fn share_out(count: Size, labels: [Label], options: [List<Int>], target: Target) -> List<Label?> {
+  proved require options.size == labels.size
+  claim if succeeds { result.size == count and holds_each_once(result, labels) }
+
+  // Each label has one of its own options, and every way to pair them puts it there.
+  claim if succeeds {
+    every i in 0..labels.size {
+      any option in options[i] { result.get(option) == some(some(labels[i])) }
+    }
+  }
+
+  claim if succeeds {
+    every other: List<Int> {
+      if pairing.is_pairing(other, options) {
+        every i in 0..labels.size { result.get(other[i]) == some(some(labels[i])) }
+      }
+    }
+  }
+
   chosen = pairing.only_one(options) catch e {
     fail unattached(labels[e.index], e.has_options, target)
   }
 
-  var attached = List<Label?>.filled(areas.size, none)
+  var attached = List<Label?>.filled(count, none)
   for index, label in labels {
-    invariant attached.size == areas.size
+    invariant attached.size == count
+    invariant every i in 0..index { attached.get(chosen[i]) == some(some(labels[i])) }
     invariant every later in index..labels.size {
       not (attached.get(chosen[later]) is some(some(_)))
     }

@@ -16,7 +16,7 @@ fn Word.is_near(self, other: Word, rows: Int, columns: Int) -> Bool {
 }
 
 // One load. `pitch` is how far apart a row's arrows are, or 0 for a point load.
-pub data Piece { marks: List<Word>, labels: List<Word>, heads: Word, pitch: Int }
+pub data Piece { marks: List<Word>, labels: List<Word>, heads: Word, pitch: Int, has_bar: Bool }
 
 // Puts each load as low as it will go.
 pub fn arrange(
@@ -52,7 +52,9 @@ fn Piece.fits(self, other: Piece, spacing: Spacing) -> Bool {
   is_close = meet(@labels, other.marks, 0, 3)
     or meet(@labels, other.marks, 1, 1)
     or meet(@marks, other.marks, 1, 0)
-  not (runs_together or keeps_rhythm or (is_close and spacing == :clear))
+
+  // A label that a bar keeps from its own row would seem to be that of one that it touched.
+  not (runs_together or keeps_rhythm or (is_close and (spacing == :clear or @has_bar)))
 }
 
 fn any_piece(load: PlannedLoad, left: Int, right: Int, bottom: Int, edit rng: Rng) -> Piece {
@@ -84,20 +86,36 @@ fn any_piece(load: PlannedLoad, left: Int, right: Int, bottom: Int, edit rng: Rn
     }
   }
 
-  text = if load.name.is_empty() {
+  is_name_apart = not load.name.is_empty() and rng.below(3) == 0
+  text = if load.name.is_empty() or is_name_apart {
     load.quantity
   } else {
     load.name + pick(edit rng, [" ", " = "]) + load.quantity
+  }
+
+  has_bar = width > 0 and rng.below(4) == 0
+  if has_bar {
+    marks.push(Word { row: top - 1, left, text: pick(edit rng, ["_", "-"]).repeat(width + 1) })
   }
 
   (level, spaces) = (top + rng.below(bottom - top + 1), 1 + rng.below(2))
   label = match rng.below(4) {
     0 => Word { row: level, left: right + 1 + spaces, text }
     1 => Word { row: level, left: left - spaces - text.size, text }
-    else => Word { row: top - 1, left: right - rng.below(width + text.size), text }
+    else => Word {
+      row: if has_bar { top - 2 } else { top - 1 },
+      left: right - rng.below(width + text.size),
+      text,
+    }
   }
 
-  Piece { marks, labels: [label], heads, pitch }
+  var labels: List<Word> = [label]
+  if is_name_apart {
+    start = if label.right() < left { label.right() + 1 - load.name.size } else { label.left }
+    labels.push(Word { row: label.row - 1, left: start, text: load.name })
+  }
+
+  Piece { marks, labels, heads, pitch, has_bar }
 }
 
 fn repeated(mark: Str, width: Int, pitch: Int) -> Text {
