@@ -1,6 +1,6 @@
 import ./beam { Load, Support }
 import ./fraction { whole }
-import ./samples { Sample, point, spread, support }
+import ./samples { Sample, by_section, point, spread, support }
 
 fn diagram_of(supports: [Support], loads: [Load]) -> Diagram {
   subject = Beam { length: whole(6), supports, loads }
@@ -43,35 +43,6 @@ test "a cantilever hogs at its wall" {
 
 test "a load straight over a support causes no shear" {
   expect simple_span([point(0, 5), point(6, 7)]).peaks(each(Effect.all)) == []
-}
-
-// The method of sections: cut the beam, and balance the part on the right. That's the other part
-// from the one that the code sums. `takes_cut` counts the forces at the cut as being on the right.
-fn by_section(subject: Beam, effect: Effect, cut: Fraction, takes_cut: Bool) -> Fraction {
-  var downward = List<(Fraction, Fraction)>(), couples = zero
-  for reaction in subject.reactions() {
-    downward.push((reaction.at, reaction.force.negated()))
-    if cut.is_below(reaction.at) or (takes_cut and cut == reaction.at) {
-      couples = couples.plus(reaction.couple)
-    }
-  }
-
-  for load in subject.loads {
-    match load {
-      :point(at, force) => downward.push((at, force))
-      :spread(from, to, intensity) => if cut.is_below(to) {
-        start = if cut.is_below(from) { from } else { cut }
-        downward.push((start.plus(to).over(whole(2)), intensity.times(to.minus(start))))
-      }
-    }
-  }
-
-  downward.retain(((at, _)) => cut.is_below(at) or (takes_cut and cut == at))
-  match effect {
-    :shear => fraction.sum(downward.map(((_, force)) => force))
-    :moment =>
-      couples.minus(fraction.sum(downward.map(((at, force)) => force.times(at.minus(cut)))))
-  }
 }
 
 test "the segments cover the beam, and agree with the method of sections" (

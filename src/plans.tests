@@ -35,6 +35,10 @@ pub data PlannedLoad {
   size: Fraction,
 }
 
+pub fn PlannedLoad.label(self) -> Text {
+  if @name.is_empty() { @quantity } else { "{@name} {@quantity}" }
+}
+
 pub data PlannedSupport { kind: SupportKind, station: Int, name: Text }
 pub data PlannedDimension { from: Int, to: Int, length: Text, unit: Text }
 

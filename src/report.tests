@@ -45,6 +45,16 @@ test "a wall gives a moment, and results are in the sketch's units" {
     == ["built-in end  at 2 m  9.80665 kN up, and 19.6133 kN·m clockwise"]
 }
 
+test "the first dimension gives the unit, however the ticks by the lengths fall" {
+  lines = [
+    "===================",
+    "^                 o",
+    "|  | 2 m | 10 ft  |",
+    "|<------>|<------>|",
+  ]
+  expect lines_under("Beam", ["         v 1 kN", lines.join("\n")]) == ["from 0 m to 5.048 m"]
+}
+
 test "a support that has to hold the beam down says so" {
   expect lines_under("Support forces", ["    ^ 4 N", "=========", "^       ^", "|1 m|1 m|"])[0]
     == "pin  at 0 m  2 N down (it holds the beam down)"

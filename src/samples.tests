@@ -1,6 +1,7 @@
 // Beams for tests, which are written out or generated.
 import ./beam { Beam, Load, Support, SupportKind }
-import ./fraction { whole }
+import ./diagram { Effect }
+import ./fraction { Fraction, whole, zero }
 
 pub fn support(kind: SupportKind, at: Int) -> Support { Support { kind, at: whole(at) } }
 
@@ -32,6 +33,35 @@ pub fn Sample.beam(self) -> Beam {
   })
 
   Beam { length: whole(length), supports, loads }
+}
+
+// The method of sections: cut the beam, and balance the part on the right. That's the other part
+// from the one that the code sums. `takes_cut` counts the forces at the cut as being on the right.
+pub fn by_section(subject: Beam, effect: Effect, cut: Fraction, takes_cut: Bool) -> Fraction {
+  var downward = List<(Fraction, Fraction)>(), couples = zero
+  for reaction in subject.reactions() {
+    downward.push((reaction.at, reaction.force.negated()))
+    if cut.is_below(reaction.at) or (takes_cut and cut == reaction.at) {
+      couples = couples.plus(reaction.couple)
+    }
+  }
+
+  for load in subject.loads {
+    match load {
+      :point(at, force) => downward.push((at, force))
+      :spread(from, to, intensity) => if cut.is_below(to) {
+        start = if cut.is_below(from) { from } else { cut }
+        downward.push((start.plus(to).over(whole(2)), intensity.times(to.minus(start))))
+      }
+    }
+  }
+
+  downward.retain(((at, _)) => cut.is_below(at) or (takes_cut and cut == at))
+  match effect {
+    :shear => fraction.sum(downward.map(((_, force)) => force))
+    :moment =>
+      couples.minus(fraction.sum(downward.map(((at, force)) => force.times(at.minus(cut)))))
+  }
 }
 
 // A way to type a sample, with any spacing between its stations.

@@ -54,7 +54,10 @@ pub fn measure(lines: [Line], lengths: [Label]) -> List<(Span, Label)> {
 
   kept = gaps.filter(gap => not given_up.has(gap)).map(span => Reading { span })
     + readings.filter(reading => not (reading.length?.gap is some(gap) and not given_up.has(gap)))
-  ordered = kept.sorted_by(reading => (reading.span.row, reading.span.left))
+
+  // It takes that line's place in the order too.
+  line_rows = Map.of_pairs(readings.filter_map(each => (try each.length?.gap, each.span.row)))
+  ordered = kept.sorted_by(each => (line_rows.get(each.span) else each.span.row, each.span.left))
 
   areas = ordered.map(each => Area {
     ..each.span.area(),

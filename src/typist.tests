@@ -5,8 +5,14 @@ import ./page { Cell }
 import ./plans { Plan, PlannedDimension, PlannedSupport, pick }
 import ./sketch { Sketch }
 
-// The beam is in row 0.
-pub data Canvas { cells: Map<Cell, Char> = Map(), pieces: List<Piece> = [] }
+// The beam is in row 0. `columns` and `ticks` have a column for each station.
+pub data Canvas {
+  columns: List<Int>,
+  ticks: List<Int>,
+  pieces: List<Piece>,
+  cells: Map<Cell, Char> = Map(),
+  first_length_unit: Text = "",
+}
 
 pub fn Canvas.write(edit self, row: Int, column: Int, text: Str) {
   for index, character in text.char_list() {
@@ -33,17 +39,14 @@ const margin = 24
 pub fn typed(plan: Plan, spacing: Spacing, edit rng: Rng) -> Canvas {
   columns = any_columns(plan, edit rng)
   pieces = crowds.arrange(plan.loads, columns, spacing, edit rng)
-  var canvas = Canvas { pieces }
+  ticks = columns.map(column => column + pick(edit rng, [0, 0, -1, 1]))
+  var canvas = Canvas { columns, ticks, pieces }
   canvas.write(0, margin, pick(edit rng, ["=", "═"]).repeat(columns[columns.size - 1] - margin + 1))
   for support in plan.supports {
     canvas.add_support(support, columns[support.station], edit rng)
   }
 
-  canvas.add_dimensions(
-    plan.dimensions,
-    columns.map(column => column + pick(edit rng, [0, 0, -1, 1])),
-    edit rng,
-  )
+  canvas.add_dimensions(plan.dimensions, edit rng)
   for piece in pieces {
     for word in piece.marks + piece.labels { canvas.write(word.row, word.left, word.text) }
   }
@@ -100,7 +103,7 @@ fn Canvas.add_support(edit self, support: PlannedSupport, column: Int, edit rng:
 }
 
 // Dimensions share a line wherever they fit. A station's tick is in the same column on every line.
-fn Canvas.add_dimensions(edit self, dimensions: [PlannedDimension], ticks: [Int], edit rng: Rng) {
+fn Canvas.add_dimensions(edit self, dimensions: [PlannedDimension], edit rng: Rng) {
   var lines = List<List<PlannedDimension>>()
   for next in dimensions {
     index = lines.find_where(line => line.all(each => each.to <= next.from or next.to <= each.from))
@@ -109,18 +112,19 @@ fn Canvas.add_dimensions(edit self, dimensions: [PlannedDimension], ticks: [Int]
     lines[index].push(next)
   }
 
+  @first_length_unit = lines[0].sorted_by(each => each.from)[0].unit
   for line in lines {
     top = @bottom() + 1
     (row, length_row) = pick(edit rng, [(top, top), (top, top), (top + 1, top), (top, top + 1)])
     if rng.below(2) == 0 {
-      for column in ticks {
+      for column in copy @ticks {
         if row != length_row { @write(length_row, column, "|") }
         @write(row, column, "|")
       }
     }
 
     for each in line {
-      (left, right) = (ticks[each.from], ticks[each.to])
+      (left, right) = (@ticks[each.from], @ticks[each.to])
       @add_line(row, left, right, edit rng)
       @write(length_row, left + 3 + rng.below(right - left - 4 - each.length.size), each.length)
     }
@@ -165,9 +169,7 @@ fn verdict(plan: Plan, text: Str) -> Text {
     found.loads.size,
     index => "{drawn.loads[index].label.replace(" = ", " ")} {found.loads[index]}",
   )
-  meant_loads = plan.loads.map(
-    each => "{each.name}{if each.name.is_empty() { "" } else { " " }}{each.quantity} {plan.load(each)}"
-  )
+  meant_loads = plan.loads.map(each => "{each.label()} {plan.load(each)}")
   if loads.sorted() == meant_loads.sorted() {
     "right"
   } else {
