@@ -1,5 +1,6 @@
 // Types a plan in a mix of the styles that README.md allows, and reads it back.
 import random { Rng }
+import ./attach { Area }
 import ./crowds { Piece, Spacing }
 import ./page { Cell }
 import ./plans { Plan, PlannedDimension, PlannedSupport, pick }
@@ -213,5 +214,63 @@ test "a sketch is refused if any one load loses its label" (seed: u64) {
     }
 
     expect sketch.parse(canvas.text()) fails page.Mistake { at: some(_), .. }
+  }
+}
+
+// Returns the cells that pass a test of their character and the one before it.
+fn cells_in(text: Str, test: fn(Char, Char) -> Bool) -> List<Cell> {
+  var cells = List<Cell>()
+  for row, line in text.lines() {
+    characters = " {line}".char_list()
+    for column in 0..characters.size - 1 {
+      if test(characters[column], characters[column + 1]) { cells.push(Cell { row, column }) }
+    }
+  }
+
+  cells
+}
+
+fn starts_number(before: Char, character: Char) -> Bool {
+  character.is_digit() and before is not '0'..='9' | 'a'..='z' | 'A'..='Z' | '.' | '/'
+}
+
+fn expect_nothing_dropped(text: Str, drawn: Sketch) {
+  numbers = cells_in(text, starts_number)
+  expect numbers.count(at => at.row < drawn.outline.row) == drawn.loads.size
+  expect numbers.count(at => at.row >= drawn.outline.row) == drawn.written.size
+
+  for (heads, is_upward) in [("v↓", false), ("^↑", true)] {
+    for at in cells_in(text, (_, character) => heads.chars.has(character)) {
+      is_triangle = is_upward and at.row == drawn.outline.row + 1
+      expect is_triangle
+        or drawn.loads.any(load => load.is_upward == is_upward and covers(load.area, at))
+    }
+  }
+
+  for at in cells_in(text, (_, character) => character is '△' | '^') {
+    expect at.row < drawn.outline.row or drawn.outline.supports.any(each => covers(each.area, at))
+  }
+}
+
+fn covers(area: Area, at: Cell) -> Bool {
+  area.top <= at.row <= area.bottom and area.left <= at.column <= area.right
+}
+
+test "after a slip of the hand, a sketch is refused, or has all its numbers, arrows and supports" (
+  seed: u64,
+) {
+  var rng = random.new(seed)
+  plan = Plan(edit rng)
+  whole = typed(plan, :crowded, edit rng)
+  for _ in 0..sketches_per_run {
+    var canvas = copy whole
+    near = pick(edit rng, whole.cells.keys())
+    at = near.moved(rng.below(3) - 1, rng.below(5) - 2)
+    canvas.write(at.row, at.column, pick(edit rng, [
+      " ", "↓", "↑", "^", "△", "|", "-", " 7 kN ", " 7 N/m ", " 7 m ",
+    ]))
+    text = canvas.text()
+    drawn = sketch.parse(text) catch _ { continue }
+    expect_nothing_dropped(text, drawn)
   }
 }
