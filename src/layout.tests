@@ -76,15 +76,19 @@ type Spans = List<Span> where 1 <= it.size <= 6
 type Gap = Int where 2 <= it <= 30
 
 // `columns` and `lengths` are two unrelated spacings of the same six points.
+fn dimensions_of(spans: [Span], columns: [Int], lengths: [Gap]) -> List<Dimension> {
+  spans.map(
+    span => dimension(columns[span.from], columns[span.to], lengths[span.from..span.to].sum())
+  )
+}
+
 test "true dimensions are kept, and the points stay in order" (
   spans: Spans,
   gaps: [Gap; 5],
   lengths: [Gap; 5],
 ) {
   columns = List.filled_by(6, point => gaps[..point].sum())
-  written = spans.map(
-    span => dimension(columns[span.from], columns[span.to], lengths[span.from..span.to].sum())
-  )
+  written = dimensions_of(spans, columns, lengths)
   layout = Layout(columns, written)
   for each in written {
     expect layout.position(each.right).at.minus(layout.position(each.left).at) == each.length
@@ -93,4 +97,47 @@ test "true dimensions are kept, and the points stay in order" (
   for point in 1..6 {
     expect not layout.position(columns[point]).at.is_below(layout.position(columns[point - 1]).at)
   }
+}
+
+type Miss = Int where -1 <= it <= 1
+type NarrowGap = Int where 1 <= it <= 5
+
+// The diagrams rely on this, since it keeps every load and support between the beam's ends.
+test "points stay in order, however closely they crowd around the ticks" (
+  spans: Spans,
+  gaps: [NarrowGap; 5],
+  lengths: [Gap; 5],
+  misses: [Miss; 6],
+) {
+  columns = List.filled_by(6, point => gaps[..point].sum())
+  points = List.filled_by(6, point => columns[point] + misses[point]).sorted()
+  layout = Layout(points, dimensions_of(spans, columns, lengths)) catch e {
+    expect e.message.contains("between two ticks") or e.message.contains("this tick isn't under")
+    return
+  }
+
+  for column in points[0]..points[5] {
+    expect not layout.position(column + 1).at.is_below(layout.position(column).at)
+  }
+}
+
+test "the points with no * are those that one chain of dimensions ties together" (
+  spans: Spans,
+  gaps: [Gap; 5],
+  lengths: [Gap; 5],
+  misses: [Miss; 6],
+) {
+  columns = List.filled_by(6, point => gaps[..point].sum() + point)
+  points = List.filled_by(6, point => columns[point] + misses[point])
+  layout = Layout(points, dimensions_of(spans, columns, lengths))
+  exact = [0, 1, 2, 3, 4, 5].filter(point => not layout.position(points[point]).is_by_spacing)
+
+  var tied = Set.of([exact[0]])
+  for _ in spans {
+    for span in spans {
+      if tied.has(span.from) or tied.has(span.to) { tied.extend([span.from, span.to]) }
+    }
+  }
+
+  expect exact.size > 1 and exact == tied.keys().sorted()
 }
