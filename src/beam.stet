@@ -101,8 +101,19 @@ pub fn Beam.reactions(self) -> List<Reaction> {
     statics.total_resistance(result) == statics.total_turning(@loads)
   }
 
-  proof if @supports.size == 2 {
-    fraction.equality_is_by_value(@supports[0].at, @supports[1].at)
+  // The reason for a refusal is true. A beam is only called indeterminate if it's stable.
+  claim if fails :no_support { @supports.is_empty() }
+  claim if fails :tips { statics.can_tip(@supports) }
+  claim if fails :slides { statics.can_slide(@supports) }
+  claim if fails :indeterminate(unknowns) {
+    not (statics.can_tip(@supports) or statics.can_slide(@supports))
+      and unknowns == statics.unknowns(@supports) > 2
+  }
+
+  prove every a in @supports {
+    every b in @supports { (a.at == b.at) == (a.at.value() == b.at.value()) }
+  } by {
+    fraction.equality_is_by_value(a.at, b.at)
   }
 
   if obstacle(@supports) is some(reason) { fail reason }

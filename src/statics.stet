@@ -64,6 +64,22 @@ pub spec fn is_determinate(supports: [Support]) -> Bool {
   }
 }
 
+// It's held at just one point, by supports that let it turn.
+pub spec fn can_tip(supports: [Support]) -> Bool {
+  supports.size > 0 and every each in supports {
+    each.kind != :wall and each.at.value() == supports[0].at.value()
+  }
+}
+
+pub spec fn can_slide(supports: [Support]) -> Bool {
+  supports.size > 0 and every each in supports { each.kind == :roller }
+}
+
+// Each support has an upright force, and a wall has a moment too.
+pub spec fn unknowns(supports: [Support]) -> Int {
+  supports.sum(each => if each.kind == :wall { 2 } else { 1 })
+}
+
 // Forces at `a` and `b` that carry the weight, and balance its moment about `a`, also balance its
 // turning effect about the left end.
 pub proof fn law_of_the_lever(a: Ratio, b: Ratio, load: Ratio, at_b: Ratio) {
