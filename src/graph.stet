@@ -12,7 +12,7 @@ data Bar { above: Int = 0, below: Int = 0 }
 // `unit` is the size of the unit for the numbers at the right.
 pub fn draw(curves: Diagram, effect: Effect, positions: [Fraction], unit: Fraction) -> List<Text> {
   (lowest, highest) = curves.range(effect)
-  bars = bars_of(curves, effect, positions)
+  bars = bars_of(curves, effect, positions, highest.minus(lowest))
   rows_above = (bars.map(bar => bar.above).max() else 0).ceil_div(2)
   rows_below = (bars.map(bar => bar.below).max() else 0).ceil_div(2)
 
@@ -35,9 +35,7 @@ fn block(steps: Int, half: Str) -> Text {
   if steps >= 2 { "█" } else if steps == 1 { half } else { " " }
 }
 
-fn bars_of(curves: Diagram, effect: Effect, positions: [Fraction]) -> List<Bar> {
-  (lowest, highest) = curves.range(effect)
-  range = highest.minus(lowest)
+fn bars_of(curves: Diagram, effect: Effect, positions: [Fraction], range: Fraction) -> List<Bar> {
   var bars = List.filled(positions.size, Bar {})
   for segment in curves.segments {
     first = positions.partition_point(at => at.is_below(segment.from))
