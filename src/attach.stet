@@ -136,13 +136,10 @@ fn share_out(count: Size, labels: [Label], options: [List<Int>], target: Target)
 
   var attached = List<Label?>.filled(count, none)
   for index, label in labels {
-    invariant attached.size == count
     invariant every i in 0..index { attached.get(chosen[i]) == some(some(labels[i])) }
     invariant every later in index..labels.size {
       not (attached.get(chosen[later]) is some(some(_)))
     }
-
-    invariant every each: Label { attached.count_of(each) == labels[..index].count_of(each) }
 
     attached[chosen[index]] = label
   }

@@ -151,9 +151,6 @@ fn hold_at_two_points(
   rest = weight.minus(force)
   proof {
     statics.law_of_the_lever(first.value(), second.value(), weight.value(), force.value())
-    ratio.identities(rest.value())
-    ratio.identities(ratio.product(rest.value(), first.value()))
-    ratio.identities(ratio.product(force.value(), second.value()))
   }
 
   [Reaction { at: first, force: rest }, Reaction { at: second, force }]

@@ -49,7 +49,6 @@ pub proof fn stays_put(start: Curve) {
   claim start.moved(whole(0)) == start
 
   ratio.identities(start.intensity)
-  ratio.identities(whole(0))
   ratio.identities(sum(start.shear, start.shear))
   ratio.identities(half())
 }
@@ -94,7 +93,6 @@ proof fn areas_join(
   spec moved = product(product(slope, first), second)
   ratio.product_associates(slope, first, second)
   ratio.product_associates(slope, second, first)
-  ratio.commutes(first, second)
   spec (part_one, part_two) =
     (product(sum(left, middle), first), product(sum(middle, right), second))
   prove product(sum(left, right), first) == difference(part_one, moved) by {
@@ -107,7 +105,6 @@ proof fn areas_join(
     ratio.sum_undoes_difference(left, product(slope, first))
     ratio.sum_associates(product(slope, first), middle, right)
     ratio.distributes(product(slope, first), sum(middle, right), second)
-    ratio.commutes(part_two, moved)
   }
 
   ratio.distributes_from_left(sum(left, right), first, second)
@@ -197,7 +194,6 @@ pub proof fn turns_once(start: Curve, from: Ratio, reach: Ratio, to: Ratio) {
   }
 
   ratio.sum_undoes_difference(reach, from)
-  ratio.commutes(reach, start.intensity)
   ratio.identities(start.shear)
   moves_join(start, from, turn, to)
   prove start.moved(difference(to, from)).shear
@@ -234,7 +230,6 @@ proof fn slopes(start: Curve, distance: Ratio) {
   ratio.signs_are_in_order(start.shear, sides)
   ratio.sign_of_product(sides, distance)
   ratio.sign_of_product(product(sides, distance), half())
-  ratio.sign_of_sum(start.moment, area(start.shear, end.shear, distance))
 }
 
 // While the shear keeps its sign, neither effect turns back.

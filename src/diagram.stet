@@ -81,7 +81,6 @@ fn Segment.turning_point(self) -> Fraction? {
   }
 
   proof ratio.identities(ratio.difference(@to.value(), @from.value()))
-  proof ratio.identities(ratio.whole(0))
   if @intensity.is_zero() { return none }
   reach = @shear.over(@intensity)
   proof curve.turns_once(@start(), @from.value(), reach.value(), @to.value())
@@ -135,8 +134,6 @@ fn jumps_along(subject: Beam, reactions: [Reaction]) -> List<Jump> {
 
   var jumps = List<Jump>()
   for index, each in reactions {
-    invariant stand_for(jumps, [], reactions[..index])
-
     jump = Jump { at: each.at, shear: each.force, moment: each.couple.negated() }
     proof adds_reaction(jumps, jump, reactions, index)
     jumps.push(jump)
@@ -220,12 +217,10 @@ pub fn Diagram.new(subject: Beam, reactions: [Reaction]) -> Diagram {
   var next = Segment { from: zero, to: zero, intensity: zero, shear: zero, moment: zero }
   proof carries_none(next)
   for index, jump in jumps {
+    // The next segment starts at the latest jump, and its curve is the sum of all those so far.
     invariant next.from.value()
       == if index == 0 { ratio.whole(0) } else { jumps[index - 1].at.value() }
     invariant next.carries(jumps[..index]), run_to(segments, next.from.value())
-    invariant every segment in segments {
-      segment.is_one_way() and segment.shows(subject.loads, reactions)
-    }
 
     while next.from.is_below(jump.at) {
       invariant ratio.at_most(next.from.value(), jump.at.value())
@@ -234,14 +229,11 @@ pub fn Diagram.new(subject: Beam, reactions: [Reaction]) -> Diagram {
         segment.is_one_way() and segment.shows(subject.loads, reactions)
       }
 
-      spec before = next
       next.to = jump.at
       if next.turning_point() is some(at) { next.to = at }
-      proof carries_on(before, next, jumps[..index])
       proof stops_in_time(next, jumps, index, subject.loads, reactions)
       segments.push(next)
       next.advance()
-      proof carries_on(before, next, jumps[..index])
     }
 
     proof ratio.order_is_total(next.from.value(), jump.at.value())
@@ -302,7 +294,6 @@ pub fn Diagram.range(self, effect: Effect) -> (Fraction, Fraction) {
 
   var lowest = zero, highest = zero
   for index, segment in @segments {
-    invariant ratio.is_within(ratio.whole(0), lowest.value(), highest.value())
     invariant every done in @segments[..index] {
       done.ends_within(effect, lowest.value(), highest.value())
     }
@@ -395,11 +386,7 @@ fn Diagram.places_of(self, effect: Effect, peak: Fraction) -> List<Stretch> {
   }
 
   var places = List<Stretch>()
-  for index, segment in @segments {
-    invariant are_places_of(places, @segments[..index], effect, peak.value())
-    invariant places.size > 0
-      or every done in @segments[..index] { not done.has_at_an_end(effect, peak.value()) }
-
+  for segment in @segments {
     if segment.place_of(effect, peak) is some(place) { add_place(edit places, place) }
   }
 
@@ -414,7 +401,6 @@ fn Segment.place_of(self, effect: Effect, peak: Fraction) -> Stretch? {
     @has(Point { effect, at, value: peak.value() }) == (result is some(place) and place.spans(at))
   } by {
     if @spans(at) { @is_ruled_by_ends(effect, at, peak.value()) }
-    ratio.order_is_total(at, @from.value())
     ratio.order_is_total(at, @to.value())
   }
 

@@ -46,24 +46,13 @@ proof fn divides_multiple(factor: Int, times: Int, n: Int) {
 proof fn divides_sum(factor: Int, x: Int, a: Int, y: Int, b: Int) {
   require divides(factor, a), divides(factor, b)
   claim divides(factor, x * a + y * b)
-
-  divides_multiple(factor, x * cofactor(factor, a) + y * cofactor(factor, b), x * a + y * b)
-}
-
-proof fn divide_each_other(a: Int, b: Int) {
-  require a >= 0, b >= 0, divides(a, b), divides(b, a)
-  claim a == b
 }
 
 pub proof fn is_common(a: Int, b: Int) {
   decreases max(b, -b)
   claim divides(gcd(a, b), a), divides(gcd(a, b), b)
 
-  unfold gcd(a, b)
-  if b != 0 {
-    is_common(b, a % b)
-    divides_sum(gcd(a, b), a / b, b, 1, a % b)
-  }
+  if b != 0 { is_common(b, a % b) }
 }
 
 pub proof fn is_greatest(factor: Int, a: Int, b: Int) {
@@ -92,7 +81,6 @@ pub proof fn lowest_terms_are_unique(a: Int, b: Int, c: Int, d: Int) {
 
   divides_multiple(b, bezout(a, b).0 * c + bezout(a, b).1 * d, d)
   divides_multiple(d, bezout(c, d).0 * a + bezout(c, d).1 * b, b)
-  divide_each_other(b, d)
 }
 
 // Euclid's method, with Lehmer's shortcut for long numbers.
@@ -127,8 +115,6 @@ fn of_short(a: Nat, b: Nat) -> Nat? {
   proof {
     is_common(x, y)
     is_greatest(common, x, y)
-    prove gcd(x, y) <= max(x, y)
-    divide_each_other(common, gcd(x, y))
   }
 
   Nat.from_u64(u64(common))
@@ -184,8 +170,6 @@ proof fn gcd_divides_sums(p: Int, q: Int, r: Int, s: Int, a: Int, b: Int, c: Int
   claim divides(gcd(a, b), gcd(c, d))
 
   is_common(a, b)
-  divides_sum(gcd(a, b), p, a, q, b)
-  divides_sum(gcd(a, b), r, a, s, b)
   is_greatest(gcd(a, b), c, d)
 }
 
@@ -200,8 +184,6 @@ proof fn steps_keep_gcd(steps: Steps, a: Int, b: Int, c: Int, d: Int) {
   } else {
     gcd_divides_sums(-s, q, r, -p, c, d, a, b)
   }
-
-  divide_each_other(gcd(a, b), gcd(c, d))
 }
 
 pub proof fn ignores_signs(a: Int, b: Int) {

@@ -56,8 +56,6 @@ fn divide_by_factor(n: Integer, factor: Integer) -> Integer {
   claim result.value() * factor.value() == n.value()
 
   division = n.div_rem_truncated(factor) else panic("a denominator's factor isn't zero")
-  prove (factors.cofactor(factor.value(), n.value()) - division.quotient.value()) * factor.value()
-    == division.remainder.value()
   division.quotient
 }
 
@@ -76,7 +74,6 @@ pub fn Fraction.negated(self) -> Fraction {
   claim result.value() == ratio.negative(@value())
 
   proof factors.ignores_signs(@numerator.value(), @denominator.value())
-  proof factors.ignores_signs(-@numerator.value(), @denominator.value())
   Fraction { numerator: @numerator.neg(), denominator: @denominator }
 }
 

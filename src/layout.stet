@@ -135,11 +135,7 @@ fn snap_all(points: [Int], written: [Dimension]) -> Map<Int, Int> {
   tick_columns = Set.of(dimensions.ends_of(written))
   prove every column: Int { tick_columns.has(column) == has_tick(written, column) }
   var snapped = Map<Int, Int>(), used = Set<Int>()
-  for index, point in points {
-    invariant every done in points[..index] {
-      snapped.get(done) is some(column) and is_snapped(done, column, tick_columns)
-    }
-
+  for point in points {
     invariant every column in used {
       any done in points { is_snapped(done, column, tick_columns) }
     }

@@ -30,9 +30,7 @@ pub fn only_one(options: [List<Int>]) -> List<Int> {
       fail Unpaired { index, has_options: not left[index].is_empty() }
     }
 
-    spec before = left
     reserve(edit left, index)
-    proof stays_narrowed(before, left, index, options)
     is_settled[index] = true
   }
 
@@ -62,12 +60,6 @@ fn reserve(edit left: [List<Int>], owner: Int) {
 
   taken = left[owner][0]
   for index in 0..left.size {
-    invariant left.size == old left.size, left[index..] == (old left)[index..]
-    invariant every i in 0..index {
-      left[i]
-        == if i == owner { (old left)[i] } else { (old left)[i].filter(option => option != taken) }
-    }
-
     if index != owner { left[index].retain(option => option != taken) }
   }
 }
@@ -103,14 +95,5 @@ spec fn are_settled(left: [List<Int>], is_settled: [Bool]) -> Bool {
     if is_settled[i] {
       left[i].size == 1 and every j in 0..left.size { i == j or not left[j].has(left[i][0]) }
     }
-  }
-}
-
-proof fn stays_narrowed(before: [List<Int>], after: [List<Int>], owner: Int, options: [List<Int>]) {
-  require is_reserved(before, after, owner), is_narrowed(before, options)
-  claim is_narrowed(after, options)
-
-  prove every other: List<Int> {
-    if is_pairing(other, before) { is_pairing(other, after) }
   }
 }

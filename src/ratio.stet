@@ -104,9 +104,7 @@ pub proof fn identities(a: Ratio) {
   claim product(a, whole(0)) == whole(0), product(whole(0), a) == whole(0)
   claim product(a, whole(1)) == a, product(whole(-1), a) == negative(a)
 
-  is_unique(product(a, whole(0)), whole(0), 0, 1)
   over_common(a, a.top, negative(a), -a.top, a.bottom)
-  is_unique(difference(a, a), whole(0), 0, 1)
 }
 
 pub proof fn zero_adds_nothing(a: Ratio, b: Ratio) {
@@ -145,7 +143,6 @@ pub proof fn distributes(a: Ratio, b: Ratio, c: Ratio) {
   over_common(a, x, b, y, n)
   product_of(sum(a, b), x + y, n, c, z, n)
   product_of(a, x, n, c, z, n)
-  product_of(b, y, n, c, z, n)
   over_common(product(a, c), x * z, product(b, c), y * z, n * n)
   is_unique(product(sum(a, b), c), sum(product(a, c), product(b, c)), (x + y) * z, n * n)
 }
@@ -181,18 +178,12 @@ pub proof fn order_is_transitive(a: Ratio, b: Ratio, c: Ratio) {
 pub proof fn sum_undoes_difference(total: Ratio, taken: Ratio) {
   claim sum(taken, difference(total, taken)) == total, difference(sum(taken, total), taken) == total
 
-  commutes(total, negative(taken))
   sum_associates(taken, negative(taken), total)
-  sum_associates(taken, total, negative(taken))
   identities(taken)
-  identities(total)
 }
 
 pub proof fn distributes_from_left(a: Ratio, b: Ratio, c: Ratio) {
   claim product(a, sum(b, c)) == sum(product(a, b), product(a, c))
 
   distributes(b, c, a)
-  commutes(a, sum(b, c))
-  commutes(a, b)
-  commutes(a, c)
 }

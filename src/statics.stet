@@ -90,7 +90,6 @@ pub proof fn law_of_the_lever(a: Ratio, b: Ratio, load: Ratio, at_b: Ratio) {
 
   // Split the load into the two forces,
   ratio.sum_undoes_difference(load, at_b)
-  ratio.commutes(at_a, at_b)
   ratio.distributes(at_a, at_b, a)
 
   // and the arm of the force at `b` into `a` and the span.

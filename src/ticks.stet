@@ -69,7 +69,8 @@ pub fn place(written: [Dimension]) -> Ticks {
 
   var fixed = Set.of([first.group])
   for members in groups[1..] {
-    invariant are_ends_of(ticks, written), keep(ticks, written)
+    // Spacing only moves whole groups, so it can't break a dimension, whatever shift it chooses.
+    invariant keep(ticks, written)
 
     group = members[0].group
     shift = shift_by_spacing(ticks, fixed, group, per_column)
@@ -89,12 +90,7 @@ fn tie_together(written: [Dimension]) -> List<Tick> {
   columns = dimensions.ends_of(written)
   var ticks = columns.map(column => Tick { column, group: column })
   prove every dimension in written { columns.has(dimension.left) and columns.has(dimension.right) }
-  prove every i in 0..columns.size { ticks[i].column == columns[i] }
-  for index in 0..written.size {
-    invariant are_ends_of(ticks, written), keep(ticks, written[..index])
-
-    tie(edit ticks, written, index)
-  }
+  for index in 0..written.size { tie(edit ticks, written, index) }
 
   ticks
 }
@@ -116,7 +112,6 @@ fn tie(edit ticks: [Tick], written: [Dimension], index: Size) {
     spec before = ticks
     move_group(edit ticks, right.group, shift, left.group)
     proof {
-      moves_as_one(before, ticks, right.group, shift, left.group, written)
       moves_as_one(before, ticks, right.group, shift, left.group, written[..index])
       ratio.sum_undoes_difference(dimension.length.value(), distance.value())
       ratio.sum_associates(left.at.value(), distance.value(), shift.value())

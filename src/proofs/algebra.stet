@@ -4,29 +4,20 @@ part of ratio
 pub proof fn adds_in_any_order(a: Ratio, b: Ratio, c: Ratio) {
   claim sum(sum(a, b), c) == sum(a, sum(b, c)) == sum(sum(a, c), b)
 
-  sum_associates(a, b, c)
   sum_associates(a, c, b)
-  commutes(b, c)
 }
 
 pub proof fn sums_regroup(a: Ratio, b: Ratio, c: Ratio, d: Ratio) {
   claim sum(sum(a, b), sum(c, d)) == sum(sum(a, c), sum(b, d))
 
-  sum_associates(a, b, sum(c, d))
   sum_associates(b, c, d)
-  commutes(b, c)
   sum_associates(c, b, d)
-  sum_associates(a, c, sum(b, d))
 }
 
 pub proof fn negates(a: Ratio, b: Ratio) {
   claim negative(sum(a, b)) == sum(negative(a), negative(b))
   claim negative(product(a, b)) == product(negative(a), b)
 
-  identities(a)
-  identities(b)
-  identities(sum(a, b))
-  identities(product(a, b))
   distributes_from_left(whole(-1), a, b)
   product_associates(whole(-1), a, b)
 }
@@ -36,7 +27,6 @@ pub proof fn differences_chain(a: Ratio, b: Ratio, c: Ratio) {
 
   commutes(difference(b, a), difference(c, b))
   sum_associates(difference(c, b), b, negative(a))
-  commutes(difference(c, b), b)
   sum_undoes_difference(c, b)
 }
 
@@ -45,7 +35,6 @@ pub proof fn halves_add_up(a: Ratio) {
 
   distributes_from_left(a, half(), half())
   is_unique(sum(half(), half()), whole(1), 4, 4)
-  identities(a)
 }
 
 pub proof fn shift_keeps_difference(a: Ratio, b: Ratio, shift: Ratio) {

@@ -24,8 +24,6 @@ proof fn Segment.is_ruled_by_ends(self, effect: Effect, at: Ratio, bound: Ratio)
     curve.never_turns(@start(), @from.value(), at, @to.value())
     ratio.orders(first, value, bound)
     ratio.orders(value, last, bound)
-    ratio.order_is_total(first, value)
-    ratio.order_is_total(value, last)
   }
 }
 
@@ -55,9 +53,7 @@ proof fn each_cut_has_a_segment(segments: [Segment], end: Ratio, cut: Cut) {
   if segments.last() is some(last) {
     each_cut_has_a_segment(segments[..segments.size - 1], last.from.value(), cut)
     ratio.order_is_total(last.from.value(), end)
-    ratio.order_is_transitive(ratio.whole(0), last.from.value(), end)
     cut.passes_in_order(ratio.whole(0), last.from.value())
-    cut.passes_in_order(last.from.value(), end)
   }
 }
 
@@ -84,8 +80,6 @@ proof fn has_the_beams_values(
       == ((segment.holds(left) and is_on_left) or (segment.holds(right) and is_on_right))
   } by {
     ratio.order_is_total(point.at, segment.from.value())
-    ratio.order_is_total(point.at, segment.to.value())
-    unfold segment.shows(subject.loads, reactions)
   }
 }
 

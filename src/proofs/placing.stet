@@ -22,12 +22,6 @@ spec fn Sketch.is_placed_as(self, subject: Beam) -> Bool {
     and every i, drawn in @loads { @places(drawn, subject.loads[i]) }
 }
 
-proof fn Sketch.has_its_points(self, subject: Beam, anchor: Anchor) {
-  require @is_placed_as(subject)
-  claim @has(subject, anchor)
-    == (is_point(@outline, @loads, anchor.column) and anchor.at == @scale.at(anchor.column))
-}
-
 proof fn Sketch.placing_keeps(self, subject: Beam, dimension: Dimension) {
   require @is_placed_as(subject), @written.has(dimension)
   claim @keeps(subject, dimension)
@@ -36,11 +30,7 @@ proof fn Sketch.placing_keeps(self, subject: Beam, dimension: Dimension) {
     if @has(subject, anchor) {
       @points.has(anchor.column) and anchor.at == @scale.at(anchor.column)
     }
-  } by {
-    @has_its_points(subject, anchor)
   }
 
-  prove every column in @points { @has(subject, Anchor { column, at: @scale.at(column) }) } by {
-    @has_its_points(subject, Anchor { column, at: @scale.at(column) })
-  }
+  prove every column in @points { @has(subject, Anchor { column, at: @scale.at(column) }) }
 }

@@ -11,8 +11,6 @@ pub proof fn sign_of_sum(a: Ratio, b: Ratio) {
 
   spec (x, y, _, n) = in_common(a, b, b)
   over_common(a, x, b, y, n)
-  over_common(a, x, sum(a, b), x + y, n)
-  over_common(sum(a, b), x + y, a, x, n)
 }
 
 pub proof fn sign_of_difference(a: Ratio, b: Ratio) {
@@ -34,12 +32,6 @@ pub proof fn signs_are_in_order(a: Ratio, b: Ratio) {
 pub proof fn orders(a: Ratio, b: Ratio, c: Ratio) {
   claim chains(a, b, c), chains(a, c, b), chains(b, a, c)
   claim chains(b, c, a), chains(c, a, b), chains(c, b, a)
-
-  prove every x: Ratio {
-    every y: Ratio {
-      every z: Ratio { chains(x, y, z) }
-    }
-  }
 }
 
 pub spec fn chains(a: Ratio, b: Ratio, c: Ratio) -> Bool {

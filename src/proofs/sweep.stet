@@ -105,7 +105,6 @@ proof fn takes_one_out(jumps: [Jump], index: Int, cut: Cut) {
 
   spec (before, after) = (jumps[..index], jumps[index + 1..])
   shares_join(jumps[..index + 1], after, cut)
-  shares_join(before, after, cut)
   curve.adds_in_any_order(shares(before, cut), jumps[index].share(cut), shares(after, cut))
 }
 
@@ -152,18 +151,6 @@ proof fn carries_none(first: Segment) {
 
   prove every at: Ratio { first.curve_at(at) == curve.flat() } by {
     curve.stays_flat(ratio.difference(at, first.from.value()))
-  }
-}
-
-proof fn carries_on(before: Segment, after: Segment, jumps: [Jump]) {
-  require before.carries(jumps), ratio.at_most(before.from.value(), after.from.value())
-  require every at: Ratio { after.curve_at(at) == before.curve_at(at) }
-  claim after.carries(jumps)
-
-  prove every cut: Cut {
-    if cut.is_past(after.from.value()) { cut.is_past(before.from.value()) }
-  } by {
-    cut.passes_in_order(before.from.value(), after.from.value())
   }
 }
 
