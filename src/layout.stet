@@ -6,6 +6,8 @@ import ./page { Cell, Mistake, mistake }
 import ./ratio { Ratio }
 import ./ticks { Ticks }
 
+part proofs/origin
+
 // `is_by_spacing` is true unless dimensions tie the point to the widest dimensioned stretch.
 pub data Position { at: Fraction, is_by_spacing: Bool }
 
@@ -29,6 +31,13 @@ pub spec fn Layout.at(self, column: Int) -> Ratio {
 // A tick marks a point in its own column, or in the next one if that has no tick.
 pub spec fn marks(tick: Int, point: Int, written: [Dimension]) -> Bool {
   point == tick or ((point == tick - 1 or point == tick + 1) and not has_tick(written, point))
+}
+
+spec fn all_mark(written: [Dimension], points: [Int]) -> Bool {
+  every dimension in written {
+    (any point in points { marks(dimension.left, point, written) })
+      and any point in points { marks(dimension.right, point, written) }
+  }
 }
 
 // Each end of a dimension marks a point, and all the points that they mark are its length apart.
@@ -88,37 +97,6 @@ fn positions_from(
     position = position_among(placed, snapped.get(first + index) else (first + index))
     Position { ..position, at: position.at.minus(origin) }
   })
-}
-
-// Points keep the dimensions if their ticks do, wherever they're measured from.
-proof fn follows_ticks(
-  layout: Layout,
-  origin: Ratio,
-  placed: Ticks,
-  points: [Int],
-  written: [Dimension],
-) {
-  require ticks.are_ends_of(placed.all, written),
-    ticks.keep(placed.all, written),
-    all_mark(written, points)
-  require every point in points {
-    every tick in placed.all {
-      if has_tick(written, tick.column) and marks(tick.column, point, written) {
-        layout.at(point) == ratio.difference(tick.at.value(), origin)
-      }
-    }
-  }
-
-  claim layout.keeps(points, written)
-
-  ratio.shift_keeps_lengths(ratio.negative(origin))
-}
-
-spec fn all_mark(written: [Dimension], points: [Int]) -> Bool {
-  every dimension in written {
-    (any point in points { marks(dimension.left, point, written) })
-      and any point in points { marks(dimension.right, point, written) }
-  }
 }
 
 // Returns the column that each point is taken to be in.

@@ -7,6 +7,8 @@ import ./fraction { Fraction, whole, zero }
 import ./page { Mistake, mistake }
 import ./ratio
 
+part proofs/groups
+
 pub data Tick { column: Int, group: Int, at: Fraction = zero }
 
 // `all` is in order from the left, and its positions are from an arbitrary origin. `per_column` is
@@ -119,39 +121,6 @@ fn tie(edit ticks: [Tick], written: [Dimension], index: Size) {
   } else if distance != dimension.length {
     fail contradiction(dimension, distance)
   }
-}
-
-spec fn is_moved(
-  before: [Tick],
-  after: [Tick],
-  group: Int,
-  shift: Fraction,
-  new_group: Int,
-) -> Bool {
-  after.size == before.size and every i in 0..before.size {
-    after[i].column == before[i].column
-      and if before[i].group == group {
-        after[i].group == new_group
-          and after[i].at.value() == ratio.sum(before[i].at.value(), shift.value())
-      } else {
-        after[i] == before[i]
-      }
-  }
-}
-
-proof fn moves_as_one(
-  before: [Tick],
-  after: [Tick],
-  group: Int,
-  shift: Fraction,
-  new_group: Int,
-  written: [Dimension],
-) {
-  require is_moved(before, after, group, shift, new_group)
-  claim if are_ends_of(before, written) { are_ends_of(after, written) }
-  claim if keep(before, written) { keep(after, written) }
-
-  ratio.shift_keeps_lengths(shift.value())
 }
 
 fn move_group(edit ticks: [Tick], group: Int, shift: Fraction, new_group: Int) {
