@@ -32,6 +32,11 @@
   arrows, as it could be a total or a slip for kN/m.
 - Loads are drawn above the beam only, since a `^` below it is a support.
 - A point load whose arrow keeps the rhythm of a row, on the same line, is also part of that row.
+- A row's last arrow may be a column nearer than the rest, but one that's further off isn't part of it.
+- A force that's beside one arrow may be written over several of a spread load's. Over any other
+  arrow it could be that one's too.
+- A name just over a load's label is that load's, unless it's as near to another load, which is a doubt.
+- A name that ends in a number and a unit, as `P10 kN` does, is refused, since it may be P = 10 kN.
 - The column beside a label only excuses a short shaft if it's blank there, and not if it has a bar.
 - A name has to belong to a support or a load. A loose one is refused, since an `A` may be meant as
   a triangle.

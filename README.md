@@ -146,21 +146,46 @@ stop right at a label or its spaces, and one whose only tall arrows are two equa
 
 ## What's proved, and what's tested
 
-**Proved,** for any supports and loads that the solver is given, whenever it returns:
-- The support forces add up to exactly the loads, and their turning effects about the left end
-  add up to exactly the loads' turning effects. Each acts at its support, and only a built-in end
+The proofs start once the sketch has been read, and stop before anything is printed. They're about
+the runs that finish, and don't show that the program never stops with an error of its own.
+
+**Proved:**
+- **Dimensions** (`Sketch.beam`). In the beam that's solved, each dimension that was read runs
+  between ends, supports or loads, and those are exactly its length apart, even if they're a column
+  off its ticks. So contradictory dimensions are never solved. That sound ones are accepted is only
+  tested.
+- **Support forces** (`Beam.reactions`). They add up to exactly the loads, and their turning effects
+  about the left end add up to exactly the loads'. Each acts at its support, and only a built-in end
   gives a moment.
-- It solves just the beams that are described above, and refuses all others.
-- Fractions are added, subtracted, multiplied, divided and ordered exactly. They're always in lowest
-  terms, so two are equal just if they're the same number.
+- **Refusals** (`Beam.reactions`). Given the supports, it solves just the beams that are described
+  above. It refuses any other for a reason that's true of it.
+- **Shear and bending moment** (`Diagram.new`). At every point of the beam, on both sides of a jump,
+  they're what the method of sections gives.
+- **Peaks** (`peaks_are_true`). Nowhere is the shear or the moment beyond them. Each is reached at
+  all of the places that it lists, and nowhere else.
+- **Pairing labels** (`attach.share_out`). Given what each label is near enough to mean, each goes to
+  one of those, none is dropped, and there was no other way to pair them. Which are near enough is
+  only tested, and so is that they're paired whenever there's just one way.
+- **Fractions** are added, subtracted, multiplied, divided and ordered exactly. They're always in
+  lowest terms, so two are equal just if they're the same number.
+
+src/statics.stet and src/sections.stet have the textbook's definitions that these are held to.
 
 **Checked on every run,** which stops if a check fails:
-- The positions keep every dimension that was read.
+- Every load and support is between the beam's ends, a spread load runs from left to right, and the
+  diagrams take them in order.
 - No shear or bending moment is left over past the right end.
 
-**Only tested:** reading the sketch, attaching labels, which stretch a length measures, whether a
-spread load is even, converting units, estimating by spacing, which reason a refusal gives, the
-shear and moment values, their peaks, the graphs and the printed figures. Generated beams are typed
-with random spacing and read back, and their diagrams and peaks are compared with the method of
-sections. Generated dimension lines among extension lines are read back too, with and without
-arrowheads and spaces by them. So are rows of arrows of mixed heights, or with a label across them.
+**Only tested:**
+- **Reading the sketch.** Whole sketches are generated with mixed units, names, loads side by side
+  and stacked, labels over or beside them, ticks a column off, arrowheads and extension lines. Each
+  has to be read as it was meant, though it may be refused if its loads or labels crowd each other.
+  One that loses a load's label has to be refused, and a typo mustn't get a number, an arrow or a
+  `^` or `△` support dropped.
+- **Which stretch a length measures, and whether a spread load is even.** Generated dimension lines
+  among extension lines are read back, with and without arrowheads and spaces by them. So are rows
+  of arrows of mixed heights, or with a label across them.
+- **Estimating by spacing,** and which positions get a `*`.
+- **Units, rounding and all that's printed.** For generated sketches, every figure is read back in
+  its unit and compared with the beam that was meant. Every column of both graphs is measured against
+  the method of sections.
