@@ -90,6 +90,7 @@ fn Page.add_line(edit self, row: Int, line: Str) {
     at = Cell { row, column }
     start = scanner.offset()
     if starts_label(scanner) {
+      if starts_number(scanner) { @check_no_slash_before(at) }
       quantity = read_label(edit scanner, at)
       text = scanner.text_since(start)
       @labels.push(Label { at, last: column + unicode.display_width(text) - 1, text, quantity })
@@ -105,6 +106,13 @@ fn Page.add_line(edit self, row: Int, line: Str) {
     }
 
     column += unicode.display_width(scanner.text_since(start))
+  }
+}
+
+// Near a support, the / of "/3 m" would pass for hatching, and the length be read as 3 m.
+fn Page.check_no_slash_before(self, number: Cell) {
+  if @has(number.moved(0, -1), :slash) {
+    fail mistake(number.moved(0, -1), "this / has no number before it, as 10/3 has")
   }
 }
 

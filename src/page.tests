@@ -50,3 +50,7 @@ test "a quantity that's run into a name isn't dropped as part of that name" {
     == "line 1, column 1: \"{label}\" runs into a number: put a space or = after a name"
   expect labels_of("P10  R1a  P1 in cabin 5 kN") == ["P10", "R1a", "P1 in cabin 5 kN"]
 }
+
+test "a fraction that has lost its top isn't read as a whole number" {
+  expect refusal_of("|--/3 m--|") == "line 1, column 4: this / has no number before it, as 10/3 has"
+}

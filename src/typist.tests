@@ -231,7 +231,7 @@ fn cells_in(text: Str, test: fn(Char, Char) -> Bool) -> List<Cell> {
 }
 
 fn starts_number(before: Char, character: Char) -> Bool {
-  character.is_digit() and before is not '0'..='9' | 'a'..='z' | 'A'..='Z' | '.' | '/'
+  character is '0'..='9' | '.' and before is not '0'..='9' | 'a'..='z' | 'A'..='Z' | '.' | '/'
 }
 
 fn expect_nothing_dropped(text: Str, drawn: Sketch) {
