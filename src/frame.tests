@@ -36,6 +36,16 @@ test "a support may have a base, wheels and ground" {
   expect described(sketch) == "2-11 A:pin@2 B:roller@11 (0 unread)"
 }
 
+test "wheels under a tall or a wide triangle make it a roller" {
+  base = each(
+    [`  ^`, ` / \`, `/___\`, `o o o`],
+    [`  ^`, ` /_\`, ` ---`, ` ooo`],
+    [`/___\`, `o   o`, ``, ``],
+  )
+
+  expect described(["  =====", base.join("\n")]) == "2-6 :roller@2 (0 unread)"
+}
+
 test "a name may be beside its support or at the beam's end" {
   expect described(["A =======", "  ^     o B"]) == "2-8 A:pin@2 B:roller@8 (0 unread)"
 }
