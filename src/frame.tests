@@ -46,6 +46,57 @@ test "wheels under a tall or a wide triangle make it a roller" {
   expect described(["  =====", base.join("\n")]) == "2-6 :roller@2 (0 unread)"
 }
 
+type Wheels = no_wheels | middle | corners | full
+type Levels = Int where 0 <= it <= 3
+type HalfWidth = Int where 0 <= it <= 2
+
+// A triangle that widens by a column on each side at each level, and what it stands on.
+data Stand { top: HalfWidth, levels: Levels, has_plate: Bool, wheels: Wheels }
+
+// Each line has an odd width, and goes under the middle of the one before.
+fn Stand.lines(self) -> List<Text> {
+  var lines = List.filled_by(@levels + 1, level => {
+    half = @top + level
+    inside = if level == 0 or level == @levels { "_" } else { " " }
+    if half == 0 { "^" } else { "/{inside.repeat(2 * half - 1)}\\" }
+  })
+
+  width = lines[@levels].size
+  if @has_plate { lines.push("-".repeat(width)) }
+  match @wheels {
+    :no_wheels => {}
+    :corners if width > 1 => lines.push("o{" ".repeat(width - 2)}o")
+    :middle | :corners => lines.push("o")
+    :full => lines.push("o".repeat(width))
+  }
+
+  lines
+}
+
+// The ground runs under the shorter support, and on to the other, so it may touch its wheels.
+test "a triangle of any size is a roller just if it has wheels of its own" (
+  left: Stand,
+  right: Stand,
+  has_ground: Bool,
+) {
+  halves = [left.lines(), right.lines()]
+  (first, second) = (halves[0].size, halves[1].size)
+  lines = List.filled_by(max(first, second) + 1, row => {
+    fill = if has_ground and row == min(first, second) { "/" } else { " " }
+    halves
+      .map(half => {
+        middle = half.get(row) else fill
+        side = fill.repeat(6 - middle.size / 2)
+        side + middle + side
+      })
+      .join("")
+  })
+
+  kinds = [left, right].map(each => if each.wheels == :no_wheels { "pin" } else { "roller" })
+  expect described(["=".repeat(26), lines.join("\n")])
+    == "0-25 :{kinds[0]}@6 :{kinds[1]}@19 (0 unread)"
+}
+
 test "a name may be beside its support or at the beam's end" {
   expect described(["A =======", "  ^     o B"]) == "2-8 A:pin@2 B:roller@8 (0 unread)"
 }
