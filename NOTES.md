@@ -53,6 +53,8 @@
 - A length beside an arrow that's too short to hold it is refused if it's also between two ticks.
 - Dimensions may put two points in the same place, but not in the opposite order to the drawing.
 - A dimension that isn't tied to the others keeps its length, and spacing decides where it sits.
+- A wheel in ground that two supports share belongs to the nearer one. An `O` is a wheel, so it can't
+  be a support's name.
 - A single pin or roller is unstable even if its loads are level.
 - Tabs are refused outside notes, because their width is unknown.
 - A peak that's reached in several places lists them all.

@@ -76,7 +76,7 @@ It exits with 0 if the beam is solved, and 1 if it's refused, with the reason on
 |-|-|
 | The beam | one unbroken line of `=` |
 | A pinned support | `^`, `/\`, `/_\` or `△`, just under the beam. It may have a base and hatching |
-| A roller | `o`, just under the beam or under a triangle |
+| A roller | `o` or `O`, just under the beam, or anywhere in the base of a triangle |
 | A built-in end | `\|` touching the end of the beam, as in `\|=====` |
 | A support's name | a word under or beside it |
 | A point load | `v` or `↓` above the beam, with a label such as `10 kN` or `cabin = 800 kg` over or beside it. It may have a shaft of `\|` |

@@ -46,6 +46,7 @@ pub fn Frame.read_supports(edit self, edit drawing: Page) {
 
   var supports =
     drawing.cells_where((at, _) => at.row == @row + 1).filter_map(at => @support_at(drawing, at))
+  var wheels = List<Cell>()
   for support in supports {
     if not @spans(support.column) {
       fail mistake(
@@ -54,8 +55,10 @@ pub fn Frame.read_supports(edit self, edit drawing: Page) {
       )
     }
 
-    erase_with_base(edit drawing, @row + 1, support.area)
+    wheels.extend(erase_with_base(edit drawing, @row + 1, support.area))
   }
+
+  for wheel in wheels { put_on_wheel(edit supports, wheel.column) }
 
   if left_wall is some(top) { supports.insert(0, @wall_from(top)) }
   if right_wall is some(top) { supports.push(@wall_from(top)) }
@@ -107,13 +110,8 @@ fn Frame.support_at(self, drawing: Page, at: Cell) -> DrawnSupport? {
     left_of_apex
   }
 
-  // A wheel may be the whole support, or be under a triangle or its base.
-  has_wheel = drawing.has(at, :wheel) or [1, 2].any(down => [-1, 0, 1].any(across => {
-    drawing.has(Cell { row: at.row + down, column: column + across }, :wheel)
-  }))
-
   area = Area { top: @row, bottom: at.row, left: at.column, right: last }
-  DrawnSupport { kind: if has_wheel { :roller } else { :pin }, column, area }
+  DrawnSupport { kind: if drawing.has(at, :wheel) { :roller } else { :pin }, column, area }
 }
 
 fn last_column_of_support(drawing: Page, at: Cell) -> Int? {
@@ -130,9 +128,10 @@ fn last_column_of_support(drawing: Page, at: Cell) -> Int? {
 
 const base_strokes: List<Stroke> = [:slash, :backslash, :underscore, :dash, :wheel]
 
-// Erases a support, and the base, wheels and hatched ground that touch it from below.
-fn erase_with_base(edit drawing: Page, row: Int, area: Area) {
-  var erased = List<Cell>()
+// Erases a support, and the base, wheels and hatched ground that touch it from below. Returns
+// those wheels.
+fn erase_with_base(edit drawing: Page, row: Int, area: Area) -> List<Cell> {
+  var erased = List<Cell>(), wheels = List<Cell>()
   for column in area.left..=area.right {
     _ = drawing.strokes.swap_remove(Cell { row, column })
     erased.push(Cell { row, column })
@@ -142,10 +141,21 @@ fn erase_with_base(edit drawing: Page, row: Int, area: Area) {
     for down in 0..=1 {
       for across in -1..=1 {
         next = at.moved(down, across)
-        if next.row > row and base_strokes.any(stroke => drawing.erase(next, stroke)) {
-          erased.push(next)
-        }
+        if next.row == row { continue }
+        if drawing.has(next, :wheel) { wheels.push(next) }
+        if base_strokes.any(stroke => drawing.erase(next, stroke)) { erased.push(next) }
       }
     }
+  }
+
+  wheels
+}
+
+// The ground may join one support to another's wheels, so a wheel goes to whichever is nearest.
+fn put_on_wheel(edit supports: [DrawnSupport], column: Int) {
+  distances = supports.map(each => max(each.area.left - column, column - each.area.right))
+  nearest = distances.min()
+  for index, distance in distances {
+    if distance == nearest { supports[index].kind = :roller }
   }
 }

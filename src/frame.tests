@@ -40,7 +40,7 @@ test "wheels under a tall or a wide triangle make it a roller" {
   base = each(
     [`  ^`, ` / \`, `/___\`, `o o o`],
     [`  ^`, ` /_\`, ` ---`, ` ooo`],
-    [`/___\`, `o   o`, ``, ``],
+    [`/___\`, `o   o`, "", ""],
   )
 
   expect described(["  =====", base.join("\n")]) == "2-6 :roller@2 (0 unread)"
