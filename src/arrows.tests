@@ -37,6 +37,13 @@ test "a wider gap separates two rows, or a row from a point load" {
     == "1 kN down 0-0, 2 kN down 6-6, 3 kN/m down 11-19"
 }
 
+test "a row isn't cut short because the next load is drawn more densely" {
+  expect described(["  2 kN/m         5 kN/m", "v    v    v    v v v v v v"])
+    .starts_with("line 2, column 16: this arrow is in step with the row beside it")
+  expect described(["2 kN/m        4 kN   9 kN", "v       v       v    v"])
+    .starts_with("line 2, column 17: this arrow is in step with the row beside it")
+}
+
 test "evenly spaced arrows that each have a force aren't a row" {
   expect described(["1 kN  2 kN  3 kN", "v     v     v"])
     == "1 kN down 0-0, 2 kN down 6-6, 3 kN down 12-12"
