@@ -193,6 +193,77 @@ fn marks_at(columns: [Int], mark: Str) -> Text {
   line
 }
 
+type Step = Int where 1 <= it <= 8
+type ArrowCount = Int where 2 <= it <= 4
+
+// Evenly spaced arrows, which are one spread load or else several point loads.
+data Run { step: Step, count: ArrowCount }
+
+fn Run.columns(self, first: Int) -> List<Int> {
+  List.filled_by(@count, index => first + index * @step)
+}
+
+// Returns the columns of each load's ends, or none if they're refused.
+fn ends_read(lines: [Text]) -> List<(Int, Int)>? {
+  {
+    var drawing = page.parse(lines.join("\n") + "\n" + "=".repeat(80))
+    outline = frame.read_beam(edit drawing)
+    read_loads(edit drawing, outline).map(load => (load.area.left, load.area.right))
+  } catch _ {
+    none
+  }
+}
+
+test "two rows on a line are read as meant, or refused if they meet or nearly do" (
+  left: Run,
+  right: Run,
+  is_upward: Bool,
+) {
+  for between in 0..=10 {
+    first = left.columns(4)
+    second = right.columns(first[left.count - 1] + between)
+    meant = [first, second].map(row => (row[0], row[row.size - 1]))
+    lines: List<Text> = [
+      " 1N/m".pad_end(meant[1].1) + "2N/m",
+      marks_at(Set.of(first + second).keys(), if is_upward { "^" } else { "v" }),
+    ]
+
+    found = ends_read(lines)
+    if found is not none or between > max(left.step, right.step) {
+      expect (lines, found) == (lines, meant)
+    }
+  }
+}
+
+// A point load that keeps the row's step is part of the row too, so the row may be longer.
+test "a row is never cut short by the point loads beside it" (
+  row: Run,
+  points: Run,
+  is_row_first: Bool,
+) {
+  // Each force needs room for its label.
+  forces = Run { ..points, step: max(points.step, 4) }
+  (left, right) = if is_row_first { (row, forces) } else { (forces, row) }
+  for between in 0..=10 {
+    first = left.columns(4)
+    second = right.columns(first[left.count - 1] + between)
+    (spread, loaded) = if is_row_first { (first, second) } else { (second, first) }
+    (from, to) = (spread[0], spread[spread.size - 1])
+    lines: List<Text> = [
+      " ".repeat(if is_row_first { from - 3 } else { to }) + "1N/m",
+      marks_at(loaded, "1N"),
+      marks_at(Set.of(first + second).keys(), "v"),
+    ]
+
+    found = ends_read(lines)
+    if between > max(left.step, right.step) {
+      expect (lines, found) == (lines, (loaded.map(at => (at, at)) + [(from, to)]).sorted())
+    } else if found is some(loads) {
+      expect (lines, loads.any(((start, end)) => start <= from and to <= end)) == (lines, true)
+    }
+  }
+}
+
 test "a label doesn't excuse a tall arrow, or a short one that it misses" {
   for (lines, place) in [
     ("  2 kN/m\n    |\nv v v v v v", "line 3, column 5"),
