@@ -33,6 +33,8 @@
 - Loads are drawn above the beam only, since a `^` below it is a support.
 - A point load whose arrow keeps the rhythm of a row, on the same line, is also part of that row.
 - A row's last arrow may be a column nearer than the rest, but one that's further off isn't part of it.
+- An arrow that's in step with a row, but nearer to another load on that line, is refused as a doubt.
+  So two spread loads can't share the arrow where they meet.
 - A force that's beside one arrow may be written over several of a spread load's. Over any other
   arrow it could be that one's too.
 - A name just over a load's label is that load's, unless it's as near to another load, which is a doubt.

@@ -88,6 +88,8 @@ It exits with 0 if the beam is solved, and 1 if it's refused, with the reason on
 A number is written as `12`, `2.5` or `10/3`, and needs a unit: mm, cm, m, in or ft; N, kN, MN, lb,
 kip, kg or t; or a force over a length. Units may be mixed.
 
+Where two spread loads meet, draw them on different lines, each with an arrow in that column.
+
 Put each tick in the column of what it measures to, or one column off. A point that no dimension
 fixes is estimated from the character spacing, and marked with `*`.
 

@@ -102,11 +102,11 @@ fn spread_loads(arrows: [Arrow], intensities: [Label]) -> List<DrawnLoad> {
     fail e
   }
 
-  var loads = List<DrawnLoad>(), in_spreads = Set<Cell>()
+  var spreads = List<(List<Arrow>, Label)>(), in_spreads = Set<Cell>()
   for index, label in labels {
     if label is some(intensity) {
       in_spreads.extend(rows[index].map(arrow => arrow.head))
-      loads.push(labeled(area_of(rows[index]), rows[index][0].is_upward, intensity))
+      spreads.push((rows[index], intensity))
     }
   }
 
@@ -122,7 +122,11 @@ fn spread_loads(arrows: [Arrow], intensities: [Label]) -> List<DrawnLoad> {
     )
   }
 
-  loads
+  heads = Set.of(arrows.map(arrow => (arrow.head, arrow.is_upward)))
+  spreads.map(((row, intensity)) => {
+    check_ends_are_clear(row, heads)
+    labeled(area_of(row), row[0].is_upward, intensity)
+  })
 }
 
 fn labeled(area: Area, is_upward: Bool, label: Label) -> DrawnLoad {
@@ -241,6 +245,32 @@ fn continues_row(line: [Arrow], index: Int) -> Bool {
 
 fn gap_before(line: [Arrow], index: Int) -> Int {
   line[index].head.column - line[index - 1].head.column
+}
+
+// Returns the widest gap between a row's arrows.
+fn step_of(row: [Arrow]) -> Int {
+  List.filled_by(row.size - 1, index => gap_before(row, index + 1)).max()
+    else panic("a row has two arrows")
+}
+
+// Returns where a row's next arrow would be, at either end, whether or not it's squeezed in.
+fn next_places(row: [Arrow]) -> List<Cell> {
+  step = step_of(row)
+  [step - 1, step]
+    .filter(gap => gap > 0)
+    .flat_map(gap => [row[0].head.moved(0, -gap), row[row.size - 1].head.moved(0, gap)])
+}
+
+// An arrow that's nearer to another load is left out of a row, but it may be where the two meet.
+// `heads` has every arrow, with whether it's upward.
+fn check_ends_are_clear(row: [Arrow], heads: Set<(Cell, Bool)>) {
+  if next_places(row).first_where(at => heads.has((at, row[0].is_upward))) is some(rival) {
+    fail mistake(
+      rival,
+      "this arrow is in step with the row beside it, so it isn't clear where that row ends: draw "
+        + "the loads further apart, or on different lines",
+    )
+  }
 }
 
 fn check_is_even(row: [Arrow]) {
