@@ -26,6 +26,15 @@ test "a row may be dense, sparse or squeezed at its end" {
   ]) == "2 kN/m down 0-11"
 }
 
+test "a row that grows denser isn't read as one even load" {
+  expect described(["2 kN/m", "v v v v vvvvvvvv"])
+    .starts_with("line 2, column 10: this arrow is closer to its neighbors")
+  expect described(["6 kN/m", "v   v   v  v  v v vvv"])
+    .starts_with("line 2, column 12: this arrow is closer to its neighbors")
+  expect described(["2 kN/m         1 kN  1 kN", "v     v     v    v    v"])
+    .starts_with("line 2, column 18: this arrow is closer to its neighbors")
+}
+
 test "a row may have a bar, with its label over or in it" {
   expect described(["  2 kN/m", "_________", "|   |   |", "v   v   v"]) == "2 kN/m down 0-8"
   expect described(["+-- 2 kN/m --+", "v            v"]) == "2 kN/m down 0-13"
