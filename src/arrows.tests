@@ -223,6 +223,26 @@ fn ends_read(lines: [Text]) -> List<(Int, Int)>? {
   }
 }
 
+test "arrows that change from one step to another are never one even load" (
+  runs: [Run; 3],
+  is_upward: Bool,
+) {
+  // A step that's kept for just one gap could be a squeeze.
+  var columns: List<Int> = [0]
+  for run in runs {
+    for _ in 0..run.count { columns.push(columns[columns.size - 1] + 1 + run.step % 4) }
+  }
+
+  found = ends_read(["1N/m", marks_at(columns, if is_upward { "^" } else { "v" })])
+  is_even = runs.all(run => run.step % 4 == runs[0].step % 4)
+  expect (columns, found is not none) == (columns, is_even)
+}
+
+test "a row is still even with an arrow squeezed into its middle, or a point load between two" {
+  expect described(["2 kN/m", each("v  v  v v  v  v", "v v v vv v v vv")]) == "2 kN/m down 0-14"
+  expect described(["       1N", "1 N/m  |", "v v v vvv v v"]) == "1 N/m down 0-12, 1N down 7-7"
+}
+
 test "two rows on a line are read as meant, or refused if they meet or nearly do" (
   left: Run,
   right: Run,
