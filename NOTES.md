@@ -32,7 +32,8 @@
   arrows, as it could be a total or a slip for kN/m.
 - Loads are drawn above the beam only, since a `^` below it is a support.
 - A point load whose arrow keeps the rhythm of a row, on the same line, is also part of that row.
-- A row's last arrow may be a column nearer than the rest, but one that's further off isn't part of it.
+- An arrow in a row may be a column nearer than the rest, but one that's further off isn't part of it.
+  A row with two such narrower gaps running is refused as uneven.
 - An arrow that's in step with a row, but nearer to another load on that line, is refused as a doubt.
   So two spread loads can't share the arrow where they meet.
 - A force that's beside one arrow may be written over several of a spread load's. Over any other

@@ -124,6 +124,7 @@ fn spread_loads(arrows: [Arrow], intensities: [Label]) -> List<DrawnLoad> {
 
   heads = Set.of(arrows.map(arrow => (arrow.head, arrow.is_upward)))
   spreads.map(((row, intensity)) => {
+    check_keeps_step(row)
     check_ends_are_clear(row, heads)
     labeled(area_of(row), row[0].is_upward, intensity)
   })
@@ -230,7 +231,7 @@ fn rows_by_tails(arrows: [Arrow]) -> List<List<Arrow>> {
 
 // An arrow continues a row if the gap before it is no wider than the gaps on either side of that.
 // If one of those matches it, the other may be a column narrower, as it is when a row's last arrow
-// is squeezed in to fit. That allowance never draws a point load into a row.
+// is squeezed in to fit. The wider gap isn't allowed that if one of its arrows has a force.
 fn continues_row(line: [Arrow], index: Int) -> Bool {
   gap = gap_before(line, index)
   neighbors = [index - 1, index + 1]
@@ -251,6 +252,28 @@ fn gap_before(line: [Arrow], index: Int) -> Int {
 fn step_of(row: [Arrow]) -> Int {
   List.filled_by(row.size - 1, index => gap_before(row, index + 1)).max()
     else panic("a row has two arrows")
+}
+
+// One narrower gap is an arrow that's squeezed in, but two running are a denser stretch. A point
+// load that stands between two of the row's own arrows doesn't count.
+fn check_keeps_step(row: [Arrow]) {
+  step = step_of(row)
+  var own = List<Arrow>()
+  for index, arrow in row {
+    is_between =
+      0 < index < row.size - 1 and gap_before(row, index) + gap_before(row, index + 1) <= step
+    if not (arrow.has_force and is_between) { own.push(arrow) }
+  }
+
+  for index in 1..own.size - 1 {
+    if gap_before(own, index) < step and gap_before(own, index + 1) < step {
+      fail mistake(
+        own[index].head,
+        "this arrow is closer to its neighbors than others in its row: a spread load must be "
+          + "evenly spaced, so draw any other load on a different line",
+      )
+    }
+  }
 }
 
 // Returns where a row's next arrow would be, at either end, whether or not it's squeezed in.
