@@ -80,6 +80,11 @@ test "a name over a label goes with that label, and not to a load further down" 
     .contains("could belong to more than one load")
 }
 
+test "a row's last arrow isn't lost to the name beside it" {
+  expect described([each("v v v v = 2 kN/m", "v v v vw = 2 kN/m")])
+    .starts_with("line 1, column 7: this v could be an arrow or part of a name")
+}
+
 test "a minus sign isn't dropped" { expect described(["-5 kN", "v"]).ends_with("(more)") }
 
 test "an arrow with no label is refused, even next to a row" {
