@@ -298,6 +298,31 @@ test "a row is never cut short by the point loads beside it" (
   }
 }
 
+test "a row keeps all of its arrows, or is refused, whatever name is written beside it" (
+  row: Run,
+  is_on_left: Bool,
+) {
+  columns = row.columns(10)
+  meant = [(10, columns[row.count - 1])]
+  for head in ["v", "V", "↓", "^"] {
+    for name in ["w", "snow", "vehicle", "Pv", "=", ":"] {
+      for spaces in 0..=2 {
+        (arrows, apart) = (marks_at(columns, head), " ".repeat(spaces))
+        lines: List<Text> = if is_on_left {
+          [" ".repeat(10) + "1N/m", (name + apart).pad_start(10) + arrows.trim_start()]
+        } else {
+          [arrows + apart + name + " 1N/m"]
+        }
+
+        found = ends_read(lines)
+        if found is not none or (spaces > 0 and name is "w" | "snow") {
+          expect (lines, found) == (lines, meant)
+        }
+      }
+    }
+  }
+}
+
 test "a label doesn't excuse a tall arrow, or a short one that it misses" {
   for (lines, place) in [
     ("  2 kN/m\n    |\nv v v v v v", "line 3, column 5"),
