@@ -40,6 +40,7 @@
   arrow it could be that one's too.
 - A name just over a load's label is that load's, unless it's as near to another load, which is a doubt.
 - A name that ends in a number and a unit, as `P10 kN` does, is refused, since it may be P = 10 kN.
+- A name's first or last `v` is refused if it's where a row's next arrow could be, as in `v v vw`.
 - A `/` just before a number is refused, since the fraction may have lost its top.
 - The column beside a label only excuses a short shaft if it's blank there, and not if it has a bar.
 - A name has to belong to a support or a load. A loose one is refused, since an `A` may be meant as

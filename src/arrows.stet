@@ -49,6 +49,8 @@ fn Arrow.whole_area(self) -> Area {
 // Returns the loads in order from the left.
 pub fn read_loads(edit drawing: Page, outline: Frame) -> List<DrawnLoad> {
   var arrows = read_arrows(edit drawing, outline), loads = List<DrawnLoad>()
+  lookalikes =
+    Set.of(drawing.labels.flat_map(letters_like_heads).filter(at => outline.spans(at.column)))
 
   forces = drawing.take_labels(
     label => label.at.row < outline.row and label.quantity?.unit is some(:force(_))
@@ -63,7 +65,7 @@ pub fn read_loads(edit drawing: Page, outline: Frame) -> List<DrawnLoad> {
     }
   }
 
-  loads.extend(spread_loads(arrows, intensities))
+  loads.extend(spread_loads(arrows, intensities, lookalikes))
 
   names = drawing.take_labels(label => label.at.row < outline.row and label.quantity is none)
   numbers = loads.map(load => load.label_area)
@@ -72,6 +74,15 @@ pub fn read_loads(edit drawing: Page, outline: Frame) -> List<DrawnLoad> {
   }
 
   loads.sorted_by(load => (load.area.left, load.area.right))
+}
+
+// Returns where a label begins or ends with a v.
+fn letters_like_heads(label: Label) -> List<Cell> {
+  text = label.text.lower_ascii()
+  var cells = List<Cell>()
+  if text.starts_with("v") { cells.push(label.at) }
+  if text.ends_with("v") { cells.push(Cell { ..label.at, column: label.last }) }
+  cells
 }
 
 // An arrow can only do without a force if it's in a row that has an intensity nearby.
@@ -87,7 +98,7 @@ fn areas_for_forces(arrows: [Arrow], intensities: [Label]) -> List<Area> {
 }
 
 // Fails unless each arrow with no force is in an even row that has a label.
-fn spread_loads(arrows: [Arrow], intensities: [Label]) -> List<DrawnLoad> {
+fn spread_loads(arrows: [Arrow], intensities: [Label], lookalikes: Set<Cell>) -> List<DrawnLoad> {
   rows = rows_of(arrows, arrow => arrow.head.row)
 
   // A taper with level tails has no row of heads. It fails below, and this gives the real reason.
@@ -126,6 +137,7 @@ fn spread_loads(arrows: [Arrow], intensities: [Label]) -> List<DrawnLoad> {
   spreads.map(((row, intensity)) => {
     check_keeps_step(row)
     check_ends_are_clear(row, heads)
+    check_none_is_in_name(row, lookalikes)
     labeled(area_of(row), row[0].is_upward, intensity)
   })
 }
@@ -293,6 +305,14 @@ fn check_ends_are_clear(row: [Arrow], heads: Set<(Cell, Bool)>) {
       "this arrow is in step with the row beside it, so it isn't clear where that row ends: draw "
         + "the loads further apart, or on different lines",
     )
+  }
+}
+
+// A name that touches a row's last v swallows it. If that arrow had a shaft, it would be left over.
+fn check_none_is_in_name(row: [Arrow], lookalikes: Set<Cell>) {
+  if row[0].is_upward or row.all(arrow => arrow.height() > 1) { return }
+  if next_places(row).first_where(at => lookalikes.has(at)) is some(letter) {
+    fail mistake(letter, "this v could be an arrow or part of a name: write the label over its row")
   }
 }
 
