@@ -251,6 +251,13 @@ test "a length whose stretch is in doubt is refused, with its place" {
     .starts_with("line 2, column 3: \"2 m\" could belong to more than one dimension line")
 }
 
+test "a length beside its line doesn't go to the next stretch because an extension line follows" {
+  line = each("|----|", "|--->|", "|<--------->|")
+  expect described(["{line} 0.5 m"]) == "0-{line.size - 1}: 0.5"
+  expect described(["{line} 0.5 m        |"])
+    .starts_with("line 1, column {line.size + 2}: it isn't clear which stretch")
+}
+
 test "a plain line takes the one length that no other line needs" {
   (length, line) = ("|      |  6 m     |", "|-----------------|")
   expect described([length, each(line, "| --------------- |")]) == "0-18: 6"
