@@ -186,6 +186,36 @@ test "a space between a head and its tick changes nothing" (
   expect described([spaced]) == meant
 }
 
+type Dashes = Int where 1 <= it <= 10
+type Spaces = Int where 0 <= it <= 12
+
+// A length that's in the middle of two ticks, beside a line that could have held it, is theirs.
+test "a length that's written up against its line measures that line, or is refused" (
+  dashes: Dashes,
+  far: Spaces,
+  is_on_left: Bool,
+) {
+  for (start, end) in [("|<", ">|"), ("|<", "-|"), ("|-", ">|"), ("|-", "-|"), ("+-", "-+")] {
+    for near in 0..=2 {
+      line = start + "-".repeat(dashes) + end
+      (by_line, by_tick) = (" ".repeat(near), " ".repeat(far))
+      sketch = if is_on_left {
+        "|{by_tick}0.5 m{by_line}{line}"
+      } else {
+        "{line}{by_line}0.5 m{by_tick}|"
+      }
+
+      (left, found) = (if is_on_left { sketch.size - line.size } else { 0 }, described([sketch]))
+      if dashes >= "0.5 m".size and far <= near + 1 {
+        gap = if is_on_left { "0-{left}" } else { "{line.size - 1}-{sketch.size - 1}" }
+        expect (sketch, found) == (sketch, "{gap}: 0.5")
+      } else if not found.starts_with("line 1, ") {
+        expect (sketch, found) == (sketch, "{left}-{left + line.size - 1}: 0.5")
+      }
+    }
+  }
+}
+
 test "an arrow ends at the tick that its head touches or is a space from, or else at the head" {
   expect described([each("|<- 2 m -->|", "|<<-|2 m->>|", "<-+ 2 m --->   |")]) == "0-11: 2"
   expect described(["<|--|2 m--|>"]) == "1-10: 2"
