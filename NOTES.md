@@ -54,7 +54,8 @@
   stops further off, a length between other ticks just over or under it is refused as a doubt.
 - A crossed arrow with one length in it, and the other parts' between extension lines over or under
   it, is refused if its own length is large enough to be the overall one.
-- A length beside an arrow that's too short to hold it is refused if it's also between two ticks.
+- A length may be beside its line. If it's also between two ticks, it's refused when that line has no
+  other and is too short to hold it, or when it's off center toward the line. `-->|1 m|<--` is clear.
 - Dimensions may put two points in the same place, but not in the opposite order to the drawing.
 - A dimension that isn't tied to the others keeps its length, and spacing decides where it sits.
 - A wheel in ground that two supports share belongs to the nearer one. An `O` is a wheel, so it can't

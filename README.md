@@ -128,7 +128,8 @@ arrow, a length that another line needs doesn't count, and a doubt is refused.
 
 A length that's alone between two ticks, as in `|  2 m  |`, measures from one to the other if no
 line takes it. That's so if those ticks reach beyond the ends of a line without arrowheads, if the
-nearest line is two lines away, or if a chain of such lengths runs from end to end of the line.
+nearest line is two lines away, or if a chain of such lengths runs from end to end of the line. But one
+that's up against a line with no length, as in `|--| 0.3 m      |`, is refused as a doubt.
 
 ### A spread load must be even
 

@@ -190,7 +190,7 @@ type Dashes = Int where 1 <= it <= 10
 type Spaces = Int where 0 <= it <= 12
 
 // A length that's in the middle of two ticks, beside a line that could have held it, is theirs.
-test "a length that's written up against its line measures that line, or is refused" (
+test "a length that's up against a blank line is refused, if it's between two ticks as well" (
   dashes: Dashes,
   far: Spaces,
   is_on_left: Bool,
@@ -209,8 +209,8 @@ test "a length that's written up against its line measures that line, or is refu
       if dashes >= "0.5 m".size and far <= near + 1 {
         gap = if is_on_left { "0-{left}" } else { "{line.size - 1}-{sketch.size - 1}" }
         expect (sketch, found) == (sketch, "{gap}: 0.5")
-      } else if not found.starts_with("line 1, ") {
-        expect (sketch, found) == (sketch, "{left}-{left + line.size - 1}: 0.5")
+      } else {
+        expect (sketch, found.contains("it isn't clear which stretch")) == (sketch, true)
       }
     }
   }

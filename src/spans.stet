@@ -20,8 +20,15 @@ pub fn Span.ends(self) -> (Int, Int) { (@left, @right) }
 pub type Kind = gap | plain | one_headed | two_headed
 
 // Only an arrow can have several parts, which are between the ticks that cross it. A plain line
-// `stops_short` if it isn't drawn all the way from one tick to the next.
-pub data Line { kind: Kind, whole: Span, parts: List<Span>, stops_short: Bool = false }
+// `stops_short` if it isn't drawn all the way from one tick to the next. A gap
+// `is_pointed_at` if heads touch both of its ticks from outside, as in -->|1 m|<--.
+pub data Line {
+  kind: Kind,
+  whole: Span,
+  parts: List<Span>,
+  stops_short: Bool = false,
+  is_pointed_at: Bool = false,
+}
 
 // Returns a row's lines from the left. `cells` are its strokes, and `lengths` are written in it.
 pub fn lines_in(drawing: Page, cells: [Cell], lengths: [Label]) -> List<Line> {
@@ -152,9 +159,15 @@ fn Row.lines_of(self, drawing: Page, run: [Span]) -> List<Line> {
   }
 
   used.map(span => {
-    if not @has_line(drawing, span) { return Line { kind: :gap, whole: span, parts: [span] } }
+    if not @has_line(drawing, span) { return @gap(drawing, span) }
     Line { kind: :plain, whole: span, parts: [span], stops_short: not @fills(drawing, span) }
   })
+}
+
+fn Row.gap(self, drawing: Page, span: Span) -> Line {
+  is_pointed_at =
+    drawing.has(@at(span.left - 1), :right) and drawing.has(@at(span.right + 1), :left)
+  Line { kind: :gap, whole: span, parts: [span], is_pointed_at }
 }
 
 // If there's nothing between two of its ticks, it may be two arrows that have one head each.

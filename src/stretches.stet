@@ -31,10 +31,11 @@ fn doubt(label: Label) -> Mistake {
 
 // Returns the spans that have a length, in reading order, each with that length.
 pub fn measure(lines: [Line], lengths: [Label]) -> List<(Span, Label)> {
-  gaps = lines.filter(line => line.kind == :gap).map(line => line.whole)
+  gap_lines = lines.filter(line => line.kind == :gap)
+  gaps = gap_lines.map(line => line.whole)
   var choices = choices_for(lines.filter(line => line.kind != :gap), gaps, lengths)
   share_out(edit choices)
-  for choice in choices { choice.check_none_is_beside(gaps, lengths) }
+  for choice in choices { choice.check_none_is_beside(gap_lines, lengths) }
   readings = choices.flat_map(choice => {
     barred = choice.nearby
       .filter(length => not may_have(choice.line, length))
@@ -230,14 +231,20 @@ fn Choice.check_may_be_blank(self) {
   }
 }
 
-// A length may be written beside an arrow that's too short to hold it, and so land in a gap.
-fn Choice.check_none_is_beside(self, gaps: [Span], lengths: [Label]) {
-  if not (@line.kind == :two_headed and @inside.is_empty() and @open.is_empty()) { return }
-  area = @line.whole.area()
+// A length may be written beside its line, and so land in a gap. That's likely if the line is too
+// short to hold it, or if it's off the middle of the gap, toward the line.
+fn Choice.check_none_is_beside(self, gaps: [Line], lengths: [Label]) {
+  if not (@inside.is_empty() and @open.is_empty()) { return }
+  whole = @line.whole
+  with_ends = Area { ..whole.area(), left: whole.left, right: whole.right }
   for label in lengths {
-    fits_between_heads = label.last - label.at.column <= area.right - area.left - 2
-    if area.is_beside(label) and not fits_between_heads and gaps.any(gap => gap.holds(label)) {
-      fail doubt(label)
-    }
+    if not with_ends.is_beside(label) { continue }
+    gap = gaps.first_where(each => each.whole.holds(label)) else continue
+    if gap.is_pointed_at and @line.kind == :one_headed { continue }
+
+    (before, after) = (label.at.column - gap.whole.left, gap.whole.right - label.last)
+    (near, far) = if whole.left < label.at.column { (before, after) } else { (after, before) }
+    fits_between_heads = label.last - label.at.column <= whole.right - whole.left - 4
+    if not fits_between_heads or far > near + 1 { fail doubt(label) }
   }
 }
