@@ -48,6 +48,11 @@ test "a length that has no span to itself is refused" {
   expect described(["| 0 m |"]) == "line 1, column 3: a dimension can't be zero"
 }
 
+test "feet and inches aren't split between two stretches" {
+  expect described(["   5 ft 6 in", each("|<-----|------->|", "|------|--------|")])
+    .starts_with("line 1, column 4: \"5 ft\" and \"6 in\" could be one length")
+}
+
 type Gap = Int where 7 <= it <= 12
 type Place = inside | over | under
 
