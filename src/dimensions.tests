@@ -53,6 +53,20 @@ test "feet and inches aren't split between two stretches" {
     .starts_with("line 1, column 4: \"5 ft\" and \"6 in\" could be one length")
 }
 
+test "a length in two units is refused anywhere over or under a line, but two lengths aren't" {
+  line = each("|<--------|-------->|", "|---------|---------|", "|<------->|<------->|")
+  length = each("5 ft 6 in", "5ft 6in", "1 m 50 cm", "1 m 500 mm", "2 cm 5 mm", "L = 5 ft 6 in")
+  for column in 0..line.size {
+    text = " ".repeat(column) + length
+    for sketch in ["{text}\n{line}", "{line}\n{text}"] {
+      expect (sketch, described([sketch]).starts_with("line ")) == (sketch, true)
+    }
+  }
+
+  expect described(["       2 m 3 m", line]) == "0-10: 2, 10-20: 3"
+  expect described([each("      1 m  50 cm", "       1 m|50 cm"), line]) == "0-10: 1, 10-20: 0.5"
+}
+
 type Gap = Int where 7 <= it <= 12
 type Place = inside | over | under
 
