@@ -86,7 +86,7 @@ It exits with 0 if the beam is solved, and 1 if it's refused, with the reason on
 | A note or a title | a line that begins with `#` |
 
 A number is written as `12`, `2.5` or `10/3`, and needs a unit: mm, cm, m, in or ft; N, kN, MN, lb,
-kip, kg or t; or a force over a length. Units may be mixed.
+kip, kg or t; or a force over a length. Units may be mixed, but not in one length, as in `5 ft 6 in`.
 
 Where two spread loads meet, draw them on different lines, each with an arrow in that column.
 

@@ -56,14 +56,13 @@ pub fn read_dimensions(edit drawing: Page, beam_row: Int) -> List<Dimension> {
   var dimensions = List<Dimension>()
   for (span, label) in stretches.measure(lines, lengths) {
     quantity = label.quantity else panic("a dimension's label has a quantity")
-    :length(unit) = quantity.unit else panic("a dimension's label was chosen by its unit")
     if quantity.amount.is_zero() { fail mistake(label.at, "a dimension can't be zero") }
     dimensions.push(Dimension {
       row: span.row,
       left: span.left,
       right: span.right,
       length: quantity.value(),
-      unit,
+      unit: unit_of(label),
       label,
       heads: [span.left, span.right].filter(column => closed.has_head(Cell {
         row: span.row,
@@ -72,5 +71,25 @@ pub fn read_dimensions(edit drawing: Page, beam_row: Int) -> List<Dimension> {
     })
   }
 
+  for index in 1..lengths.size { check_are_apart(closed, lengths[index - 1], lengths[index]) }
+
   dimensions
+}
+
+// Over two stretches, "5 ft 6 in" would pass for a length for each.
+fn check_are_apart(drawing: Page, first: Label, second: Label) {
+  between = Cell { ..first.at, column: first.last + 1 }
+  if second.at != between.moved(0, 1) or drawing.strokes.has(between) { return }
+  if unit_of(second).micrometers < unit_of(first).micrometers {
+    fail mistake(
+      first.at,
+      "\"{first.text}\" and \"{second.text}\" could be one length: write it in one unit, or put two "
+        + "spaces between them",
+    )
+  }
+}
+
+fn unit_of(length: Label) -> LengthUnit {
+  some(:length(unit)) = length.quantity?.unit else panic("a length was chosen by its unit")
+  unit
 }
