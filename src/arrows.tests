@@ -87,6 +87,11 @@ test "a row's last arrow isn't lost to the name beside it" {
 
 test "a minus sign isn't dropped" { expect described(["-5 kN", "v"]).ends_with("(more)") }
 
+test "a minus sign isn't taken for the end of a bar that's drawn in other strokes" {
+  expect described(["____-5 kN/m____", "v v v v v v v v"])
+    .starts_with("line 1, column 5: this - looks like a minus sign")
+}
+
 test "an arrow with no label is refused, even next to a row" {
   expect described(["v"]).starts_with("line 1, column 1: this arrow has no label")
   expect described(["2 kN/m", "vvvvvv   v       v"])
