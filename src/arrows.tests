@@ -92,6 +92,15 @@ test "a minus sign isn't taken for the end of a bar that's drawn in other stroke
     .starts_with("line 1, column 5: this - looks like a minus sign")
 }
 
+// In a bar of hyphens, one more couldn't be told from the rest.
+test "a load in a bar is read without a minus sign, and refused with one" {
+  bar = each("", "+", "├") + each("_", "─").repeat(each(2..=4))
+  head = each("v", "^")
+  (label, arrows) = each(("5 kN/m", head.repeat(12)), (".5 kN", " ".repeat(6) + head))
+  expect described([bar + label, arrows]).starts_with(label)
+  expect described(["{bar}-{label}", arrows]).contains("minus sign")
+}
+
 test "an arrow with no label is refused, even next to a row" {
   expect described(["v"]).starts_with("line 1, column 1: this arrow has no label")
   expect described(["2 kN/m", "vvvvvv   v       v"])
