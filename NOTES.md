@@ -28,8 +28,8 @@
 - Results are in the units of the leftmost load and the first dimension, except that mm and cm give
   m, and kg and t give kN, at a gravity of 9.80665 m/s². With no loads, forces are in kN.
 - A result is a decimal if six places hold it exactly. Otherwise it's a fraction and a rounded decimal.
-- A load's direction comes from its arrow, so a minus sign is refused. So is a force over a row of
-  arrows, as it could be a total or a slip for kN/m.
+- A load's direction comes from its arrow, so a minus sign is refused, unless it continues a bar of
+  `-` or `+`. So is a force over a row of arrows, as it could be a total or a slip for kN/m.
 - Loads are drawn above the beam only, since a `^` below it is a support.
 - A point load whose arrow keeps the rhythm of a row, on the same line, is also part of that row.
 - An arrow in a row may be a column nearer than the rest, but one that's further off isn't part of it.

@@ -92,6 +92,7 @@ fn Page.add_line(edit self, row: Int, line: Str) {
     if starts_label(scanner) {
       if starts_number(scanner) { @check_no_slash_before(at) }
       quantity = read_label(edit scanner, at)
+      if quantity?.unit.force_part() is not none { check_no_minus(line[..start], at) }
       text = scanner.text_since(start)
       @labels.push(Label { at, last: column + unicode.display_width(text) - 1, text, quantity })
     } else if stroke_of(character) is some(stroke) {
@@ -113,6 +114,16 @@ fn Page.add_line(edit self, row: Int, line: Str) {
 fn Page.check_no_slash_before(self, number: Cell) {
   if @has(number.moved(0, -1), :slash) {
     fail mistake(number.moved(0, -1), "this / has no number before it, as 10/3 has")
+  }
+}
+
+// `before` is the text left of a load's label. A - at its end would pass for part of a bar.
+fn check_no_minus(before: Str, label: Cell) {
+  if before.ends_with("_-") or before.ends_with("─-") {
+    fail mistake(
+      label.moved(0, -1),
+      "this - looks like a minus sign: let the arrow give the direction",
+    )
   }
 }
 
