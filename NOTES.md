@@ -1,8 +1,22 @@
 # Notes
 
 ## Open questions
+Each of these is solved today, perhaps as a different beam from the one that was meant. Refusing it
+would be safer, but would also refuse some sound sketches.
 - **Should a length that's two lines from its line, between two ticks, be that line's?** It isn't, as
-  the owner's rule says "just over or under". So `|   | 6 m |` there measures only its own gap.
+  the owner's rule says "just over or under". So `|   | 6 m |` there measures only its own gap, and
+  a 6 m beam can be solved as a 10 m one.
+- **Should a line with no arrowheads have to reach its tick?** It needn't, if its length is in it. So
+  `|--2 m--          |` is 2 m from tick to tick, even if the dashes stop under a load.
+- **Should a tick mark a point one column off, when it also marks another?** It does. So a load in
+  the column next to a support's tick is put right on that support, with no `*`, and bends nothing.
+- **Should a point load that's in step with a row be part of that row?** It is, even if it's a column
+  nearer than the rest. So the spread load runs on to it, though it may have been meant to stop short.
+- **Should upward rows of different heights meet, if they're a step apart?** They don't. Each stops
+  at its own last head, and the beam between them is unloaded.
+- **Is `|--2 m-->|--6 m-->|` a chain?** It is, of 8 m, though a drafter may mean both from the left.
+- **Should a label excuse a row whose short arrows all stop at it?** It does, by the owner's rule. So
+  `6 kN/m| |` over `v v v v v` is solved as even, though it may be a step.
 
 ## Rules that must always hold
 1. The support forces and their turning effects balance the loads exactly.
@@ -29,7 +43,8 @@
   m, and kg and t give kN, at a gravity of 9.80665 m/s². With no loads, forces are in kN.
 - A result is a decimal if six places hold it exactly. Otherwise it's a fraction and a rounded decimal.
 - A load's direction comes from its arrow, so a minus sign is refused, unless it continues a bar of
-  `-` or `+`. So is a force over a row of arrows, as it could be a total or a slip for kN/m.
+  `-` or `+`.
+- A force over a row of arrows is refused, as it could be a total or a slip for kN/m.
 - Loads are drawn above the beam only, since a `^` below it is a support.
 - A point load whose arrow keeps the rhythm of a row, on the same line, is also part of that row.
 - An arrow in a row may be a column nearer than the rest, but one that's further off isn't part of it.
@@ -42,6 +57,8 @@
 - A name that ends in a number and a unit, as `P10 kN` does, is refused, since it may be P = 10 kN.
 - A name's first or last `v` is refused if it's where a row's next arrow could be, as in `v v vw`.
 - A `/` just before a number is refused, since the fraction may have lost its top.
+- A label may only cut the tops off downward shafts. One that has shafts above it too, or that's
+  under the heads of an upward row, is refused.
 - The column beside a label only excuses a short shaft if it's blank there, and not if it has a bar.
 - A name has to belong to a support or a load. A loose one is refused, since an `A` may be meant as
   a triangle.

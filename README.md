@@ -90,8 +90,9 @@ kip, kg or t; or a force over a length. Units may be mixed, but not in one lengt
 
 Where two spread loads meet, draw them on different lines, each with an arrow in that column.
 
-Put each tick in the column of what it measures to, or one column off. A point that no dimension
-fixes is estimated from the character spacing, and marked with `*`.
+Put each tick in the column of what it measures to, or one column off, and in the same column on
+every line. Whatever is within one column of a tick is placed exactly there. A point that no
+dimension fixes is estimated from the character spacing, and marked with `*`.
 
 A beam is solved if it has one built-in end, or two separate supports that aren't both rollers.
 Any other is refused as unstable or as not solvable by balance alone. So is a sketch with
@@ -128,8 +129,8 @@ arrow, a length that another line needs doesn't count, and a doubt is refused.
 
 A length that's alone between two ticks, as in `|  2 m  |`, measures from one to the other if no
 line takes it. That's so if those ticks reach beyond the ends of a line without arrowheads, if the
-nearest line is two lines away, or if a chain of such lengths runs from end to end of the line. But one
-that's up against a line with no length, as in `|--| 0.3 m      |`, is refused as a doubt.
+nearest line is two lines away, or if a chain of such lengths runs from end to end of the line. But
+one that's up against a line with no length, as in `|--| 0.3 m      |`, is refused as a doubt.
 
 ### A spread load must be even
 
@@ -188,6 +189,8 @@ src/statics.stet and src/sections.stet have the textbook's definitions that thes
 - **Which stretch a length measures, and whether a spread load is even.** Generated dimension lines
   among extension lines are read back, with and without arrowheads and spaces by them. So are rows
   of arrows of mixed heights, or with a label across them.
+- **Where a spread load ends, and which supports are rollers.** Rows are generated beside other loads
+  and names, and with changing steps. So are triangles of many sizes, with and without wheels.
 - **Estimating by spacing,** and which positions get a `*`.
 - **Units, rounding and all that's printed.** For generated sketches, every figure is read back in
   its unit and compared with the beam that was meant. Every column of both graphs is measured against
