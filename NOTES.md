@@ -10,13 +10,6 @@ would be safer, but would also refuse some sound sketches.
   `|--2 m--          |` is 2 m from tick to tick, even if the dashes stop under a load.
 - **Should a tick mark a point one column off, when it also marks another?** It does. So a load in
   the column next to a support's tick is put right on that support, with no `*`, and bends nothing.
-- **Should a point load that's in step with a row be part of that row?** It is, even if it's a column
-  nearer than the rest. So the spread load runs on to it, though it may have been meant to stop short.
-- **Should upward rows of different heights meet, if they're a step apart?** They don't. Each stops
-  at its own last head, and the beam between them is unloaded.
-- **Is `|--2 m-->|--6 m-->|` a chain?** It is, of 8 m, though a drafter may mean both from the left.
-- **Should a label excuse a row whose short arrows all stop at it?** It does, by the owner's rule. So
-  `6 kN/m| |` over `v v v v v` is solved as even, though it may be a step.
 
 ## Rules that must always hold
 1. The support forces and their turning effects balance the loads exactly.
@@ -46,7 +39,6 @@ would be safer, but would also refuse some sound sketches.
   `-` or `+`.
 - A force over a row of arrows is refused, as it could be a total or a slip for kN/m.
 - Loads are drawn above the beam only, since a `^` below it is a support.
-- A point load whose arrow keeps the rhythm of a row, on the same line, is also part of that row.
 - An arrow in a row may be a column nearer than the rest, but one that's further off isn't part of it.
   A row with two such narrower gaps running is refused as uneven.
 - An arrow that's in step with a row, but nearer to another load on that line, is refused as a doubt.

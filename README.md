@@ -145,8 +145,17 @@ A label excuses only the arrows in its own columns, or at a single space on each
 just one arrow is clear of it, and that one rises past it. An end arrow with a force of its own
 still has to match the other end to make a box.
 
-Some uneven loads can't be told from these, and are solved as even: a row whose short arrows all
-stop right at a label or its spaces, and one whose only tall arrows are two equal ends.
+### Limits
+
+These sketches are solved, though you may have meant another beam:
+- A point load that's in step with a row, on the same line, is part of that row, even if it's a
+  column nearer than the rest. So the spread load runs on to it.
+- Upward rows on different lines each stop at their own last head. If they're a step apart, the beam
+  between them is unloaded.
+- `|--2 m-->|--6 m-->|` is a chain of 8 m. Lengths in a chain are never measured from a common origin.
+- A label excuses short arrows by the rule above, so a row whose short arrows all stop right at a
+  label or its spaces is solved as even. `6 kN/m| |` over `v v v v v` is one, though it may be a step.
+- A row whose only tall arrows are two equal ends is solved as even too.
 
 ## What's proved, and what's tested
 

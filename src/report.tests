@@ -254,3 +254,29 @@ test "an extension line that passes beside a length doesn't take it from its pla
     "  |      |   7 m   |        |",
   ]) == ["pin     at 0 m  41/7 ≈ 5.857 kN up", "roller  at 7 m  50/7 ≈ 7.143 kN up"]
 }
+
+test "the sketches that README.md gives as limits are read as it says" {
+  expect lines_under("Loads", [
+    "   2 kN/m      5 kN",
+    "v   v   v   v   v",
+    "=====================",
+    "^                   o",
+    "|<------ 10 m ----->|",
+  ])[0] == "2 kN/m  from 0 m to 8 m*  16 kN down"
+  expect lines_under("Loads", [
+    "2 kN/m",
+    "^ ^ ^   3 kN/m",
+    "| | | ^ ^ ^",
+    "===========",
+    "^         o",
+    "|<- 5 m ->|",
+  ]) == ["2 kN/m  from 0 m to 2 m*  4 kN up", "3 kN/m  from 3 m* to 5 m  6 kN up"]
+  expect lines_under("Beam", [
+    "         v 1 kN",
+    "===================",
+    "^                 o",
+    "|--2 m-->|--6 m-->|",
+  ]) == ["from 0 m to 8 m"]
+  expect lines_under("Loads", ["6 kN/m| |", "v v v v v", "=========", "^       o", "|--4 m--|"])
+    == ["6 kN/m  from 0 m to 4 m  24 kN down"]
+}
