@@ -280,3 +280,36 @@ test "the sketches that README.md gives as limits are read as it says" {
   expect lines_under("Loads", ["6 kN/m| |", "v v v v v", "=========", "^       o", "|--4 m--|"])
     == ["6 kN/m  from 0 m to 4 m  24 kN down"]
 }
+
+test "a load beside a support isn't put on it by the support's tick" {
+  expect forces_between("  10 kN\n   v", "  |<-------- 6 m -------->|") fails page.Mistake {
+    at: some(page.Cell { row: 4, column: 2 }),
+    ..,
+  }
+
+  expect write(
+    [
+      "             6 kN         10 kN",
+      "               v            v",
+      "   ==========================",
+      "   ^                       o",
+      "   |<-- 3 m -->|<-- 3 m -->|",
+    ].join("\n")
+  ) fails page.Mistake { at: some(page.Cell { row: 4, column: 27 }), .. }
+}
+
+test "a load beside a support keeps its place if each has a tick of its own" {
+  lines = [
+    "   10 kN                 4 kN         3 kN",
+    "    v                     v            v",
+    "   ======================================",
+    `   ^                      /_\`,
+    "   ||<------- 5.8 m ------>|<--- 2 m -->|",
+    "   |<-------- 6 m -------->|",
+  ]
+
+  expect lines_under("Loads", lines)
+    == ["10 kN  at 0.2 m  10 kN down", "4 kN   at 6 m    4 kN down", "3 kN   at 8 m    3 kN down"]
+  expect lines_under("Support forces", lines)
+    == ["pin  at 0 m  26/3 ≈ 8.667 kN up", "pin  at 6 m  25/3 ≈ 8.333 kN up"]
+}
