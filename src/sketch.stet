@@ -19,6 +19,29 @@ pub type Sketch {
 }
   claim every column: Int { @points.has(column) == is_point(@outline, @loads, column) }
   claim @scale.keeps(@points, @written), @scale.at(@outline.left) == ratio.whole(0)
+  claim every dimension in @written {
+    is_unshared(dimension.left, @outline, @loads, @written)
+      and is_unshared(dimension.right, @outline, @loads, @written)
+  }
+
+// If the tick marks a point load, it marks no point load in another column, and no support that the
+// load is drawn clear of.
+spec fn is_unshared(tick: Int, outline: Frame, loads: [DrawnLoad], written: [Dimension]) -> Bool {
+  every load in loads {
+    if not load.is_spread() and layout.marks(tick, load.area.left, written) {
+      (every other in loads {
+        if not other.is_spread() and layout.marks(tick, other.area.left, written) {
+          other.area.left == load.area.left
+        }
+      })
+        and every support in outline.supports {
+          if layout.marks(tick, support.column, written) {
+            support.area.left <= load.area.left <= support.area.right
+          }
+        }
+    }
+  }
+}
 
 pub fn parse(text: Str) -> Sketch {
   var drawing = page.parse(text)

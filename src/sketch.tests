@@ -124,3 +124,75 @@ test "a head that's a space from its tick gives the same beam, unless it's under
     }
   }
 }
+
+// A support that acts in column 20. `left` is its first column.
+table Prop | text: Str | left: Int {
+  pin      | "^"       | 20
+  narrow   | `/\`      | 20
+  wide     | `/_\`     | 19
+  wider    | `/___\`   | 18
+  wall     | "|"       | 20
+}
+
+fn Prop.is_under(self, column: Int) -> Bool { @left <= column < @left + @text.size }
+
+// Returns a beam that runs from `far` to a prop in column 20, and three columns on unless that's a
+// wall. Each tick has a dimension of its own, to `far`, at a meter to the column.
+fn crowded_at(prop: Prop, far: Int, forces: [Int], ticks: [Int]) -> Text {
+  var lines = forces.map(column => "{" ".repeat(column)}v 1 kN\n")
+  if prop == :wall {
+    lines.push(if far == 0 { "=".repeat(20) + "|" } else { " ".repeat(20) + "|" + "=".repeat(20) })
+  } else {
+    under = " ".repeat(prop.left) + prop.text
+    lines.push(" ".repeat(min(far, 17)) + "=".repeat(24))
+    lines.push(if far == 0 { "o{under[1..]}" } else { under.pad_end(far) + "o" })
+  }
+
+  for tick in ticks {
+    length = (far - tick).abs()
+    lines.push("{" ".repeat(min(far, tick))}|{"{length} m".pad_end(length - 1, '-')}|")
+  }
+
+  lines.join("\n")
+}
+
+type Near = Int where 18 <= it <= 22
+type FewNear = List<Near> where 1 <= it.size <= 3
+
+test "points that are drawn apart stay apart, unless a load is over its support" (
+  drawn_forces: FewNear,
+  ticks: FewNear,
+) {
+  for prop in Prop.all {
+    for far in [0, 40] {
+      // Nothing is drawn behind a wall.
+      forces = drawn_forces.filter(at => prop != :wall or min(far, 20) <= at <= max(far, 20))
+      text = crowded_at(prop, far, forces, ticks)
+      marked = ticks.map(tick => {
+        [Int(tick) - 1, tick, tick + 1].filter(at => at == tick or ticks.all(other => other != at))
+      })
+
+      is_shared = marked.any(columns => {
+        loads = Set.of(forces.filter(at => columns.has(at)))
+        loads.size > 1 or (columns.has(20) and loads.any(at => not prop.is_under(at)))
+      })
+
+      found = parse(text) catch e {
+        is_for_sharing = e.message.contains("its own tick") and e.at is not none
+        expect (text, is_for_sharing) == (text, is_shared)
+        expect is_shared
+          or e.message.contains("between two ticks")
+          or e.message.contains("this tick isn't under")
+        continue
+      }
+
+      for at in forces {
+        others = if prop.is_under(at) { forces } else { forces + [20] }
+        for other in others {
+          is_together = found.scale.position(at).at == found.scale.position(other).at
+          expect (text, is_together) == (text, at == other)
+        }
+      }
+    }
+  }
+}
