@@ -8,8 +8,6 @@ would be safer, but would also refuse some sound sketches.
   a 6 m beam can be solved as a 10 m one.
 - **Should a line with no arrowheads have to reach its tick?** It needn't, if its length is in it. So
   `|--2 m--          |` is 2 m from tick to tick, even if the dashes stop under a load.
-- **Should a tick mark a point one column off, when it also marks another?** It does. So a load in
-  the column next to a support's tick is put right on that support, with no `*`, and bends nothing.
 
 ## Rules that must always hold
 1. The support forces and their turning effects balance the loads exactly.
@@ -27,6 +25,8 @@ would be safer, but would also refuse some sound sketches.
 10. A space on each side of its label doesn't get an even spread load refused for its height.
 11. An extension line that passes beside a length, between the ends of its line, never gives that
     length to a shorter stretch, with arrowheads or without.
+12. A point load that I draw clear of a support, or of another point load, is never moved onto it by
+    a tick that they share.
 
 ## Other rules
 - A sketch with no dimension at all has no scale, and is refused.
@@ -56,6 +56,7 @@ would be safer, but would also refuse some sound sketches.
   a triangle.
 - A tick or an arrowhead that marks no end, support or load is refused, since it was probably meant
   for one. The reason says which of the two it is.
+- A support's own columns are those of its top line, just under the beam, and not of its base.
 - A head that's one space from its tick is in doubt under any column of a wide support such as `/_\`,
   unless the tick marks that support. It's refused even if its arrow has no length.
 - A length between two dimension lines goes to the one that has no other. If neither has, it's refused.

@@ -94,6 +94,10 @@ Put each tick in the column of what it measures to, or one column off, and in th
 every line. Whatever is within one column of a tick is placed exactly there. A point that no
 dimension fixes is estimated from the character spacing, and marked with `*`.
 
+A sketch is refused if one tick would mark both a point load and a support, unless the load's head is
+in one of that support's own columns. A built-in end's column is its `|`. It's also refused if one
+tick would mark point loads in different columns. Give each neighbor its own tick, as in `||<--`.
+
 A beam is solved if it has one built-in end, or two separate supports that aren't both rollers.
 Any other is refused as unstable or as not solvable by balance alone. So is a sketch with
 contradictory dimensions, a label that could belong to two arrows, or a mark that means nothing.
@@ -167,6 +171,9 @@ the runs that finish, and don't show that the program never stops with an error 
   between ends, supports or loads, and those are exactly its length apart, even if they're a column
   off its ticks. So contradictory dimensions are never solved. That sound ones are accepted is only
   tested.
+- **Shared ticks** (`Sketch`). No end of a dimension that was read marks both a point load and a
+  support that it's drawn clear of, or point loads in different columns. That neighbors with their
+  own ticks are accepted, and stay apart, is only tested.
 - **Support forces** (`Beam.reactions`). They add up to exactly the loads, and their turning effects
   about the left end add up to exactly the loads'. Each acts at its support, and only a built-in end
   gives a moment.

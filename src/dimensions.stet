@@ -17,6 +17,11 @@ pub data Dimension {
   heads: List<Int> = [],  // the columns of any ends that are arrowheads with no tick
 }
 
+// Returns what to call the end that's in the column.
+pub fn Dimension.mark_at(self, column: Int) -> Str {
+  if @heads.has(column) { "arrowhead" } else { "tick" }
+}
+
 pub spec fn has_tick(written: [Dimension], column: Int) -> Bool {
   any dimension in written { column == dimension.left or column == dimension.right }
 }

@@ -158,7 +158,7 @@ fn check_ticks_are_used(written: [Dimension], used: Set<Int>) {
   for dimension in written {
     for column in [dimension.left, dimension.right] {
       if not used.has(column) {
-        mark = if dimension.heads.has(column) { "arrowhead" } else { "tick" }
+        mark = dimension.mark_at(column)
         fail mistake(
           Cell { row: dimension.row, column },
           "this {mark} isn't under an end of the beam, a support, an arrow or an end of a row",

@@ -54,6 +54,7 @@ pub fn parse(text: Str) -> Sketch {
 
   points = points_of(outline, loads)
   heads.check_are_clear(spaced, Set.of(points), outline.supports)
+  check_ticks_are_unshared(outline, loads, written)
   scale = Layout(points, written)
 
   for load in loads {
@@ -91,6 +92,48 @@ spec fn is_point(outline: Frame, loads: [DrawnLoad], column: Int) -> Bool {
     or any load in loads {
       load.area.left == column or (load.is_spread() and load.area.right == column)
     }
+}
+
+// All that a tick marks is put in one place, which would take a load's shear or moment away.
+fn check_ticks_are_unshared(outline: Frame, loads: [DrawnLoad], written: [Dimension]) {
+  claim if succeeds {
+    every dimension in written {
+      is_unshared(dimension.left, outline, loads, written)
+        and is_unshared(dimension.right, outline, loads, written)
+    }
+  }
+
+  ticks = Set.of(dimensions.ends_of(written))
+  for dimension in written {
+    for tick in [dimension.left, dimension.right] {
+      if sharers_of(tick, ticks, outline, loads) is some(both) {
+        fail mistake(
+          Cell { row: dimension.row, column: tick },
+          "this {dimension.mark_at(tick)} marks {both}: give each its own tick, or draw them in "
+            + "one column if they're in one place",
+        )
+      }
+    }
+  }
+}
+
+// Names a point load and something apart from it, if the tick marks both.
+fn sharers_of(tick: Int, ticks: Set<Int>, outline: Frame, loads: [DrawnLoad]) -> Text? {
+  first = if ticks.has(tick - 1) { tick } else { tick - 1 }
+  last = if ticks.has(tick + 1) { tick } else { tick + 1 }
+  load = try loads.first_where(each => not each.is_spread() and first <= each.area.left <= last)
+  column = load.area.left
+  if loads.first_where(each => {
+    not each.is_spread() and first <= each.area.left <= last and each.area.left != column
+  }) is some(other) {
+    return "the loads in columns {column + 1} and {other.area.left + 1}"
+  }
+
+  support = try outline.supports.first_where(each => {
+    first <= each.column <= last and not (each.area.left <= column <= each.area.right)
+  })
+
+  "the load in column {column + 1} and the support in column {support.column + 1}"
 }
 
 fn check_all_is_read(drawing: Page, beam_row: Int) {
