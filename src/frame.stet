@@ -126,7 +126,7 @@ fn last_column_of_support(drawing: Page, at: Cell) -> Int? {
   }
 }
 
-const base_strokes: List<Stroke> = [:slash, :backslash, :underscore, :dash, :wheel]
+pub const base_strokes: List<Stroke> = [:slash, :backslash, :underscore, :dash, :wheel]
 
 // Erases a support, and the base, wheels and hatched ground that touch it from below. Returns
 // those wheels.
