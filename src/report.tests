@@ -313,3 +313,20 @@ test "a load beside a support keeps its place if each has a tick of its own" {
   expect lines_under("Support forces", lines)
     == ["pin  at 0 m  26/3 ≈ 8.667 kN up", "pin  at 6 m  25/3 ≈ 8.333 kN up"]
 }
+
+// Returns the support forces of a beam that has 12 kN in column 11, given the lines under it.
+fn forces_under(lines: [Str]) -> List<Text> {
+  top = "         12 kN\n           v\n   =========================\n   ^                       o"
+  lines_under("Support forces", [top, lines.join("\n")])
+}
+
+const forces_of_8_and_4_kn: List<Text> = ["pin     at 0 m  8 kN up", "roller  at 6 m  4 kN up"]
+
+test "a line that stops under a load doesn't measure on to the next tick" {
+  expect forces_under(["   |--2 m---               |"]) fails page.Mistake {
+    at: some(page.Cell { row: 4, column: 11 }),
+    ..,
+  }
+
+  expect forces_under(["   |-- 2 m | ---- 4 m ---- |"]) == forces_of_8_and_4_kn
+}
