@@ -357,3 +357,45 @@ test "a length that may or may not be a plain line's is refused, with its place"
   expect described([line, "| 2 m  |", "|------|"])
     .starts_with("line 2, column 3: \"2 m\" could belong to more than one dimension line")
 }
+
+// Where a line's length is written. A ticked one is between the line's own two extension lines.
+type Writing = at_start | in_middle | at_end | over | under | ticked_over | ticked_under | nowhere
+
+// The line has ticks in columns 0 and 20, and runs from `first` to `last`.
+fn plain_line(tick: Str, first: Int, last: Int, writing: Writing) -> List<Text> {
+  var line = tick + (" ".repeat(first - 1) + "-".repeat(last - first + 1)).pad_end(19) + tick
+  (loose, ticked) = ("         2 m", "|        2 m        |")
+  match writing {
+    :at_start => overwrite(edit line, first, "2 m")
+    :in_middle => overwrite(edit line, 8, " 2 m ")
+    :at_end => overwrite(edit line, last - 2, "2 m")
+    :over => return [loose, line]
+    :under => return [line, loose]
+    :ticked_over => return [ticked, line]
+    :ticked_under => return [line, ticked]
+    :nowhere => {}
+  }
+
+  [line]
+}
+
+test "a line with no heads measures from tick to tick if it reaches both, and is refused if not" {
+  (tick, writing) = (each("|", "+"), each(Writing.all))
+  for first in 1..=6 {
+    for last in 14..=19 {
+      for (neighbor, its_length) in [("", ""), ("<- 3 m ->|", "20-30: 3")] {
+        lines = plain_line(tick, first, last, writing)
+          .map(line => if line.contains("-") { line + neighbor } else { line })
+        found = described([lines.join("\n")])
+        if first <= 2 and last >= 18 {
+          meant = [if writing == :nowhere { "" } else { "0-20: 2" }, its_length]
+          expect (lines, found) == (lines, meant.filter(each => not each.is_empty()).join(", "))
+        } else {
+          row = if writing is :over | :ticked_over { 2 } else { 1 }
+          place = "line {row}, column {(if first > 2 { first } else { last }) + 1}: "
+          expect (lines, found.starts_with(place) and found.contains("tick")) == (lines, true)
+        }
+      }
+    }
+  }
+}
