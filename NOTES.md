@@ -6,8 +6,6 @@ would be safer, but would also refuse some sound sketches.
 - **Should a length that's two lines from its line, between two ticks, be that line's?** It isn't, as
   the owner's rule says "just over or under". So `|   | 6 m |` there measures only its own gap, and
   a 6 m beam can be solved as a 10 m one.
-- **Should a line with no arrowheads have to reach its tick?** It needn't, if its length is in it. So
-  `|--2 m--          |` is 2 m from tick to tick, even if the dashes stop under a load.
 
 ## Rules that must always hold
 1. The support forces and their turning effects balance the loads exactly.
@@ -60,8 +58,11 @@ would be safer, but would also refuse some sound sketches.
 - A head that's one space from its tick is in doubt under any column of a wide support such as `/_\`,
   unless the tick marks that support. It's refused even if its arrow has no length.
 - A length between two dimension lines goes to the one that has no other. If neither has, it's refused.
-- A dimension line may stop one space short of a tick, as in `| ---- |`. If one with no arrowheads
-  stops further off, a length between other ticks just over or under it is refused as a doubt.
+- A line with no arrowheads that stops short is refused even if it has no length. It may run on past
+  its row's outermost ticks, but dashes that run on toward another tick are a line of their own.
+- Dashes that touch a support or its base from below are ground, even if extension lines cross them.
+  They're a line if they end at a tick, a head or a length on both sides, or on one side and run
+  further than that from the support on the other. Ground that takes a length is held to a line's rule.
 - A crossed arrow with one length in it, and the other parts' between extension lines over or under
   it, is refused if its own length is large enough to be the overall one.
 - A length may be beside its line. If it's also between two ticks, it's refused when that line has no

@@ -131,6 +131,12 @@ arrow, a length that another line needs doesn't count, and a doubt is refused.
     |       |  6 m      |
     |-------------------|    6 m overall
 
+Such a line has to reach a tick at each end, or stop one space short of it, and a length that's
+written in it counts as part of it. If it stops further off, it's refused.
+
+    |-- 2 m | ---- 4 m ---- |    2 m, and then 4 m
+    |--2 m---               |    refused
+
 A length that's alone between two ticks, as in `|  2 m  |`, measures from one to the other if no
 line takes it. That's so if those ticks reach beyond the ends of a line without arrowheads, if the
 nearest line is two lines away, or if a chain of such lengths runs from end to end of the line. But

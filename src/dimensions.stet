@@ -1,5 +1,6 @@
 // Reads the dimension lines below a beam.
 import ./fraction { Fraction }
+import ./ground
 import ./heads
 import ./page { Cell, Label, Page, mistake }
 import ./spans { Line }
@@ -44,9 +45,12 @@ pub fn read_dimensions(edit drawing: Page, beam_row: Int) -> List<Dimension> {
     label => label.at.row > beam_row and label.quantity?.unit is some(:length(_))
   )
   closed = heads.closed_up(drawing, beam_row)
+  footing = ground.find(closed, beam_row, lengths)
   var lines = List<Line>()
   for cells in closed.cells_where((at, _) => at.row > beam_row).chunks_by(at => at.row) {
-    found = spans.lines_in(closed, cells, lengths.filter(label => label.at.row == cells[0].row))
+    row = spans.Row(closed, cells, lengths.filter(label => label.at.row == cells[0].row))
+    row.check_lines_reach(closed, footing)
+    found = row.lines(closed)
     if found.is_empty() { continue }
     lines.extend(found)
 
@@ -58,8 +62,14 @@ pub fn read_dimensions(edit drawing: Page, beam_row: Int) -> List<Dimension> {
     }
   }
 
+  short = Set.of(lines.filter(line => line.stops_short).map(line => line.whole))
   var dimensions = List<Dimension>()
   for (span, label) in stretches.measure(lines, lengths) {
+    // What passed for ground is a line after all, if it takes a length from over or under it.
+    if short.has(span) and not span.holds(label) {
+      fail spans.stops_short(Cell { row: span.row, column: label.at.column })
+    }
+
     quantity = label.quantity else panic("a dimension's label has a quantity")
     if quantity.amount.is_zero() { fail mistake(label.at, "a dimension can't be zero") }
     dimensions.push(Dimension {

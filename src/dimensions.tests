@@ -342,8 +342,9 @@ test "lengths between ticks keep their own stretches if no plain line needs them
   expect described([chain, "|-----------------|"]) == "0-9: 2, 9-18: 4"
   expect described([chain, "|------ 6 m ------|"]) == "0-9: 2, 9-18: 4, 0-18: 6"
   expect described([chain, "|-----------------|", "  6 m"]) == "0-9: 2, 9-18: 4, 0-18: 6"
-  expect described(["|  2 m   |", each("|--------<- 4 m ->|", "|---     |<-4 m-->|")])
-    == "0-9: 2, 9-18: 4"
+  expect described(["|  2 m   |", "|--------<- 4 m ->|"]) == "0-9: 2, 9-18: 4"
+  expect described(["|  2 m   |", "|---     |<-4 m-->|"])
+    .starts_with("line 2, column 4: this line stops short of a tick")
 }
 
 test "a length that may or may not be a plain line's is refused, with its place" {
@@ -353,7 +354,7 @@ test "a length that may or may not be a plain line's is refused, with its place"
   expect described([each("| 2 m  | 3 m  |   |", "| 2 m  | 3 m          |"), line])
     .starts_with("line 1, column 3: it isn't clear which stretch")
   expect described(["| 2 m  |          |", "|------           |"])
-    .starts_with("line 1, column 3: it isn't clear which stretch")
+    .starts_with("line 2, column 7: this line stops short of a tick")
   expect described([line, "| 2 m  |", "|------|"])
     .starts_with("line 2, column 3: \"2 m\" could belong to more than one dimension line")
 }
@@ -398,4 +399,10 @@ test "a line with no heads measures from tick to tick if it reaches both, and is
       }
     }
   }
+}
+
+test "a line may run on past its outermost ticks or its heads, but needs a tick at each end" {
+  expect described([each("--|--2 m--|--", "- |  2 m  | -", "--<--2 m-->--  |")]) == "2-10: 2"
+  expect described(["|  2 m  |", each("|-----", "  -----", "|       |---")]).contains("of a tick")
+  expect described([each("|--2 m--|---   |", "|--2 m--|   ---")]).contains("of a tick")
 }

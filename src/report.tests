@@ -330,3 +330,26 @@ test "a line that stops under a load doesn't measure on to the next tick" {
 
   expect forces_under(["   |-- 2 m | ---- 4 m ---- |"]) == forces_of_8_and_4_kn
 }
+
+test "ground that extension lines meet or cross isn't a line that stops short" {
+  ground = each(
+    "  ---      |              ---",
+    "  -|-      |              -|-",
+    "  -|-------|---------------|-",
+    "  ---------|--------|--------",
+  )
+
+  expect forces_under([ground, "   |       |", "   |<-2 m->|<---- 4 m ---->|"])
+    == forces_of_8_and_4_kn
+}
+
+test "dashes under a support are a line if they have a length, and have to reach their ticks" {
+  top = "===============\n    ^         o"
+  expect write(top + "\n|------       |\n|             |\n|<--- 6 m --->|").contains("to 6 m")
+  for line in ["|------       |\n   2 m", "|  --- 2 m    |", "|------2 m    |"] {
+    expect write("{top}\n{line}") fails page.Mistake {
+      message: "this line stops short of a tick: draw it all the way to one at each end, as in |-- 2 m --|",
+      ..,
+    }
+  }
+}

@@ -1,6 +1,6 @@
 // Finds what's drawn on one row of dimensions, and where each piece of it ends.
 import ./attach { Area }
-import ./page { Cell, Label, Page, Stroke }
+import ./page { Cell, Label, Mistake, Page, Stroke, mistake }
 
 // `left` and `right` are the columns of its ends. It isn't clear if an arrowhead suggests other
 // ends, and then it can't be given a length.
@@ -30,8 +30,17 @@ pub data Line {
   is_pointed_at: Bool = false,
 }
 
-// Returns a row's lines from the left. `cells` are its strokes, and `lengths` are written in it.
-pub fn lines_in(drawing: Page, cells: [Cell], lengths: [Label]) -> List<Line> {
+pub type Row {
+  index: Int,
+  ticks: Set<Int>,
+  arrows: Set<(Int, Int)>,    // the ends of those that have both heads
+  cuts: Set<Int> = Set(),     // the ticks and those ends
+  columns: List<Int> = [],    // the cuts in order, between a margin on each side
+  written: Set<Int> = Set(),  // the columns that lengths cover
+}
+
+// `cells` are the row's strokes, and `lengths` are written in it.
+pub fn Row.new(drawing: Page, cells: [Cell], lengths: [Label]) -> Row {
   var row = Row {
     index: cells[0].row,
     ticks: Set.of(ticks_in(drawing, cells)),
@@ -46,16 +55,13 @@ pub fn lines_in(drawing: Page, cells: [Cell], lengths: [Label]) -> List<Line> {
 
   // A line may run on past the outermost ticks.
   margins = [cells[0].column - 1, cells[cells.size - 1].column + 1]
-  columns = (row.cuts.keys() + margins).sorted()
-  row.runs(drawing, columns).flat_map(run => row.lines_of(drawing, run))
+  row.columns = (row.cuts.keys() + margins).sorted()
+  row
 }
 
-data Row {
-  index: Int,
-  ticks: Set<Int>,
-  arrows: Set<(Int, Int)>,    // the ends of those that have both heads
-  cuts: Set<Int> = Set(),     // the ticks and those ends
-  written: Set<Int> = Set(),  // the columns that lengths cover
+// Returns the row's lines from the left.
+pub fn Row.lines(self, drawing: Page) -> List<Line> {
+  @runs(drawing).flat_map(run => @lines_of(drawing, run))
 }
 
 // A line with no | or + has its arrowheads as ticks, where >< is a single one.
@@ -112,20 +118,36 @@ fn Row.has_line(self, drawing: Page, span: Span) -> Bool {
   not @columns_where(span, at => is_drawn(drawing, at)).is_empty()
 }
 
+fn Row.is_arrow(self, drawing: Page, whole: Span) -> Bool {
+  @arrows.has(whole.ends()) or not @columns_where(whole, at => drawing.has_head(at)).is_empty()
+}
+
+// Returns the columns of a span's line, with any length that's written in it.
+fn Row.filled(self, drawing: Page, span: Span) -> List<Int> {
+  @columns_where(span, at => is_drawn(drawing, at) or @written.has(at.column))
+}
+
 fn Row.has_length(self, span: Span) -> Bool {
   not @columns_where(span, at => @written.has(at.column)).is_empty()
 }
 
-// Cuts the row at the columns, and groups the spans that one line runs through.
-fn Row.runs(self, drawing: Page, columns: [Int]) -> List<List<Span>> {
+// Returns the stretch from one of the row's columns to the next.
+fn Row.span_after(self, index: Int) -> Span {
+  Span { row: @index, left: @columns[index], right: @columns[index + 1] }
+}
+
+fn whole_of(run: [Span]) -> Span { Span { ..run[0], right: run[run.size - 1].right } }
+
+// Cuts the row at its columns, and groups the spans that one line runs through.
+fn Row.runs(self, drawing: Page) -> List<List<Span>> {
   var crossed = Set<Int>()
   for (left, right) in @arrows {
     for column in left + 1..right { crossed.add(column) }
   }
 
   var runs = List<List<Span>>()
-  for index in 1..columns.size {
-    span = Span { row: @index, left: columns[index - 1], right: columns[index] }
+  for index in 0..@columns.size - 1 {
+    span = @span_after(index)
     continues = runs.last()?.last() is some(before)
       and (crossed.has(span.left) or @joins(drawing, before, span))
     if not continues { runs.push([]) }
@@ -143,7 +165,7 @@ fn Row.joins(self, drawing: Page, before: Span, after: Span) -> Bool {
 }
 
 fn Row.lines_of(self, drawing: Page, run: [Span]) -> List<Line> {
-  whole = Span { ..run[0], right: run[run.size - 1].right }
+  whole = whole_of(run)
   if @arrows.has(whole.ends()) { return [@two_headed(drawing, whole, run)] }
 
   // A span with neither a line nor a length is just the space between two extension lines.
@@ -154,9 +176,7 @@ fn Row.lines_of(self, drawing: Page, run: [Span]) -> List<Line> {
     )
     .map(span => Span { ..span, is_clear: @ticks.has(span.left) and @ticks.has(span.right) })
   if used.is_empty() { return [] }
-  if not @columns_where(whole, at => drawing.has_head(at)).is_empty() {
-    return [@one_headed(drawing, whole, run)]
-  }
+  if @is_arrow(drawing, whole) { return [@one_headed(drawing, whole, run)] }
 
   used.map(span => {
     if not @has_line(drawing, span) { return @gap(drawing, span) }
@@ -194,7 +214,7 @@ fn Row.one_headed(self, drawing: Page, whole: Span, run: [Span]) -> Line {
 
 // Returns whether the heads touch ticks, and the line or its length comes within a space of both.
 fn Row.fills(self, drawing: Page, span: Span) -> Bool {
-  filled = @columns_where(span, at => is_drawn(drawing, at) or @written.has(at.column))
+  filled = @filled(drawing, span)
   @ticks.has(span.left)
     and @ticks.has(span.right)
     and filled.any(column => column <= span.left + 2)
@@ -202,4 +222,59 @@ fn Row.fills(self, drawing: Page, span: Span) -> Bool {
     and filled.all(
       column => not drawing.has_head(@at(column)) or tick_touching(drawing, @at(column)) is not none
     )
+}
+
+// Fails if a line with no arrowheads stops more than a space short of a tick.
+pub fn Row.check_lines_reach(self, drawing: Page, ground: Set<Cell>) {
+  for run in @runs(drawing) {
+    if @is_arrow(drawing, whole_of(run)) { continue }
+    for span in run {
+      if not @has_plain_line(drawing, span, ground) or @touches_head(drawing, span) { continue }
+      filled = @filled(drawing, span)
+      (first, last) = (filled[0], filled[filled.size - 1])
+      if not @reaches(first, span.left) { fail stops_short(@at(first)) }
+      if not @reaches(last, span.right) { fail stops_short(@at(last)) }
+    }
+  }
+}
+
+pub fn stops_short(at: Cell) -> Mistake {
+  mistake(
+    at,
+    "this line stops short of a tick: draw it all the way to one at each end, as in |-- 2 m --|",
+  )
+}
+
+fn Row.reaches(self, column: Int, end: Int) -> Bool { @cuts.has(end) and (column - end).abs() <= 2 }
+
+// Such dashes carry on from an arrow, as in --<- 2 m ->--.
+fn Row.touches_head(self, drawing: Page, span: Span) -> Bool {
+  [(span.left, 1), (span.right, -1)].any(
+    ((end, step)) => drawing.has_head(@at(end)) and is_drawn(drawing, @at(end + step))
+  )
+}
+
+// Dashes within a space of a length are its line, even if a support stands on them.
+fn Row.has_plain_line(self, drawing: Page, span: Span, ground: Set<Cell>) -> Bool {
+  dashes = @columns_where(span, at => drawing.has(at, :dash))
+  if not (@cuts.has(span.left) and @cuts.has(span.right))
+      and (@has_length(span) or @runs_on(drawing, span, dashes)) {
+    return false
+  }
+
+  dashes.any(column => {
+    not ground.has(@at(column)) or [-2, -1, 1, 2].any(step => @written.has(column + step))
+  })
+}
+
+// Returns whether the dashes in a margin are just the end of the dimension next to it.
+fn Row.runs_on(self, drawing: Page, margin: Span, dashes: [Int]) -> Bool {
+  if @cuts.is_empty() { return false }
+  (tick, next) = if @cuts.has(margin.right) {
+    (margin.right, @span_after(1))
+  } else {
+    (margin.left, @span_after(@columns.size - 3))
+  }
+
+  dashes.any(column => @reaches(column, tick)) and not @filled(drawing, next).is_empty()
 }
