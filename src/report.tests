@@ -353,3 +353,25 @@ test "dashes under a support are a line if they have a length, and have to reach
     }
   }
 }
+
+test "a length that misses its line isn't given to the ticks beside it" {
+  expect forces_under([
+    "   |       |      6 m      |",
+    "   |       |               |",
+    "   |<--------------------->|",
+    "   |< 2 m >|",
+  ]) fails page.Mistake { at: some(page.Cell { row: 4, column: 18 }), .. }
+  expect forces_under([
+    "   |  2 m                  |",
+    "   |-------|               |",
+  ]) fails page.Mistake { at: some(page.Cell { row: 4, column: 6 }), .. }
+}
+
+test "a chain of lengths may be far from a line that it runs the whole of, and under ground" {
+  expect forces_under([
+    "  ---------------------------",
+    "   |  2 m  |      4 m      |",
+    "   |       |               |",
+    "   |<--------------------->|",
+  ]) == forces_of_8_and_4_kn
+}
