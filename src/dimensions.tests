@@ -406,3 +406,56 @@ test "a line may run on past its outermost ticks or its heads, but needs a tick 
   expect described(["|  2 m  |", each("|-----", "  -----", "|       |---")]).contains("of a tick")
   expect described([each("|--2 m--|---   |", "|--2 m--|   ---")]).contains("of a tick")
 }
+
+type Distance = Int where 2 <= it <= 5
+
+// A row of extension lines. Each but the last may have a length somewhere before the next.
+data LengthRow { ticks: Extensions, offsets: [u8?; 6] }
+
+// Returns the row, and each length's first column with the columns of its ticks.
+fn LengthRow.typed(self, columns: [Int]) -> (Text, List<(Int, Int, Int)>) {
+  var row = " ".repeat(columns[6] + 1), lengths = List<(Int, Int, Int)>()
+  ticks = [0, 1, 2, 3, 4, 5, 6].filter(station => @ticks[station]).map(station => columns[station])
+  for index, left in ticks {
+    overwrite(edit row, left, "|")
+    right = ticks.get(index + 1) else break
+    offset = @offsets[index] else continue
+    column = left + 1 + Int(offset) % (right - left - 3)
+    overwrite(edit row, column, "1 m")
+    lengths.push((column, left, right))
+  }
+
+  (row, lengths)
+}
+
+test "lengths that are far over or under a blank line are refused, unless they run the whole of it" (
+  length_row: LengthRow,
+  gaps: [Gap; 6],
+  distance: Distance,
+  is_over: Bool,
+) {
+  columns = List.filled_by(7, station => gaps[..station].sum())
+  (row, lengths) = length_row.typed(columns)
+  for to in 1..7 {
+    for from in 0..to {
+      (left, right) = (columns[from], columns[to])
+      over = lengths.filter(((column, _, _)) => left < column + 2 and column < right)
+      is_chain = over.all(((_, start, end)) => left <= start and end <= right)
+        and over.sum(((_, start, end)) => end - start) == right - left
+
+      for (start, end) in [("|<", ">|"), ("|<", "-|"), ("|-", ">|"), ("+-", "-+"), ("<-", "->")] {
+        line = " ".repeat(left) + start + "-".repeat(right - left - 3) + end
+        found =
+          described([(if is_over { [row, line] } else { [line, row] }).join("\n".repeat(distance))])
+        meant = if over.is_empty() or is_chain {
+          lengths.map(((_, first, last)) => "{first}-{last}: 1").join(", ")
+        } else {
+          "refused"
+        }
+
+        is_refused = found.starts_with("line {if is_over { 1 } else { distance + 1 }}, column ")
+        expect (row, line, if is_refused { "refused" } else { found }) == (row, line, meant)
+      }
+    }
+  }
+}
