@@ -1,11 +1,7 @@
 # Notes
 
 ## Open questions
-Each of these is solved today, perhaps as a different beam from the one that was meant. Refusing it
-would be safer, but would also refuse some sound sketches.
-- **Should a length that's two lines from its line, between two ticks, be that line's?** It isn't, as
-  the owner's rule says "just over or under". So `|   | 6 m |` there measures only its own gap, and
-  a 6 m beam can be solved as a 10 m one.
+None.
 
 ## Rules that must always hold
 1. The support forces and their turning effects balance the loads exactly.
@@ -25,6 +21,8 @@ would be safer, but would also refuse some sound sketches.
     length to a shorter stretch, with arrowheads or without.
 12. A point load that I draw clear of a support, or of another point load, is never moved onto it by
     a tick that they share.
+13. A length that no line takes is refused if it's over or under a line that has none, outside an
+    end-to-end chain.
 
 ## Other rules
 - A sketch with no dimension at all has no scale, and is refused.
@@ -63,6 +61,12 @@ would be safer, but would also refuse some sound sketches.
 - Dashes that touch a support or its base from below are ground, even if extension lines cross them.
   They're a line if they end at a tick, a head or a length on both sides, or on one side and run
   further than that from the support on the other. Ground that takes a length is held to a line's rule.
+- A length is over or under a line if any of its text is between that line's ends. An arrow with one
+  head and no length ends where it's drawn to.
+- An end-to-end chain is written on one line of the sketch. One that's staggered over several is
+  refused, since a length in it may be the overall one.
+- A line has a length if one is just over or under it, between its own ticks, whatever is on its
+  other side.
 - A crossed arrow with one length in it, and the other parts' between extension lines over or under
   it, is refused if its own length is large enough to be the overall one.
 - A length may be beside its line. If it's also between two ticks, it's refused when that line has no

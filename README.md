@@ -142,6 +142,15 @@ line takes it. That's so if those ticks reach beyond the ends of a line without 
 nearest line is two lines away, or if a chain of such lengths runs from end to end of the line. But
 one that's up against a line with no length, as in `|--| 0.3 m      |`, is refused as a doubt.
 
+A length that no line takes is also refused if it's written over or under a dimension line that has
+no length, however many lines away, and even if its ticks reach beyond that line. The one exception
+is a chain of such lengths, one or more, that runs from end to end of that line. Ground under a
+support isn't a dimension line, and nor are the outside arrows of `-->|1 m|<--`.
+
+    |       |      6 m      |    refused      |  2 m  |      4 m      |    2 m, and then 4 m
+    |       |               |                 |       |               |
+    |<--------------------->|                 |<--------------------->|
+
 ### A spread load must be even
 
 A spread load whose arrows differ in height is refused, upward or downward. These don't count as
@@ -211,6 +220,9 @@ src/statics.stet and src/sections.stet have the textbook's definitions that thes
 - **Which stretch a length measures, and whether a spread load is even.** Generated dimension lines
   among extension lines are read back, with and without arrowheads and spaces by them. So are rows
   of arrows of mixed heights, or with a label across them.
+- **Lines that stop short, and lengths that miss their lines.** Lines are generated that stop at each
+  distance from their ticks, and so are lengths far over and under blank lines. Telling ground and
+  outside arrows from dimension lines is tested on examples.
 - **Where a spread load ends, and which supports are rollers.** Rows are generated beside other loads
   and names, and with changing steps. So are triangles of many sizes, with and without wheels.
 - **Estimating by spacing,** and which positions get a `*`.

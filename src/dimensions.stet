@@ -1,10 +1,11 @@
 // Reads the dimension lines below a beam.
+import ./blanks
 import ./fraction { Fraction }
 import ./ground
 import ./heads
 import ./page { Cell, Label, Page, mistake }
-import ./spans { Line }
-import ./stretches
+import ./spans { Line, Row }
+import ./stretches { Measured }
 import ./units { LengthUnit }
 
 // `length` is in meters, and `unit` is the one that it was written in.
@@ -46,11 +47,12 @@ pub fn read_dimensions(edit drawing: Page, beam_row: Int) -> List<Dimension> {
   )
   closed = heads.closed_up(drawing, beam_row)
   footing = ground.find(closed, beam_row, lengths)
-  var lines = List<Line>()
+  var rows = List<Row>(), lines = List<Line>()
   for cells in closed.cells_where((at, _) => at.row > beam_row).chunks_by(at => at.row) {
-    row = spans.Row(closed, cells, lengths.filter(label => label.at.row == cells[0].row))
+    row = Row(closed, cells, lengths.filter(label => label.at.row == cells[0].row))
     row.check_lines_reach(closed, footing)
     found = row.lines(closed)
+    rows.push(row)
     if found.is_empty() { continue }
     lines.extend(found)
 
@@ -63,8 +65,9 @@ pub fn read_dimensions(edit drawing: Page, beam_row: Int) -> List<Dimension> {
   }
 
   short = Set.of(lines.filter(line => line.stops_short).map(line => line.whole))
+  measured = stretches.measure(lines, lengths)
   var dimensions = List<Dimension>()
-  for (span, label) in stretches.measure(lines, lengths) {
+  for Measured { span, label, .. } in measured {
     // What passed for ground is a line after all, if it takes a length from over or under it.
     if short.has(span) and not span.holds(label) {
       fail spans.stops_short(Cell { row: span.row, column: label.at.column })
@@ -88,6 +91,7 @@ pub fn read_dimensions(edit drawing: Page, beam_row: Int) -> List<Dimension> {
 
   for index in 1..lengths.size { check_are_apart(closed, lengths[index - 1], lengths[index]) }
 
+  blanks.check_none_is_missed(closed, rows, footing, measured)
   dimensions
 }
 

@@ -327,7 +327,9 @@ test "a tick in a plain line ends it" {
 }
 
 test "a length whose ticks reach beyond a plain line isn't that line's" {
-  expect described(["|      | 6 m          |", "|-----------------|"]) == "7-22: 6"
+  expect described(["|      | 6 m          |", "|-----------------|"])
+    .starts_with("line 1, column 10: \"6 m\" {missed} 2")
+  expect described(["|      |           6 m  |", "|-----------------|"]) == "7-24: 6"
   expect described(["|      |  6 m     |", "|-----------------|", "|    8 m              |"])
     == "0-18: 6, 0-22: 8"
   expect described([
@@ -458,4 +460,49 @@ test "lengths that are far over or under a blank line are refused, unless they r
       }
     }
   }
+}
+
+const missed = "could be meant for the dimension on line"
+
+test "a chain excuses only its own lengths, and has to be on one line, of lengths that no line took" {
+  (chain, line) = ("|  2 m   |  4 m   |", "|<--------------->|")
+  expect described([chain, "", line, "", "|       6 m       |"]) == "0-9: 2, 9-18: 4, 0-18: 6"
+  expect described([chain, "", line, "", "|  2 m   |"])
+    .starts_with("line 5, column 4: \"2 m\" {missed} 3")
+  expect described(["|        |  6 m   |", "", line, "", "|  2 m   |"]).contains(missed)
+  expect described([each("|<-2 m-->|  4 m   |", "{chain}\n|<------>|"), "", line]).contains(missed)
+}
+
+test "a length that a line takes may be over a blank line, and any may be over one that isn't" {
+  line = "|<--------------->|"
+  expect described([each("|<-2 m-->|", "|  2 m   |\n|--------|", "  2 m\n|<------>|"), "", line])
+    == "0-9: 2"
+  expect described(["|  2 m   |", "", line, each("  6 m", "|       6 m       |")])
+    == "0-9: 2, 0-18: 6"
+  expect described(["|  2 m   |", line, "|       6 m       |"]) == "0-9: 2, 0-18: 6"
+}
+
+test "a blank arrow with one head ends where it's drawn to" {
+  expect described(["|  2 m  |", "", "|------->         |"]) == "0-8: 2"
+  expect described(["|           6 m   |", "", "|------->         |"]) == "0-18: 6"
+  expect described([
+    each("|    6 m          |", "|    2 m       |"),
+    "",
+    each("|------->         |", "|   <-----|<-1 m->|", "   ------>|<-1 m->|"),
+  ]).contains(missed)
+}
+
+test "the outside arrows of a narrow dimension aren't blank lines" {
+  narrow =
+    each("|   -->|1 m|<--   |", "|----->|1 m|<-----|", "|  --> |1 m| <--  |", "    -->|1 m|<--")
+  expect described([narrow, "", "|   6 m           |"]) == "7-11: 1, 0-18: 6"
+  expect described([narrow, "", "|            6 m  |"]) == "7-11: 1, 0-18: 6"
+
+  // With lengths of their own, they're dimensions like any other.
+  expect described(["|-2 m->|1 m|<-3 m-|", "", "  |<->|"]) == "0-7: 2, 7-11: 1, 11-18: 3"
+
+  overall = "|           6 m           |"
+  expect described(["-->|1 m|<--     -->|1 m|<--", "", overall]) == "3-7: 1, 19-23: 1, 0-26: 6"
+  expect described(["-->|1 m|<--------->|1 m|<--", "", overall]).contains(missed)
+  expect described(["|------------->|   |<-----|", "", overall]).contains(missed)
 }

@@ -375,3 +375,14 @@ test "a chain of lengths may be far from a line that it runs the whole of, and u
     "   |<--------------------->|",
   ]) == forces_of_8_and_4_kn
 }
+
+test "ground isn't a blank line, even where extension lines cross it" {
+  ground = each(
+    "  ---------------------------",
+    "  -|-------|---------------|-",
+    "  -|-      |              -|-",
+  )
+
+  expect forces_under([ground, "   |", "   |  2 m  |", "   |", "   |    6 m                |"])
+    == forces_of_8_and_4_kn
+}

@@ -16,6 +16,10 @@ pub fn Span.holds(self, label: Label) -> Bool {
 
 pub fn Span.ends(self) -> (Int, Int) { (@left, @right) }
 
+pub fn Span.overlaps(self, other: Span) -> Bool {
+  @row == other.row and @left < other.right and other.left < @right
+}
+
 // A gap has only a length between its ticks. A plain line has no head, and the rest are arrows.
 pub type Kind = gap | plain | one_headed | two_headed
 
@@ -185,9 +189,11 @@ fn Row.lines_of(self, drawing: Page, run: [Span]) -> List<Line> {
 }
 
 fn Row.gap(self, drawing: Page, span: Span) -> Line {
-  is_pointed_at =
-    drawing.has(@at(span.left - 1), :right) and drawing.has(@at(span.right + 1), :left)
-  Line { kind: :gap, whole: span, parts: [span], is_pointed_at }
+  Line { kind: :gap, whole: span, parts: [span], is_pointed_at: @is_pointed_at(drawing, span) }
+}
+
+fn Row.is_pointed_at(self, drawing: Page, span: Span) -> Bool {
+  drawing.has(@at(span.left - 1), :right) and drawing.has(@at(span.right + 1), :left)
 }
 
 // If there's nothing between two of its ticks, it may be two arrows that have one head each.
@@ -277,4 +283,38 @@ fn Row.runs_on(self, drawing: Page, margin: Span, dashes: [Int]) -> Bool {
   }
 
   dashes.any(column => @reaches(column, tick)) and not @filled(drawing, next).is_empty()
+}
+
+// Returns the row's dimension lines as they're drawn, even those that can't be given a length.
+pub fn Row.drawn(self, drawing: Page, ground: Set<Cell>) -> List<Span> {
+  @runs(drawing).flat_map(run => {
+    whole = whole_of(run)
+    if @is_arrow(drawing, whole) { return [@as_drawn(drawing, whole)] }
+    run.filter(span => @has_plain_line(drawing, span, ground)).map(span => @as_drawn(drawing, span))
+  })
+}
+
+// Returns whether the line just points in at one of the stretches, from outside. Two such arrows
+// may look like one with a break in it, as in -->|1 m|<--  -->|1 m|<--.
+pub fn Row.is_outside_arrow(self, drawing: Page, line: Span, stretches: [Span]) -> Bool {
+  pointed_at = stretches.filter(each => {
+    (each.right == line.left or each.left == line.right) and @is_pointed_at(drawing, each)
+  })
+
+  if not @arrows.has(line.ends()) { return not pointed_at.is_empty() }
+  pointed_at.any(each => each.right == line.left)
+    and pointed_at.any(each => each.left == line.right)
+    and not @columns_where(line, at => not drawing.strokes.has(at)).is_empty()
+}
+
+// Where a line doesn't reach an end of its span, it ends at its own last mark.
+fn Row.as_drawn(self, drawing: Page, span: Span) -> Span {
+  if @arrows.has(span.ends()) { return span }
+  filled = @filled(drawing, span)
+  (first, last) = (filled[0], filled[filled.size - 1])
+  Span {
+    ..span,
+    left: if @reaches(first, span.left) { span.left } else { first },
+    right: if @reaches(last, span.right) { span.right } else { last },
+  }
 }

@@ -29,8 +29,11 @@ fn doubt(label: Label) -> Mistake {
   )
 }
 
-// Returns the spans that have a length, in reading order, each with that length.
-pub fn measure(lines: [Line], lengths: [Label]) -> List<(Span, Label)> {
+// `place` is the line that took the length, or its own gap if none did.
+pub data Measured { span: Span, label: Label, place: Span }
+
+// Returns the spans that have a length, in reading order.
+pub fn measure(lines: [Line], lengths: [Label]) -> List<Measured> {
   gap_lines = lines.filter(line => line.kind == :gap)
   gaps = gap_lines.map(line => line.whole)
   var choices = choices_for(lines.filter(line => line.kind != :gap), gaps, lengths)
@@ -57,8 +60,8 @@ pub fn measure(lines: [Line], lengths: [Label]) -> List<(Span, Label)> {
     + readings.filter(reading => not (reading.length?.gap is some(gap) and not given_up.has(gap)))
 
   // It takes that line's place in the order too.
-  line_rows = Map.of_pairs(readings.filter_map(each => (try each.length?.gap, each.span.row)))
-  ordered = kept.sorted_by(each => (line_rows.get(each.span) else each.span.row, each.span.left))
+  takers = Map.of_pairs(readings.filter_map(each => (try each.length?.gap, each.span)))
+  ordered = kept.sorted_by(each => (takers.get(each.span)?.row else each.span.row, each.span.left))
 
   areas = ordered.map(each => Area {
     ..each.span.area(),
@@ -66,11 +69,12 @@ pub fn measure(lines: [Line], lengths: [Label]) -> List<(Span, Label)> {
     barred: each.barred,
   })
 
-  var measured = List<(Span, Label)>()
+  var measured = List<Measured>()
   for index, attached in attach.labels_for(areas, lengths, :dimension) {
     label = attached else continue
-    if not ordered[index].span.is_clear { fail doubt(label) }
-    measured.push((ordered[index].span, label))
+    span = ordered[index].span
+    if not span.is_clear { fail doubt(label) }
+    measured.push(Measured { span, label, place: takers.get(span) else span })
   }
 
   measured

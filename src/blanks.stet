@@ -1,0 +1,60 @@
+// Refuses a length that may have been meant for a dimension line that was left with none.
+import ./page { Cell, Label, Page, mistake }
+import ./spans { Row, Span }
+import ./stretches { Measured }
+
+pub fn check_none_is_missed(drawing: Page, rows: [Row], ground: Set<Cell>, measured: [Measured]) {
+  stretches = measured.map(each => each.span)
+  var blank = List<Span>(), untaken = copy measured
+  for row in rows {
+    for line in row.drawn(drawing, ground) {
+      if measured.any(each => each.place.overlaps(line)) {
+        untaken.retain(each => not each.place.overlaps(line))
+      } else if not row.is_outside_arrow(drawing, line, stretches) {
+        blank.push(line)
+      }
+    }
+  }
+
+  // A length that's just over or under a line, between that line's own ticks, is that line's,
+  // whatever is on its other side.
+  matched = blank.filter(line => untaken.any(each => is_next_to(each.span, line)))
+  blank.retain(line => not matched.has(line))
+  untaken.retain(each => not matched.any(line => is_next_to(each.span, line)))
+
+  for line in blank {
+    in_line = untaken.filter(each => is_over_or_under(each.label, line))
+    chained = rows_with_chain(line, untaken.map(each => each.span))
+    if in_line.first_where(each => not chained.has(each.span.row)) is some(stray) {
+      fail mistake(
+        stray.label.at,
+        "\"{stray.label.text}\" could be meant for the dimension on line {line.row + 1}, which has "
+          + "no length: write that one's length in it, as in |<-- 2 m -->|, or take it away",
+      )
+    }
+  }
+}
+
+fn is_next_to(gap: Span, line: Span) -> Bool {
+  gap.ends() == line.ends() and (gap.row - line.row).abs() == 1
+}
+
+fn is_over_or_under(label: Label, line: Span) -> Bool {
+  line.left < label.last and label.at.column < line.right
+}
+
+// Returns the rows where gaps run from one end of the line to the other, with no break.
+fn rows_with_chain(line: Span, gaps: [Span]) -> Set<Int> {
+  var covered = Map<Int, Int>()
+  for gap in gaps {
+    if line.left <= gap.left and gap.right <= line.right {
+      covered.get_or_insert(gap.row, 0) += gap.right - gap.left
+    }
+  }
+
+  Set.of(covered.filter_map((row, width) => if width == line.right - line.left {
+    row
+  } else {
+    none
+  }))
+}
