@@ -48,6 +48,18 @@ expect_line 'sagging moment +1650000 kN·m +at 1100 m'
 "$PROGRAM" plain > out
 expect_line 'sagging moment +1650000 kN·m +at 1100 m'
 
+# The same, on ground, with the chain of lengths two lines from 2,000 arrows that have none.
+{
+  head -n 4 points
+  repeat - 16002
+  echo
+  echo "|$(repeat ' 1.1 m |' 2000)"
+  echo
+  echo "|$(repeat '<----->|' 2000)"
+} > blank
+"$PROGRAM" blank > out
+expect_line 'sagging moment +1650000 kN·m +at 1100 m'
+
 # 999 stacked loads of a third each, over a length that doesn't fit in 64 bits, peak at w L² / 8.
 {
   repeat "1/3 kN/m\n$(repeat v 41)\n" 999
