@@ -137,15 +137,15 @@ written in it counts as part of it. If it stops further off, it's refused.
     |-- 2 m | ---- 4 m ---- |    2 m, and then 4 m
     |--2 m---               |    refused
 
-A length that's alone between two ticks, as in `|  2 m  |`, measures from one to the other if no
-line takes it. That's so if those ticks reach beyond the ends of a line without arrowheads, if the
-nearest line is two lines away, or if a chain of such lengths runs from end to end of the line. But
-one that's up against a line with no length, as in `|--| 0.3 m      |`, is refused as a doubt.
+A length that's alone between two ticks, as in `|  2 m  |`, needs no line, and measures from one to
+the other if no line takes it. A line doesn't if it's two lines away, if it has no arrowheads and
+those ticks reach beyond its ends, or if a chain of such lengths runs from end to end of it. But a
+length that's up against a line with none, as in `|--| 0.3 m      |`, is refused as a doubt.
 
 A length that no line takes is also refused if it's written over or under a dimension line that has
 no length, however many lines away, and even if its ticks reach beyond that line. The one exception
-is a chain of such lengths, one or more, that runs from end to end of that line. Ground under a
-support isn't a dimension line, and nor are the outside arrows of `-->|1 m|<--`.
+is a chain of such lengths, one or more, side by side, that runs from end to end of that line. Ground
+under a support isn't a dimension line, and nor are the outside arrows of `-->|1 m|<--`.
 
     |       |      6 m      |    refused      |  2 m  |      4 m      |    2 m, and then 4 m
     |       |               |                 |       |               |

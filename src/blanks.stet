@@ -24,7 +24,7 @@ pub fn check_none_is_missed(drawing: Page, rows: [Row], ground: Set<Cell>, measu
 
   for line in blank {
     in_line = untaken.filter(each => is_over_or_under(each.label, line))
-    chained = rows_with_chain(line, untaken.map(each => each.span))
+    chained = rows_with_chain(line, in_line.map(each => each.span))
     if in_line.first_where(each => not chained.has(each.span.row)) is some(stray) {
       fail mistake(
         stray.label.at,
@@ -52,9 +52,6 @@ fn rows_with_chain(line: Span, gaps: [Span]) -> Set<Int> {
     }
   }
 
-  Set.of(covered.filter_map((row, width) => if width == line.right - line.left {
-    row
-  } else {
-    none
-  }))
+  covered.retain((_, width) => width == line.right - line.left)
+  Set.of(covered.keys())
 }

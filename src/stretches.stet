@@ -166,7 +166,8 @@ fn Choice.readings(self) -> List<Reading> {
 
   if not @inside.is_empty() { return [Reading { span: @line.whole }] }
 
-  // A line that stops short may not mean the next tick, so it can't overrule a length's own ticks.
+  // Any other short line is already refused, so this one is ground, or ends at another's arrowhead.
+  // It may not mean the next tick, so it can't overrule a length's own ticks.
   if @line.stops_short {
     if @open.any(length => length.gap?.ends() == @line.whole.ends()) {
       return [Reading { span: @line.whole }]
