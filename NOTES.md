@@ -23,6 +23,9 @@ None.
     a tick that they share.
 13. A length that no line takes is refused if it's over or under a line that has none, outside an
     end-to-end chain.
+14. With `--travel`, no position of the cabin gives a shear, a bending moment or a support force
+    beyond those printed.
+15. Each printed extreme is reached, or approached, with the cabin where it says.
 
 ## Other rules
 - A sketch with no dimension at all has no scale, and is refused.
@@ -78,6 +81,12 @@ None.
   be a support's name.
 - A single pin or roller is unstable even if its loads are level.
 - Tabs are refused outside notes, because their width is unknown.
-- A peak that's reached in several places lists them all.
+- A peak that's reached in several places lists them all, unless a cabin travels.
 - In a graph, a column at a jump shows both sides of it, a peak between columns is drawn in the
   nearer one, and any value but zero gets at least half a row.
+- Where an envelope itself jumps, its column shows both sides, so it has any figure that's approached
+  there. Of the peaks between its columns, only the listed ones are drawn.
+- A load with no name never travels, so `--travel ""` is refused.
+- Two of a cabin's loads that are drawn in one column are in one place. The second reads
+  `travels 0 m ahead`, with no `*`, and there's no shear between them.
+- With `--travel`, the leftmost load as drawn still gives the unit of force, even if it travels.
