@@ -11,6 +11,7 @@ pub data DrawnLoad {
   is_upward: Bool,
   label: Text,
   label_area: Area,
+  name: Text,
   quantity: Quantity,
 }
 
@@ -70,7 +71,11 @@ pub fn read_loads(edit drawing: Page, outline: Frame) -> List<DrawnLoad> {
   names = drawing.take_labels(label => label.at.row < outline.row and label.quantity is none)
   numbers = loads.map(load => load.label_area)
   for index, label in attach.names_for(loads.map(load => load.area), numbers, names) {
-    if label is some(name) { loads[index].label = "{name.text} {loads[index].label}" }
+    if label is some(name) {
+      edit load = loads[index]
+      load.label = "{name.text} {load.label}"
+      load.name = "{name.text} {load.name}".trim_end()
+    }
   }
 
   loads.sorted_by(load => (load.area.left, load.area.right))
@@ -151,7 +156,7 @@ fn labeled(area: Area, is_upward: Bool, label: Label) -> DrawnLoad {
     right: label.last,
   }
 
-  DrawnLoad { area, is_upward, label: label.text, label_area, quantity }
+  DrawnLoad { area, is_upward, label: label.text, label_area, name: label.name, quantity }
 }
 
 // Returns the arrows in reading order, and erases them with any bars that join their tails.

@@ -45,7 +45,7 @@ fn stroke_of(character: Char) -> Stroke? {
 }
 
 // A name, a quantity or both, as in "A", "10 kN" or "cabin = 10 kN". `last` is its last column.
-pub data Label { at: Cell, last: Int, text: Text, quantity: Quantity? }
+pub data Label { at: Cell, last: Int, text: Text, quantity: Quantity?, name: Text = "" }
 
 // Each reader removes what it understands, so whatever is left in the end is a mistake.
 pub data Page { strokes: Map<Cell, Stroke> = Map(), labels: List<Label> = [] }
@@ -91,10 +91,11 @@ fn Page.add_line(edit self, row: Int, line: Str) {
     start = scanner.offset()
     if starts_label(scanner) {
       if starts_number(scanner) { @check_no_slash_before(at) }
-      quantity = read_label(edit scanner, at)
+      (name, quantity) = read_label(edit scanner, at)
       if quantity?.unit.force_part() is not none { check_no_minus(line[..start], at) }
       text = scanner.text_since(start)
-      @labels.push(Label { at, last: column + unicode.display_width(text) - 1, text, quantity })
+      last = column + unicode.display_width(text) - 1
+      @labels.push(Label { at, last, text, quantity, name })
     } else if stroke_of(character) is some(stroke) {
       @strokes[at] = stroke
       _ = scanner.next()
@@ -156,24 +157,26 @@ fn eat_equals(edit scanner: Scanner) -> Bool {
   true
 }
 
-// The words of a label are one space apart.
-fn read_label(edit scanner: Scanner, at: Cell) -> Quantity? {
+// Returns the name, without any = or :, and the quantity. The words of a label are one space apart.
+fn read_label(edit scanner: Scanner, at: Cell) -> (Text, Quantity?) {
   start = scanner.offset()
+  var name = ""
   while not starts_number(scanner) {
     word = scanner.eat_chars_while(is_in_word)
     if starts_number(scanner) { fail runs_into_number(word, at) }
+    name = scanner.text_since(start)
 
     var ahead = scanner
     has_equals = eat_equals(edit ahead)
     if not (starts_number(ahead) or (starts_name(ahead) and not has_equals)) {
-      check_hides_no_quantity(scanner.text_since(start), at)
-      return none
+      check_hides_no_quantity(name, at)
+      return (name, none)
     }
 
     scanner = ahead
   }
 
-  read_quantity(edit scanner, at)
+  (name, read_quantity(edit scanner, at))
 }
 
 fn runs_into_number(name: Str, at: Cell) -> Mistake {

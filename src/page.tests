@@ -12,6 +12,11 @@ test "a label is a name, a quantity or both" {
     == Quantity { amount: fraction.of(5, 2), unit: :length(:meter) }
 }
 
+test "a label's name is all that's before its number, without a closing = or :" {
+  labels = parse("A  10 kN  P1 = .5 t  W=6kN  full cabin 8 kN  V: 1/3 kN  grip B2 : 3 t").labels
+  expect labels.map(label => label.name) == ["A", "", "P1", "W", "full cabin", "V", "grip B2"]
+}
+
 test "letters that draw aren't names" {
   expect labels_of("vvv valve v V 5 kN v o oo Δ") == ["valve", "5 kN"]
   expect labels_of("A ====== B") == ["A", "B"]

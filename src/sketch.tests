@@ -33,6 +33,18 @@ test "a beam reads back the same, however it's spaced" (sample: Sample, typing: 
   }
 }
 
+test "a name that's over a load's label is part of that load's name" {
+  lines = [
+    `grip      full`,
+    `1 kN      cabin: 2 kN   3 kN`,
+    `v         v             v`,
+    `=========================`,
+    `^                       o`,
+    `|<-------- 6 m -------->|`,
+  ]
+  expect parse(lines.join("\n")).loads.map(load => load.name) == ["grip", "full cabin", ""]
+}
+
 test "a force under the beam isn't taken for a support, or dropped" {
   expect refusal_of(["=========", "^   ^   o", "    |", "   5 kN", "|--4 m--|"])
     == "line 4, column 4: \"5 kN\" is out of place: loads go above the beam, and dimensions below it"

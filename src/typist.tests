@@ -166,6 +166,10 @@ fn verdict(plan: Plan, text: Str) -> Text {
     return "wrong dimensions"
   }
 
+  if drawn.loads.map(each => each.name).sorted() != plan.loads.map(each => each.name).sorted() {
+    return "wrong names of loads"
+  }
+
   loads = List.filled_by(
     found.loads.size,
     index => "{drawn.loads[index].label.replace(" = ", " ")} {found.loads[index]}",
