@@ -8,8 +8,9 @@ import ./ticks { Ticks }
 
 part proofs/origin
 
-// `is_by_spacing` is true unless dimensions tie the point to the widest dimensioned stretch.
-pub data Position { at: Fraction, is_by_spacing: Bool }
+// `is_by_spacing` is true unless dimensions tie the point to the widest dimensioned stretch. A
+// point that's at a tick has that tick's `group`.
+pub data Position { at: Fraction, is_by_spacing: Bool, group: Int? = none }
 
 // Holds a position for every column from the first point or tick to the last.
 pub type Layout { first: Int, positions: List<Position> }
@@ -18,6 +19,12 @@ pub fn Layout.position(self, column: Int) -> Position {
   claim @at(column) == result.at.value()
 
   @positions[column - @first]
+}
+
+// Says whether spacing has no say in how far apart two points are, even if it decides where they
+// sit.
+pub fn Layout.fixes_distance(self, left: Int, right: Int) -> Bool {
+  left == right or (@position(left).group is some(group) and @position(right).group == group)
 }
 
 pub spec fn Layout.at(self, column: Int) -> Ratio {
@@ -177,7 +184,11 @@ fn position_among(placed: Ticks, column: Int) -> Position {
 
   next = ticks.count_left_of(placed.all, column)
   if placed.all.get(next) is some(tick) and tick.column == column {
-    return Position { at: tick.at, is_by_spacing: tick.group != placed.main_group }
+    return Position {
+      at: tick.at,
+      is_by_spacing: tick.group != placed.main_group,
+      group: tick.group,
+    }
   }
 
   base = placed.all[max(next - 1, 0)]

@@ -46,6 +46,21 @@ test "a dimension that isn't tied to the others keeps its length" {
   expect placed([0, 10, 15, 45], [(0, 45, 10), (10, 15, 6)]) == "0 1* 7* 10"
 }
 
+test "dimensions fix a distance if they tie its ends to each other, wherever those sit" {
+  // Column 16 is one off its tick, and no tick marks column 25 or 35.
+  layout = Layout(
+    [0, 10, 16, 20, 25, 35, 45],
+    [dimension(0, 45, 10), dimension(10, 15, 1), dimension(15, 20, 2)],
+  )
+  for (left, right) in [(0, 45), (10, 16), (10, 20), (25, 25)] {
+    expect layout.fixes_distance(left, right)
+  }
+
+  for (left, right) in [(0, 10), (20, 45), (20, 25), (25, 35), (35, 45)] {
+    expect not layout.fixes_distance(left, right)
+  }
+}
+
 test "a loose dimension leaves room for the next, however it's spaced" {
   expect placed([0, 30, 40, 42, 44, 48], [(0, 48, 19), (30, 40, 5), (42, 44, 5)])
     == "0 7.5* 12.5* 13* 18* 19"
