@@ -1,0 +1,78 @@
+// Generated trips, and a slow model of them that's written from the words of README.md.
+import ./beam { Beam, Load, Reaction }
+import ./fraction { Fraction, whole, zero }
+import ./samples { Holding, Sample, Station, Stretch, point }
+import ./trip { Approach, Position, Trip }
+
+// The forces are small, so that figures often tie. Some are upward, or zero.
+type Force = Int where -2 <= it <= 3
+type FixedLoad = point(Station, Force) | spread(Stretch, Force)
+type FixedLoads = List<FixedLoad> where it.size <= 2
+type CabinLoads = List<(Station, Force)> where 1 <= it.size <= 4
+pub data Ride { holding: Holding, fixed: FixedLoads, cabin: CabinLoads }
+
+// The cabin's loads come last.
+pub fn Ride.sample(self) -> Sample {
+  loads: List<samples.SampleLoad> = @fixed.map(load => match load {
+    :point(at, force) => :point(at, i8(force))
+    :spread(stretch, intensity) => :spread(stretch, i8(intensity))
+  })
+
+  Sample {
+    holding: @holding,
+    loads: loads + @cabin.sorted().map(((at, force)) => :point(at, i8(force))),
+  }
+}
+
+pub fn Ride.trip(self) -> Trip {
+  subject = @sample().beam()
+  Trip(subject, List.filled_by(subject.loads.size, index => index >= @fixed.size))
+}
+
+// A place, and a nudge to one side of it that's too small to measure.
+pub data Spot { at: Fraction, nudge: Int = 0 }
+
+pub fn Spot.is_left_of(self, other: Spot) -> Bool {
+  if @at == other.at { @nudge < other.nudge } else { @at.is_below(other.at) }
+}
+
+pub fn Spot.is_on_beam(self) -> Bool {
+  not (@is_left_of(Spot { at: zero }) or Spot { at: whole(samples.length) }.is_left_of(self))
+}
+
+// The beam with the cabin in one position. `cabin` has those of its loads that are on the beam.
+pub data Scene { fixed: List<Load>, cabin: List<(Spot, Fraction)>, reactions: List<Reaction> }
+
+pub fn Ride.with_cabin(self, position: Position?) -> Scene {
+  drawn = @sample().beam()
+  fixed = copy drawn.loads[..@fixed.size]
+  var cabin = List<(Spot, Fraction)>()
+  if position is some(there) {
+    leftmost = @cabin.sorted()[0].0
+    nudge = match there.approach {
+      :exactly => 0
+      :from_left => -2
+      :from_right => 2
+    }
+
+    for (at, force) in @cabin {
+      spot = Spot { at: there.at.plus(whole(at - leftmost)), nudge }
+      if spot.is_on_beam() { cabin.push((spot, whole(force))) }
+    }
+  }
+
+  loads = fixed + cabin.map(((spot, force)) => Load.point(spot.at, force))
+  Scene { fixed, cabin, reactions: Beam { ..drawn, loads }.reactions() }
+}
+
+// Returns every half meter of the trip and a little more, in the order that settles a tie.
+pub fn positions() -> List<Position?> {
+  var all: List<Position?> = [none]
+  for halves in -2 * samples.length - 1..=2 * samples.length + 1 {
+    for approach in [Approach.exactly, :from_left, :from_right] {
+      all.push(Position { at: fraction.of(halves, 2), approach })
+    }
+  }
+
+  all
+}
