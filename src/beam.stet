@@ -118,9 +118,13 @@ pub fn Beam.reactions(self) -> List<Reaction> {
 
   if obstacle(@supports) is some(reason) { fail reason }
 
-  weight = total_weight(@loads)
-  turning = total_turning(@loads)
-  match @supports {
+  hold(@supports, total_weight(@loads), total_turning(@loads))
+}
+
+// Returns the reactions to loads that have this weight, and this turning effect about the left end.
+// The supports have to be ones that `Beam.reactions` solves.
+pub fn hold(supports: [Support], weight: Fraction, turning: Fraction) -> List<Reaction> {
+  match supports {
     [wall] => hold_by_wall(wall.at, weight, turning)
     [first, second] => hold_at_two_points(first.at, second.at, weight, turning)
     else => panic("two unknowns are one wall or two other supports")

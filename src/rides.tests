@@ -1,5 +1,6 @@
 // Generated trips, and a slow model of them that's written from the words of README.md.
 import ./beam { Beam, Load, Reaction }
+import ./diagram { Effect }
 import ./fraction { Fraction, whole, zero }
 import ./samples { Holding, Sample, Station, Stretch, point }
 import ./trip { Approach, Position, Trip }
@@ -63,6 +64,41 @@ pub fn Ride.with_cabin(self, position: Position?) -> Scene {
 
   loads = fixed + cabin.map(((spot, force)) => Load.point(spot.at, force))
   Scene { fixed, cabin, reactions: Beam { ..drawn, loads }.reactions() }
+}
+
+// The method of sections, on the part of the beam that's right of the cut.
+fn Scene.value(self, effect: Effect, cut: Spot) -> Fraction {
+  var downward = @cabin + @reactions.map(each => (Spot { at: each.at }, each.force.negated()))
+  for load in @fixed {
+    match load {
+      :point(at, force) => downward.push((Spot { at }, force))
+      :spread(from, to, intensity) => if cut.at.is_below(to) {
+        start = if cut.at.is_below(from) { from } else { cut.at }
+        middle = Spot { at: start.plus(to).over(whole(2)) }
+        downward.push((middle, intensity.times(to.minus(start))))
+      }
+    }
+  }
+
+  downward.retain(((spot, _)) => cut.is_left_of(spot))
+  if effect == :shear { return fraction.sum(downward.map(((_, force)) => force)) }
+  couples = @reactions.filter(each => cut.is_left_of(Spot { at: each.at })).map(each => each.couple)
+  fraction.sum(couples + downward.map(((spot, force)) => force.times(cut.at.minus(spot.at))))
+}
+
+// Returns the values at a place: on each side of it, and of a load that's been nudged from it.
+pub fn Scene.values(self, effect: Effect, at: Fraction) -> List<Fraction> {
+  has_load = @cabin.any(((spot, _)) => spot.at == at)
+  nudges: List<Int> = if has_load { [-3, -1, 1, 3] } else { [-1, 1] }
+  nudges
+    .map(nudge => Spot { at, nudge })
+    .filter(cut => cut.is_on_beam())
+    .map(cut => @value(effect, cut))
+}
+
+// Returns every half meter of the beam.
+pub fn places() -> List<Fraction> {
+  List.filled_by(2 * samples.length + 1, halves => fraction.of(halves, 2))
 }
 
 // Returns every half meter of the trip and a little more, in the order that settles a tie.

@@ -53,14 +53,16 @@ fn Trip.is_on(self, load: CabinLoad, position: Position) -> Bool {
   }
 }
 
+pub fn Trip.loads_on(self, position: Position) -> List<CabinLoad> {
+  @cabin.filter(load => @is_on(load, position))
+}
+
 // Returns the beam with the cabin there. For an approach, it's the beam that's approached.
 pub fn Trip.beam(self, position: Position?) -> Beam {
   var loaded = @fixed
   if position is some(there) {
-    for load in @cabin {
-      if @is_on(load, there) {
-        loaded.loads.push(:point(there.at.plus(load.ahead), load.force))
-      }
+    for load in @loads_on(there) {
+      loaded.loads.push(:point(there.at.plus(load.ahead), load.force))
     }
   }
 
