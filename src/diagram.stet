@@ -254,3 +254,10 @@ pub fn Diagram.new(subject: Beam, reactions: [Reaction]) -> Diagram {
 
   Diagram { segments }
 }
+
+// Returns the values just left and just right of a point, or none for a side that's off the beam.
+pub fn Diagram.sides(self, effect: Effect, at: Fraction) -> (Fraction?, Fraction?) {
+  left = @segments.first_where(each => each.from.is_below(at) and not each.to.is_below(at))
+  right = @segments.first_where(each => not at.is_below(each.from) and at.is_below(each.to))
+  (left?.value(effect, at), right?.value(effect, at))
+}

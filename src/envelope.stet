@@ -172,3 +172,46 @@ fn ends_and_vertex(
 
 // Returns the lowest and highest values, or zero for a side that the effect never goes to.
 pub fn Envelope.range(self) -> Range { Range { lowest: @lowest.value, highest: @highest.value } }
+
+pub data Peak { value: Fraction, place: Fraction, position: Position? }
+
+// Returns the positive peak and then the negative one, leaving out any that never occurs.
+pub fn Envelope.peaks(self, journey: Trip) -> List<Peak> {
+  [@highest, @lowest]
+    .filter(seen => not seen.value.is_zero())
+    .map(seen => confirmed(journey, @effect, seen))
+}
+
+// Solves the beam afresh with the cabin there, to find how it has to get there to give the value.
+fn confirmed(journey: Trip, effect: Effect, seen: Sighting) -> Peak {
+  options: List<Position?> = if seen.cabin is some(at) {
+    Approach.all.map(approach => some(Position { at, approach }))
+  } else {
+    [none]
+  }
+
+  for position in options {
+    peak = Peak { value: seen.value, place: seen.place, position }
+    if occurs(journey, effect, peak) { return peak }
+  }
+
+  panic("a peak occurs with the cabin where it was seen")
+}
+
+fn occurs(journey: Trip, effect: Effect, peak: Peak) -> Bool {
+  loaded = journey.beam(peak.position)
+  curves = Diagram(loaded, loaded.reactions())
+  (left, right) = curves.sides(effect, peak.place)
+  if left == peak.value or right == peak.value { return true }
+
+  // A load that's only approaching the place leaves a gap, which has a shear of its own.
+  position = peak.position else return false
+  if effect != :shear { return false }
+  ahead = peak.place.minus(position.at)
+  load = journey.cabin.first_where(each => each.ahead == ahead) else return false
+  match position.approach {
+    :exactly => false
+    :from_left => left == peak.value.plus(load.force)
+    :from_right => right == peak.value.minus(load.force)
+  }
+}

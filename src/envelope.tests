@@ -51,3 +51,74 @@ test "no position of the cabin gives a value beyond the peaks, anywhere on the b
     expect not (lowest.is_below(peaks.lowest) or peaks.highest.is_below(highest))
   }
 }
+
+fn peaks_of(journey: Trip, effect: Effect) -> List<Text> {
+  Envelope(journey, effect, []).peaks(journey).map(peak => {
+    cabin = if peak.position is some(there) { "{there.approach.words} {there.at}" } else { "off" }
+    "{peak.value} at {peak.place}, cabin {cabin}"
+  })
+}
+
+test "a shear that's only approached, as a load comes up to a support, counts in full" {
+  expect peaks_of(simple_span([point(1, 6)]), :shear)
+    == ["6 at 0, cabin just right of 0", "-6 at 6, cabin just left of 6"]
+}
+
+test "two equal loads peak with one a quarter of their spacing from the middle" {
+  // That's P (L - a/2)² / 2L, which the right-hand load gives too, at 3.5.
+  expect peaks_of(simple_span([point(1, 12), point(3, 12)]), :moment) == ["25 at 2.5, cabin at 2.5"]
+}
+
+test "a peak may be under a spread load, with the cabin at an end" {
+  // The cabin lifts the overhang, so the pin gives 8 + 1 × 2 / 4, and the peak is 8.5² / (2 × 4).
+  journey = trip_of([support(:pin, 0), support(:roller, 4)], [spread(0, 4, 4), point(0, -1)])
+  expect peaks_of(journey, :moment) == ["9.03125 at 2.125, cabin at 6"]
+}
+
+test "a peak that the cabin only eases, or can't change, has it off the beam" {
+  expect peaks_of(simple_span([spread(0, 6, 2), point(1, -1)]), :moment) == ["9 at 3, cabin off"]
+}
+
+test "a cabin whose loads cancel gives no peak" {
+  expect peaks_of(simple_span([point(1, 6), point(1, -6)]), each(Effect.all)) == []
+}
+
+// Says whether the first comes before the second in `rides.positions`, or would if it were there.
+fn is_before(first: Position?, second: Position?) -> Bool {
+  b = second else return false
+  a = first else return true
+  if a.at == b.at { Int(a.approach) < Int(b.approach) } else { a.at.is_below(b.at) }
+}
+
+test "each peak occurs where it says, and at no place or position that wins a tie with it" (
+  ride: Ride,
+  effect: Effect,
+) {
+  journey = ride.trip()
+  envelope = Envelope(journey, effect, [])
+  peaks = envelope.peaks(journey)
+  expect peaks.map(peak => peak.value)
+    == [envelope.range().highest, envelope.range().lowest].filter(value => value != zero)
+
+  for peak in peaks {
+    expect ride.with_cabin(peak.position).values(effect, peak.place).has(peak.value)
+
+    var positions = rides.positions()
+    if peak.position is some(there) {
+      positions.extend(Approach.all.map(approach => some(Position { ..there, approach })))
+    }
+
+    for position in positions {
+      scene = ride.with_cabin(position)
+      for place in rides.places() + [peak.place] {
+        for value in scene.values(effect, place) {
+          expect not whole(1).is_below(value.over(peak.value))
+          if value == peak.value {
+            expect not place.is_below(peak.place)
+            expect place != peak.place or not is_before(position, peak.position)
+          }
+        }
+      }
+    }
+  }
+}
