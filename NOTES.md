@@ -84,8 +84,8 @@ None.
 - A peak that's reached in several places lists them all, unless a cabin travels.
 - In a graph, a column at a jump shows both sides of it, a peak between columns is drawn in the
   nearer one, and any value but zero gets at least half a row.
-- Where an envelope itself jumps, its column shows both sides, so it has any figure that's approached
-  there. Of the peaks between its columns, only the listed ones are drawn.
+- An envelope's column has what its own point sees, and not a shear that's only approached by the
+  points beside it. A listed peak is always drawn, even if it's one of those.
 - A load with no name never travels, so `--travel ""` is refused.
 - Two of a cabin's loads that are drawn in one column are in one place. The second reads
   `travels 0 m ahead`, with no `*`, and there's no shear between them.

@@ -48,18 +48,19 @@ pub fn Envelope.new(journey: Trip, effect: Effect, places: [Fraction]) -> Envelo
     lowest: nothing,
   }
 
-  bare = Diagram(journey.fixed, journey.fixed.reactions())
-  envelope.look_along(bare, none)
+  envelope.look_along(journey, none)
 
+  bare = Diagram(journey.fixed, journey.fixed.reactions())
   stops = journey.stops()
   for index, at in stops {
-    var beams = [Approach.from_left, :exactly, :from_right].map(approach => journey.beam(Position {
-      at,
-      approach,
-    }))
-
-    beams.dedup()
-    for loaded in beams { envelope.look_along(Diagram(loaded, loaded.reactions()), at) }
+    // An approach only adds something if it has other loads on the beam.
+    aboard = journey.loads_on(Position { at, approach: :exactly })
+    for approach in Approach.all {
+      position = Position { at, approach }
+      if approach == :exactly or journey.loads_on(position) != aboard {
+        envelope.look_along(journey, position)
+      }
+    }
 
     if stops.get(index + 1) is some(next) { envelope.ride(journey, bare, at, next) }
   }
@@ -73,21 +74,45 @@ fn Envelope.note(edit self, value: Fraction, place: Fraction, cabin: Fraction?) 
   if value.is_below(@lowest.value) or seen.wins_tie(@lowest) { @lowest = seen }
 }
 
-// Returns the index of the first of the places in a stretch, ends included, and the one past them.
-fn Envelope.places_in(self, from: Fraction, to: Fraction) -> (Int, Int) {
-  (
-    @places.partition_point(place => place.is_below(from)),
-    @places.partition_point(place => not to.is_below(place)),
-  )
+// Widens the range of each place in a stretch, ends included.
+//
+// A load that's only approaching a point hasn't passed it, so the shear on that load's far side is
+// only seen by other points. `unseen` is an end of the stretch where that's so.
+fn Envelope.widen(
+  edit self,
+  from: Fraction,
+  to: Fraction,
+  unseen: Fraction?,
+  value: fn(Fraction) -> Fraction,
+) {
+  first = @places.partition_point(place => place.is_below(from))
+  for index in first..@places.size {
+    place = @places[index]
+    if to.is_below(place) { break }
+    if @effect == :moment or place != unseen { @ranges[index].widen(value(place)) }
+  }
 }
 
 // Takes in the whole beam, with the cabin standing still.
-fn Envelope.look_along(edit self, curves: Diagram, cabin: Fraction?) {
-  for segment in curves.segments {
-    for end in [segment.from, segment.to] { @note(segment.value(@effect, end), end, cabin) }
-    (first, last) = @places_in(segment.from, segment.to)
-    for index in first..last { @ranges[index].widen(segment.value(@effect, @places[index])) }
+fn Envelope.look_along(edit self, journey: Trip, position: Position?) {
+  effect = @effect
+  loaded = journey.beam(position)
+  for segment in Diagram(loaded, loaded.reactions()).segments {
+    for end in [segment.from, segment.to] { @note(segment.value(effect, end), end, position?.at) }
+    unseen = if position is some(there) { end_behind_load(segment, journey, there) } else { none }
+    @widen(segment.from, segment.to, unseen, place => segment.value(effect, place))
   }
+}
+
+// Returns the segment's end if one of the cabin's loads approaches it from inside the segment.
+fn end_behind_load(segment: Segment, journey: Trip, position: Position) -> Fraction? {
+  end = match position.approach {
+    :exactly => return none
+    :from_left => segment.to
+    :from_right => segment.from
+  }
+
+  if journey.force_at(end, position) is none { none } else { end }
 }
 
 // A cut that moves with the cabin, just beside the load that's `ahead`, while none comes on or
@@ -130,29 +155,34 @@ fn Envelope.ride(edit self, journey: Trip, bare: Diagram, from: Fraction, to: Fr
     rider.moment = rider.moment.plus(rider.shear.times(load.ahead.minus(rider.ahead)))
     rider.ahead = load.ahead
     (start, end) = (from.plus(load.ahead), to.plus(load.ahead))
-    @follow(rider, bare, start, end)
+    @follow(rider, bare, start, end, unseen: end)
     rider.shear = rider.shear.minus(load.force)
 
     // The moment is the same on both sides of a load.
-    if @effect == :shear { @follow(rider, bare, start, end) }
+    if @effect == :shear { @follow(rider, bare, start, end, unseen: start) }
   }
 }
 
 // Takes in what a rider sees from one place to another.
-fn Envelope.follow(edit self, rider: Rider, bare: Diagram, start: Fraction, end: Fraction) {
+fn Envelope.follow(
+  edit self,
+  rider: Rider,
+  bare: Diagram,
+  start: Fraction,
+  end: Fraction,
+  unseen: Fraction,
+) {
+  effect = @effect
   passed = bare.segments.partition_point(segment => not start.is_below(segment.to))
   for segment in bare.segments[passed..] {
     if not segment.from.is_below(end) { break }
     from = if start.is_below(segment.from) { segment.from } else { start }
     to = if segment.to.is_below(end) { segment.to } else { end }
-    for place in ends_and_vertex(from, to, at => rider.value(@effect, segment, at)) {
-      @note(rider.value(@effect, segment, place), place, place.minus(rider.ahead))
+    for place in ends_and_vertex(from, to, at => rider.value(effect, segment, at)) {
+      @note(rider.value(effect, segment, place), place, place.minus(rider.ahead))
     }
 
-    (first, last) = @places_in(from, to)
-    for index in first..last {
-      @ranges[index].widen(rider.value(@effect, segment, @places[index]))
-    }
+    @widen(from, to, unseen, place => rider.value(effect, segment, place))
   }
 }
 
@@ -207,11 +237,10 @@ fn occurs(journey: Trip, effect: Effect, peak: Peak) -> Bool {
   // A load that's only approaching the place leaves a gap, which has a shear of its own.
   position = peak.position else return false
   if effect != :shear { return false }
-  ahead = peak.place.minus(position.at)
-  load = journey.cabin.first_where(each => each.ahead == ahead) else return false
+  force = journey.force_at(peak.place, position) else return false
   match position.approach {
     :exactly => false
-    :from_left => left == peak.value.plus(load.force)
-    :from_right => right == peak.value.minus(load.force)
+    :from_left => left == peak.value.plus(force)
+    :from_right => right == peak.value.minus(force)
   }
 }

@@ -28,11 +28,18 @@ test "there's no shear between loads that are in one place" {
   expect ranges(simple_span([point(1, 6), point(1, -6)]), :shear, [3]) == ["0 to 0"]
 }
 
+test "a point's range leaves out what only the points beside it see" {
+  // Left of 3, the 8 gives over 6 before the 4 comes on to lift the overhang. At 3 it comes too
+  // late.
+  journey = trip_of([support(:pin, 2), support(:roller, 6)], [point(0, -4), point(3, 8)])
+  expect ranges(journey, :shear, [3]) == ["-4 to 4"]
+}
+
 test "each point's range is just what it sees on the whole trip" (ride: Ride, effect: Effect) {
   envelope = Envelope(ride.trip(), effect, rides.places())
   scenes = rides.positions().map(position => ride.with_cabin(position))
   for index, place in rides.places() {
-    var seen = scenes.flat_map(scene => scene.values(effect, place)) + [zero]
+    var seen = scenes.flat_map(scene => scene.values_at(effect, place)) + [zero]
     seen.sort_with((a, b) => a.is_below(b))
     expect envelope.ranges[index] == Range { lowest: seen[0], highest: seen[seen.size - 1] }
   }
@@ -101,7 +108,7 @@ test "each peak occurs where it says, and at no place or position that wins a ti
     == [envelope.range().highest, envelope.range().lowest].filter(value => value != zero)
 
   for peak in peaks {
-    expect ride.with_cabin(peak.position).values(effect, peak.place).has(peak.value)
+    expect ride.with_cabin(peak.position).values_near(effect, peak.place).has(peak.value)
 
     var positions = rides.positions()
     if peak.position is some(there) {
@@ -111,7 +118,7 @@ test "each peak occurs where it says, and at no place or position that wins a ti
     for position in positions {
       scene = ride.with_cabin(position)
       for place in rides.places() + [peak.place] {
-        for value in scene.values(effect, place) {
+        for value in scene.values_near(effect, place) {
           expect not whole(1).is_below(value.over(peak.value))
           if value == peak.value {
             expect not place.is_below(peak.place)

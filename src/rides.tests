@@ -86,14 +86,22 @@ fn Scene.value(self, effect: Effect, cut: Spot) -> Fraction {
   fraction.sum(couples + downward.map(((spot, force)) => force.times(cut.at.minus(spot.at))))
 }
 
-// Returns the values at a place: on each side of it, and of a load that's been nudged from it.
-pub fn Scene.values(self, effect: Effect, at: Fraction) -> List<Fraction> {
-  has_load = @cabin.any(((spot, _)) => spot.at == at)
-  nudges: List<Int> = if has_load { [-3, -1, 1, 3] } else { [-1, 1] }
+fn Scene.values(self, effect: Effect, at: Fraction, nudges: [Int]) -> List<Fraction> {
   nudges
     .map(nudge => Spot { at, nudge })
     .filter(cut => cut.is_on_beam())
     .map(cut => @value(effect, cut))
+}
+
+// Returns what a point sees, on each side of it.
+pub fn Scene.values_at(self, effect: Effect, at: Fraction) -> List<Fraction> {
+  @values(effect, at, [-1, 1])
+}
+
+// Returns that, and what's approached there on the far side of a load that's been nudged from it.
+pub fn Scene.values_near(self, effect: Effect, at: Fraction) -> List<Fraction> {
+  if not @cabin.any(((spot, _)) => spot.at == at) { return @values_at(effect, at) }
+  @values(effect, at, [-3, -1, 1, 3])
 }
 
 // Returns every half meter of the beam.

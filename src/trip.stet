@@ -57,6 +57,13 @@ pub fn Trip.loads_on(self, position: Position) -> List<CabinLoad> {
   @cabin.filter(load => @is_on(load, position))
 }
 
+// Returns the force of the cabin's load that's at a place, if there's one there.
+pub fn Trip.force_at(self, place: Fraction, position: Position) -> Fraction? {
+  ahead = place.minus(position.at)
+  load = try @cabin.get(@cabin.partition_point(each => each.ahead.is_below(ahead)))
+  if load.ahead == ahead { load.force } else { none }
+}
+
 // Returns the beam with the cabin there. For an approach, it's the beam that's approached.
 pub fn Trip.beam(self, position: Position?) -> Beam {
   var loaded = @fixed
