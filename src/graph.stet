@@ -1,5 +1,6 @@
 // Draws a diagram in the same columns as the sketch, so it's stretched wherever the sketch is.
 import ./diagram { Diagram, Effect }
+import ./envelope { Envelope, Peak }
 import ./fraction { Fraction, whole, zero }
 
 // From the lowest value to the highest. A row of text holds two steps.
@@ -12,7 +13,27 @@ data Bar { above: Int = 0, below: Int = 0 }
 // `unit` is the size of the unit for the numbers at the right.
 pub fn draw(curves: Diagram, effect: Effect, positions: [Fraction], unit: Fraction) -> List<Text> {
   (lowest, highest) = curves.range(effect)
-  bars = bars_of(curves, effect, positions, highest.minus(lowest))
+  lines_of(bars_of(curves, effect, positions, highest.minus(lowest)), lowest, highest, unit)
+}
+
+// The same, for an envelope that has a range for each of the beam's columns.
+pub fn draw_envelope(seen: Envelope, peaks: [Peak], unit: Fraction) -> List<Text> {
+  (lowest, highest) = (seen.range().lowest, seen.range().highest)
+  range = highest.minus(lowest)
+  var bars = List.filled(seen.places.size, Bar {})
+  for column, each in seen.ranges {
+    bars[column].reach(each.lowest, range)
+    bars[column].reach(each.highest, range)
+  }
+
+  for peak in peaks {
+    bars[nearest_column(seen.places, peak.place)].reach(peak.value, range)
+  }
+
+  lines_of(bars, lowest, highest, unit)
+}
+
+fn lines_of(bars: [Bar], lowest: Fraction, highest: Fraction, unit: Fraction) -> List<Text> {
   rows_above = (bars.map(bar => bar.above).max() else 0).ceil_div(2)
   rows_below = (bars.map(bar => bar.below).max() else 0).ceil_div(2)
 
@@ -22,7 +43,7 @@ pub fn draw(curves: Diagram, effect: Effect, positions: [Fraction], unit: Fracti
     lines.push(if row == rows_above - 1 { "{line}  {highest.over(unit).brief()}" } else { line })
   }
 
-  lines.push("{"─".repeat(positions.size)}  0")
+  lines.push("{"─".repeat(bars.size)}  0")
   for row in 0..rows_below {
     line = bars.map(bar => block(bar.below - 2 * row, "▀")).join("")
     lines.push(if row == rows_below - 1 { "{line}  {lowest.over(unit).brief()}" } else { line })

@@ -4,6 +4,7 @@ import ./figures
 import ./plans { Plan }
 import ./report
 import ./samples { by_section, point, spread, support }
+import ./trip { Trip }
 import ./typist { Canvas }
 
 fn drawn(loads: [Load], effect: Effect, positions: [Int]) -> List<Text> {
@@ -52,6 +53,33 @@ test "a value that's tiny beside the peak still shows its sign" {
 }
 
 test "a beam with no loads has just an axis" { expect drawn([], :shear, [0, 4, 8]) == ["───  0"] }
+
+// The point loads travel, and the spread ones stay put.
+fn enveloped(loads: [Load], effect: Effect, positions: [Int]) -> List<Text> {
+  subject = Beam { length: whole(8), supports: [support(:pin, 0), support(:pin, 8)], loads }
+  journey = Trip(subject, loads.map(load => load is :point(_, _)))
+  seen = Envelope(journey, effect, positions.map(at => whole(at)))
+  draw_envelope(seen, seen.peaks(journey), whole(1))
+}
+
+test "an envelope's column reaches both the highest and the lowest value of its point" {
+  expect enveloped([point(2, 4)], :shear, even_spacing) == [
+    "█▄         4",
+    "███▄     ",
+    "█████▄   ",
+    "███████▄ ",
+    "─────────  0",
+    " ▀███████",
+    "   ▀█████",
+    "     ▀███",
+    "       ▀█  -4",
+  ]
+}
+
+test "an envelope's peak between two columns is drawn in the nearer one, or the right if they tie" {
+  expect enveloped([point(2, 4)], :moment, [0, 3, 7, 8])[0] == " █    8"
+  expect enveloped([point(2, 4)], :moment, [0, 2, 6, 8])[0] == "  █   8"
+}
 
 // Returns the point of the beam that's drawn in a column.
 fn position_in(column: Int, plan: Plan, canvas: Canvas) -> Fraction {
