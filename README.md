@@ -70,6 +70,77 @@ are stretched wherever the sketch is, so take positions from the figures.
 It exits with 0 if the beam is solved, and 1 if it's refused, with the reason on standard error.
 2 means a wrong option or unreadable input, and 3 that the output couldn't be written.
 
+## A cabin that travels
+
+    tmp/beams --travel cabin examples/station.txt
+
+`--travel NAME` moves every point load with that name along the beam, as one cabin that keeps its
+order and its true spacing. The other loads stay put. A load's name is all that's before its number,
+without a closing `=` or `:`, and has to match exactly. The sketch is followed by the worst of the
+whole trip:
+
+```text
+Shear envelope (kN)
+  ██▄▄                                    20.5
+  ██████▄▄▄
+  ███████████▄▄               ██████████
+  ████████████████▄▄▄         ██████████
+  ──────────────────────────────────────  0
+            ▀▀▀████████████████
+                  ▀▀███████████
+                      ▀▀▀██████
+                           ▀▀██           -20.5
+
+Bending moment envelope (kN·m)
+           ▄▄███████▄▄                    35.875
+        ▄███████████████▄
+      ▄███████████████████▄
+    ▄███████████████████████▄
+   ▄█████████████████████████▄
+  ──────────────────────────────────────  0
+                       ▀▀████████████▀▀
+                           ▀██████▀▀
+                             ▀█▀          -20
+
+Beam
+  from 0 m to 9 m
+
+Loads
+  3 kN/m       from 0 m to 7 m  21 kN down
+  cabin 10 kN  travels          10 kN down
+
+Extreme support forces
+  A (pin)     at 0 m  20.5 kN up             cabin at 0 m
+  A (pin)     at 0 m  107/14 ≈ 7.643 kN up   cabin at 9 m
+  B (roller)  at 7 m  327/14 ≈ 23.357 kN up  cabin at 9 m
+  B (roller)  at 7 m  10.5 kN up             cabin off the beam
+
+Peaks
+  positive shear  20.5 kN      at 0 m    cabin just right of 0 m
+  negative shear  -20.5 kN     at 7 m    cabin just left of 7 m
+  sagging moment  35.875 kN·m  at 3.5 m  cabin at 3.5 m
+  hogging moment  -20 kN·m     at 7 m    cabin at 9 m
+```
+
+The cabin comes on at the left end and leaves at the right, and the beam with no cabin counts too. A
+load that's off the beam weighs on nothing, and one that's right at an end is on it. The cabin's
+position is that of its leftmost load, so it may be negative. A figure that's only approached, as
+when a load comes up to a support or leaves an end, counts in full.
+
+- Each column of an envelope reaches the highest and the lowest value that its point ever sees, on
+  both sides of a jump. A listed peak that falls between columns is drawn in the nearer one.
+- Each support has its most upward force, and then its most downward or least upward. A built-in end
+  also has its most anticlockwise moment, and then its most clockwise.
+- A peak takes the leftmost place where it's reached or approached. For that place, or for a support,
+  the cabin is `off the beam` if that serves, or else at the leftmost position that does. That reads
+  `at` if the figure is reached there, or else `just left of`, or else `just right of`.
+- The cabin needs no dimension to where it's drawn. Each load after its leftmost reads like
+  `travels 2 m ahead`, with a `*` unless dimensions fix that distance. They needn't be tied to the
+  beam.
+
+A sketch that's refused without the option is refused for the same reason with it. It's also
+refused if no load has the name, or a spread load has it.
+
 ## How to sketch
 
 | For | Type |

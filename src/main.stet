@@ -1,4 +1,4 @@
-// beams [FILE]
+// beams [--travel NAME] [FILE]
 //
 // Reads a sketch from the named file or standard input, and prints its solution.
 import cli
@@ -11,11 +11,15 @@ import ./report
 // Draw the beam as a line of =, with a ^ under it for each support. Above it, put a v with a label
 // such as 10 kN for a weight, or vvvvv with 2 kN/m for a spread load. Below it, give true lengths
 // as in |<-- 2 m -->|<-- 4 m -->|. A line that begins with # is a note.
+//
+// With --travel, every point load with that name, as in cabin 10 kN, crosses the beam as one cabin.
+// The results are then the worst of the whole trip, and say where the cabin is for each.
 data Options {
+  travel: Text?,          // move the point loads with this name along the beam
   file: cli.FileOrDash?,  // the sketch, which is read from standard input if it's left out
 }
 
-Options is cli.Cli { file as "FILE" }
+Options is cli.Cli { travel as "--travel NAME", file as "FILE" }
 
 const refused: u8 = 1
 const unreadable_input: u8 = 2
@@ -35,7 +39,7 @@ fn main() -> u8 {
   options = cli.read<Options>("beams") catch e { return cli.report(e) }
   input = read_input(options.file) catch e { return report_error(unreadable_input, "{e}") }
   text = input.utf8() else return report_error(unreadable_input, "the sketch isn't UTF-8 text")
-  output = report.write(text.trim_prefix("\u{feff}")) catch e {
+  output = report.write(text.trim_prefix("\u{feff}"), options.travel) catch e {
     return report_error(refused, "{e}")
   }
 

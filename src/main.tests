@@ -92,3 +92,55 @@ test "shafts that are short beyond a label's spaces are still refused" with scen
     expect result.stderr.starts_with("beams: line 2, column 11: this arrow differs in height")
   })
 }
+
+test "--travel moves the loads that it names, and is in the help" with scenarios {
+  text = "  full cabin 9 kN\n  v\n=======\n^     o\n|-6 m-|\n"
+  with_tool(() => {
+    expect run_command("--travel 'full cabin'", input: text)
+      == CommandResult { stdout: report.write(text, "full cabin") }
+    expect run_command("--travel").exit_code == 2
+    expect run_command("--help").stdout.contains("--travel NAME")
+  })
+}
+
+test "--travel is refused if no load has the name, or a spread load has it" with scenarios {
+  span =
+    "\n   =========================\n   ^                       o\n   |<-------- 6 m -------->|\n"
+  advice = "so none can travel: give all that's before a load's number"
+  with_tool(() => {
+    expect run_command("--travel cabin", input: " full cabin 10 kN\n           v" + span)
+      == CommandResult { exit_code: 1, stderr: "beams: no load is named \"cabin\", {advice}\n" }
+    expect run_command("--travel '' in")
+      == CommandResult { exit_code: 1, stderr: "beams: no load is named \"\", {advice}\n" }
+
+    loads = "   cabin 4 kN     cabin 2 kN/m\n       v           vvvvvvvvv"
+    expect run_command("--travel cabin", input: loads + span) == CommandResult {
+      exit_code: 1,
+      stderr: "beams: line 1, column 19: \"cabin 2 kN/m\" is a spread load, and only point loads can "
+        + "travel: give it another name\n",
+    }
+  })
+}
+
+test "a sketch that's refused is refused for the same reason with --travel" with scenarios {
+  text = [
+    "      cabin 10 kN",
+    "           v",
+    "   =========================",
+    "   ^           o           o",
+    "   |<-- 3 m -->|<-- 3 m -->|",
+  ].join("\n")
+
+  with_tool(() => {
+    for (input, reason) in [
+      (text, "balance alone"),
+      (text.replace("^  ", "^ ?"), "isn't part of"),
+    ] {
+      plain = run_command("", input: input)
+      expect plain.exit_code == 1 and plain.stderr.contains(reason)
+      for name in ["cabin", "other"] {
+        expect run_command("--travel {name}", input: input) == plain
+      }
+    }
+  })
+}

@@ -4,11 +4,16 @@ import unicode
 import ./arrows { DrawnLoad }
 import ./beam { Beam, Load, Reaction }
 import ./diagram { Diagram, Effect, Stretch }
+import ./envelope { Envelope }
 import ./fraction { Fraction }
 import ./frame { DrawnSupport }
 import ./graph
+import ./page { Cell, Mistake, mistake }
 import ./sketch { Sketch }
+import ./trip { Position, Trip }
 import ./units { Measure }
+
+part travel
 
 data Report {
   drawn: Sketch,
@@ -17,9 +22,11 @@ data Report {
   curves: Diagram,
   length: Measure,
   force: Measure,
+  cabin: Cabin?,
 }
 
-pub fn write(text: Str) -> Text {
+// `travel` is the name of the loads that travel, if any do.
+pub fn write(text: Str, travel: Str? = none) -> Text {
   drawn = sketch.parse(text)
   subject = drawn.beam()
   reactions = subject.reactions()
@@ -30,19 +37,28 @@ pub fn write(text: Str) -> Text {
     curves: Diagram(subject, reactions),
     length: drawn.written[0].unit.for_results(),
     force: (drawn.loads.first()?.quantity.unit.force_part() else :kilonewton).for_results(),
+    cabin: if travel is some(name) { find_cabin(drawn.loads, name) } else { none },
   }
 
-  sections = [
-    echo(text),
-    report.graph_section(:shear, "Shear"),
-    report.graph_section(:moment, "Bending moment"),
-    report.beam_section(),
-    report.load_section(),
-    report.support_section(),
-    report.balance_section(),
-    report.peak_section(),
+  results = if report.cabin is some(cabin) {
+    report.travel_sections(cabin)
+  } else {
+    report.sections()
+  }
+
+  ([echo(text)] + results).filter(section => not section.is_empty()).join("\n")
+}
+
+fn Report.sections(self) -> List<Text> {
+  [
+    @graph_section(:shear, "Shear"),
+    @graph_section(:moment, "Bending moment"),
+    @beam_section(),
+    @load_section(),
+    @support_section(),
+    @balance_section(),
+    @peak_section(),
   ]
-  sections.filter(section => not section.is_empty()).join("\n")
 }
 
 // A line of notes may hold anything, so its control characters are kept from the terminal.
@@ -65,16 +81,23 @@ fn Report.measure(self, effect: Effect) -> Measure {
   }
 }
 
-fn Report.graph_section(self, effect: Effect, title: Str) -> Text {
+// Returns the true position of each of the beam's columns.
+fn Report.places(self) -> List<Fraction> {
   outline = @drawn.outline
-  positions = List.filled_by(
+  List.filled_by(
     outline.right - outline.left + 1,
     index => @drawn.scale.position(outline.left + index).at,
   )
-  measure = @measure(effect)
-  margin = " ".repeat(outline.left)
-  lines = graph.draw(@curves, effect, positions, measure.size)
-  "{title} ({measure.symbol})\n" + lines.map(line => "{(margin + line).trim_end()}\n").join("")
+}
+
+fn Report.graph_section(self, effect: Effect, title: Str) -> Text {
+  @under_beam(effect, title, graph.draw(@curves, effect, @places(), @measure(effect).size))
+}
+
+fn Report.under_beam(self, effect: Effect, title: Str, lines: [Text]) -> Text {
+  margin = " ".repeat(@drawn.outline.left)
+  "{title} ({@measure(effect).symbol})\n"
+    + lines.map(line => "{(margin + line).trim_end()}\n").join("")
 }
 
 fn Report.position(self, column: Int) -> Text {
@@ -85,7 +108,7 @@ fn Report.position(self, column: Int) -> Text {
 fn Report.beam_section(self) -> Text {
   outline = @drawn.outline
   var rows: List<List<Text>> = [["from {@position(outline.left)} to {@position(outline.right)}"]]
-  if @drawn.points.any(column => @drawn.scale.position(column).is_by_spacing) {
+  if @has_estimate() {
     rows.push([
       "* Estimated from character spacing, as no dimension fixes it. The results depend on it.",
     ])
@@ -94,19 +117,31 @@ fn Report.beam_section(self) -> Text {
   section("Beam", rows)
 }
 
-fn Report.load_section(self) -> Text {
-  section(
-    "Loads",
-    List.filled_by(
-      @drawn.loads.size,
-      index => @load_row(@drawn.loads[index], @subject.loads[index]),
-    ),
-  )
+// Says whether any position is printed with a *. Where a cabin is drawn isn't printed.
+fn Report.has_estimate(self) -> Bool {
+  outline = @drawn.outline
+  var columns = outline.supports.map(support => support.column) + [outline.left, outline.right]
+  for load in @drawn.loads {
+    if @cabin is some(cabin) and cabin.has(load) {
+      if @is_ahead_by_spacing(cabin, load) { return true }
+    } else {
+      columns.extend([load.area.left, load.area.right])
+    }
+  }
+
+  columns.any(column => @drawn.scale.position(column).is_by_spacing)
 }
 
-fn Report.load_row(self, drawn: DrawnLoad, load: Load) -> List<Text> {
+fn Report.load_section(self) -> Text {
+  section("Loads", List.filled_by(@drawn.loads.size, index => @load_row(index)))
+}
+
+fn Report.load_row(self, index: Int) -> List<Text> {
+  (drawn, load) = (@drawn.loads[index], @subject.loads[index])
   force = "{@force.show(load.weight().abs())} {if drawn.is_upward { "up" } else { "down" }}"
-  place = if drawn.is_spread() {
+  place = if @cabin is some(cabin) and cabin.has(drawn) {
+    @place_in_cabin(cabin, index)
+  } else if drawn.is_spread() {
     "from {@position(drawn.area.left)} to {@position(drawn.area.right)}"
   } else {
     "at {@position(drawn.area.left)}"
@@ -124,18 +159,22 @@ fn Report.support_section(self) -> Text {
 }
 
 fn Report.support_row(self, support: DrawnSupport, reaction: Reaction) -> List<Text> {
-  var effect = directed(@force, reaction.force, "up", "down (it holds the beam down)")
-  if support.kind == :wall {
-    effect += ", and {directed(@measure(:moment), reaction.couple, "anticlockwise", "clockwise")}"
-  }
+  var effect = @support_force(reaction.force)
+  if support.kind == :wall { effect += ", and {@support_moment(reaction.couple)}" }
 
-  name = if support.name.is_empty() {
-    support.kind.label
-  } else {
-    "{support.name} ({support.kind.label})"
-  }
+  [support_name(support), "at {@position(support.column)}", effect]
+}
 
-  [name, "at {@position(support.column)}", effect]
+fn support_name(support: DrawnSupport) -> Text {
+  if support.name.is_empty() { support.kind.label } else { "{support.name} ({support.kind.label})" }
+}
+
+fn Report.support_force(self, force: Fraction) -> Text {
+  directed(@force, force, "up", "down (it holds the beam down)")
+}
+
+fn Report.support_moment(self, couple: Fraction) -> Text {
+  directed(@measure(:moment), couple, "anticlockwise", "clockwise")
 }
 
 fn directed(measure: Measure, value: Fraction, positive: Str, negative: Str) -> Text {
@@ -173,20 +212,23 @@ fn Report.peak_section(self) -> Text {
   var rows = List<List<Text>>()
   for effect in Effect.all {
     peaks = @curves.peaks(effect)
-    if peaks.is_empty() {
-      rows.push([effect.name, @measure(effect).show(fraction.zero), "everywhere"])
-    }
+    if peaks.is_empty() { rows.push(@zero_row(effect)) }
 
     for peak in peaks {
-      rows.push([
-        peak_name(effect, peak.value.is_negative()),
-        @measure(effect).show(peak.value),
-        peak.places.map(place => @stretch(place)).join(", and "),
-      ])
+      places = peak.places.map(place => @stretch(place)).join(", and ")
+      rows.push(@peak_row(effect, peak.value, places))
     }
   }
 
   section("Peaks", rows)
+}
+
+fn Report.zero_row(self, effect: Effect) -> List<Text> {
+  [effect.name, @measure(effect).show(fraction.zero), "everywhere"]
+}
+
+fn Report.peak_row(self, effect: Effect, value: Fraction, places: Str) -> List<Text> {
+  [peak_name(effect, value.is_negative()), @measure(effect).show(value), places]
 }
 
 fn Report.stretch(self, place: Stretch) -> Text {

@@ -38,6 +38,12 @@ test "the README shows the whole output for its example" {
   expect readme.contains("```text\n{write(station.utf8_lossy())}```")
 }
 
+test "the README shows all the results for its example's trip" {
+  results =
+    write(station.utf8_lossy(), "cabin").cut_text("\n\n").1 else panic("results follow the sketch")
+  expect readme.contains("```text\n{results}```")
+}
+
 test "a wall gives a moment, and results are in the sketch's units" {
   expect lines_under("Support forces", ["        v 2 kip", "|========", "|-10 ft-|"])
     == ["built-in end  at 0 ft  2 kip up, and 20 kip·ft anticlockwise"]

@@ -1,0 +1,307 @@
+// Whole reports of a cabin's trip.
+import ./figures
+import ./report
+
+// A report begins with its sketch, so that's written just once.
+fn expect_report(name: Str, output: Str) {
+  expect report.write(output.cut_text("\n\n").0, name) == output + "\n"
+}
+
+test "one load on a simple span" {
+  output = """
+          cabin 10 kN
+               v
+       =========================
+       ^                       o
+       |<-------- 6 m -------->|
+
+    Shear envelope (kN)
+       ██▄▄▄                      10
+       ████████▄▄▄
+       ██████████████▄▄▄
+       ████████████████████▄▄▄▄
+       ─────────────────────────  0
+        ▀▀▀▀████████████████████
+               ▀▀▀██████████████
+                     ▀▀▀████████
+                           ▀▀▀██  -10
+
+    Bending moment envelope (kN·m)
+                ▄█████▄           15
+              ▄█████████▄
+            ▄█████████████▄
+           ▄███████████████▄
+          ▄█████████████████▄
+         ▄███████████████████▄
+        ▄█████████████████████▄
+        ███████████████████████
+       ─────────────────────────  0
+
+    Beam
+      from 0 m to 6 m
+
+    Loads
+      cabin 10 kN  travels  10 kN down
+
+    Extreme support forces
+      pin     at 0 m  10 kN up  cabin at 0 m
+      pin     at 0 m  0 kN      cabin off the beam
+      roller  at 6 m  10 kN up  cabin at 6 m
+      roller  at 6 m  0 kN      cabin off the beam
+
+    Peaks
+      positive shear  10 kN    at 0 m  cabin just right of 0 m
+      negative shear  -10 kN   at 6 m  cabin just left of 6 m
+      sagging moment  15 kN·m  at 3 m  cabin at 3 m
+    """
+  expect_report("cabin", output)
+}
+
+test "a cabin among other loads, on a beam with an overhang" {
+  output = """
+    # Station beam, with a cabin on the overhang
+                 3 kN/m               cabin 10 kN
+      v v v v v v v v v v v v v v v        |
+                                           v
+      ======================================
+      ^                           o
+      A                           B
+      |<---------- 7 m ---------->|<- 2 m >|
+
+    Shear envelope (kN)
+      ██▄▄                                    20.5
+      ██████▄▄▄
+      ███████████▄▄               ██████████
+      ████████████████▄▄▄         ██████████
+      ──────────────────────────────────────  0
+                ▀▀▀████████████████
+                      ▀▀███████████
+                          ▀▀▀██████
+                               ▀▀██           -20.5
+
+    Bending moment envelope (kN·m)
+               ▄▄███████▄▄                    35.875
+            ▄███████████████▄
+          ▄███████████████████▄
+        ▄███████████████████████▄
+       ▄█████████████████████████▄
+      ──────────────────────────────────────  0
+                           ▀▀████████████▀▀
+                               ▀██████▀▀
+                                 ▀█▀          -20
+
+    Beam
+      from 0 m to 9 m
+
+    Loads
+      3 kN/m       from 0 m to 7 m  21 kN down
+      cabin 10 kN  travels          10 kN down
+
+    Extreme support forces
+      A (pin)     at 0 m  20.5 kN up             cabin at 0 m
+      A (pin)     at 0 m  107/14 ≈ 7.643 kN up   cabin at 9 m
+      B (roller)  at 7 m  327/14 ≈ 23.357 kN up  cabin at 9 m
+      B (roller)  at 7 m  10.5 kN up             cabin off the beam
+
+    Peaks
+      positive shear  20.5 kN      at 0 m    cabin just right of 0 m
+      negative shear  -20.5 kN     at 7 m    cabin just left of 7 m
+      sagging moment  35.875 kN·m  at 3.5 m  cabin at 3.5 m
+      hogging moment  -20 kN·m     at 7 m    cabin at 9 m
+    """
+  expect_report("cabin", output)
+}
+
+test "two loads whose dimension isn't tied to the beam" {
+  output = """
+       W = 6 kN      W = 6 kN
+              v       v
+      =================================
+      ^                               o
+              |<-2 m->|
+      |<------------ 8 m ------------>|
+
+    Shear envelope (kN)
+      ██▄▄▄▄                             10.5
+      █████████▄▄▄▄
+      ████████████████▄▄▄▄
+      ███████████████████████▄▄▄▄▄▄▄▄▄
+      ─────────────────────────────────  0
+       ▀▀▀▀▀▀▀▀▀███████████████████████
+                   ▀▀▀▀████████████████
+                          ▀▀▀▀█████████
+                                 ▀▀▀▀██  -10.5
+
+    Bending moment envelope (kN·m)
+                ▄▄█████████▄▄            18.375
+              ▄███████████████▄
+            ▄███████████████████▄
+           ▄█████████████████████▄
+          █████████████████████████
+         ███████████████████████████
+        █████████████████████████████
+       ███████████████████████████████
+      ─────────────────────────────────  0
+
+    Beam
+      from 0 m to 8 m
+
+    Loads
+      W = 6 kN  travels            6 kN down
+      W = 6 kN  travels 2 m ahead  6 kN down
+
+    Extreme support forces
+      pin     at 0 m  10.5 kN up  W at 0 m
+      pin     at 0 m  0 kN        W off the beam
+      roller  at 8 m  10.5 kN up  W at 6 m
+      roller  at 8 m  0 kN        W off the beam
+
+    Peaks
+      positive shear  10.5 kN      at 0 m    W just right of 0 m
+      negative shear  -10.5 kN     at 8 m    W just left of 6 m
+      sagging moment  18.375 kN·m  at 3.5 m  W at 3.5 m
+    """
+  expect_report("W", output)
+}
+
+test "a cabin that's partly off a beam with two overhangs" {
+  output = """
+      cabin 8 kN        cabin 12 kN      motor 2 kN
+          v                   v               v
+      =========================================
+              ^                       o
+              A                       B
+      |<-2 m->|<-------- 6 m -------->|<-2 m->|
+          |<------ 5 m ------>|
+
+    Shear envelope (kN)
+                                      █████████  14
+              ████▄▄▄▄▄▄▄▄▄           █████████
+              ███████████████▄▄       █████████
+              █████████████████████████████████
+      ─────────────────────────────────────────  0
+      █████████████████████████████████
+      █████████      ▀▀████████████████
+      █████████           ▀▀▀▀▀▀▀██████
+      ▀▀▀▀▀▀▀▀▀                    ▀▀██          -14
+
+    Bending moment envelope (kN·m)
+                    ▄▄▄████▄▄                    ≈16.056
+                 ▄▄█████████████▄▄
+               ▄████████████████████▄
+      ─────────────────────────────────────────  0
+       ▀█████████████████████████████████████▀
+         ▀██████████████████████████████████▀
+           ▀█████████████▀▀▀ ▀▀▀▀█████████▀
+            ▀██████▀▀▀            ▀██████
+              ▀                     ▀▀█▀         -28
+
+    Beam
+      from 0 m to 10 m
+
+    Loads
+      cabin 8 kN   travels            8 kN down
+      cabin 12 kN  travels 5 m ahead  12 kN down
+      motor 2 kN   at 10 m            2 kN down
+
+    Extreme support forces
+      A (pin)     at 2 m  16 kN up                                       cabin at 0 m
+      A (pin)     at 2 m  10/3 ≈ 3.333 kN down (it holds the beam down)  cabin at 10 m
+      B (roller)  at 8 m  68/3 ≈ 22.667 kN up                            cabin at 5 m
+      B (roller)  at 8 m  4/3 ≈ 1.333 kN down (it holds the beam down)   cabin at -5 m
+
+    Peaks
+      positive shear  14 kN                 at 8 m             cabin just right of 3 m
+      negative shear  -14 kN                at 8 m             cabin just left of 3 m
+      sagging moment  289/18 ≈ 16.056 kN·m  at 29/6 ≈ 4.833 m  cabin at -1/6 ≈ -0.1667 m
+      hogging moment  -28 kN·m              at 8 m             cabin at 5 m
+    """
+  expect_report("cabin", output)
+}
+
+test "a cantilever, with a distance ahead that's estimated" {
+  output = """
+     grip: 3 kip    grip
+          |         1 kip
+          v           v
+      ========================|
+      |<------- 12 ft ------->|
+
+    Shear envelope (kip)
+      ─────────────────────────  0
+      █████████████████████████
+      █████████████████████████
+      █████████████████████████
+      █████████████████████████
+      █████████████████████████
+      █████████████████████████
+                  █████████████
+                  █████████████  -4
+
+    Bending moment envelope (kip·ft)
+      ─────────────────────────  0
+       ▀▀██████████████████████
+           ▀▀██████████████████
+              ▀▀███████████████
+                  ▀████████████
+                     ▀█████████
+                       ▀▀██████
+                          ▀████
+                             ▀█  -42
+
+    Beam
+      from 0 ft to 12 ft
+      * Estimated from character spacing, as no dimension fixes it. The results depend on it.
+
+    Loads
+      grip: 3 kip  travels              3 kip down
+      grip 1 kip   travels 6 ft* ahead  1 kip down
+
+    Extreme support forces
+      built-in end  at 12 ft  4 kip up             grip at 0 ft
+      built-in end  at 12 ft  0 kip                grip off the beam
+      built-in end  at 12 ft  0 kip·ft             grip off the beam
+      built-in end  at 12 ft  42 kip·ft clockwise  grip at 0 ft
+
+    Peaks
+      negative shear  -4 kip      at 6 ft   grip at 0 ft
+      hogging moment  -42 kip·ft  at 12 ft  grip at 0 ft
+    """
+  expect_report("grip", output)
+}
+
+const span = "\n=========================\n^                       o\n|<-------- 6 m -------->|\n"
+
+fn rows_under(title: Str, text: Str) -> List<Text> {
+  figures.section_of(report.write(text, "W"), title).map(line => line.trim())
+}
+
+test "a name has to match exactly, and a load with another stays put" {
+  loads = "W: 1 kN  w 1 kN  W2 1 kN\nv        v       v"
+  expect rows_under("Loads", loads + span) == [
+    "W: 1 kN  travels     1 kN down",
+    "w 1 kN   at 2.25 m*  1 kN down",
+    "W2 1 kN  at 4.25 m*  1 kN down",
+  ]
+}
+
+test "the note about estimates is printed just if a * is" {
+  expect rows_under("Beam", "     W 1 kN\n     v" + span).size == 1
+  expect rows_under("Beam", "     W 1 kN   2 kN\n     v        v" + span).size == 2
+  expect rows_under("Beam", "     W 1 kN   W 2 kN\n     v        v" + span).size == 2
+
+  // A load that stays put has its own *, even in the cabin's column.
+  expect rows_under("Beam", "     W 1 kN\n     v\n     2 kN\n     v" + span).size == 2
+}
+
+test "loads that are drawn in one column are no distance apart, and that's no estimate" {
+  text = "     W 1 kN\n     v\n     W 2 kN\n     v" + span
+  expect rows_under("Beam", text) == ["from 0 m to 6 m"]
+  expect rows_under("Loads", text)
+    == ["W 1 kN  travels            1 kN down", "W 2 kN  travels 0 m ahead  2 kN down"]
+}
+
+test "a figure that's always zero has no place, and no position" {
+  expect rows_under("Peaks", "  W 0 kN\n  v" + span)
+    == ["shear   0 kN    everywhere", "moment  0 kN·m  everywhere"]
+}

@@ -1,0 +1,87 @@
+// The results for a cabin that travels along the beam.
+part of report
+
+// `leftmost` is an index into the sketch's loads.
+data Cabin { name: Text, leftmost: Int }
+
+fn Cabin.has(self, load: DrawnLoad) -> Bool { load.name == @name }
+
+fn find_cabin(loads: [DrawnLoad], name: Str) -> Cabin {
+  leftmost = loads.find_where(load => not name.is_empty() and load.name == name) else fail Mistake {
+    at: none,
+    message: "no load is named \"{name}\", so none can travel: give all that's before a load's number",
+  }
+
+  cabin = Cabin { name, leftmost }
+  if loads.first_where(load => cabin.has(load) and load.is_spread()) is some(spread) {
+    fail mistake(
+      Cell { row: spread.label_area.top, column: spread.label_area.left },
+      "\"{spread.label}\" is a spread load, and only point loads can travel: give it another name",
+    )
+  }
+
+  cabin
+}
+
+fn Report.travel_sections(self, cabin: Cabin) -> List<Text> {
+  journey = Trip(@subject, @drawn.loads.map(load => cabin.has(load)))
+  var graphs = List<Text>(), peak_rows = List<List<Text>>()
+  for (effect, title) in [(Effect.shear, "Shear envelope"), (:moment, "Bending moment envelope")] {
+    seen = Envelope(journey, effect, @places())
+    peaks = seen.peaks(journey)
+    graphs.push(@under_beam(effect, title, graph.draw_envelope(seen, peaks, @measure(effect).size)))
+
+    if peaks.is_empty() { peak_rows.push(@zero_row(effect)) }
+    for peak in peaks {
+      row = @peak_row(effect, peak.value, "at {@length.show(peak.place)}")
+      peak_rows.push(row + [@whereabouts(cabin, peak.position)])
+    }
+  }
+
+  graphs + [
+    @beam_section(),
+    @load_section(),
+    @extreme_section(cabin, journey),
+    section("Peaks", peak_rows),
+  ]
+}
+
+fn Report.is_ahead_by_spacing(self, cabin: Cabin, load: DrawnLoad) -> Bool {
+  not @drawn.scale.fixes_distance(@drawn.loads[cabin.leftmost].area.left, load.area.left)
+}
+
+fn Report.place_in_cabin(self, cabin: Cabin, index: Int) -> Text {
+  if index == cabin.leftmost { return "travels" }
+  (leftmost, load) = (@drawn.loads[cabin.leftmost], @drawn.loads[index])
+  ahead =
+    @drawn.scale.position(load.area.left).at.minus(@drawn.scale.position(leftmost.area.left).at)
+  "travels {@length.show(ahead)}{if @is_ahead_by_spacing(cabin, load) { "*" } else { "" }} ahead"
+}
+
+fn Report.whereabouts(self, cabin: Cabin, position: Position?) -> Text {
+  there = position else return "{cabin.name} off the beam"
+  "{cabin.name} {there.approach.words} {@length.show(there.at)}"
+}
+
+fn Report.extreme_section(self, cabin: Cabin, journey: Trip) -> Text {
+  var rows = List<List<Text>>()
+  for index, support in @drawn.outline.supports {
+    for component in trip.Component.all {
+      if component == :couple and support.kind != :wall { continue }
+      (highest, lowest) = journey.extremes(index, component)
+      for extreme in [highest, lowest] {
+        rows.push([
+          support_name(support),
+          "at {@position(support.column)}",
+          match component {
+            :force => @support_force(extreme.value)
+            :couple => @support_moment(extreme.value)
+          },
+          @whereabouts(cabin, extreme.position),
+        ])
+      }
+    }
+  }
+
+  section("Extreme support forces", rows)
+}
