@@ -2,9 +2,12 @@
 import random
 import ./beam { Beam }
 import ./diagram { Diagram, Effect }
+import ./envelope { Envelope }
 import ./fraction { Fraction, whole, zero }
+import ./page
 import ./plans { Plan, size_of }
 import ./report
+import ./trip { Position, Trip }
 import ./typist
 
 // Reads a number as in "-2.5" or "20/3".
@@ -192,4 +195,97 @@ test "every printed figure, in its unit, is that of the beam that was meant" (se
   })
 
   expect loads.sorted() == meant.loads().sorted()
+}
+
+fn Expected.cabin(self, position: Position?) -> Text {
+  there = position else return "cabin off the beam"
+  words = match there.approach {
+    :exactly => "at"
+    :from_left => "just left of"
+    :from_right => "just right of"
+  }
+
+  "cabin {words} {figure(there.at, @length)}"
+}
+
+fn Expected.extremes(self, journey: Trip) -> List<Text> {
+  var lines = List<Text>()
+  for index, line in @supports() {
+    // The name and the place are as they are with no cabin.
+    start = line.cut(']').0 + "]"
+    (up, down) = journey.extremes(index, :force)
+    for each in [up, down] {
+      force = directed(each.value, @force, "up", "down (it holds the beam down)")
+      lines.push("{start} {force} {@cabin(each.position)}")
+    }
+
+    if @plan.supports[index].kind != :wall { continue }
+    (anticlockwise, clockwise) = journey.extremes(index, :couple)
+    for each in [anticlockwise, clockwise] {
+      couple = directed(each.value, @moment(), "anticlockwise", "clockwise")
+      lines.push("{start} {couple} {@cabin(each.position)}")
+    }
+  }
+
+  lines
+}
+
+fn Expected.trip_peaks(self, journey: Trip) -> List<Text> {
+  var lines = List<Text>()
+  for (effect, positive, negative) in [
+    (Effect.shear, "positive", "negative"),
+    (Effect.moment, "sagging", "hogging"),
+  ] {
+    unit = if effect == :shear { @force } else { @moment() }
+    peaks = Envelope(journey, effect, []).peaks(journey)
+    if peaks.is_empty() { lines.push("{effect} {figure(zero, unit)} everywhere") }
+    for peak in peaks {
+      side = if zero.is_below(peak.value) { positive } else { negative }
+      whereabouts = "{@place(peak.place, peak.place)} {@cabin(peak.position)}"
+      lines.push("{side} {effect} {figure(peak.value, unit)} {whereabouts}")
+    }
+  }
+
+  lines
+}
+
+test "every printed figure of a trip, in its unit, is that of the cabin that was meant" (
+  seed: u64,
+) {
+  var rng = random.new(seed)
+  var plan = Plan(edit rng)
+  plan.loads.sort_by(each => each.from)
+  for edit each in plan.loads {
+    each.name = if each.from == each.to and rng.below(4) > 0 { "cabin" } else { "cabin2" }
+  }
+
+  canvas = typist.typed(plan, :clear, edit rng)
+  cabin = plan.loads.filter(each => each.name == "cabin")
+  if cabin.is_empty() {
+    expect report.write(canvas.text(), "cabin") fails page.Mistake { at: none, .. }
+    return
+  }
+
+  // The units are those that it has with no cabin.
+  output = report.write(canvas.text(), "cabin")
+  meant = Expected {
+    plan,
+    subject: plan.beam(),
+    length: if canvas.first_length_unit is "mm" | "cm" { "m" } else { canvas.first_length_unit },
+    force: (report.write(canvas.text()).cut_text("\nShear (").1 else "").cut(')').0,
+  }
+
+  journey = Trip(meant.subject, plan.loads.map(each => each.name == "cabin"))
+  expect output.contains("\nShear envelope ({meant.force})\n")
+  expect output.contains("\nBending moment envelope ({meant.moment()})\n")
+  expect section_of(output, "Beam").map(read_back) == [meant.place(zero, meant.subject.length)]
+  expect section_of(output, "Extreme support forces").map(read_back) == meant.extremes(journey)
+  expect section_of(output, "Peaks").map(read_back) == meant.trip_peaks(journey)
+
+  travels = section_of(output, "Loads").filter_map(line => line.cut_text("  travels").1)
+  expect travels.map(rest => read_back(rest.cut_text("  ").0))
+    == List.filled_by(cabin.size, index => {
+      ahead = plan.stations[cabin[index].from].minus(plan.stations[cabin[0].from])
+      if index == 0 { "" } else { "{figure(ahead, meant.length)} ahead" }
+    })
 }
