@@ -60,6 +60,26 @@ expect_line 'sagging moment +1650000 kN·m +at 1100 m'
 "$PROGRAM" blank > out
 expect_line 'sagging moment +1650000 kN·m +at 1100 m'
 
+# The same, with the first load traveling. It leaves a gap, and adds P L / 4 at the middle.
+{
+  echo "      W $(repeat '3 kN    ' 1999)"
+  tail -n 4 points
+} > one_travels
+"$PROGRAM" --travel W one_travels > out
+expect_line 'sagging moment +1651648.35 kN·m +at 1100 m +W at 1100 m'
+
+# A cabin of 199 such loads on 200 spacings peaks at P a n² / 8 too, with its middle one at midspan.
+{
+  echo "        $(repeat 'W 3 kN  ' 199)"
+  echo "        $(repeat 'v       ' 199)"
+  echo "=$(repeat '========' 200)"
+  echo "^$(repeat ' ' 1599)o"
+  echo "|$(repeat '-1.1 m-|' 200)"
+} > all_travel
+"$PROGRAM" --travel W all_travel > out
+expect_line 'travels 217.8 m ahead'
+expect_line 'sagging moment +16500 kN·m +at 110 m +W at 1.1 m'
+
 # 999 stacked loads of a third each, over a length that doesn't fit in 64 bits, peak at w L² / 8.
 {
   repeat "1/3 kN/m\n$(repeat v 41)\n" 999
