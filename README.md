@@ -267,20 +267,26 @@ the runs that finish, and don't show that the program never stops with an error 
   above. It refuses any other for a reason that's true of it.
 - **Shear and bending moment** (`Diagram.new`). At every point of the beam, on both sides of a jump,
   they're what the method of sections gives.
-- **Peaks** (`peaks_are_true`). Nowhere is the shear or the moment beyond them. Each is reached at
-  all of the places that it lists, and nowhere else.
+- **Peaks** (`peaks_are_true`). Without `--travel`, nowhere is the shear or the moment beyond them.
+  Each is reached at all of the places that it lists, and nowhere else.
+- **Extreme support forces** (`Trip.extremes`). Given the cabin's loads and their spacing, no position
+  of the cabin needs a force or a moment from a support that's beyond them. Each is reached, or
+  approached, with the cabin where it says. Which position a tie gives is only tested.
 - **Pairing labels** (`attach.share_out`). Given what each label is near enough to mean, each goes to
   one of those, none is dropped, and there was no other way to pair them. Which are near enough is
   only tested, and so is that they're paired whenever there's just one way.
 - **Fractions** are added, subtracted, multiplied, divided and ordered exactly. They're always in
   lowest terms, so two are equal just if they're the same number.
 
-src/statics.stet and src/sections.stet have the textbook's definitions that these are held to.
+src/statics.stet, src/sections.stet and src/crossing.stet have the textbook's definitions that these
+are held to.
 
 **Checked on every run,** which stops if a check fails:
 - Every load and support is between the beam's ends, a spread load runs from left to right, and the
   diagrams take them in order.
 - No shear or bending moment is left over past the right end.
+- Each peak of a trip is reached, or approached, at its place when the beam is solved afresh with the
+  cabin where it says.
 
 **Only tested:**
 - **Reading the sketch.** Whole sketches are generated with mixed units, names, loads side by side
@@ -296,6 +302,12 @@ src/statics.stet and src/sections.stet have the textbook's definitions that thes
   outside arrows from dimension lines is tested on examples.
 - **Where a spread load ends, and which supports are rollers.** Rows are generated beside other loads
   and names, and with changing steps. So are triangles of many sizes, with and without wheels.
+- **That no position of the cabin goes beyond a trip's peaks,** and its envelopes and ties. Generated
+  cabins of up to four loads, upward ones too, cross generated beams. They're compared with the method
+  of sections at every half meter of the beam and of the trip, on both sides, and the peaks with the
+  whole beam at every seventh of a meter of the trip.
+- **Which loads travel, and their spacing.** Generated sketches are given a cabin, and its figures are
+  read back. Drawing an envelope's columns is tested on examples.
 - **Estimating by spacing,** and which positions get a `*`.
 - **Units, rounding and all that's printed.** For generated sketches, every figure is read back in
   its unit and compared with the beam that was meant. Every column of both graphs is measured against

@@ -1,6 +1,11 @@
 // A beam that a cabin travels along, and what its supports give on the way.
-import ./beam { Beam, Load, Reaction }
+import ./beam { Beam, Load, Reaction, Support }
+import ./crossing { Burden }
 import ./fraction { Fraction, zero }
+import ./ratio { Ratio }
+import ./statics
+
+part proofs/stops
 
 // `ahead` is measured from the cabin's leftmost load.
 pub data CabinLoad { ahead: Fraction, force: Fraction }
@@ -45,6 +50,8 @@ pub fn Trip.new(subject: Beam, travels: [Bool]) -> Trip {
 
 // A load that's right at an end is on the beam, but not one that's only come up to it from outside.
 fn Trip.is_on(self, load: CabinLoad, position: Position) -> Bool {
+  claim result == crossing.is_on(load, @fixed, position)
+
   place = position.at.plus(load.ahead)
   match position.approach {
     :exactly => not (place.is_below(zero) or @fixed.length.is_below(place))
@@ -66,22 +73,41 @@ pub fn Trip.force_at(self, place: Fraction, position: Position) -> Fraction? {
 
 // Returns the beam with the cabin there. For an approach, it's the beam that's approached.
 pub fn Trip.beam(self, position: Position?) -> Beam {
-  var loaded = @fixed
-  if position is some(there) {
-    for load in @loads_on(there) {
-      loaded.loads.push(:point(there.at.plus(load.ahead), load.force))
+  claim result.length == @fixed.length, result.supports == @fixed.supports
+  claim crossing.burden_of(result.loads) == @burden(position)
+
+  var loads = @fixed.loads
+  for index, load in @cabin {
+    invariant crossing.burden_of(loads) == crossing.burden(@fixed, @cabin[..index], position)
+
+    if position is some(there) and @is_on(load, there) {
+      loads.push(:point(there.at.plus(load.ahead), load.force))
     }
   }
 
-  loaded
+  Beam { length: @fixed.length, supports: @fixed.supports, loads }
+}
+
+pub spec fn Trip.burden(self, position: Position?) -> Burden {
+  crossing.burden(@fixed, @cabin, position)
 }
 
 // Returns the positions at which a load comes on or leaves, from the left.
 pub fn Trip.stops(self) -> List<Fraction> {
-  var stops =
-    @cabin.map(load => load.ahead.negated()) + @cabin.map(load => @fixed.length.minus(load.ahead))
+  claim has_stops(result, @fixed, @cabin)
+
+  var stops = List<Fraction>()
+  for index, load in @cabin {
+    invariant has_stops(stops, @fixed, @cabin[..index])
+
+    stops.push(load.ahead.negated())
+    stops.push(@fixed.length.minus(load.ahead))
+  }
+
+  spec unsorted = stops
   stops.sort_with((a, b) => a.is_below(b))
   stops.dedup()
+  prove every stop in unsorted { stops.has(stop) }
   stops
 }
 
@@ -90,21 +116,125 @@ pub type Component = force | couple
 
 pub data Extreme { value: Fraction, position: Position? }
 
+// With the cabin there, that's what balance needs of the support.
+pub spec fn Trip.gives(
+  self,
+  support: Int,
+  component: Component,
+  position: Position?,
+  value: Ratio,
+) -> Bool {
+  @burden(position).needs(@fixed.supports, support, component, value)
+}
+
 fn Trip.reaction(self, support: Int, component: Component, position: Position?) -> Extreme {
-  reaction = @beam(position).reactions()[support]
+  claim if succeeds {
+    result.position == position and @gives(support, component, position, result.value.value())
+  }
+
+  reactions = @beam(position).reactions()
+  reaction = reactions[support]
+  proof reactions_are_needed(@burden(position), @fixed.supports, reactions, support)
   Extreme { value: if component == :force { reaction.force } else { reaction.couple }, position }
 }
 
 // Returns the highest and the lowest that a support gives. It changes at a steady rate from one
 // stop to the next, so both are at a stop or beside one.
 pub fn Trip.extremes(self, support: Int, component: Component) -> (Extreme, Extreme) {
-  var highest = @reaction(support, component, none), lowest = highest
-  for at in @stops() {
-    for approach in Approach.all {
-      next = @reaction(support, component, Position { at, approach })
-      if highest.value.is_below(next.value) { highest = next }
-      if next.value.is_below(lowest.value) { lowest = next }
+  // No position of the cabin needs more of the support, or less.
+  claim if succeeds {
+    every position: Position? {
+      every value: Ratio {
+        if @gives(support, component, position, value) {
+          ratio.is_within(value, result.1.value.value(), result.0.value.value())
+        }
+      }
     }
+  }
+
+  // Each is needed with the cabin where it says.
+  claim if succeeds {
+    @gives(support, component, result.0.position, result.0.value.value())
+      and @gives(support, component, result.1.position, result.1.value.value())
+  }
+
+  stops = @stops()
+  var seen = List<Extreme>()
+  positions = positions_at(stops)
+  for index, position in positions {
+    invariant seen.size == index, every i in 0..index { seen[i].position == positions[i] }
+    invariant every each in seen {
+      @gives(support, component, each.position, each.value.value())
+    }
+
+    seen.push(@reaction(support, component, position))
+  }
+
+  (highest, lowest) = first_extremes(seen)
+  prove every position: Position? {
+    every value: Ratio {
+      if @gives(support, component, position, value) {
+        ratio.is_within(value, lowest.value.value(), highest.value.value())
+      }
+    }
+  } by {
+    @is_ruled_by_stops(
+      stops,
+      seen,
+      support,
+      component,
+      position,
+      value,
+      lowest.value.value(),
+      highest.value.value(),
+    )
+  }
+
+  (highest, lowest)
+}
+
+// Returns the positions that are worth trying, in the order that settles a tie.
+fn positions_at(stops: [Fraction]) -> List<Position?> {
+  claim every position: Position? {
+    if is_tried(position, stops) { result.has(position) }
+  }
+
+  var positions: List<Position?> = [none]
+  for index, at in stops {
+    invariant every position: Position? {
+      if is_tried(position, stops[..index]) { positions.has(position) }
+    }
+
+    positions.push(Position { at, approach: :exactly })
+    positions.push(Position { at, approach: :from_left })
+    positions.push(Position { at, approach: :from_right })
+  }
+
+  positions
+}
+
+fn first_extremes(seen: [Extreme]) -> (Extreme, Extreme) {
+  claim seen.has(result.0), seen.has(result.1)
+  claim every each in seen {
+    ratio.is_within(each.value.value(), result.1.value.value(), result.0.value.value())
+  }
+
+  var highest = seen[0], lowest = seen[0]
+  for index, each in seen {
+    invariant every done in seen[..index] {
+      ratio.is_within(done.value.value(), lowest.value.value(), highest.value.value())
+    }
+
+    prove every other: Ratio {
+      ratio.chains(other, highest.value.value(), each.value.value())
+        and ratio.chains(each.value.value(), lowest.value.value(), other)
+    } by {
+      ratio.orders(other, highest.value.value(), each.value.value())
+      ratio.orders(other, lowest.value.value(), each.value.value())
+    }
+
+    if highest.value.is_below(each.value) { highest = each }
+    if each.value.is_below(lowest.value) { lowest = each }
   }
 
   (highest, lowest)

@@ -37,3 +37,34 @@ pub proof fn orders(a: Ratio, b: Ratio, c: Ratio) {
 pub spec fn chains(a: Ratio, b: Ratio, c: Ratio) -> Bool {
   less(b, a) or less(c, b) or at_most(a, c)
 }
+
+// A term can be moved to the other side of a comparison.
+pub proof fn moves_across(a: Ratio, shift: Ratio, b: Ratio) {
+  claim less(sum(a, shift), b) == less(a, difference(b, shift))
+  claim less(b, sum(a, shift)) == less(difference(b, shift), a)
+
+  sum_undoes_difference(b, shift)
+  commutes(shift, difference(b, shift))
+  shift_keeps_difference(a, difference(b, shift), shift)
+  sign_of_difference(sum(a, shift), b)
+  sign_of_difference(a, difference(b, shift))
+}
+
+// A straight line keeps the order of two points if it rises, and reverses it if it falls.
+pub proof fn scales_order(base: Ratio, slope: Ratio, a: Ratio, b: Ratio) {
+  spec (first, second) = (sum(base, product(a, slope)), sum(base, product(b, slope)))
+  claim if slope.top > 0 {
+    less(first, second) == less(a, b) and less(second, first) == less(b, a)
+  }
+
+  claim if slope.top < 0 {
+    less(first, second) == less(b, a) and less(second, first) == less(a, b)
+  }
+
+  sum_undoes_difference(b, a)
+  distributes(a, difference(b, a), slope)
+  sum_associates(base, product(a, slope), product(difference(b, a), slope))
+  sign_of_sum(first, product(difference(b, a), slope))
+  sign_of_product(difference(b, a), slope)
+  sign_of_difference(b, a)
+}
