@@ -161,14 +161,7 @@ pub fn Trip.extremes(self, support: Int, component: Component) -> (Extreme, Extr
   stops = @stops()
   var seen = List<Extreme>()
   positions = positions_at(stops)
-  for index, position in positions {
-    invariant seen.size == index, every i in 0..index { seen[i].position == positions[i] }
-    invariant every each in seen {
-      @gives(support, component, each.position, each.value.value())
-    }
-
-    seen.push(@reaction(support, component, position))
-  }
+  for position in positions { seen.push(@reaction(support, component, position)) }
 
   (highest, lowest) = first_extremes(seen)
   prove every position: Position? {
@@ -200,11 +193,7 @@ fn positions_at(stops: [Fraction]) -> List<Position?> {
   }
 
   var positions: List<Position?> = [none]
-  for index, at in stops {
-    invariant every position: Position? {
-      if is_tried(position, stops[..index]) { positions.has(position) }
-    }
-
+  for at in stops {
     positions.push(Position { at, approach: :exactly })
     positions.push(Position { at, approach: :from_left })
     positions.push(Position { at, approach: :from_right })
@@ -220,11 +209,7 @@ fn first_extremes(seen: [Extreme]) -> (Extreme, Extreme) {
   }
 
   var highest = seen[0], lowest = seen[0]
-  for index, each in seen {
-    invariant every done in seen[..index] {
-      ratio.is_within(done.value.value(), lowest.value.value(), highest.value.value())
-    }
-
+  for each in seen {
     prove every other: Ratio {
       ratio.chains(other, highest.value.value(), each.value.value())
         and ratio.chains(each.value.value(), lowest.value.value(), other)

@@ -44,7 +44,6 @@ pub proof fn moves_across(a: Ratio, shift: Ratio, b: Ratio) {
   claim less(b, sum(a, shift)) == less(difference(b, shift), a)
 
   sum_undoes_difference(b, shift)
-  commutes(shift, difference(b, shift))
   shift_keeps_difference(a, difference(b, shift), shift)
   sign_of_difference(sum(a, shift), b)
   sign_of_difference(a, difference(b, shift))
@@ -66,5 +65,4 @@ pub proof fn scales_order(base: Ratio, slope: Ratio, a: Ratio, b: Ratio) {
   sum_associates(base, product(a, slope), product(difference(b, a), slope))
   sign_of_sum(first, product(difference(b, a), slope))
   sign_of_product(difference(b, a), slope)
-  sign_of_difference(b, a)
 }

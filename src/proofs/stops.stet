@@ -22,8 +22,6 @@ proof fn reactions_are_needed(
       unfold statics.total_resistance(reactions) 3
     }
 
-    ratio.commutes(at_a, at_b)
-    ratio.commutes(ratio.product(at_a, a), ratio.product(at_b, b))
     ratio.sum_undoes_difference(at_a, at_b)
     ratio.sum_undoes_difference(at_b, at_a)
     statics.law_of_the_lever(a, b, carried.weight, at_b)
@@ -258,7 +256,6 @@ proof fn need_is_between(
   spec pivot = supports[if index == 0 { supports.size - 1 } else { 0 }].at.value()
   spec arm = if supports.size == 1 { ratio.whole(1) } else { ratio.difference(own, pivot) }
   ratio.sign_of_difference(own, pivot)
-  ratio.order_is_total(own, pivot)
   ratio.scales_order(ratio.product(b.weight, pivot), arm, x, y)
   ratio.scales_order(ratio.product(b.weight, pivot), arm, y, z)
 }
@@ -304,6 +301,8 @@ proof fn Trip.is_ruled_by_stops(
       value,
       z,
     )
+
+    // Both neighbors' values are in the range, so any that's between them is too.
     ratio.orders(lowest, x, value)
     ratio.orders(lowest, z, value)
     ratio.orders(highest, x, value)
