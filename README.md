@@ -141,6 +141,9 @@ when a load comes up to a support or leaves an end, counts in full.
 A sketch that's refused without the option is refused for the same reason with it. It's also
 refused if no load has the name, or a spread load has it.
 
+The time grows with the square of the number of loads in the cabin. A few take no time to speak of,
+and 200 take seconds.
+
 ## How to sketch
 
 | For | Type |
@@ -310,5 +313,5 @@ are held to.
   read back. Drawing an envelope's columns is tested on examples.
 - **Estimating by spacing,** and which positions get a `*`.
 - **Units, rounding and all that's printed.** For generated sketches, every figure is read back in
-  its unit and compared with the beam that was meant. Every column of both graphs is measured against
-  the method of sections.
+  its unit and compared with the beam that was meant. Without `--travel`, every column of both graphs
+  is measured against the method of sections.
