@@ -1,7 +1,9 @@
 # Notes
 
 ## Open questions
-None.
+- Should `--snap` move a dimension that isn't tied to the others as one piece? Both of its ends have
+  a `*`, so the ticket moves each to its own nearest step, which changes the length unless that's a
+  whole number of steps. Rule 2 forbids that, so for now such a sketch can't be snapped, and is refused.
 
 ## Rules that must always hold
 1. The support forces and their turning effects balance the loads exactly.
@@ -26,6 +28,8 @@ None.
 14. With `--travel`, no position of the cabin gives a shear, a bending moment or a support force
     beyond those printed.
 15. Each printed extreme is reached, or approached, with the cabin where it says.
+16. With `--snap`, every figure is exact for the positions that are printed.
+17. Snapping never makes two points that were apart meet, or change order.
 
 ## Other rules
 - A sketch with no dimension at all has no scale, and is refused.
@@ -90,3 +94,9 @@ None.
 - Two of a cabin's loads that are drawn in one column are in one place. The second reads
   `travels 0 m ahead`, with no `*`, and there's no shear between them.
 - With `--travel`, the leftmost load as drawn still gives the unit of force, even if it travels.
+- A step is just a number and a unit of length, with at most one space between them. It has no name
+  or sign.
+- A snapped point stretches the graphs as a tick in its column would. One that's marked by a tick takes
+  that tick with it.
+- Two points that were in one place can't be snapped into the opposite order to the drawing.
+- A name that `--travel` refuses is refused before the sketch is snapped.
