@@ -73,13 +73,13 @@ pub fn Layout.new(points: [Int], written: [Dimension]) -> Layout {
     }
   }
 
-  snapped = snap_all(points, written)
+  lined_up = line_up_all(points, written)
   placed = ticks.place(written)
   columns = (placed.all.map(tick => tick.column) + points).sorted()
   (first, last) = (columns[0], columns[columns.size - 1])
   prove every point in points { first <= point <= last }
-  origin = position_among(placed, snapped[points[0]]).at
-  layout = Layout { first, positions: positions_from(origin, first, last, placed, snapped) }
+  origin = position_among(placed, lined_up[points[0]]).at
+  layout = Layout { first, positions: positions_from(origin, first, last, placed, lined_up) }
   proof follows_ticks(layout, origin.value(), placed, points, written)
   proof ratio.identities(origin.value())
   layout
@@ -90,10 +90,10 @@ fn positions_from(
   first: Int,
   last: Int,
   placed: Ticks,
-  snapped: Map<Int, Int>,
+  lined_up: Map<Int, Int>,
 ) -> List<Position> {
   claim result.size == last - first + 1
-  claim every point, column in snapped {
+  claim every point, column in lined_up {
     if first <= point <= last {
       result[point - first].at.value()
         == ratio.difference(position_among(placed, column).at.value(), origin.value())
@@ -101,13 +101,13 @@ fn positions_from(
   }
 
   List.filled_by(last - first + 1, index => {
-    position = position_among(placed, snapped.get(first + index) else (first + index))
+    position = position_among(placed, lined_up.get(first + index) else (first + index))
     Position { ..position, at: position.at.minus(origin) }
   })
 }
 
 // Returns the column that each point is taken to be in.
-fn snap_all(points: [Int], written: [Dimension]) -> Map<Int, Int> {
+fn line_up_all(points: [Int], written: [Dimension]) -> Map<Int, Int> {
   claim if succeeds { all_mark(written, points) }
   claim if succeeds {
     every point in points {
@@ -119,22 +119,22 @@ fn snap_all(points: [Int], written: [Dimension]) -> Map<Int, Int> {
 
   tick_columns = Set.of(dimensions.ends_of(written))
   prove every column: Int { tick_columns.has(column) == has_tick(written, column) }
-  var snapped = Map<Int, Int>(), used = Set<Int>()
+  var lined_up = Map<Int, Int>(), used = Set<Int>()
   for point in points {
     invariant every column in used {
-      any done in points { is_snapped(done, column, tick_columns) }
+      any done in points { is_lined_up(done, column, tick_columns) }
     }
 
-    column = snap(point, tick_columns)
-    snapped[point] = column
+    column = line_up(point, tick_columns)
+    lined_up[point] = column
     used.add(column)
   }
 
   check_ticks_are_used(written, used)
-  snapped
+  lined_up
 }
 
-spec fn is_snapped(point: Int, column: Int, tick_columns: Set<Int>) -> Bool {
+spec fn is_lined_up(point: Int, column: Int, tick_columns: Set<Int>) -> Bool {
   if tick_columns.has(point) { return column == point }
   point - 1 <= column <= point + 1 and every tick in tick_columns {
     if tick == point - 1 or tick == point + 1 { column == tick }
@@ -142,8 +142,8 @@ spec fn is_snapped(point: Int, column: Int, tick_columns: Set<Int>) -> Bool {
 }
 
 // A point that misses a tick by one column is taken to be at that tick.
-fn snap(point: Int, tick_columns: Set<Int>) -> Int {
-  claim if succeeds { is_snapped(point, result, tick_columns) }
+fn line_up(point: Int, tick_columns: Set<Int>) -> Int {
+  claim if succeeds { is_lined_up(point, result, tick_columns) }
 
   if tick_columns.has(point) { return point }
   match [point - 1, point + 1].filter(column => tick_columns.has(column)) {
