@@ -120,6 +120,14 @@ pub fn Fraction.is_below(self, other: Fraction) -> Bool {
 // Returns none if it's too large for an Int.
 pub fn Fraction.nearest_int(self) -> Int? { @shifted(0).to_int() }
 
+// Halfway goes to the greater number, where `nearest_int` goes away from zero.
+pub fn Fraction.nearest_whole(self) -> Fraction {
+  raised = @plus(of(1, 2))
+  division =
+    raised.numerator.div_rem_floor(raised.denominator) else panic("a denominator isn't zero")
+  Fraction { numerator: division.quotient, denominator: Integer.from_int(1) }
+}
+
 pub fn sum(terms: [Fraction]) -> Fraction {
   var total = zero
   for term in terms { total = total.plus(term) }

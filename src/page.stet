@@ -209,3 +209,10 @@ fn read_quantity(edit scanner: Scanner, at: Cell) -> Quantity {
 
   Quantity { amount, unit }
 }
+
+// Reads a number and its unit as a sketch has them, if that's all there is.
+pub fn parse_quantity(text: Str) -> Quantity? {
+  var scanner = scan.new(text)
+  quantity = read_quantity(edit scanner, Cell { row: 0, column: 0 }) catch _ { return none }
+  if scanner.rest.is_empty() { quantity } else { none }
+}
