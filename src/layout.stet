@@ -2,9 +2,10 @@
 // spacing only shares out what they leave open.
 import ./dimensions { Dimension, has_tick }
 import ./fraction { Fraction, whole }
+import ./grid { Step }
 import ./page { Cell, Mistake, mistake }
 import ./ratio { Ratio }
-import ./ticks { Ticks }
+import ./ticks { Tick, Ticks }
 
 part proofs/origin
 
@@ -61,8 +62,8 @@ pub spec fn Layout.keeps(self, points: [Int], written: [Dimension]) -> Bool {
 }
 
 // `points` are the columns of the beam's ends, its supports and its loads' ends. Positions are
-// measured from the first of them.
-pub fn Layout.new(points: [Int], written: [Dimension]) -> Layout {
+// measured from the first of them. With a `step`, those that spacing places are snapped to it.
+pub fn Layout.new(points: [Int], written: [Dimension], step: Step? = none) -> Layout {
   claim if succeeds { result.keeps(points, written) }
   claim if succeeds { points.size > 0 and result.at(points[0]) == ratio.whole(0) }
 
@@ -74,7 +75,12 @@ pub fn Layout.new(points: [Int], written: [Dimension]) -> Layout {
   }
 
   lined_up = line_up_all(points, written)
-  placed = ticks.place(written)
+  var placed = ticks.place(written)
+  if step is some(each) {
+    add_ticks(edit placed, lined_up.values())
+    placed.all = each.snap(placed, written)
+  }
+
   columns = (placed.all.map(tick => tick.column) + points).sorted()
   (first, last) = (columns[0], columns[columns.size - 1])
   prove every point in points { first <= point <= last }
@@ -83,6 +89,17 @@ pub fn Layout.new(points: [Int], written: [Dimension]) -> Layout {
   proof follows_ticks(layout, origin.value(), placed, points, written)
   proof ratio.identities(origin.value())
   layout
+}
+
+// Gives each column that has no tick one of its own, where spacing puts it. When that moves, the
+// columns beside it follow, as they would if it had a dimension.
+fn add_ticks(edit placed: Ticks, columns: [Int]) {
+  var all_columns = (placed.all.map(tick => tick.column) + columns).sorted()
+  all_columns.dedup()
+  placed.all = all_columns.map(column => {
+    position = position_among(placed, column)
+    Tick { column, group: position.group else column, at: position.at }
+  })
 }
 
 fn positions_from(

@@ -12,10 +12,11 @@ fn dimension(left: Int, right: Int, length: Int) -> Dimension {
 }
 
 // Returns the points' positions, with * on those placed by spacing, or the refusal.
-fn placed(points: [Int], spans: [(Int, Int, Int)]) -> Text {
+fn placed(points: [Int], spans: [(Int, Int, Int)], step: Str? = none) -> Text {
   layout = Layout(
     points,
     spans.map(((left, right, length)) => dimension(left, right, length)),
+    step.map(text => grid.step_of(text)),
   ) catch e {
     return "{e}"
   }
@@ -83,6 +84,47 @@ test "a missing dimension, a stray tick or a point between two ticks is refused"
   expect placed([0, 40], []).starts_with("there's no dimension")
   expect placed([0, 12, 40], [(0, 10, 2)]).starts_with("line 1, column 11: this tick isn't under")
   expect placed([0, 10, 40], [(0, 9, 2), (11, 40, 2)]).starts_with("column 11 is between two ticks")
+}
+
+test "snapping moves just the points with a *, and counts from the leftmost that has none" {
+  (points, spans) = ([0, 7, 17, 24, 31, 37, 43], [(7, 17, 3), (17, 37, 4)])
+  expect placed(points, spans).starts_with("0* 49/30 ≈ 1.633 139/30")
+  expect placed(points, spans, "2m") == "0* 2 5 6* 8* 9 10*"
+  expect placed(points, spans, "0.8m") == "0* 1.6 4.6 6.4* 7.2* 8.6 10.4*"
+}
+
+test "halfway goes right, on either side of the dimensions" {
+  expect placed([0, 15, 30, 55, 70], [(15, 55, 4)]) == "0* 1.5 3* 5.5 7*"
+  expect placed([0, 15, 30, 55, 70], [(15, 55, 4)], "1m") == "0* 1 3* 5 7*"
+}
+
+test "points can't be snapped together, or past each other" {
+  refusal = "can't snap to steps of 4m: the points at columns"
+  expect placed([0, 5, 40], [(0, 40, 8)], "4m") == "{refusal} 1 and 6 would meet"
+  expect placed([0, 39, 60], [(0, 60, 3)], "3m").ends_with("columns 40 and 61 would meet")
+  expect placed([0, 50, 60], [(0, 60, 3)], "4m") == "{refusal} 51 and 61 would change order"
+  expect placed([0, 40, 45], [(0, 40, 5)], "4m") == "{refusal} 41 and 46 would change order"
+}
+
+test "points that were in one place may stay there, but not be snapped out of order" {
+  (points, spans) = ([0, 10, 15, 15, 20, 40], [(0, 10, 3), (0, 20, 3), (0, 40, 8)])
+  expect placed(points, spans, "1.5m") == "0 3 3* 3* 3 8"
+  expect placed(points, spans, "2m").ends_with("columns 16 and 21 would change order")
+  expect placed(points, spans, "2.5m").ends_with("columns 11 and 16 would change order")
+}
+
+test "a dimension that isn't tied to the others is snapped only if it keeps its length" {
+  (points, spans) = ([0, 11, 12, 15, 45], [(0, 45, 10), (12, 15, 6)])
+  expect placed(points, spans, "1.5m") == "0 1.5* 1.5* 7.5* 10"
+  expect placed(points, spans, "0.8m")
+    == "line 1, column 13: can't snap to steps of 0.8m: \"6 m\" isn't a whole number of steps, so "
+      + "moving its ends would change it: tie it to the other dimensions"
+}
+
+test "a snapped point takes the columns on each side along with it" {
+  layout = Layout([0, 2, 6], [dimension(0, 6, 4)], grid.step_of("1m"))
+  expect List.filled_by(7, column => "{layout.position(column).at}").join(" ")
+    == "0 0.5 1 1.75 2.5 3.25 4"
 }
 
 type Point = Int where 0 <= it <= 5
