@@ -144,6 +144,29 @@ refused if no load has the name, or a spread load has it.
 The time grows with the square of the number of loads in the cabin. A few take no time to speak of,
 and 200 take seconds.
 
+## Snapping estimates to a step
+
+    tmp/beams --snap 0.5m sketch.txt
+
+A point that's drawn by eye comes out at a place like `126/29 ≈ 4.345 m*`. `--snap STEP` moves it to
+a round one, here `4.5 m*`. STEP is a length above zero, written as in a sketch, such as `0.5m`,
+`"250 mm"` or `6in`. Anything else is a wrong option.
+
+The points are the beam's ends, its supports, its point loads and the ends of its spread loads. Each
+that has a `*` moves to the nearest whole number of steps from the leftmost that has none, and
+halfway goes right. Positions are still printed from the beam's left end, even if that has moved.
+
+The beam is then solved, drawn and printed as if dimensions had put the points there, so every figure
+is exact for the positions that are printed. The units stay the same, and so do each `*` and the note
+about estimates. With `--travel`, the sketch is snapped with the cabin where it's drawn, and then the
+cabin travels.
+
+A sketch that's refused without the option is refused for the same reason with it. It's also refused
+if it can't be snapped:
+- Two points that were apart would meet, or two points would change order. Try a smaller step.
+- A written dimension would change. One that isn't tied to the others has a `*` at both ends, so it
+  has to be a whole number of steps long.
+
 ## How to sketch
 
 | For | Type |

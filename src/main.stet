@@ -1,9 +1,10 @@
-// beams [--travel NAME] [FILE]
+// beams [--travel NAME] [--snap STEP] [FILE]
 //
 // Reads a sketch from the named file or standard input, and prints its solution.
 import cli
 import io
 import system
+import ./grid { Step }
 import ./report
 
 // Solves a beam that's sketched in text, and draws its shear and bending diagrams underneath.
@@ -14,12 +15,18 @@ import ./report
 //
 // With --travel, every point load with that name, as in cabin 10 kN, crosses the beam as one cabin.
 // The results are then the worst of the whole trip, and say where the cabin is for each.
+//
+// A point that no dimension fixes is estimated from the spacing, and marked with *. With --snap, it
+// moves to the nearest whole number of steps from the leftmost point that has no *.
 data Options {
   travel: Text?,          // move the point loads with this name along the beam
+  snap: Step?,            // round estimated positions to this length, such as 0.5m or 6in
   file: cli.FileOrDash?,  // the sketch, which is read from standard input if it's left out
 }
 
-Options is cli.Cli { travel as "--travel NAME", file as "FILE" }
+Options is cli.Cli {
+  travel as "--travel NAME", snap as "--snap STEP", file as "FILE"
+}
 
 const refused: u8 = 1
 const unreadable_input: u8 = 2
@@ -39,7 +46,7 @@ fn main() -> u8 {
   options = cli.read<Options>("beams") catch e { return cli.report(e) }
   input = read_input(options.file) catch e { return report_error(unreadable_input, "{e}") }
   text = input.utf8() else return report_error(unreadable_input, "the sketch isn't UTF-8 text")
-  output = report.write(text.trim_prefix("\u{feff}"), options.travel) catch e {
+  output = report.write(text.trim_prefix("\u{feff}"), options.travel, options.snap) catch e {
     return report_error(refused, "{e}")
   }
 

@@ -144,3 +144,67 @@ test "a sketch that's refused is refused for the same reason with --travel" with
     }
   })
 }
+
+// Returns a span of 6 m, with a load that's drawn by eye in the column.
+fn by_eye(column: Int, label: Str = "10 kN") -> Text {
+  [
+    " ".repeat(column - 2) + label,
+    " ".repeat(column) + "v",
+    "  ==============================",
+    "  ^                            o",
+    "  |<---------- 6 m ----------->|",
+  ].join("\n")
+}
+
+test "--snap takes a length, works with --travel, and is in the help" with scenarios {
+  text = by_eye(16, "W 10 kN")
+  with_tool(() => {
+    expect run_command("--snap '250 mm'", input: text).stdout.contains("at 3 m*")
+    expect run_command("--travel W --snap 6in", input: text)
+      == CommandResult { stdout: report.write(text, "W", grid.step_of("6in")) }
+    expect run_command("--help").stdout.contains("--snap STEP")
+  })
+}
+
+test "a step that isn't a length above zero is a wrong option, whatever the sketch" with scenarios {
+  with_tool(() => {
+    for step in ["0m", "-1m", "0.5", "5kN", "''"] {
+      for input in [by_eye(16), "no beam"] {
+        result = run_command("--snap {step}", input: input)
+        expect result.exit_code == 2 and result.stdout == ""
+        expect result.stderr.contains("must be a length above zero")
+      }
+    }
+
+    expect run_command("--snap").exit_code == 2
+  })
+}
+
+test "a load that would be snapped onto a support is refused, even if it travels" with scenarios {
+  refusal = CommandResult {
+    exit_code: 1,
+    stderr: "beams: can't snap to steps of 2m: the points at columns 29 and 32 would meet\n",
+  }
+
+  with_tool(() => {
+    expect run_command("--snap 2m", input: by_eye(28)) == refusal
+    expect run_command("--snap 2m --travel W", input: by_eye(28, "W 10 kN")) == refusal
+  })
+}
+
+test "a sketch that's refused is refused for the same reason with --snap" with scenarios {
+  // None of these could be snapped either.
+  text = by_eye(28)
+  with_tool(() => {
+    for (options, input, reason) in [
+      ("-", text.replace("^", "o"), "only on rollers"),
+      ("-", text.replace("^  ", "^ ^"), "balance alone"),
+      ("-", text.replace("^  ", "^ ?"), "isn't part of"),
+      ("--travel cabin", text, "no load is named"),
+    ] {
+      plain = run_command(options, input: input)
+      expect plain.exit_code == 1 and plain.stderr.contains(reason)
+      expect run_command("--snap 2m {options}", input: input) == plain
+    }
+  })
+}

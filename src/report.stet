@@ -8,6 +8,7 @@ import ./envelope { Envelope }
 import ./fraction { Fraction }
 import ./frame { DrawnSupport }
 import ./graph
+import ./grid { Step }
 import ./page { Cell, Mistake, mistake }
 import ./sketch { Sketch }
 import ./trip { Position, Trip }
@@ -25,20 +26,11 @@ data Report {
   cabin: Cabin?,
 }
 
-// `travel` is the name of the loads that travel, if any do.
-pub fn write(text: Str, travel: Str? = none) -> Text {
-  drawn = sketch.parse(text)
-  subject = drawn.beam()
-  reactions = subject.reactions()
-  report = Report {
-    drawn,
-    subject,
-    reactions,
-    curves: Diagram(subject, reactions),
-    length: drawn.written[0].unit.for_results(),
-    force: (drawn.loads.first()?.quantity.unit.force_part() else :kilonewton).for_results(),
-    cabin: if travel is some(name) { find_cabin(drawn.loads, name) } else { none },
-  }
+// `travel` is the name of the loads that travel, if any do. Estimates are snapped to any `step`.
+pub fn write(text: Str, travel: Str? = none, step: Step? = none) -> Text {
+  // It's solved as it's drawn first, so that snapping never hides another reason to refuse it.
+  var report = solve(sketch.parse(text), travel)
+  if step is some(each) { report = solve(report.drawn.snapped(each), travel) }
 
   results = if report.cabin is some(cabin) {
     report.travel_sections(cabin)
@@ -47,6 +39,20 @@ pub fn write(text: Str, travel: Str? = none) -> Text {
   }
 
   ([echo(text)] + results).filter(section => not section.is_empty()).join("\n")
+}
+
+fn solve(take drawn: Sketch, travel: Str?) -> Report {
+  subject = drawn.beam()
+  reactions = subject.reactions()
+  Report {
+    drawn,
+    subject,
+    reactions,
+    curves: Diagram(subject, reactions),
+    length: drawn.written[0].unit.for_results(),
+    force: (drawn.loads.first()?.quantity.unit.force_part() else :kilonewton).for_results(),
+    cabin: if travel is some(name) { find_cabin(drawn.loads, name) } else { none },
+  }
 }
 
 fn Report.sections(self) -> List<Text> {

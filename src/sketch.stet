@@ -3,6 +3,7 @@ import ./arrows { DrawnLoad }
 import ./beam { Beam, Load, Support }
 import ./dimensions { Dimension }
 import ./frame { Frame }
+import ./grid { Step }
 import ./heads
 import ./layout { Layout }
 import ./page { Cell, Page, mistake }
@@ -68,6 +69,11 @@ pub fn parse(text: Str) -> Sketch {
   }
 
   Sketch { outline, loads, written, points, scale }
+}
+
+// Returns the sketch with each estimated point moved to a whole number of steps.
+pub fn Sketch.snapped(take self, step: Step) -> Sketch {
+  Sketch { ..self, scale: Layout(@points, @written, step) }
 }
 
 // Returns the columns of the beam's ends, its supports and its loads' ends.

@@ -1,0 +1,334 @@
+// Whole reports of snapped sketches.
+import ./grid { step_of }
+import ./report
+
+// A report begins with its sketch, so that's written just once.
+fn expect_report(step: Str, output: Str, travel: Str? = none) {
+  expect report.write(output.cut_text("\n\n").0, travel, step_of(step)) == output + "\n"
+}
+
+test "a load that's drawn by eye" {
+  output = """
+                  10 kN
+                    v
+      ==============================
+      ^                            o
+      |<---------- 6 m ----------->|
+
+    Shear (kN)
+      ███████████████                 5
+      ███████████████
+      ███████████████
+      ███████████████
+      ──────────────────────────────  0
+                    ████████████████
+                    ████████████████
+                    ████████████████
+                    ████████████████  -5
+
+    Bending moment (kN·m)
+                   ▄█▄                15
+                 ▄█████▄
+                ▄████████▄
+              ▄████████████▄
+            ▄███████████████▄
+          ▄███████████████████▄
+         ▄██████████████████████▄
+       ▄██████████████████████████▄
+      ──────────────────────────────  0
+
+    Beam
+      from 0 m to 6 m
+      * Estimated from character spacing, as no dimension fixes it. The results depend on it.
+
+    Loads
+      10 kN  at 3 m*  10 kN down
+
+    Support forces
+      pin     at 0 m  5 kN up
+      roller  at 6 m  5 kN up
+
+    Balance
+      forces              loads 10 kN down         supports 10 kN up
+      about the left end  loads 30 kN·m clockwise  supports 30 kN·m anticlockwise
+
+    Peaks
+      positive shear  5 kN     from 0 m to 3 m
+      negative shear  -5 kN    from 3 m to 6 m
+      sagging moment  15 kN·m  at 3 m
+    """
+  expect_report("0.5m", output)
+}
+
+test "estimated ends, with steps counted from the first support" {
+  output = """
+    # Only the span is known
+     4 kN                 20 kN
+      v                     v
+      ==========================================
+            ^                            o
+            A                            B
+            |<--------- 6.4 m ---------->|
+
+    Shear (kN)
+            █████████████████                     9.84375
+            █████████████████
+            █████████████████
+            █████████████████
+      ──────────────────────────────────────────  0
+      ███████               ██████████████
+      ▀▀▀▀▀▀▀               ██████████████
+                            ██████████████
+                            ██████████████        -10.15625
+
+    Bending moment (kN·m)
+                           ▄█▄                    29.453125
+                         ▄█████▄
+                       ▄████████▄
+                     ▄████████████▄
+                   ▄████████████████▄
+                 ▄████████████████████▄
+               ▄████████████████████████▄
+      ──────────────────────────────────────────  0
+       ▀▀▀███▀▀                                   -5
+
+    Beam
+      from 0 m* to 9 m*
+      * Estimated from character spacing, as no dimension fixes it. The results depend on it.
+
+    Loads
+      4 kN   at 0 m*     4 kN down
+      20 kN  at 4.75 m*  20 kN down
+
+    Support forces
+      A (pin)     at 1.25 m  13.84375 kN up
+      B (roller)  at 7.65 m  10.15625 kN up
+
+    Balance
+      forces              loads 24 kN down         supports 24 kN up
+      about the left end  loads 95 kN·m clockwise  supports 95 kN·m anticlockwise
+
+    Peaks
+      positive shear  9.84375 kN      from 1.25 m to 4.75 m
+      negative shear  -10.15625 kN    from 4.75 m to 7.65 m
+      sagging moment  29.453125 kN·m  at 4.75 m
+      hogging moment  -5 kN·m         at 1.25 m
+    """
+  expect_report("250 mm", output)
+}
+
+test "an estimated left end, which positions are still printed from" {
+  output = """
+     2 kN             8 kN
+      v               v
+      ==============================
+           ^                       o
+           |<-------- 6 m -------->|
+
+    Shear (kN)
+           ▄▄▄▄▄▄▄▄▄▄▄▄               ≈4.333
+           ████████████
+           ████████████
+           ████████████
+           ████████████
+      ──────────────────────────────  0
+      ██████          ██████████████
+      ██████          ██████████████
+                      ██████████████
+                      ▀▀▀▀▀▀▀▀▀▀▀▀▀▀  ≈-3.667
+
+    Bending moment (kN·m)
+                      █               11
+                    ▄███▄
+                   ▄██████▄
+                  ██████████▄
+                ▄█████████████▄
+               ▄████████████████▄
+             ▄████████████████████▄
+      ──────────────────────────────  0
+       ▀▀▀██▀                         -2
+
+    Beam
+      from 0 m* to 7 m
+      * Estimated from character spacing, as no dimension fixes it. The results depend on it.
+
+    Loads
+      2 kN  at 0 m*  2 kN down
+      8 kN  at 4 m*  8 kN down
+
+    Support forces
+      pin     at 1 m  19/3 ≈ 6.333 kN up
+      roller  at 7 m  11/3 ≈ 3.667 kN up
+
+    Balance
+      forces              loads 10 kN down         supports 10 kN up
+      about the left end  loads 32 kN·m clockwise  supports 32 kN·m anticlockwise
+
+    Peaks
+      positive shear  13/3 ≈ 4.333 kN    from 1 m to 4 m
+      negative shear  -11/3 ≈ -3.667 kN  from 4 m to 7 m
+      sagging moment  11 kN·m            at 4 m
+      hogging moment  -2 kN·m            at 1 m
+    """
+  expect_report("0.5m", output)
+}
+
+test "a spread load, in the sketch's units and not the step's" {
+  output = """
+                 2 kip/ft
+              v v v v v v v v
+      |===============================
+      |<----------- 12 ft ---------->|
+
+    Shear (kip)
+      █████████▄                        11
+      ███████████▄
+      ████████████▄
+      ██████████████▄
+      ████████████████▄
+      ██████████████████▄
+      ███████████████████▄
+      █████████████████████▄
+      ────────────────────────────────  0
+
+    Bending moment (kip·ft)
+      ────────────────────────────────  0
+      ████████████████▀▀▀▀▀▀
+      █████████████▀
+      ███████████▀
+      █████████▀
+      ███████▀
+      █████▀
+      ███▀
+      █▀                                -63.25
+
+    Beam
+      from 0 ft to 12 ft
+      * Estimated from character spacing, as no dimension fixes it. The results depend on it.
+
+    Loads
+      2 kip/ft  from 3 ft* to 8.5 ft*  11 kip down
+
+    Support forces
+      built-in end  at 0 ft  11 kip up, and 63.25 kip·ft anticlockwise
+
+    Balance
+      forces              loads 11 kip down             supports 11 kip up
+      about the left end  loads 63.25 kip·ft clockwise  supports 63.25 kip·ft anticlockwise
+
+    Peaks
+      positive shear  11 kip         from 0 ft to 3 ft
+      hogging moment  -63.25 kip·ft  at 0 ft
+    """
+  expect_report("6in", output)
+}
+
+test "an estimated support beside a load that a dimension fixes" {
+  output = """
+                 8 kN      4 kN
+                  v          v
+      =========================================
+      ^                                o
+      |<- 2.35 m >|
+      |<------------------ 8 m -------------->|
+
+    Shear (kN)
+      ▄▄▄▄▄▄▄▄▄▄▄▄▄                              ≈6.457
+      █████████████
+      █████████████
+      █████████████
+      █████████████
+      ─────────────────────────────────────────  0
+                  ██████████████████████
+                             ███████████
+                             ███████████
+                             ▀▀▀▀▀▀▀▀▀▀▀         ≈-5.543
+
+    Bending moment (kN·m)
+                 ▄██▄▄                           ≈15.174
+                ▄████████▄▄
+              ▄███████████████▄
+             ▄█████████████████▄
+           ▄█████████████████████▄
+          ▄████████████████████████▄
+        ▄████████████████████████████
+       ▄██████████████████████████████▄
+      ─────────────────────────────────────────  0
+
+    Beam
+      from 0 m to 8 m
+      * Estimated from character spacing, as no dimension fixes it. The results depend on it.
+
+    Loads
+      8 kN  at 2.35 m  8 kN down
+      4 kN  at 5 m*    4 kN down
+
+    Support forces
+      pin     at 0 m   226/35 ≈ 6.457 kN up
+      roller  at 7 m*  194/35 ≈ 5.543 kN up
+
+    Balance
+      forces              loads 12 kN down           supports 12 kN up
+      about the left end  loads 38.8 kN·m clockwise  supports 38.8 kN·m anticlockwise
+
+    Peaks
+      positive shear  226/35 ≈ 6.457 kN       from 0 m to 2.35 m
+      negative shear  -194/35 ≈ -5.543 kN     from 5 m to 7 m
+      sagging moment  5311/350 ≈ 15.174 kN·m  at 2.35 m
+    """
+  expect_report("1m", output)
+}
+
+test "a cabin is snapped where it's drawn, and then travels" {
+  output = """
+       cabin 6 kN    cabin 6 kN   motor 4 kN
+              v        v             v
+      ======================================
+      ^                                    o
+      |<--------------- 8 m -------------->|
+
+    Shear envelope (kN)
+      ▄▄▄                                     11
+      ███████▄▄▄▄
+      ████████████████▄▄▄▄▄
+      ██████████████████████████▄▄▄▄▄▄
+      ──────────────────────────────────────  0
+         ▀▀▀▀▀▀▀▀▀▀█████████████████████████
+                       ▀▀▀▀▀████████████████
+                                 ▀▀▀▀███████
+                                     ███████
+                                         ▀▀▀  -14
+
+    Bending moment envelope (kN·m)
+                  ▄▄▄██▄██████▄▄              ≈20.667
+               ▄█████████████████▄▄
+             ▄██████████████████████▄
+           ▄██████████████████████████
+          ▄████████████████████████████▄
+         ███████████████████████████████▄
+        █████████████████████████████████▄
+       ████████████████████████████████████
+      ──────────────────────────────────────  0
+
+    Beam
+      from 0 m to 8 m
+      * Estimated from character spacing, as no dimension fixes it. The results depend on it.
+
+    Loads
+      cabin 6 kN  travels             6 kN down
+      cabin 6 kN  travels 2 m* ahead  6 kN down
+      motor 4 kN  at 7 m*             4 kN down
+
+    Extreme support forces
+      pin     at 0 m  11 kN up   cabin at 0 m
+      pin     at 0 m  0.5 kN up  cabin off the beam
+      roller  at 8 m  14 kN up   cabin at 6 m
+      roller  at 8 m  3.5 kN up  cabin off the beam
+
+    Peaks
+      positive shear  11 kN               at 0 m             cabin just right of 0 m
+      negative shear  -14 kN              at 8 m             cabin just left of 6 m
+      sagging moment  62/3 ≈ 20.667 kN·m  at 14/3 ≈ 4.667 m  cabin at 8/3 ≈ 2.667 m
+    """
+  expect_report("1m", output, travel: "cabin")
+}
