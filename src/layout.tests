@@ -198,3 +198,41 @@ test "the points with no * are those that one chain of dimensions ties together"
 
   expect exact.size > 1 and exact == tied.keys().sorted()
 }
+
+test "a snapped layout is the one that a dimension to each point would give, in every column" (
+  spans: Spans,
+  gaps: [Gap; 5],
+  lengths: [Gap; 5],
+  misses: [Miss; 6],
+) {
+  columns = List.filled_by(6, point => gaps[..point].sum() + 2 * point)
+  points = List.filled_by(6, point => columns[point] + misses[point])
+  written = dimensions_of(spans, columns, lengths)
+
+  // The lengths are whole meters, so this step keeps them all, and it's finer than any gap.
+  snapped = Layout(points, written, grid.step_of("1/100000 m"))
+  marks = List.filled_by(6, point => {
+    if spans.any(span => span.from == point or span.to == point) {
+      columns[point]
+    } else {
+      points[point]
+    }
+  })
+
+  dimensioned = Layout(points, List.filled_by(5, index => Dimension {
+    ..dimension(marks[0], marks[index + 1], 1),
+    length: snapped.position(points[index + 1]).at,
+  }))
+
+  estimated = Layout(points, written)
+  for column in points[0]..=points[5] {
+    expect snapped.position(column).at == dimensioned.position(column).at
+  }
+
+  for left in points {
+    expect snapped.position(left).is_by_spacing == estimated.position(left).is_by_spacing
+    for right in points {
+      expect snapped.fixes_distance(left, right) == estimated.fixes_distance(left, right)
+    }
+  }
+}

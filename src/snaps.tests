@@ -1,6 +1,14 @@
 // Whole reports of snapped sketches.
+import arrays
+import random
+import ./figures { section_of }
+import ./fraction { Fraction, whole, zero }
 import ./grid { step_of }
+import ./plans { Plan, pick }
 import ./report
+import ./samples { Sample, Typing }
+import ./sketch { Sketch }
+import ./typist
 
 // A report begins with its sketch, so that's written just once.
 fn expect_report(step: Str, output: Str, travel: Str? = none) {
@@ -331,4 +339,107 @@ test "a cabin is snapped where it's drawn, and then travels" {
       sagging moment  62/3 ≈ 20.667 kN·m  at 14/3 ≈ 4.667 m  cabin at 8/3 ≈ 2.667 m
     """
   expect_report("1m", output, travel: "cabin")
+}
+
+// The ticket's rule, by trying each step in turn. Returns each point's column, and its position
+// from the left end.
+fn snapped_by_hand(drawn: Sketch, step: Fraction) -> List<(Int, Fraction)> {
+  columns = Set.of(drawn.points).keys().sorted()
+  estimates = columns.map(column => drawn.scale.position(column))
+  datum = estimates.filter(each => not each.is_by_spacing)[0].at
+  moved = estimates.map(each => {
+    if not each.is_by_spacing { return each.at }
+    var at = datum
+    while each.at.is_below(at) { at = at.minus(step) }
+    while not at.minus(each.at).abs().is_below(at.plus(step).minus(each.at).abs()) {
+      at = at.plus(step)
+    }
+
+    at
+  })
+
+  List.filled_by(columns.size, index => (columns[index], moved[index].minus(moved[0])))
+}
+
+// No two points are in one place to begin with, and each is right at its tick.
+fn can_be_snapped(drawn: Sketch, points: [(Int, Fraction)]) -> Bool {
+  places = Map.of_pairs(points)
+  drawn.written.all(each => places[each.right].minus(places[each.left]) == each.length)
+    and List
+      .filled_by(points.size - 1, index => points[index].1.is_below(points[index + 1].1))
+      .all(is_in_order => is_in_order)
+}
+
+// Returns the lines after the sketch, without any * or the padding that one brings to a table.
+fn unstarred(output: Str) -> List<Text> {
+  (graphs, tables) = (output.cut_text("\n\n").1 else "").cut_text("\nBeam\n")
+  rows = (tables else "").lines().filter(line => not line.contains("* Estimated"))
+  [graphs] + rows.map(line => line.replace("*", "").words().list().join(" "))
+}
+
+// Returns the unit of each point's position, with any *, and the * that begins the note. Where the
+// cabin is for an extreme isn't a point.
+fn stars_in(output: Str) -> List<Text> {
+  ["Beam", "Loads", "Support forces", "Extreme support forces"]
+    .flat_map(title => section_of(output, title))
+    .map(
+      line => line.trim()
+        .cut_text("  W ").0
+        .words()
+        .filter(word => word is "m" | "m*" | "*")
+        .join(" ")
+    )
+}
+
+type WideGap = Int where 7 <= it <= 12
+
+test "a snapped sketch is reported as if dimensions had put its points there, or is refused" (
+  sample: Sample,
+  gaps: [WideGap; 6],
+  seed: u64,
+) {
+  var rng = random.new(seed)
+  typing = Typing {
+    margin: 1,
+    gaps: arrays.map(gaps, gap => samples.Gap(gap)),
+    is_chained: rng.below(3) > 0,
+    has_shafts: false,
+  }
+
+  // Some point loads are given a name, and some dimensions are left out.
+  var drawing = List<Text>(), dimensions = List<Text>()
+  for line in sample.typed(typing).lines() {
+    if line.contains(" m") {
+      dimensions.push(line)
+    } else if line.ends_with(" N") and rng.below(2) == 0 {
+      drawing.push("{" ".repeat(line.size - line.trim().size)}W {line.trim()}")
+    } else {
+      drawing.push(line)
+    }
+  }
+
+  rng.shuffle(edit dimensions)
+  quick = (drawing + dimensions[..1 + rng.below(dimensions.size.ceil_div(2))]).join("\n")
+  travel: Str? = if quick.contains("W") and rng.below(2) == 0 { "W" } else { none }
+  drawn = sketch.parse(quick)
+  for hundredths in [25, 40, 100, 150] {
+    step = step_of("{hundredths} cm")
+    points = snapped_by_hand(drawn, fraction.of(hundredths, 100))
+    output = report.write(quick, travel, step) catch e {
+      expect "{e}".contains("snap") and not can_be_snapped(drawn, points)
+      continue
+    }
+
+    expect can_be_snapped(drawn, points)
+    lines = points[1..].map(((column, at)) => " |{"{at}m".pad_end(column - 2, '-')}|")
+    expect unstarred(output) == unstarred(report.write((drawing + lines).join("\n"), travel))
+    expect stars_in(output) == stars_in(report.write(quick, travel))
+  }
+}
+
+test "a sketch with no estimates is left as it is, whatever the step" (seed: u64) {
+  var rng = random.new(seed)
+  text = typist.typed(Plan(edit rng), :clear, edit rng).text()
+  step = step_of(pick(edit rng, ["1mm", "0.7m", "5in", "100m"]))
+  expect report.write(text, step: step) == report.write(text)
 }
