@@ -60,6 +60,17 @@ expect_line 'sagging moment +1650000 kN·m +at 1100 m'
 "$PROGRAM" blank > out
 expect_line 'sagging moment +1650000 kN·m +at 1100 m'
 
+# The same, with only the span written and every other load a column off, until it's snapped.
+{
+  head -n 1 points
+  echo "        $(repeat 'v        v      ' 999)v"
+  sed -n 3,4p points
+  echo "|2200 m$(repeat - 15993)|"
+} > by_eye
+"$PROGRAM" --snap 1.1m by_eye > out
+expect_line '3 kN +at 2197.8 m\* '
+expect_line 'sagging moment +1650000 kN·m +at 1100 m'
+
 # The same, with the first load traveling. It leaves a gap, and adds P L / 4 at the middle.
 {
   echo "      W $(repeat '3 kN    ' 1999)"
