@@ -418,11 +418,18 @@ test "a snapped sketch is reported as if dimensions had put its points there, or
     }
   }
 
-  rng.shuffle(edit dimensions)
-  quick = (drawing + dimensions[..1 + rng.below(dimensions.size.ceil_div(2))]).join("\n")
+  // Every other link of a chain leaves dimensions that aren't tied to each other.
+  if rng.below(2) == 0 {
+    dimensions = List.filled_by(dimensions.size.ceil_div(2), index => dimensions[2 * index])
+  } else {
+    rng.shuffle(edit dimensions)
+    dimensions.truncate(1 + rng.below(dimensions.size.ceil_div(2)))
+  }
+
+  quick = (drawing + dimensions).join("\n")
   travel: Str? = if quick.contains("W") and rng.below(2) == 0 { "W" } else { none }
   drawn = sketch.parse(quick)
-  for hundredths in [25, 40, 100, 150] {
+  for hundredths in [25, 35, 100, 150] {
     step = step_of("{hundredths} cm")
     points = snapped_by_hand(drawn, fraction.of(hundredths, 100))
     output = report.write(quick, travel, step) catch e {
