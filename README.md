@@ -276,7 +276,8 @@ These sketches are solved, though you may have meant another beam:
 ## What's proved, and what's tested
 
 The proofs start once the sketch has been read, and stop before anything is printed. They're about
-the runs that finish, and don't show that the program never stops with an error of its own.
+the runs that finish, and don't show that the program never stops with an error of its own. They hold
+with `--snap` too, where they're about the snapped beam.
 
 **Proved:**
 - **Dimensions** (`Sketch.beam`). In the beam that's solved, each dimension that was read runs
@@ -298,6 +299,10 @@ the runs that finish, and don't show that the program never stops with an error 
 - **Extreme support forces** (`Trip.extremes`). Given the cabin's loads and their spacing, no position
   of the cabin needs a force or a moment from a support that's beyond them. Each is reached, or
   approached, with the cabin where it says. Which position a tie gives is only tested.
+- **Snapping** (`Step.snap`). Given where the points are and which are estimated, each estimate goes to
+  the nearest whole number of steps from the leftmost point that isn't one, halfway goes right, and the
+  others stay put. Points that were apart stay apart and in order, and each dimension keeps its length,
+  or else the sketch is refused. That no other sketch is refused is only tested.
 - **Pairing labels** (`attach.share_out`). Given what each label is near enough to mean, each goes to
   one of those, none is dropped, and there was no other way to pair them. Which are near enough is
   only tested, and so is that they're paired whenever there's just one way.
@@ -335,6 +340,10 @@ are held to.
 - **Which loads travel, and their spacing.** Generated sketches are given a cabin, and its figures are
   read back. Drawing an envelope's columns is tested on examples.
 - **Estimating by spacing,** and which positions get a `*`.
+- **What's snapped, and how it's printed.** Generated sketches lose some dimensions and are snapped,
+  with and without a cabin. Each has to give the same graphs and figures as with a dimension to every
+  snapped point, and keep its `*`s and its note. Reading a step, and that other refusals come first,
+  are tested on examples.
 - **Units, rounding and all that's printed.** For generated sketches, every figure is read back in
   its unit and compared with the beam that was meant. Without `--travel`, every column of both graphs
   is measured against the method of sections.

@@ -122,9 +122,14 @@ pub fn Fraction.nearest_int(self) -> Int? { @shifted(0).to_int() }
 
 // Halfway goes to the greater number, where `nearest_int` goes away from zero.
 pub fn Fraction.nearest_whole(self) -> Fraction {
-  raised = @plus(of(1, 2))
+  claim result.value().bottom == 1
+  claim ratio.at_most(ratio.of(2 * result.value().top - 1, 2), @value())
+  claim ratio.less(@value(), ratio.of(2 * result.value().top + 1, 2))
+
+  // This is the floor of the number plus a half.
+  top = @numerator.add(@numerator).add(@denominator)
   division =
-    raised.numerator.div_rem_floor(raised.denominator) else panic("a denominator isn't zero")
+    top.div_rem_floor(@denominator.add(@denominator)) else panic("a denominator isn't zero")
   Fraction { numerator: division.quotient, denominator: Integer.from_int(1) }
 }
 

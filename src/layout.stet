@@ -77,7 +77,9 @@ pub fn Layout.new(points: [Int], written: [Dimension], step: Step? = none) -> La
   lined_up = line_up_all(points, written)
   var placed = ticks.place(written)
   if step is some(each) {
+    spec drawn = placed.all
     add_ticks(edit placed, lined_up.values())
+    proof extra_ticks_keep(drawn, placed.all, written)
     placed.all = each.snap(placed, written)
   }
 
@@ -94,12 +96,25 @@ pub fn Layout.new(points: [Int], written: [Dimension], step: Step? = none) -> La
 // Gives each column that has no tick one of its own, where spacing puts it. When that moves, the
 // columns beside it follow, as they would if it had a dimension.
 fn add_ticks(edit placed: Ticks, columns: [Int]) {
+  proved require ticks.is_in_order(placed.all)
+  claim ticks.is_in_order(placed.all), every tick in old placed.all { placed.all.has(tick) }
+
   var all_columns = (placed.all.map(tick => tick.column) + columns).sorted()
   all_columns.dedup()
-  placed.all = all_columns.map(column => {
-    position = position_among(placed, column)
-    Tick { column, group: position.group else column, at: position.at }
-  })
+  prove every tick in placed.all { all_columns.has(tick.column) }
+  placed.all = all_columns.map(column => tick_in(column, placed))
+}
+
+fn tick_in(column: Int, placed: Ticks) -> Tick {
+  claim result.column == column
+  claim if ticks.is_in_order(placed.all) {
+    every tick in placed.all {
+      if tick.column == column { result == tick }
+    }
+  }
+
+  position = position_among(placed, column)
+  Tick { column, group: position.group else column, at: position.at }
 }
 
 fn positions_from(
@@ -195,7 +210,7 @@ fn check_ticks_are_used(written: [Dimension], used: Set<Int>) {
 fn position_among(placed: Ticks, column: Int) -> Position {
   claim if ticks.is_in_order(placed.all) {
     every tick in placed.all {
-      if tick.column == column { result.at == tick.at }
+      if tick.column == column { result.at == tick.at and result.group == tick.group }
     }
   }
 

@@ -19,6 +19,7 @@ pub type Sketch {
   pub readonly scale: Layout,
 }
   claim every column: Int { @points.has(column) == is_point(@outline, @loads, column) }
+  claim @points.size > 0, @points[0] == @outline.left
   claim @scale.keeps(@points, @written), @scale.at(@outline.left) == ratio.whole(0)
   claim every dimension in @written {
     is_unshared(dimension.left, @outline, @loads, @written)
