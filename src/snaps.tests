@@ -1,5 +1,4 @@
 // Whole reports of snapped sketches.
-import arrays
 import random
 import ./figures { section_of }
 import ./fraction { Fraction, whole, zero }
@@ -401,7 +400,7 @@ test "a snapped sketch is reported as if dimensions had put its points there, or
   var rng = random.new(seed)
   typing = Typing {
     margin: 1,
-    gaps: arrays.map(gaps, gap => samples.Gap(gap)),
+    gaps: [gaps[0], gaps[1], gaps[2], gaps[3], gaps[4], gaps[5]],
     is_chained: rng.below(3) > 0,
     has_shafts: false,
   }
