@@ -275,9 +275,13 @@ These sketches are solved, though you may have meant another beam:
 
 ## What's proved, and what's tested
 
-The proofs start once the sketch has been read, and stop before anything is printed. They're about
-the runs that finish, and don't show that the program never stops with an error of its own. They hold
-with `--snap` too, where they're about the snapped beam.
+The proofs are about the beam that was read, which may not be the one that you meant. Reading it is
+only tested: which supports it has, each load's size and direction, and which arrows make up a spread
+load. So check the printed loads and supports against your sketch. Printing and drawing are only
+tested too.
+
+The proofs cover the runs that finish, and don't show that the program never stops with an error of
+its own. With `--snap`, they're about the snapped beam.
 
 **Proved:**
 - **Dimensions** (`Sketch.beam`). In the beam that's solved, each dimension that was read runs
@@ -296,16 +300,17 @@ with `--snap` too, where they're about the snapped beam.
   they're what the method of sections gives.
 - **Peaks** (`peaks_are_true`). Without `--travel`, nowhere is the shear or the moment beyond them.
   Each is reached at all of the places that it lists, and nowhere else.
-- **Extreme support forces** (`Trip.extremes`). Given the cabin's loads and their spacing, no position
-  of the cabin needs a force or a moment from a support that's beyond them. Each is reached, or
-  approached, with the cabin where it says. Which position a tie gives is only tested.
-- **Snapping** (`Step.snap`). Given where the points are and which are estimated, each estimate goes to
-  the nearest whole number of steps from the leftmost point that isn't one, halfway goes right, and the
-  others stay put. Points that were apart stay apart and in order, and each dimension keeps its length,
-  or else the sketch is refused. That no other sketch is refused is only tested.
-- **Pairing labels** (`attach.share_out`). Given what each label is near enough to mean, each goes to
-  one of those, none is dropped, and there was no other way to pair them. Which are near enough is
-  only tested, and so is that they're paired whenever there's just one way.
+- **Support forces with `--travel`** (`Trip.extremes`). Wherever the cabin is, each support's force and
+  moment stay between its two extremes. Each extreme is reached, or approached, with the cabin where it
+  says. A trip's envelopes and peaks are only tested, and so is which position a tie gives.
+- **Snapping** (`Step.snap`). Each estimate is rounded to the nearest whole number of steps from the
+  leftmost point that has no `*`. Halfway goes right, and the other points stay put. The result is
+  checked on every run, and refused if two points would meet or change order, or a dimension would
+  change. It's only tested that every point with a `*` is handed to this rounding, that the solved beam
+  takes the rounded positions, and that snapping refuses no other sketch.
+- **Pairing labels** (`attach.share_out`). Each label goes to something that it's near, none is dropped,
+  and there was no other way to pair them. What counts as near is only tested, and so is that labels
+  are accepted whenever there's just one way to pair them.
 - **Fractions** are added, subtracted, multiplied, divided and ordered exactly. They're always in
   lowest terms, so two are equal just if they're the same number.
 
