@@ -208,3 +208,39 @@ test "a sketch that's refused is refused for the same reason with --snap" with s
     }
   })
 }
+
+// The reason has to begin with the place, and hold the words.
+fn expect_refusal(options: Str, lines: [Str], place: Str, words: Str) {
+  result = run_command(options, input: lines.join("\n"))
+  expect (result.exit_code, result.stdout) == (1, "")
+  expect result.stderr.starts_with("beams: {place}: ") and result.stderr.contains(words)
+}
+
+test "a short row among point loads isn't moved or cut short" with scenarios {
+  moved = [
+    "  5 kN                    8 kN",
+    "   |        2 kN/m         |",
+    "   |       ________________|",
+    "   |       |               |",
+    "   v       v               v",
+    "   =========================",
+    "   ^                       o",
+    "   |< 2 m >|<---- 4 m ---->|",
+  ]
+
+  cut_short = [
+    "  5 kN             10 kN",
+    "   |        2 kN/m   |",
+    "   |_________________|______",
+    "   |           |     |     |",
+    "   v           v     v     v",
+    "   =========================",
+    "   ^                       o",
+    "   |<-------- 8 m -------->|",
+  ]
+
+  with_tool(() => {
+    expect_refusal("", moved, "line 5, column 28", "row")
+    expect_refusal("", cut_short, "line 5, column 4", "row")
+  })
+}
