@@ -312,6 +312,30 @@ test "a row is never cut short by the point loads beside it" (
   }
 }
 
+// The places of up to three point loads, which may be in a row, between its arrows or outside it.
+type Place = Int where 0 <= it <= 14
+type Places = List<Place> where it.size <= 3
+
+// Places are three columns apart, to leave room for each force.
+test "a spread load is solved over all of its row, or refused, wherever point loads share its line" (
+  row: Run,
+  start: Place,
+  places: Places,
+  is_upward: Bool,
+) {
+  spread = Run { ..row, step: 1 + row.step % 4 }.columns(start % 8).map(place => 3 * place)
+  (from, to) = (spread[0], spread[spread.size - 1])
+  for ends in [List<Int>(), [from], [to], [from, to]] {
+    loaded = Set.of(places.map(place => 3 * place) + ends).keys().sorted()
+    heads = marks_at(Set.of(spread + loaded).keys().sorted(), if is_upward { "^" } else { "v" })
+    for column in from..to by 3 {
+      lines: List<Text> = [" ".repeat(column) + "1N/m", marks_at(loaded, "1N"), heads]
+      loads = ends_read(lines) else continue
+      expect (lines, loads.any(((first, last)) => first <= from and to <= last)) == (lines, true)
+    }
+  }
+}
+
 test "a row keeps all of its arrows, or is refused, whatever name is written beside it" (
   row: Run,
   is_on_left: Bool,
