@@ -30,6 +30,7 @@
 15. Each printed extreme is reached, or approached, with the cabin where it says.
 16. With `--snap`, every figure is exact for the positions that are printed.
 17. Snapping never makes two points that were apart meet, or change order.
+18. A spread load is solved over all of its row, or the sketch is refused.
 
 ## Other rules
 - A sketch with no dimension at all has no scale, and is refused.

@@ -187,6 +187,9 @@ kip, kg or t; or a force over a length. Units may be mixed, but not in one lengt
 
 Where two spread loads meet, draw them on different lines, each with an arrow in that column.
 
+A row is refused if it has no two neighboring arrows without forces of their own, and a point load in
+its direction is on the same line, outside it. Draw it with more arrows, or on a different line.
+
 Put each tick in the column of what it measures to, or one column off, and in the same column on
 every line. Whatever is within one column of a tick is placed exactly there. A point that no
 dimension fixes is estimated from the character spacing, and marked with `*`.
@@ -337,7 +340,7 @@ are held to.
   distance from their ticks, and so are lengths far over and under blank lines. Telling ground and
   outside arrows from dimension lines is tested on examples.
 - **Where a spread load ends, and which supports are rollers.** Rows are generated beside other loads
-  and names, and with changing steps. So are triangles of many sizes, with and without wheels.
+  and names, among point loads, and with changing steps. So are triangles of many sizes, with and without wheels.
 - **That no position of the cabin goes beyond a trip's peaks,** and its envelopes and ties. Generated
   cabins of up to four loads, upward ones too, cross generated beams. They're compared with the method
   of sections at every half meter of the beam and of the trip, on both sides, and the peaks with the

@@ -143,6 +143,7 @@ fn spread_loads(arrows: [Arrow], intensities: [Label], lookalikes: Set<Cell>) ->
     check_keeps_step(row)
     check_ends_are_clear(row, heads)
     check_none_is_in_name(row, lookalikes)
+    check_step_is_known(row, arrows)
     labeled(area_of(row), row[0].is_upward, intensity)
   })
 }
@@ -318,6 +319,28 @@ fn check_none_is_in_name(row: [Arrow], lookalikes: Set<Cell>) {
   if row[0].is_upward or row.all(arrow => arrow.height() > 1) { return }
   if next_places(row).first_where(at => lookalikes.has(at)) is some(letter) {
     fail mistake(letter, "this v could be an arrow or part of a name: write the label over its row")
+  }
+}
+
+// Only two neighbors with no force show a row's own step. Without them, the step may be a gap to a
+// point load, and the row may really run to any other that's on its line.
+fn check_step_is_known(row: [Arrow], arrows: [Arrow]) {
+  for index in 1..row.size {
+    if not (row[index - 1].has_force or row[index].has_force) { return }
+  }
+
+  (first, last) = (row[0], row[row.size - 1])
+  if arrows.first_where(arrow => {
+    arrow.has_force
+      and (arrow.head.row, arrow.is_upward) == (first.head.row, first.is_upward)
+      and not (first.head.column <= arrow.head.column <= last.head.column)
+  }) is some(rival) {
+    fail mistake(
+      rival.head,
+      "it isn't clear whether the row of arrows in columns {first.head.column + 1} to "
+        + "{last.head.column + 1} runs on to this point load: draw the row with more arrows, or "
+        + "on a different line",
+    )
   }
 }
 

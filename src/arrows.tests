@@ -312,6 +312,19 @@ test "a row is never cut short by the point loads beside it" (
   }
 }
 
+test "a row needs two neighbors with no force, just if a point load is outside it on its line" {
+  labels = "1N  2N/m            3N"
+  expect described([labels, "v       v           v"])
+    == "line 2, column 21: it isn't clear whether the row of arrows in columns 1 to 9 runs on to "
+      + "this point load: draw the row with more arrows, or on a different line"
+  expect described([labels, "v   v   v           v"]) == "1N down 0-0, 2N/m down 0-8, 3N down 20-20"
+  expect described([labels, "v       v           ^"]) == "1N down 0-0, 2N/m down 0-8, 3N up 20-20"
+  expect described([labels, "v       v           |", "                    v"])
+    == "1N down 0-0, 2N/m down 0-8, 3N down 20-20"
+  expect described(["1N  2N/m            3N/m", "v       v           vvvv"])
+    == "1N down 0-0, 2N/m down 0-8, 3N/m down 20-23"
+}
+
 // The places of up to three point loads, which may be in a row, between its arrows or outside it.
 type Place = Int where 0 <= it <= 14
 type Places = List<Place> where it.size <= 3
