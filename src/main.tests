@@ -244,3 +244,20 @@ test "a short row among point loads isn't moved or cut short" with scenarios {
     expect_refusal("", cut_short, "line 5, column 4", "row")
   })
 }
+
+test "a title over a label doesn't leave half of the cabin behind" with scenarios {
+  lines = [
+    "                Station beam",
+    "   cabin 5 kN   cabin 5 kN",
+    "            v     v",
+    "  ===============================",
+    "  ^                             o",
+    "  |<- 2 m ->|1.2 m|",
+    "  |<----------- 6 m ----------->|",
+  ]
+
+  with_tool(() => {
+    expect_refusal("--travel cabin", lines, "line 2, column 17", "\"Station beam cabin\"")
+    expect run_command("", input: lines.join("\n")).stdout.contains("Station beam cabin 5 kN")
+  })
+}
