@@ -305,3 +305,48 @@ test "a figure that's always zero has no place, and no position" {
   expect rows_under("Peaks", "  W 0 kN\n  v" + span)
     == ["shear   0 kN    everywhere", "moment  0 kN·m  everywhere"]
 }
+
+type LabelName = unnamed | cabin | parked_cabin
+type Words = no_words | over_label | far_over | left_of_arrow | right_of_arrow
+
+// A load with a name in its label, words apart from that, both or neither.
+data Hanger { name: LabelName, words: Words }
+
+fn Hanger.written_name(self) -> Text {
+  if @name == :unnamed { "" } else { @name.name.replace("_", " ") }
+}
+
+fn Hanger.words_at(self, place: Words) -> Str {
+  if @words == place { "Up line" } else { "" }
+}
+
+// Returns four lines of 24 columns, with the arrow in column 8.
+fn Hanger.lines(self, weight: Int) -> List<Text> {
+  [
+    "     {@words_at(:far_over)}",
+    "     {@words_at(:over_label)}",
+    "     " + "{@written_name()} {weight} kN".trim(),
+    "{@words_at(:left_of_arrow).pad_end(8)}v {@words_at(:right_of_arrow)}",
+  ].map(line => line.pad_end(24))
+}
+
+test "a load whose label names the cabin travels, or is refused for the words apart from it" (
+  hangers: [Hanger; 3],
+) {
+  drawn = List.filled_by(3, index => hangers[index].lines(index + 1))
+  lines = List.filled_by(4, row => drawn.map(each => each[row]).join(""))
+    + ["=".repeat(72), "^".pad_end(71) + "o", "|6 m".pad_end(71, '-') + "|"]
+  text = lines.join("\n")
+  is_changed = hangers.any(each => each.name == :cabin and each.words != :no_words)
+
+  output = report.write(text, "cabin") catch e {
+    reason = if is_changed { "\"Up line cabin\"" } else { "no load is named" }
+    expect (text, "{e}".contains(reason)) == (text, true)
+    expect is_changed or hangers.all(each => each.name != :cabin)
+    return
+  }
+
+  travels = figures.section_of(output, "Loads").map(line => line.contains("travels"))
+  expect (text, travels) == (text, hangers.map(each => each.name == :cabin))
+  expect not is_changed
+}
