@@ -31,6 +31,8 @@
 16. With `--snap`, every figure is exact for the positions that are printed.
 17. Snapping never makes two points that were apart meet, or change order.
 18. A spread load is solved over all of its row, or the sketch is refused.
+19. Words written apart from a label never silently leave its load out of the cabin that the label
+    names.
 
 ## Other rules
 - A sketch with no dimension at all has no scale, and is refused.

@@ -141,6 +141,10 @@ when a load comes up to a support or leaves an end, counts in full.
 A sketch that's refused without the option is refused for the same reason with it. It's also
 refused if no load has the name, or a spread load has it.
 
+Words that are written apart from a label, such as a title with no `#`, join the front of that load's
+name. If the label itself has exactly NAME, the sketch is refused, and the reason quotes the changed
+name. A single label such as `parked cabin 3 kN` just stays put.
+
 The time grows with the square of the number of loads in the cabin. A few take no time to speak of,
 and 200 take seconds.
 
@@ -346,7 +350,7 @@ are held to.
   of sections at every half meter of the beam and of the trip, on both sides, and the peaks with the
   whole beam at every seventh of a meter of the trip.
 - **Which loads travel, and their spacing.** Generated sketches are given a cabin, and its figures are
-  read back. Drawing an envelope's columns is tested on examples.
+  read back. Others have words over and beside their loads. Drawing an envelope's columns is tested on examples.
 - **Estimating by spacing,** and which positions get a `*`.
 - **What's snapped, and how it's printed.** Generated sketches lose some dimensions and are snapped,
   with and without a cabin. Each has to give the same graphs and figures as with a dimension to every

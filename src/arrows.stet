@@ -6,16 +6,22 @@ import ./page { Cell, Label, Page, Stroke, mistake }
 import ./units { Quantity }
 
 // A single arrow, or a row of them. `label` is the text that `quantity` came from, with any name.
+// `name` includes any words that are written apart from the label, and `own_name` doesn't.
 pub data DrawnLoad {
   area: Area,
   is_upward: Bool,
   label: Text,
   label_area: Area,
   name: Text,
+  own_name: Text,
   quantity: Quantity,
 }
 
 pub fn DrawnLoad.is_spread(self) -> Bool { @quantity.unit is :intensity(_, _) }
+
+pub fn DrawnLoad.label_start(self) -> Cell {
+  Cell { row: @label_area.top, column: @label_area.left }
+}
 
 // Returns the force or the intensity, which is positive if it's downward.
 pub fn DrawnLoad.value(self) -> Fraction {
@@ -157,7 +163,15 @@ fn labeled(area: Area, is_upward: Bool, label: Label) -> DrawnLoad {
     right: label.last,
   }
 
-  DrawnLoad { area, is_upward, label: label.text, label_area, name: label.name, quantity }
+  DrawnLoad {
+    area,
+    is_upward,
+    label: label.text,
+    label_area,
+    name: label.name,
+    own_name: label.name,
+    quantity,
+  }
 }
 
 // Returns the arrows in reading order, and erases them with any bars that join their tails.

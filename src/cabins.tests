@@ -1,5 +1,6 @@
 // Whole reports of a cabin's trip.
 import ./figures
+import ./page
 import ./report
 
 // A report begins with its sketch, so that's written just once.
@@ -283,6 +284,14 @@ test "a name has to match exactly, and a load with another stays put" {
     "w 1 kN   at 2.25 m*  1 kN down",
     "W2 1 kN  at 4.25 m*  1 kN down",
   ]
+}
+
+test "words apart from a label may make the name that travels, and never make an empty one" {
+  text = "full\nW 1 kN   W\nv        2 kN\n         v" + span
+  expect figures.section_of(report.write(text, "full W"), "Loads")
+      .map(row => row.contains("travels"))
+    == [true, false]
+  expect report.write(text, "") fails page.Mistake { at: none, .. }
 }
 
 test "the note about estimates is printed just if a * is" {

@@ -7,6 +7,7 @@ data Cabin { name: Text, leftmost: Int }
 fn Cabin.has(self, load: DrawnLoad) -> Bool { load.name == @name }
 
 fn find_cabin(loads: [DrawnLoad], name: Str) -> Cabin {
+  check_none_is_renamed(loads, name)
   leftmost = loads.find_where(load => not name.is_empty() and load.name == name) else fail Mistake {
     at: none,
     message: "no load is named \"{name}\", so none can travel: give all that's before a load's number",
@@ -15,12 +16,24 @@ fn find_cabin(loads: [DrawnLoad], name: Str) -> Cabin {
   cabin = Cabin { name, leftmost }
   if loads.first_where(load => cabin.has(load) and load.is_spread()) is some(spread) {
     fail mistake(
-      Cell { row: spread.label_area.top, column: spread.label_area.left },
+      spread.label_start(),
       "\"{spread.label}\" is a spread load, and only point loads can travel: give it another name",
     )
   }
 
   cabin
+}
+
+// A title with no # joins the name of the load under it, which would then stay behind.
+fn check_none_is_renamed(loads: [DrawnLoad], name: Str) {
+  if name.is_empty() { return }
+  if loads.first_where(load => load.own_name == name and load.name != name) is some(renamed) {
+    fail mistake(
+      renamed.label_start(),
+      "words apart from this label change its name to \"{renamed.name}\", so it wouldn't travel: "
+        + "begin a title with #, or write the whole name in the label if the load stays put",
+    )
+  }
 }
 
 fn Report.travel_sections(self, cabin: Cabin) -> List<Text> {
