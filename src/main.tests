@@ -261,3 +261,16 @@ test "a title over a label doesn't leave half of the cabin behind" with scenario
     expect run_command("", input: lines.join("\n")).stdout.contains("Station beam cabin 5 kN")
   })
 }
+
+test "an arrow with one head isn't stretched across blank space" with scenarios {
+  lines = [
+    "          10 kN       5 kN",
+    "            v          v",
+    "  =================================",
+    "  ^         |          |          o",
+    "  <-- 2 m -->          --- 4 m --->",
+    "            |<-- 3 m ->|",
+  ]
+
+  with_tool(() => expect_refusal("", lines, "line 5, column 24", "stops short"))
+}
