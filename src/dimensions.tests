@@ -409,6 +409,37 @@ test "a line may run on past its outermost ticks or its heads, but needs a tick 
   expect described([each("|--2 m--|---   |", "|--2 m--|   ---")]).contains("of a tick")
 }
 
+// Each end of the line is a head of its own, or else a tail that's some spaces from another arrow.
+test "on a row with no ticks, a tail has to come within a space of the next head" {
+  middle = each("--- 4 m ---", "4 m ---", "--- 4 m", "-4 m-", "--  4 m  --")
+  for spaces_before in [none, some(0), some(1), some(2), some(3), some(10)] {
+    for spaces_after in [none, some(0), some(1), some(2), some(3), some(10)] {
+      start = if spaces_before is some(count) { "<- 2 m ->" + " ".repeat(count) } else { "<-" }
+      end = if spaces_after is some(count) { " ".repeat(count) + "<- 3 m ->" } else { "->" }
+      row = start + middle + end
+      found = described([row])
+
+      var meant = List<Text>(), left = 0, right = row.size - 1
+      if spaces_before is not none {
+        left = 8
+        meant.push("0-8: 2")
+      }
+
+      if spaces_after is not none { right -= 8 }
+      meant.push("{left}-{right}: 4")
+      if spaces_after is not none { meant.push("{right}-{right + 8}: 3") }
+
+      if (spaces_before else 0) >= 2 {
+        expect (row, found.starts_with("line 1, column {start.size + 1}: ")) == (row, true)
+      } else if (spaces_after else 0) >= 2 {
+        expect (row, found.starts_with("line 1, column {row.size - end.size}: ")) == (row, true)
+      } else {
+        expect (row, found) == (row, meant.join(", "))
+      }
+    }
+  }
+}
+
 type Distance = Int where 2 <= it <= 5
 
 // A row of extension lines. Each but the last may have a length somewhere before the next.
