@@ -69,6 +69,8 @@
 - A line with no arrowheads that stops short is refused even if it has no length. It may run on past
   its row's outermost ticks, but dashes that run on toward another tick are a line of their own.
   Only its ends count, so it may have breaks in the middle, or end at another arrow's head.
+- On a row with no ticks, a line with a length and no head has to come within a space of the arrowhead
+  at each end. A length that's alone between two other arrows needs no line.
 - Dashes that touch a support or its base from below are ground, even if extension lines cross them.
   They're a line if they end at a tick, a head or a length on both sides, or on one side and run
   further than that from the support on the other. Ground that takes a length is held to a line's rule.

@@ -223,6 +223,13 @@ parts have a length but not all, if two lengths could be one arrow's, or if one 
 two lines'. An arrow with one head has to run from a tick to the next, or have a length for each
 part.
 
+On a row with no ticks, an arrow with one head runs from the next arrow's head to its own. If it has a
+length in it, and its tail stops two or more spaces short of that head, it's refused, whichever way it
+points.
+
+    <-- 2 m -->--- 4 m --->         2 m, and then 4 m
+    <-- 2 m -->     --- 4 m --->    refused
+
 A head that's one space from its tick is read as if it touched it, even on an arrow with one head.
 But if a different support, a point load, or an end of the beam or of a row is in that head's own
 column, either could be meant, and the sketch is refused. Across two or more spaces, a head ends at
@@ -341,7 +348,7 @@ are held to.
   among extension lines are read back, with and without arrowheads and spaces by them. So are rows
   of arrows of mixed heights, or with a label across them.
 - **Lines that stop short, and lengths that miss their lines.** Lines are generated that stop at each
-  distance from their ticks, and so are lengths far over and under blank lines. Telling ground and
+  distance from their ticks or the next arrowhead, and so are lengths far over and under blank lines. Telling ground and
   outside arrows from dimension lines is tested on examples.
 - **Where a spread load ends, and which supports are rollers.** Rows are generated beside other loads
   and names, among point loads, and with changing steps. So are triangles of many sizes, with and without wheels.

@@ -51,6 +51,7 @@ pub fn read_dimensions(edit drawing: Page, beam_row: Int) -> List<Dimension> {
   for cells in closed.cells_where((at, _) => at.row > beam_row).chunks_by(at => at.row) {
     row = Row(closed, cells, lengths.filter(label => label.at.row == cells[0].row))
     row.check_lines_reach(closed, footing)
+    row.check_tails_reach(closed, footing)
     found = row.lines(closed)
     rows.push(row)
     if found.is_empty() { continue }

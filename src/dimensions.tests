@@ -440,6 +440,13 @@ test "on a row with no ticks, a tail has to come within a space of the next head
   }
 }
 
+test "a head with only a length for its tail has to reach too, but a lone length or a blank needn't" {
+  expect described(["<- 2 m ->     4 m >"]).starts_with("line 1, column 15: this line stops short")
+  expect described(["<- 2 m ->     4 m     <- 3 m ->"]) == "0-8: 2, 8-22: 4, 22-30: 3"
+  expect described(["<- 2 m ->     ---->"]) == "0-8: 2"
+  expect described(["<- 2 m ->--- 4 m ---    >"]) == "0-8: 2, 8-24: 4"
+}
+
 type Distance = Int where 2 <= it <= 5
 
 // A row of extension lines. Each but the last may have a length somewhere before the next.

@@ -244,6 +244,30 @@ pub fn Row.check_lines_reach(self, drawing: Page, ground: Set<Cell>) {
   }
 }
 
+// On a row with no ticks, a line may end at another arrow's head. Fails if it has a length in it,
+// and stops more than a space short of that head.
+pub fn Row.check_tails_reach(self, drawing: Page, ground: Set<Cell>) {
+  for index in 0..@columns.size - 1 {
+    span = @span_after(index)
+    if not (@ticks.has(span.left) and @ticks.has(span.right) and @has_length(span)) { continue }
+    filled = @filled(drawing, span)
+    tails = [
+      (filled[0], span.left, Stroke.right),
+      (filled[filled.size - 1], span.right, Stroke.left),
+    ].filter(((_, end, head)) => drawing.has(@at(end), head))
+
+    // A length that's alone between two other arrows needs no line.
+    if tails.size == 2 and not @has_plain_line(drawing, span, ground) { continue }
+    if tails.first_where(((tail, end, _)) => not @reaches(tail, end)) is some((tail, _, _)) {
+      fail mistake(
+        @at(tail),
+        "this line stops short of the next arrowhead: give it a head of its own at each end, as in "
+          + "<-- 2 m -->",
+      )
+    }
+  }
+}
+
 pub fn stops_short(at: Cell) -> Mistake {
   mistake(
     at,
