@@ -274,3 +274,24 @@ test "an arrow with one head isn't stretched across blank space" with scenarios 
 
   with_tool(() => expect_refusal("", lines, "line 5, column 24", "stops short"))
 }
+
+test "a line that lacks a tick doesn't turn the overall length into a part's" with scenarios {
+  top = [
+    "          10 kN       5 kN",
+    "            v          v",
+    "  =================================",
+    "  ^         |          |          o",
+  ].join("\n")
+
+  with_tool(() => {
+    for line in ["-- 3 m --->", "<- 3 m ----", "-- 3 m ----"] {
+      right = "  |<- 2 m ->|          |{line}\n  |<------- 8 m -------|--------->|"
+      expect_refusal("", [top, right], "line 5, column 28", "tick")
+    }
+
+    for line in ["<-- 2 m --", "--- 2 m ->", "--- 2 m --"] {
+      left = "  {line}|          |<- 3 m -->|\n  |<--------|------- 8 m -------->|"
+      expect_refusal("", [top, left], "line 5, column 7", "tick")
+    }
+  })
+}
