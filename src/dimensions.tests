@@ -544,3 +544,50 @@ test "the outside arrows of a narrow dimension aren't blank lines" {
   expect described(["-->|1 m|<--------->|1 m|<--", "", overall]).contains(missed)
   expect described(["|------------->|   |<-----|", "", overall]).contains(missed)
 }
+
+// Turns a row around, but not its lengths.
+fn mirrored(row: Str) -> Text {
+  flipped = row.pad_end(32).char_list().reversed().map(each => match each {
+    '<' => ">"
+    '>' => "<"
+    else => "{each}"
+  })
+
+  flipped.join("").replace("m 2", "2 m").replace("m 3", "3 m").replace("m 8", "8 m")
+}
+
+// Returns the rows that the length is written on and measured on, unless it's refused.
+fn rows_of(length: Str, lines: [Text]) -> (Int, Int)? {
+  var drawing = page.parse(lines.join("\n"))
+  written = read_dimensions(edit drawing, -1) catch _ { return none }
+  found = written.first_where(each => each.label.text == length) else panic("no length is dropped")
+  (found.label.at.row, found.row)
+}
+
+// The line is in columns 16 to 30. Supports may stand right on it, so that it passes for ground.
+test "a length that's written in a line is measured on that line or refused, whatever is near it" {
+  (start, end) = (each("|<", "|-", "| ", "<-", "--"), each(">|", "-+", " |", "->", "--"))
+  for middle in ["--- 3 m ---", "3 m--------", "--------3 m", "--  3 m  --", "----3 m----"] {
+    for supports in ["", "o".pad_start(31), "^".pad_start(17) + "o".pad_start(14)] {
+      // Dashes that have a support on them, and meet nothing else, really are ground.
+      if "{start}{middle}{end}" == "----  3 m  ----" and supports.has('^') { continue }
+
+      for neighbor in ["", "|<---- 2 m ---->", "|-------------->", "<---- 2 m ---->"] {
+        row = neighbor.pad_end(16) + start + middle + end
+        for other in [
+          "",
+          "|<---- 8 m -----|------------>|",
+          "|<--------------------------->|",
+          "                |-------------|",
+        ] {
+          for lines in [[supports, row, other], [supports, other, row]] {
+            for typed in [lines.map(line => copy line), lines.map(mirrored)] {
+              (written_on, measured_on) = rows_of("3 m", typed) else continue
+              expect (typed, measured_on) == (typed, written_on)
+            }
+          }
+        }
+      }
+    }
+  }
+}
