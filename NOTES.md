@@ -33,6 +33,7 @@
 18. A spread load is solved over all of its row, or the sketch is refused.
 19. Words written apart from a label never silently leave its load out of the cabin that the label
     names.
+20. A length that's written in a line is never given to another line.
 
 ## Other rules
 - A sketch with no dimension at all has no scale, and is refused.
@@ -74,6 +75,10 @@
 - Dashes that touch a support or its base from below are ground, even if extension lines cross them.
   They're a line if they end at a tick, a head or a length on both sides, or on one side and run
   further than that from the support on the other. Ground that takes a length is held to a line's rule.
+- Past a row's outermost ticks, a length is in a line if a dash, or the back of a head, is within a
+  space of it. It also is if it has one further off, and another or a tick on its other side.
+- Ground that's within a space of such a length is its line if the length is at a tick, as in
+  `|3 m------`, or if the dashes lead from it to a support and stop there.
 - A length is over or under a line if any of its text is between that line's ends. An arrow with one
   head and no length ends where it's drawn to.
 - An end-to-end chain is written on one line of the sketch. One that's staggered over several is

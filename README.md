@@ -248,6 +248,10 @@ written in it counts as part of it. If it stops further off, it's refused.
     |-- 2 m | ---- 4 m ---- |    2 m, and then 4 m
     |--2 m---               |    refused
 
+A length that's written in a line never goes to another. `|-- 3 m --->`, `|<-- 3 m ---` and
+`|-- 3 m ----` each lack a tick, so they're refused, whatever is over or under them. It's the same at
+the left end.
+
 A length that's alone between two ticks, as in `|  2 m  |`, needs no line, and measures from one to
 the other if no line takes it. A line doesn't if it's two lines away, if it has no arrowheads and
 those ticks reach beyond its ends, or if a chain of such lengths runs from end to end of it. But a
@@ -348,7 +352,8 @@ are held to.
   among extension lines are read back, with and without arrowheads and spaces by them. So are rows
   of arrows of mixed heights, or with a label across them.
 - **Lines that stop short, and lengths that miss their lines.** Lines are generated that stop at each
-  distance from their ticks or the next arrowhead, and so are lengths far over and under blank lines. Telling ground and
+  distance from their ticks or the next arrowhead, and so are lengths far over and under blank lines. Lengths in lines that lack a tick are
+  tried near other lines that could take them. Telling ground and
   outside arrows from dimension lines is tested on examples.
 - **Where a spread load ends, and which supports are rollers.** Rows are generated beside other loads
   and names, among point loads, and with changing steps. So are triangles of many sizes, with and without wheels.

@@ -49,9 +49,11 @@ pub fn read_dimensions(edit drawing: Page, beam_row: Int) -> List<Dimension> {
   footing = ground.find(closed, beam_row, lengths)
   var rows = List<Row>(), lines = List<Line>()
   for cells in closed.cells_where((at, _) => at.row > beam_row).chunks_by(at => at.row) {
-    row = Row(closed, cells, lengths.filter(label => label.at.row == cells[0].row))
+    in_row = lengths.filter(label => label.at.row == cells[0].row)
+    row = Row(closed, cells, in_row)
     row.check_lines_reach(closed, footing)
     row.check_tails_reach(closed, footing)
+    row.check_lengths_have_ends(closed, cells, in_row, footing)
     found = row.lines(closed)
     rows.push(row)
     if found.is_empty() { continue }

@@ -591,3 +591,21 @@ test "a length that's written in a line is measured on that line or refused, wha
     }
   }
 }
+
+test "a line that lacks a tick doesn't give its length to a blank line beside it" {
+  expect described([each("|--|-3 m--->", "|--|-3 m----", "|--|<3 m----")])
+    == "line 1, column 6: \"3 m\" has no dimension line of its own, as the line that it's in lacks "
+      + "a tick: draw one at each end, as in |<-- 2 m -->|"
+}
+
+test "a length that has a head and no dashes isn't given to another line" {
+  expect described([each("<- 2 m -> 4 m >", "<- 2 m -> < 4 m"), "|<----------->|"])
+    .starts_with("line 1, column ")
+}
+
+test "a length that only shares a row with ground, or with another line's end, isn't in a line" {
+  expect rows_of("6 m", [" ^       o", each("--- 6 m ---", "-|- 6 m ---"), " |<----->|"]) == (1, 2)
+  expect described([each("--|-2 m-|--  4 m", "->| 2 m |<-  4 m"), "        |<-------->|"])
+    == "2-8: 2, 8-19: 4"
+  expect described(["<----> 0.5 m"]) == "0-5: 0.5"
+}

@@ -54,13 +54,26 @@ fn is_ground(drawing: Page, bar: [Cell], above: Set<Cell>, line_ends: Set<Cell>)
   if standing.is_empty() { return false }
   if not bar.any(at => drawing.has(at, :dash)) { return true }
 
+  // Dashes that lead from a length to a support, and stop under it, are that length's line.
   (left, right) = (standing[0].column, standing[standing.size - 1].column)
+  if first.column < left and last.column <= right and meets_length(drawing, first, -1, line_ends) {
+    return false
+  }
+
+  if left <= first.column and right < last.column and meets_length(drawing, last, 1, line_ends) {
+    return false
+  }
+
   match (end_beyond(first, -1, line_ends), end_beyond(last, 1, line_ends)) {
     (none, none) => true
     (some(end), none) => end < left and last.column - right <= left - end
     (none, some(end)) => right < end and left - first.column <= end - right
     (some(_), some(_)) => false
   }
+}
+
+fn meets_length(drawing: Page, at: Cell, step: Int, line_ends: Set<Cell>) -> Bool {
+  end_beyond(at, step, line_ends) is some(column) and not drawing.strokes.has(Cell { ..at, column })
 }
 
 // Returns the column of the tick, head or length that a bar reaches, or stops one space short of.

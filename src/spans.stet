@@ -183,7 +183,8 @@ fn Row.lines_of(self, drawing: Page, run: [Span]) -> List<Line> {
   if @is_arrow(drawing, whole) { return [@one_headed(drawing, whole, run)] }
 
   used.map(span => {
-    if not @has_line(drawing, span) { return @gap(drawing, span) }
+    has_own_head = drawing.has(@at(span.left), :left) or drawing.has(@at(span.right), :right)
+    if not (@has_line(drawing, span) or has_own_head) { return @gap(drawing, span) }
     Line { kind: :plain, whole: span, parts: [span], stops_short: not @fills(drawing, span) }
   })
 }
@@ -266,6 +267,48 @@ pub fn Row.check_tails_reach(self, drawing: Page, ground: Set<Cell>) {
       )
     }
   }
+}
+
+// Fails if a length is in a line that has no tick at its outer end. That line measures nothing, so
+// its length would go to one that's over, under or beside it. `cells` are the row's strokes.
+pub fn Row.check_lengths_have_ends(
+  self,
+  drawing: Page,
+  cells: [Cell],
+  lengths: [Label],
+  ground: Set<Cell>,
+) {
+  for length in lengths {
+    is_between_cuts = @columns[1] < length.at.column < @columns[@columns.size - 2]
+    if not is_between_cuts and is_in_line(drawing, cells, length, ground) {
+      fail mistake(
+        length.at,
+        "\"{length.text}\" has no dimension line of its own, as the line that it's in lacks a tick: "
+          + "draw one at each end, as in |<-- 2 m -->|",
+      )
+    }
+  }
+}
+
+// A length is in a line that comes within a space of it, or goes on past it on both sides. What
+// passes for ground only counts if it carries on from a length that's at a tick, as in |2 m----.
+fn is_in_line(drawing: Page, cells: [Cell], length: Label, ground: Set<Cell>) -> Bool {
+  next = cells.partition_point(at => at.column < length.at.column)
+  var ticks = List<Cell>(), marks = List<Cell>()
+  for (index, head) in [(next - 1, Stroke.left), (next, Stroke.right)] {
+    at = cells.get(index) else continue
+    if drawing.has_tick(at) { ticks.push(at) }
+    if drawing.has(at, :dash) or drawing.has(at, head) { marks.push(at) }
+  }
+
+  near = (ticks + marks).filter(at => length.at.column - 2 <= at.column <= length.last + 2)
+  marks.any(mark => {
+    if ground.has(mark) {
+      near.size == 2 and ticks.size == 1
+    } else {
+      near.has(mark) or ticks.size + marks.size == 2
+    }
+  })
 }
 
 pub fn stops_short(at: Cell) -> Mistake {
