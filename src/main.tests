@@ -295,3 +295,17 @@ test "a line that lacks a tick doesn't turn the overall length into a part's" wi
     }
   })
 }
+
+test "a roller that touches its name isn't dropped" with scenarios {
+  top = "        10 kN\n          v\n  ====================="
+  span = "  |<------ 6 m ------>|"
+  with_tool(() => {
+    expect_refusal("", [top, "  ^                ^  oC", span], "line 4, column 23", "wheel")
+    expect_refusal(
+      "",
+      [top, "  ^                   ^", "  oA                  oB", span],
+      "line 5, column 3",
+      "wheel",
+    )
+  })
+}
