@@ -101,6 +101,31 @@ test "a name may be beside its support or at the beam's end" {
   expect described(["A =======", "  ^     o B"]) == "2-8 A:pin@2 B:roller@8 (0 unread)"
 }
 
+// The wheels are a roller beside the pin, a roller far from it, or the pin's own.
+test "wheels are read as a roller or refused, however near to them a name is written" {
+  (wheels, name) = (each("o", "O", "○", "oo", "oO"), each("C", "AB", "É", "E\u{301}", "Left", "O1"))
+  for (row, column) in [("^  ", 3), ("^".pad_end(12), 12), ("^\n", 0)] {
+    for apart in ["", " "] {
+      var written: List<Text> = [wheels + apart + name]
+      if not apart.is_empty() or name is not "Left" | "O1" { written.push(name + apart + wheels) }
+      for text in written {
+        found = described(["=".repeat(20), row + text])
+        if apart.is_empty() and wheels != "○" {
+          place = "line {2 + row.count("\n")}, column {column + 1}: "
+          expect (text, found.starts_with(place) and found.contains("wheel")) == (text, true)
+        } else {
+          expect (text, found.contains(":roller@") or found.starts_with("line ")) == (text, true)
+        }
+      }
+    }
+  }
+}
+
+test "a name may have an o that touches no capital, or that isn't at either end" {
+  name = each("Outer", "two", "O1", "Ooze", "o1", "A1o", "Tower", "BoB", "To town", "O\u{308}L")
+  expect described(["=======", "^", name]) == "0-6 {name}:pin@0 (0 unread)"
+}
+
 test "a line across an end is a wall, which the beam reaches" {
   expect described(["/|", "/|=====", "/|", " A"]) == "1-6 A:wall@1 (0 unread)"
   expect described(["=====|\\"]) == "0-5 :wall@5 (0 unread)"
