@@ -189,6 +189,10 @@ if it can't be snapped:
 A number is written as `12`, `2.5` or `10/3`, and needs a unit: mm, cm, m, in or ft; N, kN, MN, lb,
 kip, kg or t; or a force over a length. Units may be mixed, but not in one length, as in `5 ft 6 in`.
 
+A support's name is refused if it begins or ends with wheels (`o` or `O`) that touch a capital letter,
+as `oC`, `Co` and `ooB` do. Put a space between a roller and its name. `Outer`, `two` and `O1` are
+names.
+
 Where two spread loads meet, draw them on different lines, each with an arrow in that column.
 
 A row is refused if it has no two neighboring arrows without forces of their own, and a point load in
@@ -357,6 +361,7 @@ are held to.
   outside arrows from dimension lines is tested on examples.
 - **Where a spread load ends, and which supports are rollers.** Rows are generated beside other loads
   and names, among point loads, and with changing steps. So are triangles of many sizes, with and without wheels.
+  Wheels that touch a name are tested on examples.
 - **That no position of the cabin goes beyond a trip's peaks,** and its envelopes and ties. Generated
   cabins of up to four loads, upward ones too, cross generated beams. They're compared with the method
   of sections at every half meter of the beam and of the trip, on both sides, and the peaks with the

@@ -1,7 +1,8 @@
 // Reads the beam's line and its supports from a page.
+import unicode
 import ./attach { Area }
 import ./beam { SupportKind }
-import ./page { Cell, Mistake, Page, Stroke, mistake }
+import ./page { Cell, Label, Mistake, Page, Stroke, mistake }
 
 pub data DrawnSupport { kind: SupportKind, column: Int, area: Area, name: Text = "" }
 
@@ -64,11 +65,34 @@ pub fn Frame.read_supports(edit self, edit drawing: Page) {
   if right_wall is some(top) { supports.push(@wall_from(top)) }
 
   names = drawing.take_labels(label => label.at.row >= @row and label.quantity is none)
+  for name in names { check_hides_no_wheel(name) }
   for index, label in attach.labels_for(supports.map(support => support.area), names, :support) {
     if label is some(name) { supports[index].name = name.text }
   }
 
   @supports = supports
+}
+
+// A wheel is a letter too, so a name that touches a roller swallows it.
+fn check_hides_no_wheel(name: Label) {
+  letters = unicode.nfc(name.text).char_list()
+  if has_wheels_before_capital(letters) or has_wheels_before_capital(letters.reversed()) {
+    fail mistake(
+      name.at,
+      "\"{name.text}\" could be a wheel that touches a name: put a space between them, or choose "
+        + "another name",
+    )
+  }
+}
+
+// Returns whether the letters begin with wheels and then a capital, which may be an O, as in oO1.
+fn has_wheels_before_capital(letters: [Char]) -> Bool {
+  for index in 1..letters.size {
+    if letters[index - 1] is not 'o' | 'O' { return false }
+    if unicode.is_upper(letters[index]) { return true }
+  }
+
+  false
 }
 
 fn Frame.wall_from(self, top: Cell) -> DrawnSupport {

@@ -114,7 +114,9 @@ test "wheels are read as a roller or refused, however near to them a name is wri
           place = "line {2 + row.count("\n")}, column {column + 1}: "
           expect (text, found.starts_with(place) and found.contains("wheel")) == (text, true)
         } else {
-          expect (text, found.contains(":roller@") or found.starts_with("line ")) == (text, true)
+          // A wheel that's left unread is refused with the rest of the sketch.
+          expect (text, found.contains(":roller@") or not found.ends_with("(0 unread)"))
+            == (text, true)
         }
       }
     }
