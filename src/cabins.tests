@@ -271,6 +271,61 @@ test "a cantilever, with a distance ahead that's estimated" {
   expect_report("grip", output)
 }
 
+test "a title with a # leaves the cabin whole, and a label with a longer name stays put" {
+  output = """
+    # Station beam
+       cabin 5 kN   cabin 5 kN    parked cabin 3 kN
+                v     v             v
+      ===============================
+      ^                             o
+      O1                            O2
+      |<- 2 m ->|1.2 m|
+      |<----------- 6 m ----------->|
+
+    Shear envelope (kN)
+      ██▄▄▄▄                           9
+      █████████▄▄▄
+      ████████████████▄▄▄
+      ██████████████████████▄▄▄▄▄▄▄▄
+      ───────────────────────────────  0
+       ▀▀▀▀▀▀▀▀██████████████████████
+                  ▀▀▀████████████████
+                         ▀▀▀█████████
+                               ▀▀▀▀██  -9
+
+    Bending moment envelope (kN·m)
+                ▄▄███████▄▄            12.15
+              ▄█████████████▄
+            ▄█████████████████▄
+           █████████████████████
+          ███████████████████████
+         █████████████████████████
+        ███████████████████████████
+       █████████████████████████████
+      ───────────────────────────────  0
+
+    Beam
+      from 0 m to 6 m
+
+    Loads
+      cabin 5 kN         travels              5 kN down
+      cabin 5 kN         travels 1.2 m ahead  5 kN down
+      parked cabin 3 kN  at 6 m               3 kN down
+
+    Extreme support forces
+      O1 (pin)     at 0 m  9 kN up   cabin at 0 m
+      O1 (pin)     at 0 m  0 kN      cabin off the beam
+      O2 (roller)  at 6 m  12 kN up  cabin at 4.8 m
+      O2 (roller)  at 6 m  3 kN up   cabin off the beam
+
+    Peaks
+      positive shear  9 kN        at 0 m    cabin just right of 0 m
+      negative shear  -9 kN       at 6 m    cabin just left of 4.8 m
+      sagging moment  12.15 kN·m  at 2.7 m  cabin at 2.7 m
+    """
+  expect_report("cabin", output)
+}
+
 const span = "\n=========================\n^                       o\n|<-------- 6 m -------->|\n"
 
 fn rows_under(title: Str, text: Str) -> List<Text> {

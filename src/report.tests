@@ -392,3 +392,62 @@ test "ground isn't a blank line, even where extension lines cross it" {
   expect forces_under([ground, "   |", "   |  2 m  |", "   |", "   |    6 m                |"])
     == forces_of_8_and_4_kn
 }
+
+test "a row among point loads, names with an o, and a tail that reaches are all still solved" {
+  output = """
+       5 kN                    8 kN
+        |               2 kN/m  |
+        |           ____________|
+        |           |     |     |
+        v           v     v     v
+        =========================
+        ^                       o
+      Outer                    two
+        <--- 2 m --->--- 4 m --->
+
+    Shear (kN)
+        ▄▄▄▄▄▄▄▄▄▄▄▄▄              ≈2.667
+        ██████████████▄
+        ███████████████▄
+        ─────────────────────────  0
+                         ▀███████
+                          ▀██████
+                            ▀████
+                             ▀███
+                               ▀█
+                                ▀  ≈-5.333
+
+    Bending moment (kN·m)
+                      ▄███▄        ≈7.111
+                     ███████
+                   ▄█████████
+                 ▄████████████
+               ▄██████████████▄
+             ▄█████████████████
+           ▄████████████████████
+         ▄██████████████████████
+        ─────────────────────────  0
+
+    Beam
+      from 0 m to 6 m
+
+    Loads
+      5 kN    at 0 m           5 kN down
+      2 kN/m  from 2 m to 6 m  8 kN down
+      8 kN    at 6 m           8 kN down
+
+    Support forces
+      Outer (pin)   at 0 m  23/3 ≈ 7.667 kN up
+      two (roller)  at 6 m  40/3 ≈ 13.333 kN up
+
+    Balance
+      forces              loads 21 kN down         supports 21 kN up
+      about the left end  loads 80 kN·m clockwise  supports 80 kN·m anticlockwise
+
+    Peaks
+      positive shear  8/3 ≈ 2.667 kN     from 0 m to 2 m
+      negative shear  -16/3 ≈ -5.333 kN  at 6 m
+      sagging moment  64/9 ≈ 7.111 kN·m  at 10/3 ≈ 3.333 m
+    """
+  expect write(output.cut_text("\n\n").0) == output + "\n"
+}
