@@ -1,9 +1,10 @@
 # Notes
 
 ## Open questions
-- Should `--snap` move a dimension that isn't tied to the others as one piece? Both of its ends have
-  a `*`, so the ticket moves each to its own nearest step, which changes the length unless that's a
-  whole number of steps. Rule 2 forbids that, so for now such a sketch can't be snapped, and is refused.
+- Should more names that may hide a roller be refused? The rule only looks for a capital letter, at the
+  ends of the whole name. So near another support, `o1` and `B oC` are still that support's name, and
+  a roller that was meant is dropped, against rule 4. They keep their answers for now, since a wider
+  rule would also refuse names such as `To town`.
 
 ## Rules that must always hold
 1. The support forces and their turning effects balance the loads exactly.
@@ -91,8 +92,8 @@
   other and is too short to hold it, or when it's off center toward the line. `-->|1 m|<--` is clear.
 - Dimensions may put two points in the same place, but not in the opposite order to the drawing.
 - A dimension that isn't tied to the others keeps its length, and spacing decides where it sits.
-- A wheel in ground that two supports share belongs to the nearer one. An `O` is a wheel, so it can't
-  be a support's name.
+- A wheel in ground that two supports share belongs to the nearer one.
+- An `O` after a wheel counts as a capital, so `oO1` is refused as a roller that touches `O1`.
 - A single pin or roller is unstable even if its loads are level.
 - Tabs are refused outside notes, because their width is unknown.
 - A peak that's reached in several places lists them all, unless a cabin travels.

@@ -294,6 +294,15 @@ These sketches are solved, though you may have meant another beam:
 - A label excuses short arrows by the rule above, so a row whose short arrows all stop right at a
   label or its spaces is solved as even. `6 kN/m| |` over `v v v v v` is one, though it may be a step.
 - A row whose only tall arrows are two equal ends is solved as even too.
+- A length on an outside arrow's tail may measure the next stretch. In `->| |<-- 0.3 m |`, it's the
+  one that it's written in, and not the narrow gap.
+- A bare `|` under the beam isn't a support, even if it runs down to the ground.
+- An `O` under a support is a wheel, and not its name, so a pin becomes a roller.
+- A name goes to one load, even if it's written over the gap between two. `half of` is only a name,
+  so `half of 10 kN` weighs 10 kN.
+
+A no-break space in a label is refused, so type an ordinary one. It splits the label in two, and only
+gets by after a name that's still near enough to join its load.
 
 ## What's proved, and what's tested
 
@@ -356,18 +365,19 @@ are held to.
   among extension lines are read back, with and without arrowheads and spaces by them. So are rows
   of arrows of mixed heights, or with a label across them.
 - **Lines that stop short, and lengths that miss their lines.** Lines are generated that stop at each
-  distance from their ticks or the next arrowhead, and so are lengths far over and under blank lines. Lengths in lines that lack a tick are
-  tried near other lines that could take them. Telling ground and
+  distance from their ticks or the next arrowhead, and so are lengths far over and under blank lines.
+  Lengths in lines that lack a tick are tried near other lines that could take them. Telling ground and
   outside arrows from dimension lines is tested on examples.
 - **Where a spread load ends, and which supports are rollers.** Rows are generated beside other loads
-  and names, among point loads, and with changing steps. So are triangles of many sizes, with and without wheels.
-  Wheels that touch a name are tested on examples.
+  and names, among point loads, and with changing steps. So are triangles of many sizes, with and
+  without wheels. Wheels that touch a name are tested on examples.
 - **That no position of the cabin goes beyond a trip's peaks,** and its envelopes and ties. Generated
   cabins of up to four loads, upward ones too, cross generated beams. They're compared with the method
   of sections at every half meter of the beam and of the trip, on both sides, and the peaks with the
   whole beam at every seventh of a meter of the trip.
 - **Which loads travel, and their spacing.** Generated sketches are given a cabin, and its figures are
-  read back. Others have words over and beside their loads. Drawing an envelope's columns is tested on examples.
+  read back. Others have words over and beside their loads. Drawing an envelope's columns is tested on
+  examples.
 - **Estimating by spacing,** and which positions get a `*`.
 - **What's snapped, and how it's printed.** Generated sketches lose some dimensions and are snapped,
   with and without a cabin. Each has to give the same graphs and figures as with a dimension to every

@@ -451,3 +451,20 @@ test "a row among point loads, names with an o, and a tail that reaches are all 
     """
   expect write(output.cut_text("\n\n").0) == output + "\n"
 }
+
+test "the limits in README.md for props, wheels, names and outside arrows are as it says" {
+  (bar, span) = ("=".repeat(25), "|<-------- 6 m -------->|")
+  (pins, prop) = ("^".pad_end(24) + "^", "^           |           ^")
+  expect lines_under("Support forces", ["half of 10 kN", "v", bar, prop, "O", span])
+    == ["roller  at 0 m  10 kN up", "pin     at 6 m  0 kN"]
+
+  loads = "    10 kN      5 kN\n    v          v"
+  outside = "->| |<-- 0.3 m |<-- 4 m ->|"
+  expect lines_under("Loads", [loads, "  {bar}", "  {pins}", outside, "  {span}"])
+    == ["10 kN  at 1.7 m  10 kN down", "5 kN   at 2 m    5 kN down"]
+
+  expect write(["9\u{a0}kN", "v", bar, pins, span].join("\n")) fails page.Mistake {
+    at: some(_),
+    ..,
+  }
+}
