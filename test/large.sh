@@ -48,6 +48,23 @@ expect_line 'sagging moment +1650000 kN·m +at 1100 m'
 "$PROGRAM" plain > out
 expect_line 'sagging moment +1650000 kN·m +at 1100 m'
 
+# The same, on a row with no ticks, where each arrow's tail ends at the head before it.
+{
+  head -n 4 points
+  echo "<$(repeat '-1.1 m->' 2000)"
+} > tails
+"$PROGRAM" tails > out
+expect_line 'sagging moment +1650000 kN·m +at 1100 m'
+
+# The same, with each length over its line, on a row that has only ground.
+{
+  head -n 4 points
+  echo "-$(repeat '  1.1 m ' 2000)"
+  echo "|$(repeat '<----->|' 2000)"
+} > loose
+"$PROGRAM" loose > out
+expect_line 'sagging moment +1650000 kN·m +at 1100 m'
+
 # The same, on ground, with the chain of lengths two lines from 2,000 arrows that have none.
 {
   head -n 4 points
