@@ -298,8 +298,12 @@ These sketches are solved, though you may have meant another beam:
   one that it's written in, and not the narrow gap.
 - A bare `|` under the beam isn't a support, even if it runs down to the ground.
 - An `O` under a support is a wheel, and not its name, so a pin becomes a roller.
+- Near another support, `o1` and `B oC` are read as that support's name, so a roller that was meant is
+  lost.
 - A name goes to one load, even if it's written over the gap between two. `half of` is only a name,
   so `half of 10 kN` weighs 10 kN.
+
+The rule about wheels in names also refuses sound names in capitals, such as `OUT` and `TWO`.
 
 A no-break space in a label is refused, so type an ordinary one. It splits the label in two, and only
 gets by after a name that's still near enough to join its load.
