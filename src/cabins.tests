@@ -1,12 +1,7 @@
 // Whole reports of a cabin's trip.
-import ./figures
 import ./page
+import ./printed { expect_report, lines_under, section_of }
 import ./report
-
-// A report begins with its sketch, so that's written just once.
-fn expect_report(name: Str, output: Str) {
-  expect report.write(output.cut_text("\n\n").0, name) == output + "\n"
-}
 
 test "one load on a simple span" {
   output = """
@@ -55,7 +50,7 @@ test "one load on a simple span" {
       negative shear  -10 kN   at 6 m  cabin just left of 6 m
       sagging moment  15 kN·m  at 3 m  cabin at 3 m
     """
-  expect_report("cabin", output)
+  expect_report(output, travel: "cabin")
 }
 
 test "a cabin among other loads, on a beam with an overhang" {
@@ -110,7 +105,7 @@ test "a cabin among other loads, on a beam with an overhang" {
       sagging moment  35.875 kN·m  at 3.5 m  cabin at 3.5 m
       hogging moment  -20 kN·m     at 7 m    cabin at 9 m
     """
-  expect_report("cabin", output)
+  expect_report(output, travel: "cabin")
 }
 
 test "two loads whose dimension isn't tied to the beam" {
@@ -162,7 +157,7 @@ test "two loads whose dimension isn't tied to the beam" {
       negative shear  -10.5 kN     at 8 m    W just left of 6 m
       sagging moment  18.375 kN·m  at 3.5 m  W at 3.5 m
     """
-  expect_report("W", output)
+  expect_report(output, travel: "W")
 }
 
 test "a cabin that's partly off a beam with two overhangs" {
@@ -217,7 +212,7 @@ test "a cabin that's partly off a beam with two overhangs" {
       sagging moment  289/18 ≈ 16.056 kN·m  at 29/6 ≈ 4.833 m  cabin at -1/6 ≈ -0.1667 m
       hogging moment  -28 kN·m              at 8 m             cabin at 5 m
     """
-  expect_report("cabin", output)
+  expect_report(output, travel: "cabin")
 }
 
 test "a cantilever, with a distance ahead that's estimated" {
@@ -268,7 +263,7 @@ test "a cantilever, with a distance ahead that's estimated" {
       negative shear  -4 kip      at 6 ft   grip at 0 ft
       hogging moment  -42 kip·ft  at 12 ft  grip at 0 ft
     """
-  expect_report("grip", output)
+  expect_report(output, travel: "grip")
 }
 
 test "a title with a # leaves the cabin whole, and a label with a longer name stays put" {
@@ -323,14 +318,12 @@ test "a title with a # leaves the cabin whole, and a label with a longer name st
       negative shear  -9 kN       at 6 m    cabin just left of 4.8 m
       sagging moment  12.15 kN·m  at 2.7 m  cabin at 2.7 m
     """
-  expect_report("cabin", output)
+  expect_report(output, travel: "cabin")
 }
 
 const span = "\n=========================\n^                       o\n|<-------- 6 m -------->|\n"
 
-fn rows_under(title: Str, text: Str) -> List<Text> {
-  figures.section_of(report.write(text, "W"), title).map(line => line.trim())
-}
+fn rows_under(title: Str, text: Str) -> List<Text> { lines_under(title, [text], travel: "W") }
 
 test "a name has to match exactly, and a load with another stays put" {
   loads = "W: 1 kN  w 1 kN  W2 1 kN\nv        v       v"
@@ -343,8 +336,7 @@ test "a name has to match exactly, and a load with another stays put" {
 
 test "words apart from a label may make the name that travels, and never make an empty one" {
   text = "full\nW 1 kN   W\nv        2 kN\n         v" + span
-  expect figures.section_of(report.write(text, "full W"), "Loads")
-      .map(row => row.contains("travels"))
+  expect section_of(report.write(text, "full W"), "Loads").map(row => row.contains("travels"))
     == [true, false]
   expect report.write(text, "") fails page.Mistake { at: none, .. }
 }
@@ -410,7 +402,7 @@ test "a load whose label names the cabin travels, or is refused for the words ap
     return
   }
 
-  travels = figures.section_of(output, "Loads").map(line => line.contains("travels"))
+  travels = section_of(output, "Loads").map(line => line.contains("travels"))
   expect (text, travels) == (text, hangers.map(each => each.name == :cabin))
   expect not is_changed
 }

@@ -6,6 +6,7 @@ import ./envelope { Envelope }
 import ./fraction { Fraction, whole, zero }
 import ./page
 import ./plans { Plan, size_of }
+import ./printed { section_of }
 import ./report
 import ./trip { Position, Trip }
 import ./typist
@@ -52,12 +53,6 @@ test "a number reads back exactly, and is a decimal just if six places hold it" 
   expect exact.contains("/") == not is_short
   expect (rounded is some(decimal) and is_rounding_of(decimal, number)) == not is_short
   expect is_brief_for(number.brief(), number)
-}
-
-// Returns the lines under the heading that starts with `title`.
-pub fn section_of(output: Str, title: Str) -> List<Text> {
-  body = output.cut_text("\n\n{title}").1 else return []
-  body.cut_text("\n\n").0.lines()[1..].map(line => "{line}")
 }
 
 // Stands for a figure, by its value in newtons and meters and the unit that it's printed in.

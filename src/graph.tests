@@ -2,6 +2,7 @@ import random
 import ./beam { Beam, Load }
 import ./figures
 import ./plans { Plan }
+import ./printed
 import ./report
 import ./samples { by_section, point, spread, support }
 import ./trip { Trip }
@@ -130,7 +131,8 @@ test "each column of a printed graph shows the point of the beam that's above it
 
   output = report.write(canvas.text())
   title = if effect == :shear { "Shear (" } else { "Bending moment (" }
-  lines = figures.section_of(output, title)
+  symbol = (output.cut_text(title).1 else "").cut(')').0
+  lines = printed.section_of(output, "{title}{symbol})")
   axis = lines.find("{" ".repeat(left)}{"─".repeat(positions.size)}  0")
     else panic("the axis is under the whole beam")
   cells = lines.map(line => line.char_list())
@@ -141,7 +143,7 @@ test "each column of a printed graph shows the point of the beam that's above it
       == half_rows_for(shown.map(value => value.negated()), highest.minus(lowest))
   }
 
-  unit = plans.size_of((output.cut_text(title).1 else "").cut(')').0)
+  unit = plans.size_of(symbol)
   for (line, peak) in [(lines[0], highest), (lines[lines.size - 1], lowest)] {
     expect figures.is_brief_for(line.words().last() else "", peak.over(unit))
   }

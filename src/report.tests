@@ -1,17 +1,11 @@
 import tasks
 import ./fraction { whole }
 import ./page
+import ./printed { expect_report, forces_of, lines_under, section_of }
 import ./samples { Sample, Typing }
 
 const station: [u8] = embed "../examples/station.txt"
 const readme: [u8] = embed "../README.md"
-
-// Returns the lines under a heading, without their indentation.
-fn lines_under(title: Str, sketch_lines: [Str]) -> List<Text> {
-  output = write(sketch_lines.join("\n"))
-  body = output.cut_text("\n{title}\n").1 else panic("the report has the section")
-  body.cut_text("\n\n").0.lines().map(line => line.trim())
-}
 
 test "an overhanging beam matches a calculation by hand" {
   lines = station.utf8_lossy()
@@ -84,8 +78,7 @@ test "a note can't send control codes to the terminal" {
 
 // Returns whether a graph has anything over its axis in a column, and anything under it.
 fn sides_drawn(output: Str, title: Str, column: Int) -> (Bool, Bool) {
-  body = output.cut_text("\n{title}\n").1 else panic("the report has the graph")
-  cells = body.cut_text("\n\n").0.lines().map(line => line.char_list().get(column) else ' ')
+  cells = section_of(output, title).map(line => line.char_list().get(column) else ' ')
   axis = cells.find('─') else panic("the axis runs under the whole beam")
   (cells[..axis].any(cell => cell != ' '), cells[axis + 1..].any(cell => cell != ' '))
 }
@@ -137,50 +130,46 @@ test "a damaged sketch is solved or refused" (damage: [(u16, u8, Bool); 3]) {
   )
 }
 
-// Returns the support forces of a beam that has 10 kN in column 10, given the lines under it.
-fn forces_with(lines: [Str]) -> List<Text> {
-  top = "        10 kN\n          v\n  ====================="
-  lines_under("Support forces", [top, lines.join("\n")])
-}
-
-const forces_over_6_m: List<Text> = [
-  "pin     at 0 m  20/3 ≈ 6.667 kN up",
-  "roller  at 6 m  10/3 ≈ 3.333 kN up",
-]
-
 test "an extension line that crosses a dimension doesn't end it" {
-  expect forces_with([
+  expect forces_of(printed.ten_kn_on_bare_beam, [
     "  ^       |           o",
     "  |<------|- 6 m ---->|",
     "  |       |           |",
     "  |<-2 m->|           |",
-  ]) == forces_over_6_m
+  ]) == printed.forces_for_ten_kn
 }
 
 test "an extension line that passes beside a length doesn't take it from its arrow" {
-  expect forces_with([
+  expect forces_of(printed.ten_kn_on_bare_beam, [
     "  ^       |           o",
     "  |       |  6 m      |",
     "  |<----------------->|",
     "  |  2 m  |           |",
     "  |<----->|           |",
-  ]) == forces_over_6_m
+  ]) == printed.forces_for_ten_kn
 }
 
 test "a dimension ends at its arrowhead, short of the next extension line" {
-  expect forces_with([
+  expect forces_of(printed.ten_kn_on_bare_beam, [
     "  ^                   o",
     "  |<-2 m-->           |",
     "  |<------ 6 m ------>|",
-  ]) == forces_over_6_m
-  expect forces_with(["  ^                   o", "  |<-2 m-->           |"])
-    == ["pin     at 0 m   6 kN up", "roller  at 5 m*  4 kN up"]
-  expect forces_with(["  ^                   o", "  |       <--- 3 m -->|"])
-    == ["pin     at 0 m*  6 kN up", "roller  at 5 m   4 kN up"]
+  ]) == printed.forces_for_ten_kn
+  expect forces_of(printed.ten_kn_on_bare_beam, [
+    "  ^                   o",
+    "  |<-2 m-->           |",
+  ]) == ["pin     at 0 m   6 kN up", "roller  at 5 m*  4 kN up"]
+  expect forces_of(printed.ten_kn_on_bare_beam, [
+    "  ^                   o",
+    "  |       <--- 3 m -->|",
+  ]) == ["pin     at 0 m*  6 kN up", "roller  at 5 m   4 kN up"]
 }
 
 test "a crossed dimension is two, if each part has a length" {
-  expect forces_with(["  ^                   o", "  |<-2 m--|--- 4 m -->|"]) == forces_over_6_m
+  expect forces_of(printed.ten_kn_on_bare_beam, [
+    "  ^                   o",
+    "  |<-2 m--|--- 4 m -->|",
+  ]) == printed.forces_for_ten_kn
 }
 
 test "a boxed spread load may have a taller point load in it" {
@@ -196,17 +185,8 @@ test "a boxed spread load may have a taller point load in it" {
   ]) == ["2 kN/m  from 0 m to 6 m  12 kN down", "10 kN   at 2 m           10 kN down"]
 }
 
-// Returns the support forces of a beam of 25 columns, given its load and its dimension.
-fn forces_between(load: Str, dimension: Str) -> List<Text> {
-  span = "  =========================\n  ^                       o"
-  lines_under("Support forces", [load, span, dimension])
-}
-
-const even_load = "            2 kN/m\n  v v v v v v v v v v v v v"
-const forces_of_6_kn: List<Text> = ["pin     at 0 m  6 kN up", "roller  at 6 m  6 kN up"]
-
 test "an arrowhead ends at the tick that's one space away" {
-  expect forces_between(even_load, "  | <------- 6 m -------> |") == forces_of_6_kn
+  expect forces_of(printed.row_on_span, ["  | <------- 6 m -------> |"]) == printed.forces_for_row
   expect lines_under("Support forces", [
     "            12 kN             3 kN",
     "              v                 v",
@@ -221,14 +201,14 @@ test "an arrowhead ends at the tick that's one space away" {
 
 test "an arrowhead that could mean its tick or the end of a row is refused" {
   load = "            2 kN/m\n    v v v v v v v v v v v"
-  expect forces_between(load, "  | <------- 6 m -------> |") fails page.Mistake {
+  expect forces_of(load, [printed.bare_span, "  | <------- 6 m -------> |"]) fails page.Mistake {
     at: some(page.Cell { row: 4, column: 4 }),
     ..,
   }
 }
 
 test "an arrowhead that's two spaces from a tick and marks nothing is called an arrowhead" {
-  expect forces_between(even_load, "  |  <------ 6 m ------>  |") fails page.Mistake {
+  expect forces_of(printed.row_on_span, ["  |  <------ 6 m ------>  |"]) fails page.Mistake {
     at: some(page.Cell { row: 4, column: 5 }),
     message: "this arrowhead isn't under an end of the beam, a support, an arrow or an end of a row",
   }
@@ -236,17 +216,18 @@ test "an arrowhead that's two spaces from a tick and marks nothing is called an 
 
 test "a label with a space on each side doesn't make a spread load uneven" {
   load = "  |||||||| 2 kN/m |||||||||\n  vvvvvvvvvvvvvvvvvvvvvvvvv"
-  expect forces_between(load, "  |<-------- 6 m -------->|") == forces_of_6_kn
+  expect forces_of(load, [printed.bare_span, "  |<-------- 6 m -------->|"])
+    == printed.forces_for_row
 }
 
 test "an extension line that passes beside a length doesn't take it from its plain line" {
-  expect forces_with([
+  expect forces_of(printed.ten_kn_on_bare_beam, [
     "  ^       |           o",
     "  |       |  6 m      |",
     "  |-------------------|",
     "  |  2 m  |           |",
     "  |-------|           |",
-  ]) == forces_over_6_m
+  ]) == printed.forces_for_ten_kn
   expect lines_under("Support forces", [
     "       5 kN       8 kN",
     "         v         v",
@@ -288,10 +269,10 @@ test "the sketches that README.md gives as limits are read as it says" {
 }
 
 test "a load beside a support isn't put on it by the support's tick" {
-  expect forces_between("  10 kN\n   v", "  |<-------- 6 m -------->|") fails page.Mistake {
-    at: some(page.Cell { row: 4, column: 2 }),
-    ..,
-  }
+  expect forces_of("  10 kN\n   v", [
+    printed.bare_span,
+    "  |<-------- 6 m -------->|",
+  ]) fails page.Mistake { at: some(page.Cell { row: 4, column: 2 }), .. }
 
   expect write(
     [
@@ -320,21 +301,14 @@ test "a load beside a support keeps its place if each has a tick of its own" {
     == ["pin  at 0 m  26/3 ≈ 8.667 kN up", "pin  at 6 m  25/3 ≈ 8.333 kN up"]
 }
 
-// Returns the support forces of a beam that has 12 kN in column 11, given the lines under it.
-fn forces_under(lines: [Str]) -> List<Text> {
-  top = "         12 kN\n           v\n   =========================\n   ^                       o"
-  lines_under("Support forces", [top, lines.join("\n")])
-}
-
-const forces_of_8_and_4_kn: List<Text> = ["pin     at 0 m  8 kN up", "roller  at 6 m  4 kN up"]
-
 test "a line that stops under a load doesn't measure on to the next tick" {
-  expect forces_under(["   |--2 m---               |"]) fails page.Mistake {
+  expect forces_of(printed.twelve_kn_on_span, ["   |--2 m---               |"]) fails page.Mistake {
     at: some(page.Cell { row: 4, column: 11 }),
     ..,
   }
 
-  expect forces_under(["   |-- 2 m | ---- 4 m ---- |"]) == forces_of_8_and_4_kn
+  expect forces_of(printed.twelve_kn_on_span, ["   |-- 2 m | ---- 4 m ---- |"])
+    == printed.forces_for_twelve_kn
 }
 
 test "ground that extension lines meet or cross isn't a line that stops short" {
@@ -345,8 +319,11 @@ test "ground that extension lines meet or cross isn't a line that stops short" {
     "  ---------|--------|--------",
   )
 
-  expect forces_under([ground, "   |       |", "   |<-2 m->|<---- 4 m ---->|"])
-    == forces_of_8_and_4_kn
+  expect forces_of(printed.twelve_kn_on_span, [
+    ground,
+    "   |       |",
+    "   |<-2 m->|<---- 4 m ---->|",
+  ]) == printed.forces_for_twelve_kn
 }
 
 test "dashes under a support are a line if they have a length, and have to reach their ticks" {
@@ -361,25 +338,25 @@ test "dashes under a support are a line if they have a length, and have to reach
 }
 
 test "a length that misses its line isn't given to the ticks beside it" {
-  expect forces_under([
+  expect forces_of(printed.twelve_kn_on_span, [
     "   |       |      6 m      |",
     "   |       |               |",
     "   |<--------------------->|",
     "   |< 2 m >|",
   ]) fails page.Mistake { at: some(page.Cell { row: 4, column: 18 }), .. }
-  expect forces_under([
+  expect forces_of(printed.twelve_kn_on_span, [
     "   |  2 m                  |",
     "   |-------|               |",
   ]) fails page.Mistake { at: some(page.Cell { row: 4, column: 6 }), .. }
 }
 
 test "a chain of lengths may be far from a line that it runs the whole of, and under ground" {
-  expect forces_under([
+  expect forces_of(printed.twelve_kn_on_span, [
     "  ---------------------------",
     "   |  2 m  |      4 m      |",
     "   |       |               |",
     "   |<--------------------->|",
-  ]) == forces_of_8_and_4_kn
+  ]) == printed.forces_for_twelve_kn
 }
 
 test "ground isn't a blank line, even where extension lines cross it" {
@@ -389,8 +366,13 @@ test "ground isn't a blank line, even where extension lines cross it" {
     "  -|-      |              -|-",
   )
 
-  expect forces_under([ground, "   |", "   |  2 m  |", "   |", "   |    6 m                |"])
-    == forces_of_8_and_4_kn
+  expect forces_of(printed.twelve_kn_on_span, [
+    ground,
+    "   |",
+    "   |  2 m  |",
+    "   |",
+    "   |    6 m                |",
+  ]) == printed.forces_for_twelve_kn
 }
 
 test "a row among point loads, names with an o, and a tail that reaches are all still solved" {
@@ -449,7 +431,7 @@ test "a row among point loads, names with an o, and a tail that reaches are all 
       negative shear  -16/3 ≈ -5.333 kN  at 6 m
       sagging moment  64/9 ≈ 7.111 kN·m  at 10/3 ≈ 3.333 m
     """
-  expect write(output.cut_text("\n\n").0) == output + "\n"
+  expect_report(output)
 }
 
 test "the limits in README.md for props, wheels, names and outside arrows are as it says" {

@@ -1,18 +1,13 @@
 // Whole reports of snapped sketches.
 import random
-import ./figures { section_of }
 import ./fraction { Fraction, whole, zero }
 import ./grid { step_of }
 import ./plans { Plan, pick }
+import ./printed { expect_report, section_of }
 import ./report
 import ./samples { Sample, Typing }
 import ./sketch { Sketch }
 import ./typist
-
-// A report begins with its sketch, so that's written just once.
-fn expect_report(step: Str, output: Str, travel: Str? = none) {
-  expect report.write(output.cut_text("\n\n").0, travel, step_of(step)) == output + "\n"
-}
 
 test "a load that's drawn by eye" {
   output = """
@@ -64,7 +59,7 @@ test "a load that's drawn by eye" {
       negative shear  -5 kN    from 3 m to 6 m
       sagging moment  15 kN·m  at 3 m
     """
-  expect_report("0.5m", output)
+  expect_report(output, step: "0.5m")
 }
 
 test "estimated ends, with steps counted from the first support" {
@@ -121,7 +116,7 @@ test "estimated ends, with steps counted from the first support" {
       sagging moment  29.453125 kN·m  at 4.75 m
       hogging moment  -5 kN·m         at 1.25 m
     """
-  expect_report("250 mm", output)
+  expect_report(output, step: "250 mm")
 }
 
 test "an estimated left end, which positions are still printed from" {
@@ -177,7 +172,7 @@ test "an estimated left end, which positions are still printed from" {
       sagging moment  11 kN·m            at 4 m
       hogging moment  -2 kN·m            at 1 m
     """
-  expect_report("0.5m", output)
+  expect_report(output, step: "0.5m")
 }
 
 test "a spread load, in the sketch's units and not the step's" {
@@ -227,7 +222,7 @@ test "a spread load, in the sketch's units and not the step's" {
       positive shear  11 kip         from 0 ft to 3 ft
       hogging moment  -63.25 kip·ft  at 0 ft
     """
-  expect_report("6in", output)
+  expect_report(output, step: "6in")
 }
 
 test "an estimated support beside a load that a dimension fixes" {
@@ -283,7 +278,7 @@ test "an estimated support beside a load that a dimension fixes" {
       negative shear  -194/35 ≈ -5.543 kN     from 5 m to 7 m
       sagging moment  5311/350 ≈ 15.174 kN·m  at 2.35 m
     """
-  expect_report("1m", output)
+  expect_report(output, step: "1m")
 }
 
 test "a cabin is snapped where it's drawn, and then travels" {
@@ -337,11 +332,11 @@ test "a cabin is snapped where it's drawn, and then travels" {
       negative shear  -14 kN              at 8 m             cabin just left of 6 m
       sagging moment  62/3 ≈ 20.667 kN·m  at 14/3 ≈ 4.667 m  cabin at 8/3 ≈ 2.667 m
     """
-  expect_report("1m", output, travel: "cabin")
+  expect_report(output, travel: "cabin", step: "1m")
 }
 
-// The ticket's rule, by trying each step in turn. Returns each point's column, and its position
-// from the left end.
+// Follows "Snapping estimates to a step" in README.md, by trying each step in turn. Returns each
+// point's column, and its position from the left end.
 fn snapped_by_hand(drawn: Sketch, step: Fraction) -> List<(Int, Fraction)> {
   columns = Set.of(drawn.points).keys().sorted()
   estimates = columns.map(column => drawn.scale.position(column))
