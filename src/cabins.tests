@@ -1,4 +1,6 @@
 // Whole reports of a cabin's trip.
+import server/scenarios
+import ./main { expect_refusal }
 import ./page
 import ./printed { expect_report, lines_under, section_of }
 import ./report
@@ -321,6 +323,60 @@ test "a title with a # leaves the cabin whole, and a label with a longer name st
   expect_report(output, travel: "cabin")
 }
 
+test "a cabin with an upward load, on a cantilever" {
+  output = """
+       cabin 8 kN   cabin 2 kN
+              |       ^
+              v       |
+      |========================
+      |<-2 m->|<-2 m->|<-2 m->|
+
+    Shear envelope (kN)
+      ▄▄▄▄▄▄▄▄▄▄▄▄▄▄▄▄▄▄▄▄▄▄▄▄▄  8
+      █████████████████████████
+      █████████████████████████
+      █████████████████████████
+      █████████████████████████
+      █████████████████████████
+      █████████████████████████
+      ─────────────────────────  0
+      █████████████████████████
+      ▀▀▀▀▀▀▀▀▀▀▀▀▀▀▀▀▀▀▀▀▀▀▀▀▀  -2
+
+    Bending moment envelope (kN·m)
+      ▄▄▄▄▄▄▄▄▄▄▄▄▄▄▄▄▄▄▄▄▄▄▄▄   4
+      ─────────────────────────  0
+      ██████████████████████▀▀
+      ███████████████████▀
+      ████████████████▀
+      ████████████▀▀
+      █████████▀▀
+      ██████▀
+      ███▀
+      ▀                          -48
+
+    Beam
+      from 0 m to 6 m
+
+    Loads
+      cabin 8 kN  travels            8 kN down
+      cabin 2 kN  travels 2 m ahead  2 kN up
+
+    Extreme support forces
+      built-in end  at 0 m  8 kN up                             cabin just right of 4 m
+      built-in end  at 0 m  2 kN down (it holds the beam down)  cabin at -2 m
+      built-in end  at 0 m  48 kN·m anticlockwise               cabin at 6 m
+      built-in end  at 0 m  4 kN·m clockwise                    cabin at 0 m
+
+    Peaks
+      positive shear  8 kN      at 0 m  cabin just right of 4 m
+      negative shear  -2 kN     at 0 m  cabin just right of -2 m
+      sagging moment  4 kN·m    at 0 m  cabin at 0 m
+      hogging moment  -48 kN·m  at 0 m  cabin at 6 m
+    """
+  expect_report(output, travel: "cabin")
+}
+
 const span = "\n=========================\n^                       o\n|<-------- 6 m -------->|\n"
 
 fn rows_under(title: Str, text: Str) -> List<Text> { lines_under(title, [text], travel: "W") }
@@ -405,4 +461,16 @@ test "a load whose label names the cabin travels, or is refused for the words ap
   travels = section_of(output, "Loads").map(line => line.contains("travels"))
   expect (text, travels) == (text, hangers.map(each => each.name == :cabin))
   expect not is_changed
+}
+
+test "an unstable beam is refused before a name that no load has" with scenarios {
+  lines = [
+    "        10 kN",
+    "          v",
+    "  =========================",
+    "  o                       o",
+    "  |<-2 m->|<---- 4 m ---->|",
+  ]
+
+  expect_refusal("--travel cabin", lines, "the beam is unstable", "only on rollers")
 }

@@ -1,3 +1,4 @@
+import ./printed { expect_report }
 import ./samples { Stretch }
 
 // Returns each dimension's columns and length, or the refusal.
@@ -608,4 +609,63 @@ test "a length that only shares a row with ground, or with another line's end, i
   expect described([each("--|-2 m-|--  4 m", "->| 2 m |<-  4 m"), "        |<-------->|"])
     == "2-8: 2, 8-19: 4"
   expect described(["<----> 0.5 m"]) == "0-5: 0.5"
+}
+
+test "a narrow dimension with outside arrows is read under bases, ground and names" {
+  output = """
+             12 kN     6 kN
+               v       v
+       =================================
+       ^       |       |               ^
+      /_\\      |       |              /_\\
+      ---      |       |              ooo
+       A       |       |               B
+       |    -->| 0.5 m |<--            |
+       |       |                       |
+       |<-2 m->|                       |
+       |<------------- 6 m ----------->|
+
+    Shear (kN)
+       █████████                          11.5
+       █████████
+       █████████
+       █████████
+       █████████
+       ─────────────────────────────────  0
+               ▀▀▀▀▀▀▀▀█████████████████
+                       █████████████████
+                       █████████████████  -6.5
+
+    Bending moment (kN·m)
+               █████████▄                 23
+              ████████████▄
+             ███████████████▄
+            ██████████████████▄
+           █████████████████████▄
+          ████████████████████████▄
+         ███████████████████████████▄
+        ██████████████████████████████▄
+       ─────────────────────────────────  0
+
+    Beam
+      from 0 m to 6 m
+
+    Loads
+      12 kN  at 2 m    12 kN down
+      6 kN   at 2.5 m  6 kN down
+
+    Support forces
+      A (pin)     at 0 m  11.5 kN up
+      B (roller)  at 6 m  6.5 kN up
+
+    Balance
+      forces              loads 18 kN down         supports 18 kN up
+      about the left end  loads 39 kN·m clockwise  supports 39 kN·m anticlockwise
+
+    Peaks
+      positive shear  11.5 kN  from 0 m to 2 m
+      negative shear  -6.5 kN  from 2.5 m to 6 m
+      sagging moment  23 kN·m  at 2 m
+    """
+  expect_report(output)
 }

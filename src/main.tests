@@ -4,7 +4,7 @@ import server/scenarios { CommandResult, run_command, start_command }
 const simple = "  v 9 kN\n=======\n^     o\n|-6 m-|\n"
 
 // Runs a test's commands on a machine where the file `in` holds a simple sketch.
-fn with_tool(scene: fn()) {
+pub fn with_tool(scene: fn()) {
   scenarios.run(main, autostart: false, files: [("in", simple)], scene)
 }
 
@@ -209,11 +209,14 @@ test "a sketch that's refused is refused for the same reason with --snap" with s
   })
 }
 
-// The reason has to begin with the place, and hold the words.
-fn expect_refusal(options: Str, lines: [Str], place: Str, words: Str) {
-  result = run_command(options, input: lines.join("\n"))
-  expect (result.exit_code, result.stdout) == (1, "")
-  expect result.stderr.starts_with("beams: {place}: ") and result.stderr.contains(words)
+// Runs the command, which has to refuse the sketch. Its reason has to begin with `start`, and hold
+// the words.
+pub fn expect_refusal(options: Str, lines: [Str], start: Str, words: Str) {
+  with_tool(() => {
+    result = run_command(options, input: lines.join("\n"))
+    expect (result.exit_code, result.stdout) == (1, "")
+    expect result.stderr.starts_with("beams: {start}: ") and result.stderr.contains(words)
+  })
 }
 
 test "a short row among point loads isn't moved or cut short" with scenarios {
@@ -239,10 +242,8 @@ test "a short row among point loads isn't moved or cut short" with scenarios {
     "   |<-------- 8 m -------->|",
   ]
 
-  with_tool(() => {
-    expect_refusal("", moved, "line 5, column 28", "row")
-    expect_refusal("", cut_short, "line 5, column 4", "row")
-  })
+  expect_refusal("", moved, "line 5, column 28", "row")
+  expect_refusal("", cut_short, "line 5, column 4", "row")
 }
 
 test "a title over a label doesn't leave half of the cabin behind" with scenarios {
@@ -256,8 +257,8 @@ test "a title over a label doesn't leave half of the cabin behind" with scenario
     "  |<----------- 6 m ----------->|",
   ]
 
+  expect_refusal("--travel cabin", lines, "line 2, column 17", "\"Station beam cabin\"")
   with_tool(() => {
-    expect_refusal("--travel cabin", lines, "line 2, column 17", "\"Station beam cabin\"")
     expect run_command("", input: lines.join("\n")).stdout.contains("Station beam cabin 5 kN")
   })
 }
@@ -272,7 +273,7 @@ test "an arrow with one head isn't stretched across blank space" with scenarios 
     "            |<-- 3 m ->|",
   ]
 
-  with_tool(() => expect_refusal("", lines, "line 5, column 24", "stops short"))
+  expect_refusal("", lines, "line 5, column 24", "stops short")
 }
 
 test "a line that lacks a tick doesn't turn the overall length into a part's" with scenarios {
@@ -283,29 +284,25 @@ test "a line that lacks a tick doesn't turn the overall length into a part's" wi
     "  ^         |          |          o",
   ].join("\n")
 
-  with_tool(() => {
-    for line in ["-- 3 m --->", "<- 3 m ----", "-- 3 m ----"] {
-      right = "  |<- 2 m ->|          |{line}\n  |<------- 8 m -------|--------->|"
-      expect_refusal("", [top, right], "line 5, column 28", "tick")
-    }
+  for line in ["-- 3 m --->", "<- 3 m ----", "-- 3 m ----"] {
+    right = "  |<- 2 m ->|          |{line}\n  |<------- 8 m -------|--------->|"
+    expect_refusal("", [top, right], "line 5, column 28", "tick")
+  }
 
-    for line in ["<-- 2 m --", "--- 2 m ->", "--- 2 m --"] {
-      left = "  {line}|          |<- 3 m -->|\n  |<--------|------- 8 m -------->|"
-      expect_refusal("", [top, left], "line 5, column 7", "tick")
-    }
-  })
+  for line in ["<-- 2 m --", "--- 2 m ->", "--- 2 m --"] {
+    left = "  {line}|          |<- 3 m -->|\n  |<--------|------- 8 m -------->|"
+    expect_refusal("", [top, left], "line 5, column 7", "tick")
+  }
 }
 
 test "a roller that touches its name isn't dropped" with scenarios {
   top = "        10 kN\n          v\n  ====================="
   span = "  |<------ 6 m ------>|"
-  with_tool(() => {
-    expect_refusal("", [top, "  ^                ^  oC", span], "line 4, column 23", "wheel")
-    expect_refusal(
-      "",
-      [top, "  ^                   ^", "  oA                  oB", span],
-      "line 5, column 3",
-      "wheel",
-    )
-  })
+  expect_refusal("", [top, "  ^                ^  oC", span], "line 4, column 23", "wheel")
+  expect_refusal(
+    "",
+    [top, "  ^                   ^", "  oA                  oB", span],
+    "line 5, column 3",
+    "wheel",
+  )
 }

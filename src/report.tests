@@ -450,3 +450,111 @@ test "the limits in README.md for props, wheels, names and outside arrows are as
     ..,
   }
 }
+
+test "the whole report of a bracket, with masses, millimeters and an upward load" {
+  output = """
+              500 kg            2 t
+                ^                |
+     /|         |                v
+     /|===========================
+     /|
+      |<-1500 mm|<--- 2500 mm -->|
+
+    Shear (kN)
+                ██████████████████  19.6133
+                ██████████████████
+      ████████████████████████████
+      ████████████████████████████
+      ████████████████████████████
+      ████████████████████████████
+      ████████████████████████████
+      ████████████████████████████
+      ────────────────────────────  0
+
+    Bending moment (kN·m)
+      ────────────────────────────  0
+      █████████████████████████▀▀
+      ██████████████████████▀▀
+      ███████████████████▀▀
+      ████████████████▀
+      █████████████▀
+      ██████████▀
+      ██████▀▀
+      ██▀▀                          ≈-71.098
+
+    Beam
+      from 0 m to 4 m
+
+    Loads
+      500 kg  at 1.5 m  4.903325 kN up
+      2 t     at 4 m    19.6133 kN down
+
+    Support forces
+      built-in end  at 0 m  14.709975 kN up, and 5687857/80000 ≈ 71.098 kN·m anticlockwise
+
+    Balance
+      forces              loads 14.709975 kN down                      supports 14.709975 kN up
+      about the left end  loads 5687857/80000 ≈ 71.098 kN·m clockwise  supports 5687857/80000 ≈ 71.098 kN·m anticlockwise
+
+    Peaks
+      positive shear  19.6133 kN                     from 1.5 m to 4 m
+      hogging moment  -5687857/80000 ≈ -71.098 kN·m  at 0 m
+    """
+  expect_report(output)
+}
+
+test "the whole report of rows that meet, with a peak in two places" {
+  output = """
+       2 kN/m                    2 kN/m
+      v v v v v     1 kN/m    v v v v v
+              v v v v v v v v v
+      =================================
+              ^               o
+      +- 2 m -+----- 6 m -----+- 2 m -+
+
+    Shear (kN)
+                              █▄         4
+              █▄▄             ███▄
+              ████▄           █████▄
+              ███████▄        ███████▄
+      ─────────────────────────────────  0
+       ▀███████        ▀███████
+         ▀█████           ▀████
+           ▀███             ▀▀█
+             ▀█                          -4
+
+    Bending moment (kN·m)
+                    ▄███▄                0.5
+      ─────────────────────────────────  0
+       ▀▀██████████▀     ▀██████████▀▀
+          ████████         ████████
+           ██████           ██████
+            ████▀           ▀████
+             ███             ███
+             ▀█               █▀
+              █               █          -4
+
+    Beam
+      from 0 m to 10 m
+
+    Loads
+      2 kN/m  from 0 m to 2 m   4 kN down
+      1 kN/m  from 2 m to 8 m   6 kN down
+      2 kN/m  from 8 m to 10 m  4 kN down
+
+    Support forces
+      pin     at 2 m  7 kN up
+      roller  at 8 m  7 kN up
+
+    Balance
+      forces              loads 14 kN down         supports 14 kN up
+      about the left end  loads 70 kN·m clockwise  supports 70 kN·m anticlockwise
+
+    Peaks
+      positive shear  4 kN      at 8 m
+      negative shear  -4 kN     at 2 m
+      sagging moment  0.5 kN·m  at 5 m
+      hogging moment  -4 kN·m   at 2 m, and at 8 m
+    """
+  expect_report(output)
+}

@@ -1,4 +1,6 @@
+import server/scenarios
 import ./fraction { whole }
+import ./main { expect_refusal }
 import ./samples { Sample, Typing, point, spread, support }
 
 fn refusal_of(lines: [Str]) -> Text {
@@ -207,4 +209,17 @@ test "points that are drawn apart stay apart, unless a load is over its support"
       }
     }
   }
+}
+
+test "a sketch whose dimensions contradict each other is refused" with scenarios {
+  lines = [
+    "        10 kN",
+    "          v",
+    "  =========================",
+    "  ^                       o",
+    "  |<-2 m->|<---- 4 m ---->|",
+    "  |<-------- 7 m -------->|",
+  ]
+
+  expect_refusal("", lines, "line 6, column 14", "contradicts")
 }

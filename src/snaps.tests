@@ -1,7 +1,9 @@
 // Whole reports of snapped sketches.
 import random
+import server/scenarios
 import ./fraction { Fraction, whole, zero }
 import ./grid { step_of }
+import ./main { expect_refusal }
 import ./plans { Plan, pick }
 import ./printed { expect_report, section_of }
 import ./report
@@ -443,4 +445,17 @@ test "a sketch with no estimates is left as it is, whatever the step" (seed: u64
   text = typist.typed(Plan(edit rng), :clear, edit rng).text()
   step = step_of(pick(edit rng, ["1mm", "0.7m", "5in", "100m"]))
   expect report.write(text, step: step) == report.write(text)
+}
+
+test "a loose dimension that isn't a whole number of steps is refused" with scenarios {
+  lines = [
+    "        6 kN     6 kN",
+    "          v        v",
+    "  =================================",
+    "  ^                               o",
+    "          |<1.35 m>|",
+    "  |<------------ 8 m ------------>|",
+  ]
+
+  expect_refusal("--snap 0.5m", lines, "line 5, column 13", "whole number of steps")
 }
