@@ -1,9 +1,10 @@
 // Refuses a length that may have been meant for a dimension line that was left with none.
+import ./ground { Ground }
 import ./page { Cell, Label, Page, mistake }
 import ./spans { Row, Span }
 import ./stretches { Measured }
 
-pub fn check_none_is_missed(drawing: Page, rows: [Row], ground: Set<Cell>, measured: [Measured]) {
+pub fn check_none_is_missed(drawing: Page, rows: [Row], ground: Ground, measured: [Measured]) {
   stretches = measured.map(each => each.span)
   var blank = List<Span>(), untaken = copy measured
   for row in rows {

@@ -1,7 +1,7 @@
 // Reads the dimension lines below a beam.
 import ./blanks
 import ./fraction { Fraction }
-import ./ground
+import ./ground { Ground }
 import ./heads
 import ./page { Cell, Label, Page, mistake }
 import ./spans { Line, Row }
@@ -46,7 +46,7 @@ pub fn read_dimensions(edit drawing: Page, beam_row: Int) -> List<Dimension> {
     label => label.at.row > beam_row and label.quantity?.unit is some(:length(_))
   )
   closed = heads.closed_up(drawing, beam_row)
-  footing = ground.find(closed, beam_row, lengths)
+  footing = Ground(closed, beam_row, lengths)
   var rows = List<Row>(), lines = List<Line>()
   for cells in closed.cells_where((at, _) => at.row > beam_row).chunks_by(at => at.row) {
     in_row = lengths.filter(label => label.at.row == cells[0].row)

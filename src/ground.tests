@@ -1,8 +1,8 @@
 // Returns whether each dash in what's drawn under a beam is ground.
 fn dashes_in(lines: [Str]) -> List<Bool> {
   drawing = page.parse(lines.join("\n"))
-  ground = find(drawing, -1, drawing.labels)
-  drawing.cells_where((_, stroke) => stroke == :dash).map(at => ground.has(at))
+  ground = Ground(drawing, -1, drawing.labels)
+  drawing.cells_where((_, stroke) => stroke == :dash).map(at => ground.cells.has(at))
 }
 
 test "the dashes that a support stands on are ground, whatever extension lines pass by" {

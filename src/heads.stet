@@ -7,7 +7,7 @@ pub data SpacedHead { at: Cell, stroke: Stroke, step: Int }
 
 fn SpacedHead.space(self) -> Cell { @at.moved(0, @step) }
 
-fn SpacedHead.tick(self) -> Cell { @at.moved(0, 2 * @step) }
+fn SpacedHead.tick(self) -> Cell { @at.moved(0, page.across_a_space * @step) }
 
 // Returns those under the beam, in reading order.
 pub fn find_spaced(drawing: Page, beam_row: Int) -> List<SpacedHead> {

@@ -11,6 +11,20 @@ pub fn Cell.moved(self, rows: Int, columns: Int) -> Cell {
   Cell { row: @row + rows, column: @column + columns }
 }
 
+// Marks that have one space between them are this many columns apart. Under the beam, that's as
+// good as touching.
+pub const across_a_space = 2
+
+pub fn is_within_a_space(column: Int, other: Int) -> Bool {
+  (column - other).abs() <= across_a_space
+}
+
+// Returns the nearer of the next cell and the one across a space, if either passes the test. `step`
+// is -1 to look left, and 1 to look right.
+pub fn Cell.find_within_a_space(self, step: Int, test: fn(Cell) -> Bool) -> Cell? {
+  [@moved(0, step), @moved(0, across_a_space * step)].first_where(test)
+}
+
 // Why a sketch can't be read, and where, unless it's about the whole sketch.
 pub data Mistake { at: Cell?, message: Text }
 
@@ -46,6 +60,8 @@ fn stroke_of(character: Char) -> Stroke? {
 
 // A name, a quantity or both, as in "A", "10 kN" or "cabin = 10 kN". `last` is its last column.
 pub data Label { at: Cell, last: Int, text: Text, quantity: Quantity?, name: Text = "" }
+
+pub fn Label.end(self) -> Cell { Cell { row: @at.row, column: @last } }
 
 // Each reader removes what it understands, so whatever is left in the end is a mistake.
 pub data Page { strokes: Map<Cell, Stroke> = Map(), labels: List<Label> = [] }

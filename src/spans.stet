@@ -1,6 +1,7 @@
 // Finds what's drawn on one row of dimensions, and where each piece of it ends.
 import ./attach { Area }
-import ./page { Cell, Label, Mistake, Page, Stroke, mistake }
+import ./ground { Ground }
+import ./page { Cell, Label, Mistake, Page, Stroke, is_within_a_space, mistake }
 
 // `left` and `right` are the columns of its ends. It isn't clear if an arrowhead suggests other
 // ends, and then it can't be given a length.
@@ -224,15 +225,15 @@ fn Row.fills(self, drawing: Page, span: Span) -> Bool {
   filled = @filled(drawing, span)
   @ticks.has(span.left)
     and @ticks.has(span.right)
-    and filled.any(column => column <= span.left + 2)
-    and filled.any(column => column >= span.right - 2)
+    and filled.any(column => is_within_a_space(column, span.left))
+    and filled.any(column => is_within_a_space(column, span.right))
     and filled.all(
       column => not drawing.has_head(@at(column)) or tick_touching(drawing, @at(column)) is not none
     )
 }
 
 // Fails if a line with no arrowheads stops more than a space short of a tick.
-pub fn Row.check_lines_reach(self, drawing: Page, ground: Set<Cell>) {
+pub fn Row.check_lines_reach(self, drawing: Page, ground: Ground) {
   for run in @runs(drawing) {
     if @is_arrow(drawing, whole_of(run)) { continue }
     for span in run {
@@ -247,7 +248,7 @@ pub fn Row.check_lines_reach(self, drawing: Page, ground: Set<Cell>) {
 
 // On a row with no ticks, a line may end at another arrow's head. Fails if it has a length in it,
 // and stops more than a space short of that head.
-pub fn Row.check_tails_reach(self, drawing: Page, ground: Set<Cell>) {
+pub fn Row.check_tails_reach(self, drawing: Page, ground: Ground) {
   for index in 0..@columns.size - 1 {
     span = @span_after(index)
     if not (@ticks.has(span.left) and @ticks.has(span.right) and @has_length(span)) { continue }
@@ -276,7 +277,7 @@ pub fn Row.check_lengths_have_ends(
   drawing: Page,
   cells: [Cell],
   lengths: [Label],
-  ground: Set<Cell>,
+  ground: Ground,
 ) {
   for length in lengths {
     is_between_cuts = @columns[1] < length.at.column < @columns[@columns.size - 2]
@@ -290,9 +291,8 @@ pub fn Row.check_lengths_have_ends(
   }
 }
 
-// A length is in a line that comes within a space of it, or goes on past it on both sides. What
-// passes for ground only counts if it carries on from a length that's at a tick, as in |2 m----.
-fn is_in_line(drawing: Page, cells: [Cell], length: Label, ground: Set<Cell>) -> Bool {
+// A length is in a line that comes within a space of it, or goes on past it on both sides.
+fn is_in_line(drawing: Page, cells: [Cell], length: Label, ground: Ground) -> Bool {
   next = cells.partition_point(at => at.column < length.at.column)
   var ticks = List<Cell>(), marks = List<Cell>()
   for (index, head) in [(next - 1, Stroke.left), (next, Stroke.right)] {
@@ -301,13 +301,9 @@ fn is_in_line(drawing: Page, cells: [Cell], length: Label, ground: Set<Cell>) ->
     if drawing.has(at, :dash) or drawing.has(at, head) { marks.push(at) }
   }
 
-  near = (ticks + marks).filter(at => length.at.column - 2 <= at.column <= length.last + 2)
   marks.any(mark => {
-    if ground.has(mark) {
-      near.size == 2 and ticks.size == 1
-    } else {
-      near.has(mark) or ticks.size + marks.size == 2
-    }
+    is_near = [length.at.column, length.last].any(end => is_within_a_space(mark.column, end))
+    (is_near or ticks.size + marks.size == 2) and ground.is_line_beside(drawing, mark, length)
   })
 }
 
@@ -318,7 +314,9 @@ pub fn stops_short(at: Cell) -> Mistake {
   )
 }
 
-fn Row.reaches(self, column: Int, end: Int) -> Bool { @cuts.has(end) and (column - end).abs() <= 2 }
+fn Row.reaches(self, column: Int, end: Int) -> Bool {
+  @cuts.has(end) and is_within_a_space(column, end)
+}
 
 // Such dashes carry on from an arrow, as in --<- 2 m ->--.
 fn Row.touches_head(self, drawing: Page, span: Span) -> Bool {
@@ -327,17 +325,14 @@ fn Row.touches_head(self, drawing: Page, span: Span) -> Bool {
   )
 }
 
-// Dashes within a space of a length are its line, even if a support stands on them.
-fn Row.has_plain_line(self, drawing: Page, span: Span, ground: Set<Cell>) -> Bool {
+fn Row.has_plain_line(self, drawing: Page, span: Span, ground: Ground) -> Bool {
   dashes = @columns_where(span, at => drawing.has(at, :dash))
   if not (@cuts.has(span.left) and @cuts.has(span.right))
       and (@has_length(span) or @runs_on(drawing, span, dashes)) {
     return false
   }
 
-  dashes.any(column => {
-    not ground.has(@at(column)) or [-2, -1, 1, 2].any(step => @written.has(column + step))
-  })
+  dashes.any(column => ground.is_line(@at(column)))
 }
 
 // Returns whether the dashes in a margin are just the end of the dimension next to it.
@@ -353,7 +348,7 @@ fn Row.runs_on(self, drawing: Page, margin: Span, dashes: [Int]) -> Bool {
 }
 
 // Returns the row's dimension lines as they're drawn, even those that can't be given a length.
-pub fn Row.drawn(self, drawing: Page, ground: Set<Cell>) -> List<Span> {
+pub fn Row.drawn(self, drawing: Page, ground: Ground) -> List<Span> {
   @runs(drawing).flat_map(run => {
     whole = whole_of(run)
     if @is_arrow(drawing, whole) { return [@as_drawn(drawing, whole)] }
