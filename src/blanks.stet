@@ -1,17 +1,18 @@
 // Refuses a length that may have been meant for a dimension line that was left with none.
 import ./ground { Ground }
-import ./page { Cell, Label, Page, mistake }
+import ./page { Label, mistake }
+import ./reach
 import ./spans { Row, Span }
 import ./stretches { Measured }
 
-pub fn check_none_is_missed(drawing: Page, rows: [Row], ground: Ground, measured: [Measured]) {
+pub fn check_none_is_missed(rows: [Row], ground: Ground, measured: [Measured]) {
   stretches = measured.map(each => each.span)
   var blank = List<Span>(), untaken = copy measured
   for row in rows {
-    for line in row.drawn(drawing, ground) {
+    for line in drawn_in(row, ground) {
       if measured.any(each => each.place.overlaps(line)) {
         untaken.retain(each => not each.place.overlaps(line))
-      } else if not row.is_outside_arrow(drawing, line, stretches) {
+      } else if not is_outside_arrow(row, line, stretches) {
         blank.push(line)
       }
     }
@@ -34,6 +35,29 @@ pub fn check_none_is_missed(drawing: Page, rows: [Row], ground: Ground, measured
       )
     }
   }
+}
+
+// Returns the row's dimension lines as they're drawn, even those that can't be given a length.
+fn drawn_in(row: Row, ground: Ground) -> List<Span> {
+  row.runs.flat_map(run => {
+    if row.is_arrow(run.whole) { return [reach.as_drawn(row, run.whole)] }
+    run.spans
+      .filter(span => reach.has_plain_line(row, span, ground))
+      .map(span => reach.as_drawn(row, span))
+  })
+}
+
+// Returns whether the line just points in at one of the stretches, from outside. Two such arrows
+// may look like one with a break in it, as in -->|1 m|<--  -->|1 m|<--.
+fn is_outside_arrow(row: Row, line: Span, stretches: [Span]) -> Bool {
+  pointed_at = stretches.filter(each => {
+    (each.right == line.left or each.left == line.right) and row.is_pointed_at(each)
+  })
+
+  if not row.has_both_heads(line) { return not pointed_at.is_empty() }
+  pointed_at.any(each => each.right == line.left)
+    and pointed_at.any(each => each.left == line.right)
+    and line.any_column(column => not row.drawing.strokes.has(row.at(column)))
 }
 
 fn is_next_to(gap: Span, line: Span) -> Bool {

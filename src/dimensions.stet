@@ -1,11 +1,13 @@
 // Reads the dimension lines below a beam.
 import ./blanks
+import ./dimension_lines { Line, lines_in }
 import ./fraction { Fraction }
 import ./ground { Ground }
 import ./heads
 import ./page { Cell, Label, Page, mistake }
-import ./spans { Line, Row }
-import ./stretches { Measured }
+import ./reach
+import ./spans
+import ./stretches
 import ./units { LengthUnit }
 
 // `length` is in meters, and `unit` is the one that it was written in.
@@ -47,35 +49,27 @@ pub fn read_dimensions(edit drawing: Page, beam_row: Int) -> List<Dimension> {
   )
   closed = heads.closed_up(drawing, beam_row)
   footing = Ground(closed, beam_row, lengths)
-  var rows = List<Row>(), lines = List<Line>()
-  for cells in closed.cells_where((at, _) => at.row > beam_row).chunks_by(at => at.row) {
-    in_row = lengths.filter(label => label.at.row == cells[0].row)
-    row = Row(closed, cells, in_row)
-    row.check_lines_reach(closed, footing)
-    row.check_tails_reach(closed, footing)
-    row.check_lengths_have_ends(closed, cells, in_row, footing)
-    found = row.lines(closed)
-    rows.push(row)
+  rows = spans.rows_under(closed, beam_row, lengths)
+  var lines = List<Line>()
+  for row in rows {
+    reach.check_row(row, footing)
+    found = lines_in(row)
     if found.is_empty() { continue }
     lines.extend(found)
 
     // A | stays, since it may also be part of a wall.
-    for at in cells {
+    for at in row.cells {
       if drawing.strokes.get(at) is some(:dash | :left | :right | :cross) {
         _ = drawing.strokes.swap_remove(at)
       }
     }
   }
 
-  short = Set.of(lines.filter(line => line.stops_short).map(line => line.whole))
   measured = stretches.measure(lines, lengths)
   var dimensions = List<Dimension>()
-  for Measured { span, label, .. } in measured {
-    // What passed for ground is a line after all, if it takes a length from over or under it.
-    if short.has(span) and not span.holds(label) {
-      fail spans.stops_short(Cell { row: span.row, column: label.at.column })
-    }
-
+  for each in measured {
+    reach.check_measured(each)
+    (span, label) = (each.span, each.label)
     quantity = label.quantity else panic("a dimension's label has a quantity")
     if quantity.amount.is_zero() { fail mistake(label.at, "a dimension can't be zero") }
     dimensions.push(Dimension {
@@ -94,7 +88,7 @@ pub fn read_dimensions(edit drawing: Page, beam_row: Int) -> List<Dimension> {
 
   for index in 1..lengths.size { check_are_apart(closed, lengths[index - 1], lengths[index]) }
 
-  blanks.check_none_is_missed(closed, rows, footing, measured)
+  blanks.check_none_is_missed(rows, footing, measured)
   dimensions
 }
 

@@ -2,7 +2,8 @@
 //
 // Dashes are ground if a support stands on them, unless they end as a line does or a length is
 // written in them. Ground needn't reach a tick, and isn't a line that lacks a length. But any
-// dashes may take a length from over or under them, so `read_dimensions` doesn't ask what they are.
+// dashes may take a length from over or under them, so `reach.check_measured` doesn't ask what they
+// are.
 import ./frame
 import ./page { Cell, Label, Page }
 

@@ -1,7 +1,6 @@
-// Finds what's drawn on one row of dimensions, and where each piece of it ends.
+// Cuts one row of dimensions into spans, at its ticks and the ends of its arrows.
 import ./attach { Area }
-import ./ground { Ground }
-import ./page { Cell, Label, Mistake, Page, Stroke, is_within_a_space, mistake }
+import ./page { Cell, Label, Page, Stroke }
 
 // `left` and `right` are the columns of its ends. It isn't clear if an arrowhead suggests other
 // ends, and then it can't be given a length.
@@ -21,52 +20,63 @@ pub fn Span.overlaps(self, other: Span) -> Bool {
   @row == other.row and @left < other.right and other.left < @right
 }
 
-// A gap has only a length between its ticks. A plain line has no head, and the rest are arrows.
-pub type Kind = gap | plain | one_headed | two_headed
+// The spans that one line runs through, or else a single span. `whole` covers them all.
+pub data Run { whole: Span, spans: List<Span> }
 
-// Only an arrow can have several parts, which are between the ticks that cross it. A plain line
-// `stops_short` if it isn't drawn all the way from one tick to the next. A gap
-// `is_pointed_at` if heads touch both of its ticks from outside, as in -->|1 m|<--.
-pub data Line {
-  kind: Kind,
-  whole: Span,
-  parts: List<Span>,
-  stops_short: Bool = false,
-  is_pointed_at: Bool = false,
-}
-
+// A cut is a column where a line may end. `spans` run from each cut to the next, and the first and
+// the last are margins, since a line may run on past the outermost cuts.
 pub type Row {
-  index: Int,
+  pub readonly drawing: read Page,
+  pub readonly index: Int,
+  pub readonly cells: List<Cell>,     // its strokes, from the left
+  pub readonly lengths: List<Label>,  // those that are written in it
+  pub readonly spans: List<Span> = [],
+  pub readonly runs: List<Run> = [],
   ticks: Set<Int>,
   arrows: Set<(Int, Int)>,    // the ends of those that have both heads
   cuts: Set<Int> = Set(),     // the ticks and those ends
-  columns: List<Int> = [],    // the cuts in order, between a margin on each side
   written: Set<Int> = Set(),  // the columns that lengths cover
 }
 
-// `cells` are the row's strokes, and `lengths` are written in it.
-pub fn Row.new(drawing: Page, cells: [Cell], lengths: [Label]) -> Row {
+// Returns each row under the beam that has any strokes.
+pub fn rows_under(drawing: Page, beam_row: Int, lengths: [Label]) -> List<Row> {
+  from drawing
+
+  var rows = List<Row>()
+  for cells in drawing.cells_where((at, _) => at.row > beam_row).chunks_by(at => at.row) {
+    rows.push(Row(drawing, cells, lengths.filter(label => label.at.row == cells[0].row)))
+  }
+
+  rows
+}
+
+fn Row.new(drawing: Page, cells: [Cell], take lengths: List<Label>) -> Row {
+  from drawing
+
   var row = Row {
+    drawing,
     index: cells[0].row,
+    cells,
+    lengths,
     ticks: Set.of(ticks_in(drawing, cells)),
     arrows: arrows_in(drawing, cells),
   }
 
   row.cuts = row.ticks
   for (left, right) in row.arrows { row.cuts.extend([left, right]) }
-  for length in lengths {
+  for length in row.lengths {
     for column in length.at.column..=length.last { row.written.add(column) }
   }
 
-  // A line may run on past the outermost ticks.
-  margins = [cells[0].column - 1, cells[cells.size - 1].column + 1]
-  row.columns = (row.cuts.keys() + margins).sorted()
-  row
-}
+  columns = (row.cuts.keys() + [cells[0].column - 1, cells[cells.size - 1].column + 1]).sorted()
+  row.spans = List.filled_by(columns.size - 1, index => Span {
+    row: cells[0].row,
+    left: columns[index],
+    right: columns[index + 1],
+  })
 
-// Returns the row's lines from the left.
-pub fn Row.lines(self, drawing: Page) -> List<Line> {
-  @runs(drawing).flat_map(run => @lines_of(drawing, run))
+  row.runs = row.find_runs()
+  row
 }
 
 // A line with no | or + has its arrowheads as ticks, where >< is a single one.
@@ -81,8 +91,6 @@ fn ticks_in(drawing: Page, cells: [Cell]) -> List<Int> {
     )
     .map(at => at.column)
 }
-
-fn is_drawn(drawing: Page, at: Cell) -> Bool { drawing.has(at, :dash) or drawing.has_head(at) }
 
 fn arrows_in(drawing: Page, cells: [Cell]) -> Set<(Int, Int)> {
   heads = cells.filter(at => drawing.has_head(at))
@@ -107,276 +115,89 @@ fn tick_touching(drawing: Page, head: Cell) -> Int? {
   [ahead, head.moved(0, -step)].first_where(at => drawing.has_tick(at))?.column
 }
 
-fn Row.at(self, column: Int) -> Cell { Cell { row: @index, column } }
-
-// Returns the columns between a span's ends whose cells pass the test.
-fn Row.columns_where(self, span: Span, test: fn(Cell) -> Bool) -> List<Int> {
-  var columns = List<Int>()
-  for column in span.left + 1..span.right {
-    if test(@at(column)) { columns.push(column) }
-  }
-
-  columns
-}
-
-fn Row.has_line(self, drawing: Page, span: Span) -> Bool {
-  not @columns_where(span, at => is_drawn(drawing, at)).is_empty()
-}
-
-fn Row.is_arrow(self, drawing: Page, whole: Span) -> Bool {
-  @arrows.has(whole.ends()) or not @columns_where(whole, at => drawing.has_head(at)).is_empty()
-}
-
-// Returns the columns of a span's line, with any length that's written in it.
-fn Row.filled(self, drawing: Page, span: Span) -> List<Int> {
-  @columns_where(span, at => is_drawn(drawing, at) or @written.has(at.column))
-}
-
-fn Row.has_length(self, span: Span) -> Bool {
-  not @columns_where(span, at => @written.has(at.column)).is_empty()
-}
-
-// Returns the stretch from one of the row's columns to the next.
-fn Row.span_after(self, index: Int) -> Span {
-  Span { row: @index, left: @columns[index], right: @columns[index + 1] }
-}
-
-fn whole_of(run: [Span]) -> Span { Span { ..run[0], right: run[run.size - 1].right } }
-
-// Cuts the row at its columns, and groups the spans that one line runs through.
-fn Row.runs(self, drawing: Page) -> List<List<Span>> {
+fn Row.find_runs(self) -> List<Run> {
   var crossed = Set<Int>()
   for (left, right) in @arrows {
     for column in left + 1..right { crossed.add(column) }
   }
 
-  var runs = List<List<Span>>()
-  for index in 0..@columns.size - 1 {
-    span = @span_after(index)
-    continues = runs.last()?.last() is some(before)
-      and (crossed.has(span.left) or @joins(drawing, before, span))
-    if not continues { runs.push([]) }
-    runs[runs.size - 1].push(span)
+  var runs = List<Run>()
+  for index, span in @spans {
+    if index > 0 and (crossed.has(span.left) or @joins(@spans[index - 1], span)) {
+      edit run = runs[runs.size - 1]
+      run.whole.right = span.right
+      run.spans.push(span)
+    } else {
+      runs.push(Run { whole: span, spans: [span] })
+    }
   }
 
   runs
 }
 
 // A line runs through a tick if it's drawn on both sides, with no head there to stop it.
-fn Row.joins(self, drawing: Page, before: Span, after: Span) -> Bool {
-  @has_line(drawing, before)
-    and @has_line(drawing, after)
-    and not [-1, 0, 1].any(step => drawing.has_head(@at(after.left + step)))
+fn Row.joins(self, before: Span, after: Span) -> Bool {
+  @has_line(before)
+    and @has_line(after)
+    and not [-1, 0, 1].any(step => @has_head(after.left + step))
 }
 
-fn Row.lines_of(self, drawing: Page, run: [Span]) -> List<Line> {
-  whole = whole_of(run)
-  if @arrows.has(whole.ends()) { return [@two_headed(drawing, whole, run)] }
+// These say what's in one column.
 
-  // A span with neither a line nor a length is just the space between two extension lines.
-  used = run
-    .filter(span => @cuts.has(span.left) and @cuts.has(span.right))
-    .filter(
-      span => is_drawn(drawing, @at(span.left + 1)) or @has_length(span) or @fills(drawing, span)
-    )
-    .map(span => Span { ..span, is_clear: @ticks.has(span.left) and @ticks.has(span.right) })
-  if used.is_empty() { return [] }
-  if @is_arrow(drawing, whole) { return [@one_headed(drawing, whole, run)] }
+pub fn Row.at(self, column: Int) -> Cell { Cell { row: @index, column } }
 
-  used.map(span => {
-    has_own_head = drawing.has(@at(span.left), :left) or drawing.has(@at(span.right), :right)
-    if not (@has_line(drawing, span) or has_own_head) { return @gap(drawing, span) }
-    Line { kind: :plain, whole: span, parts: [span], stops_short: not @fills(drawing, span) }
-  })
+pub fn Row.has(self, column: Int, stroke: Stroke) -> Bool { @drawing.has(@at(column), stroke) }
+
+pub fn Row.has_head(self, column: Int) -> Bool { @drawing.has_head(@at(column)) }
+
+pub fn Row.has_loose_head(self, column: Int) -> Bool {
+  @has_head(column) and tick_touching(@drawing, @at(column)) is none
 }
 
-fn Row.gap(self, drawing: Page, span: Span) -> Line {
-  Line { kind: :gap, whole: span, parts: [span], is_pointed_at: @is_pointed_at(drawing, span) }
-}
+pub fn Row.is_drawn(self, column: Int) -> Bool { @has(column, :dash) or @has_head(column) }
 
-fn Row.is_pointed_at(self, drawing: Page, span: Span) -> Bool {
-  drawing.has(@at(span.left - 1), :right) and drawing.has(@at(span.right + 1), :left)
-}
+// A length that's written in a line counts as part of it.
+pub fn Row.is_filled(self, column: Int) -> Bool { @is_drawn(column) or @written.has(column) }
 
-// If there's nothing between two of its ticks, it may be two arrows that have one head each.
-fn Row.two_headed(self, drawing: Page, whole: Span, run: [Span]) -> Line {
-  wide = run.filter(span => span.right - span.left > 1)
-  parts = wide.filter(span => {
-    @has_line(drawing, span)
-      or @has_length(span)
-      or [span.left, span.right].any(end => drawing.has_head(@at(end)))
-  })
+pub fn Row.is_cut(self, column: Int) -> Bool { @cuts.has(column) }
 
-  Line { kind: :two_headed, whole: Span { ..whole, is_clear: parts.size == wide.size }, parts }
-}
+// These say what's between a span's ends.
 
-// Nothing marks such an arrow's tail, so it's only clear where it runs from one tick to the next.
-fn Row.one_headed(self, drawing: Page, whole: Span, run: [Span]) -> Line {
-  parts = run.map(span => Span { ..span, is_clear: @fills(drawing, span) })
-  Line {
-    kind: :one_headed,
-    whole: Span { ..whole, is_clear: parts is [only] and only.is_clear },
-    parts,
-  }
-}
-
-// Returns whether the heads touch ticks, and the line or its length comes within a space of both.
-fn Row.fills(self, drawing: Page, span: Span) -> Bool {
-  filled = @filled(drawing, span)
-  @ticks.has(span.left)
-    and @ticks.has(span.right)
-    and filled.any(column => is_within_a_space(column, span.left))
-    and filled.any(column => is_within_a_space(column, span.right))
-    and filled.all(
-      column => not drawing.has_head(@at(column)) or tick_touching(drawing, @at(column)) is not none
-    )
-}
-
-// Fails if a line with no arrowheads stops more than a space short of a tick.
-pub fn Row.check_lines_reach(self, drawing: Page, ground: Ground) {
-  for run in @runs(drawing) {
-    if @is_arrow(drawing, whole_of(run)) { continue }
-    for span in run {
-      if not @has_plain_line(drawing, span, ground) or @touches_head(drawing, span) { continue }
-      filled = @filled(drawing, span)
-      (first, last) = (filled[0], filled[filled.size - 1])
-      if not @reaches(first, span.left) { fail stops_short(@at(first)) }
-      if not @reaches(last, span.right) { fail stops_short(@at(last)) }
-    }
-  }
-}
-
-// On a row with no ticks, a line may end at another arrow's head. Fails if it has a length in it,
-// and stops more than a space short of that head.
-pub fn Row.check_tails_reach(self, drawing: Page, ground: Ground) {
-  for index in 0..@columns.size - 1 {
-    span = @span_after(index)
-    if not (@ticks.has(span.left) and @ticks.has(span.right) and @has_length(span)) { continue }
-    filled = @filled(drawing, span)
-    tails = [
-      (filled[0], span.left, Stroke.right),
-      (filled[filled.size - 1], span.right, Stroke.left),
-    ].filter(((_, end, head)) => drawing.has(@at(end), head))
-
-    // A length that's alone between two other arrows needs no line.
-    if tails.size == 2 and not @has_plain_line(drawing, span, ground) { continue }
-    if tails.first_where(((tail, end, _)) => not @reaches(tail, end)) is some((tail, _, _)) {
-      fail mistake(
-        @at(tail),
-        "this line stops short of the next arrowhead: give it a head of its own at each end, as in "
-          + "<-- 2 m -->",
-      )
-    }
-  }
-}
-
-// Fails if a length is in a line that has no tick at its outer end. That line measures nothing, so
-// its length would go to one that's over, under or beside it. `cells` are the row's strokes.
-pub fn Row.check_lengths_have_ends(
-  self,
-  drawing: Page,
-  cells: [Cell],
-  lengths: [Label],
-  ground: Ground,
-) {
-  for length in lengths {
-    is_between_cuts = @columns[1] < length.at.column < @columns[@columns.size - 2]
-    if not is_between_cuts and is_in_line(drawing, cells, length, ground) {
-      fail mistake(
-        length.at,
-        "\"{length.text}\" has no dimension line of its own, as the line that it's in lacks a tick: "
-          + "draw one at each end, as in |<-- 2 m -->|",
-      )
-    }
-  }
-}
-
-// A length is in a line that comes within a space of it, or goes on past it on both sides.
-fn is_in_line(drawing: Page, cells: [Cell], length: Label, ground: Ground) -> Bool {
-  next = cells.partition_point(at => at.column < length.at.column)
-  var ticks = List<Cell>(), marks = List<Cell>()
-  for (index, head) in [(next - 1, Stroke.left), (next, Stroke.right)] {
-    at = cells.get(index) else continue
-    if drawing.has_tick(at) { ticks.push(at) }
-    if drawing.has(at, :dash) or drawing.has(at, head) { marks.push(at) }
+pub fn Span.first_column(self, test: fn(Int) -> Bool) -> Int? {
+  for column in @left + 1..@right {
+    if test(column) { return column }
   }
 
-  marks.any(mark => {
-    is_near = [length.at.column, length.last].any(end => is_within_a_space(mark.column, end))
-    (is_near or ticks.size + marks.size == 2) and ground.is_line_beside(drawing, mark, length)
-  })
+  none
 }
 
-pub fn stops_short(at: Cell) -> Mistake {
-  mistake(
-    at,
-    "this line stops short of a tick: draw it all the way to one at each end, as in |-- 2 m --|",
-  )
-}
-
-fn Row.reaches(self, column: Int, end: Int) -> Bool {
-  @cuts.has(end) and is_within_a_space(column, end)
-}
-
-// Such dashes carry on from an arrow, as in --<- 2 m ->--.
-fn Row.touches_head(self, drawing: Page, span: Span) -> Bool {
-  [(span.left, 1), (span.right, -1)].any(
-    ((end, step)) => drawing.has_head(@at(end)) and is_drawn(drawing, @at(end + step))
-  )
-}
-
-fn Row.has_plain_line(self, drawing: Page, span: Span, ground: Ground) -> Bool {
-  dashes = @columns_where(span, at => drawing.has(at, :dash))
-  if not (@cuts.has(span.left) and @cuts.has(span.right))
-      and (@has_length(span) or @runs_on(drawing, span, dashes)) {
-    return false
+pub fn Span.last_column(self, test: fn(Int) -> Bool) -> Int? {
+  for column in reverse @left + 1..@right {
+    if test(column) { return column }
   }
 
-  dashes.any(column => ground.is_line(@at(column)))
+  none
 }
 
-// Returns whether the dashes in a margin are just the end of the dimension next to it.
-fn Row.runs_on(self, drawing: Page, margin: Span, dashes: [Int]) -> Bool {
-  if @cuts.is_empty() { return false }
-  (tick, next) = if @cuts.has(margin.right) {
-    (margin.right, @span_after(1))
-  } else {
-    (margin.left, @span_after(@columns.size - 3))
-  }
+pub fn Span.any_column(self, test: fn(Int) -> Bool) -> Bool { @first_column(test) is not none }
 
-  dashes.any(column => @reaches(column, tick)) and not @filled(drawing, next).is_empty()
+pub fn Row.has_line(self, span: Span) -> Bool { span.any_column(column => @is_drawn(column)) }
+
+pub fn Row.has_length(self, span: Span) -> Bool { span.any_column(column => @written.has(column)) }
+
+pub fn Row.has_both_heads(self, span: Span) -> Bool { @arrows.has(span.ends()) }
+
+pub fn Row.is_arrow(self, span: Span) -> Bool {
+  @has_both_heads(span) or span.any_column(column => @has_head(column))
 }
 
-// Returns the row's dimension lines as they're drawn, even those that can't be given a length.
-pub fn Row.drawn(self, drawing: Page, ground: Ground) -> List<Span> {
-  @runs(drawing).flat_map(run => {
-    whole = whole_of(run)
-    if @is_arrow(drawing, whole) { return [@as_drawn(drawing, whole)] }
-    run.filter(span => @has_plain_line(drawing, span, ground)).map(span => @as_drawn(drawing, span))
-  })
+pub fn Row.is_between_ticks(self, span: Span) -> Bool {
+  @ticks.has(span.left) and @ticks.has(span.right)
 }
 
-// Returns whether the line just points in at one of the stretches, from outside. Two such arrows
-// may look like one with a break in it, as in -->|1 m|<--  -->|1 m|<--.
-pub fn Row.is_outside_arrow(self, drawing: Page, line: Span, stretches: [Span]) -> Bool {
-  pointed_at = stretches.filter(each => {
-    (each.right == line.left or each.left == line.right) and @is_pointed_at(drawing, each)
-  })
+pub fn Row.is_margin(self, span: Span) -> Bool { not (@is_cut(span.left) and @is_cut(span.right)) }
 
-  if not @arrows.has(line.ends()) { return not pointed_at.is_empty() }
-  pointed_at.any(each => each.right == line.left)
-    and pointed_at.any(each => each.left == line.right)
-    and not @columns_where(line, at => not drawing.strokes.has(at)).is_empty()
-}
-
-// Where a line doesn't reach an end of its span, it ends at its own last mark.
-fn Row.as_drawn(self, drawing: Page, span: Span) -> Span {
-  if @arrows.has(span.ends()) { return span }
-  filled = @filled(drawing, span)
-  (first, last) = (filled[0], filled[filled.size - 1])
-  Span {
-    ..span,
-    left: if @reaches(first, span.left) { span.left } else { first },
-    right: if @reaches(last, span.right) { span.right } else { last },
-  }
+// Says whether heads touch both of its ticks from outside, as in -->|1 m|<--.
+pub fn Row.is_pointed_at(self, span: Span) -> Bool {
+  @has(span.left - 1, :right) and @has(span.right + 1, :left)
 }

@@ -3,9 +3,10 @@
 // An arrow that ticks cross may be one dimension or several. And a length between two ticks may be
 // a dimension by itself, as in | 2 m |, or belong to the line just over or under it.
 import ./attach { Area }
+import ./dimension_lines { Kind, Line }
 import ./fraction { Fraction }
 import ./page { Cell, Label, Mistake, mistake }
-import ./spans { Line, Span }
+import ./spans { Span }
 
 // A length that isn't in a line. `gap` is the span between the ticks on either side of it, if any.
 data Length { label: Label, gap: Span? }
@@ -19,7 +20,7 @@ data Choice {
 }
 
 // A span, and the length that it needs from outside its line. `barred` is as in an Area.
-data Reading { span: Span, length: Length? = none, barred: List<Cell> = [] }
+data Reading { span: Span, kind: Kind, length: Length? = none, barred: List<Cell> = [] }
 
 fn doubt(label: Label) -> Mistake {
   mistake(
@@ -29,8 +30,9 @@ fn doubt(label: Label) -> Mistake {
   )
 }
 
-// `place` is the line that took the length, or its own gap if none did.
-pub data Measured { span: Span, label: Label, place: Span }
+// `kind` is what's drawn in `span`. `place` is the line that took the length, or its own gap if
+// none did.
+pub data Measured { span: Span, kind: Kind, label: Label, place: Span }
 
 // Returns the spans that have a length, in reading order.
 pub fn measure(lines: [Line], lengths: [Label]) -> List<Measured> {
@@ -56,7 +58,7 @@ pub fn measure(lines: [Line], lengths: [Label]) -> List<Measured> {
     }
   }))
 
-  kept = gaps.filter(gap => not given_up.has(gap)).map(span => Reading { span })
+  kept = gaps.filter(gap => not given_up.has(gap)).map(span => Reading { span, kind: :gap })
     + readings.filter(reading => not (reading.length?.gap is some(gap) and not given_up.has(gap)))
 
   // It takes that line's place in the order too.
@@ -74,7 +76,12 @@ pub fn measure(lines: [Line], lengths: [Label]) -> List<Measured> {
     label = attached else continue
     span = ordered[index].span
     if not span.is_clear { fail doubt(label) }
-    measured.push(Measured { span, label, place: takers.get(span) else span })
+    measured.push(Measured {
+      span,
+      kind: ordered[index].kind,
+      label,
+      place: takers.get(span) else span,
+    })
   }
 
   measured
@@ -103,10 +110,11 @@ fn choices_for(lines: [Line], gaps: [Span], lengths: [Label]) -> List<Choice> {
   choices
 }
 
-// A plain line can't have a length whose own ticks reach beyond its ends.
+// A line with no heads can't have a length whose own ticks reach beyond its ends.
 fn may_have(line: Line, length: Length) -> Bool {
   gap = length.gap else return true
-  line.kind != :plain or (line.whole.left <= gap.left and gap.right <= line.whole.right)
+  line.kind is not :plain | :short
+    or (line.whole.left <= gap.left and gap.right <= line.whole.right)
 }
 
 // Takes each length that one line needs away from the others, which may leave them one choice too.
@@ -164,14 +172,11 @@ fn Choice.readings(self) -> List<Reading> {
     if @inside.get(1) is some(second) { fail doubt(second) }
   }
 
-  if not @inside.is_empty() { return [Reading { span: @line.whole }] }
+  if not @inside.is_empty() { return [@as_whole()] }
 
-  // Any other short line is already refused, so this one is ground, or ends at another's arrowhead.
-  // It may not mean the next tick, so it can't overrule a length's own ticks.
-  if @line.stops_short {
-    if @open.any(length => length.gap?.ends() == @line.whole.ends()) {
-      return [Reading { span: @line.whole }]
-    }
+  // A short line may not mean the next tick, so it can't overrule a length's own ticks.
+  if @line.kind == :short {
+    if @open.any(length => length.gap?.ends() == @line.whole.ends()) { return [@as_whole()] }
 
     if @closest() is [length] and length.gap is not none { fail doubt(length.label) }
   }
@@ -179,11 +184,15 @@ fn Choice.readings(self) -> List<Reading> {
   if @closest() is [length] {
     is_alone = @nearby.count(other => other.label.at.row == length.label.at.row) == 1
     if length.gap is not none and not is_alone { fail doubt(length.label) }
-    return [Reading { span: @line.whole, length }]
+    return [@as_whole(length)]
   }
 
   if @open.all(length => length.gap is not none) { @check_may_be_blank() }
-  [Reading { span: @line.whole }]
+  [@as_whole()]
+}
+
+fn Choice.as_whole(self, length: Length? = none) -> Reading {
+  Reading { span: @line.whole, kind: @line.kind, length }
 }
 
 // Reads the arrow as a dimension for each part, if that uses just these lengths and its own.
@@ -191,6 +200,7 @@ fn Choice.in_parts(self, outside: [Length]) -> List<Reading>? {
   labels = try @one_for_each_part(@inside + outside.map(length => length.label))
   List.filled_by(labels.size, index => Reading {
     span: @line.parts[index],
+    kind: @line.kind,
     length: outside.first_where(length => length.label.at == labels[index].at),
   })
 }
