@@ -4,14 +4,7 @@ import ./pairing
 
 // The rows and columns that something is drawn in, with all four edges included. If it needs a
 // label, it's a candidate for any that's just over or under it, whatever is beside that label.
-pub data Area {
-  top: Int,
-  bottom: Int,
-  left: Int,
-  right: Int,
-  needs_label: Bool = false,
-  barred: List<Cell> = [],  // where the labels are that it can't have
-}
+pub data Area { top: Int, bottom: Int, left: Int, right: Int, needs_label: Bool = false }
 
 // What a label can belong to. `hint` says what to do about one that can't be attached.
 pub table Target | noun: Str        | may_be_above: Bool | hint: Str {
@@ -46,7 +39,6 @@ pub fn candidates(label: Label, areas: [Area], target: Target) -> List<Int> {
   var around = List<Int>(), beside = List<Int>(), stacked = List<Int>(), in_line = List<Int>()
   for index, area in areas {
     if area.bottom < label.at.row and not target.may_be_above { continue }
-    if area.barred.has(label.at) { continue }
     match (area.rows_from(label), area.columns_from(label)) {
       (0, 0) => around.push(index)
       (0, columns) if columns <= most_spaces_beside + 1 => beside.push(index)
@@ -111,7 +103,12 @@ pub spec fn holds_each_once(attached: [Label?], labels: [Label]) -> Bool {
 }
 
 // `options` lists the indexes that each label could go to.
-fn share_out(count: Size, labels: [Label], options: [List<Int>], target: Target) -> List<Label?> {
+pub fn share_out(
+  count: Size,
+  labels: [Label],
+  options: [List<Int>],
+  target: Target,
+) -> List<Label?> {
   proved require options.size == labels.size
   claim if succeeds { result.size == count and holds_each_once(result, labels) }
 

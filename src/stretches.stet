@@ -2,6 +2,9 @@
 //
 // An arrow that ticks cross may be one dimension or several. And a length between two ticks may be
 // a dimension by itself, as in | 2 m |, or belong to the line just over or under it.
+//
+// So each line first chooses how it's read, from the lengths that are in it or near it. Those
+// readings and the gaps make a list of slots, and each length is then attached to a slot.
 import ./attach { Area }
 import ./dimension_lines { Kind, Line }
 import ./fraction { Fraction }
@@ -19,8 +22,12 @@ data Choice {
   is_settled: Bool = false,   // whether it has taken the ones that it needs
 }
 
-// A span, and the length that it needs from outside its line. `barred` is as in an Area.
-data Reading { span: Span, kind: Kind, length: Length? = none, barred: List<Cell> = [] }
+// A line or one of its parts, and the length that it needs from outside its line.
+data Reading { span: Span, kind: Kind, length: Length? = none }
+
+// A stretch that may be given a length. `place` is its own span, unless it's a gap that stands in
+// for a line.
+data Slot { span: Span, kind: Kind, place: Span, needs_length: Bool = false }
 
 fn doubt(label: Label) -> Mistake {
   mistake(
@@ -41,47 +48,64 @@ pub fn measure(lines: [Line], lengths: [Label]) -> List<Measured> {
   var choices = choices_for(lines.filter(line => line.kind != :gap), gaps, lengths)
   share_out(edit choices)
   for choice in choices { choice.check_none_is_beside(gap_lines, lengths) }
-  readings = choices.flat_map(choice => {
-    barred = choice.nearby
-      .filter(length => not may_have(choice.line, length))
-      .map(length => length.label.at)
-    choice.readings().map(reading => Reading { ..reading, barred })
-  })
 
-  // A gap stands in for a line that has the same ends, and gives way to one that has others.
-  given_up = Set.of(readings.filter_map(reading => {
-    gap = try reading.length?.gap
-    if reading.span.is_clear and gap.is_clear and gap.ends() == reading.span.ends() {
-      none
-    } else {
-      gap
+  slots = slots_for(gaps, choices.flat_map(choice => choice.readings()))
+  fill(slots, lengths, barred_lines(choices))
+}
+
+// Returns the slots in reading order. A gap and a line that needs its length make one slot. The gap
+// stands in for a line that has the same ends, and gives way to one that has others.
+fn slots_for(gaps: [Span], readings: [Reading]) -> List<Slot> {
+  var gap_slots = Map.of(gaps, gap => (gap, Slot { span: gap, kind: :gap, place: gap }))
+  for reading in readings {
+    if reading.length?.gap is some(gap) and not can_stand_in(gap, reading.span) {
+      _ = gap_slots.swap_remove(gap)
     }
-  }))
+  }
 
-  kept = gaps.filter(gap => not given_up.has(gap)).map(span => Reading { span, kind: :gap })
-    + readings.filter(reading => not (reading.length?.gap is some(gap) and not given_up.has(gap)))
+  var line_slots = List<Slot>()
+  for Reading { span, kind, length } in readings {
+    if length?.gap is some(gap) and edit gap_slots.get(gap) is some(stand_in) {
+      stand_in.place = span
+    } else {
+      line_slots.push(Slot { span, kind, place: span, needs_length: length is not none })
+    }
+  }
 
-  // It takes that line's place in the order too.
-  takers = Map.of_pairs(readings.filter_map(each => (try each.length?.gap, each.span)))
-  ordered = kept.sorted_by(each => (takers.get(each.span)?.row else each.span.row, each.span.left))
+  (gap_slots.values() + line_slots).sorted_by(slot => (slot.place.row, slot.place.left))
+}
 
-  areas = ordered.map(each => Area {
-    ..each.span.area(),
-    needs_label: each.length is not none,
-    barred: each.barred,
+fn can_stand_in(gap: Span, line: Span) -> Bool {
+  gap.is_clear and line.is_clear and gap.ends() == line.ends()
+}
+
+// Returns the lines that each length is near to, but can't belong to, by where the length is.
+fn barred_lines(choices: [Choice]) -> Map<Cell, List<Span>> {
+  var barred = Map<Cell, List<Span>>()
+  for choice in choices {
+    for length in choice.nearby.filter(each => not may_have(choice.line, each)) {
+      barred.get_or_insert(length.label.at, []).push(choice.line.whole)
+    }
+  }
+
+  barred
+}
+
+// Gives each length a slot, and fails unless there's just one way to.
+fn fill(slots: [Slot], lengths: [Label], barred: Map<Cell, List<Span>>) -> List<Measured> {
+  areas = slots.map(slot => Area { ..slot.span.area(), needs_label: slot.needs_length })
+  options = lengths.map(label => {
+    lines = barred.get(label.at) else return attach.candidates(label, areas, :dimension)
+    allowed = List.filled_by(slots.size, index => index).filter(at => not lines.has(slots[at].span))
+    attach.candidates(label, allowed.map(at => areas[at]), :dimension).map(at => allowed[at])
   })
 
   var measured = List<Measured>()
-  for index, attached in attach.labels_for(areas, lengths, :dimension) {
+  for index, attached in attach.share_out(slots.size, lengths, options, :dimension) {
     label = attached else continue
-    span = ordered[index].span
+    Slot { span, kind, place, .. } = slots[index]
     if not span.is_clear { fail doubt(label) }
-    measured.push(Measured {
-      span,
-      kind: ordered[index].kind,
-      label,
-      place: takers.get(span) else span,
-    })
+    measured.push(Measured { span, kind, label, place })
   }
 
   measured
