@@ -1,4 +1,7 @@
 // Refuses a length that may have been meant for a dimension line that was left with none.
+//
+// This comes after every length is attached, and looks at those that no line took, however many
+// rows away they are. Like `Choice.check_may_be_blank`, it excuses the ones in an end-to-end chain.
 import ./ground { Ground }
 import ./page { Label, mistake }
 import ./reach
@@ -26,7 +29,7 @@ pub fn check_none_is_missed(rows: [Row], ground: Ground, measured: [Measured]) {
 
   for line in blank {
     in_line = untaken.filter(each => is_over_or_under(each.label, line))
-    chained = rows_with_chain(line, in_line.map(each => each.span))
+    chained = line.rows_with_chain(in_line.map(each => each.span))
     if in_line.first_where(each => not chained.has(each.span.row)) is some(stray) {
       fail mistake(
         stray.label.at,
@@ -66,17 +69,4 @@ fn is_next_to(gap: Span, line: Span) -> Bool {
 
 fn is_over_or_under(label: Label, line: Span) -> Bool {
   line.left < label.last and label.at.column < line.right
-}
-
-// Returns the rows where gaps run from one end of the line to the other, with no break.
-fn rows_with_chain(line: Span, gaps: [Span]) -> Set<Int> {
-  var covered = Map<Int, Int>()
-  for gap in gaps {
-    if line.left <= gap.left and gap.right <= line.right {
-      covered.get_or_insert(gap.row, 0) += gap.right - gap.left
-    }
-  }
-
-  covered.retain((_, width) => width == line.right - line.left)
-  Set.of(covered.keys())
 }

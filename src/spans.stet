@@ -20,6 +20,18 @@ pub fn Span.overlaps(self, other: Span) -> Bool {
   @row == other.row and @left < other.right and other.left < @right
 }
 
+// Returns the rows where some of the gaps make a chain, which runs from one end of this span to the
+// other with no break.
+pub fn Span.rows_with_chain(self, gaps: [Span]) -> Set<Int> {
+  var covered = Map<Int, Int>()
+  for gap in Set.of(gaps.filter(gap => @left <= gap.left and gap.right <= @right)) {
+    covered.get_or_insert(gap.row, 0) += gap.right - gap.left
+  }
+
+  covered.retain((_, width) => width == @right - @left)
+  Set.of(covered.keys())
+}
+
 // The spans that one line runs through, or else a single span. `whole` covers them all.
 pub data Run { whole: Span, spans: List<Span> }
 

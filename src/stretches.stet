@@ -255,19 +255,14 @@ fn meters(label: Label) -> Fraction {
   (label.quantity else panic("a length has a quantity")).value()
 }
 
-// A line may go without a length if the gaps over or under it measure it, whole or in a chain.
+// A line may go without a length if the gaps just over or under it measure it, whole or in a chain.
+// blanks.stet asks the same of the gaps that are further off, once it's known which no line took.
 fn Choice.check_may_be_blank(self) {
   whole = @line.whole
   touching = @open.filter_map(length => length.gap)
   if whole.is_clear and touching.any(gap => gap.ends() == whole.ends()) { return }
-  for chain in touching.chunks_by(gap => gap.row) {
-    var end = whole.left
-    for gap in chain {
-      if gap.left == end { end = gap.right }
-    }
-
-    if end != whole.right { fail doubt(@open[0].label) }
-  }
+  chained = whole.rows_with_chain(touching)
+  if touching.any(gap => not chained.has(gap.row)) { fail doubt(@open[0].label) }
 }
 
 // A length may be written beside its line, and so land in a gap. That's likely if the line is too
