@@ -3,11 +3,11 @@ import ./blanks
 import ./dimension_lines { Line, lines_in }
 import ./fraction { Fraction }
 import ./ground { Ground }
-import ./heads
+import ./heads { SpacedHead }
 import ./page { Cell, Label, Page, mistake }
 import ./reach
 import ./spans
-import ./stretches
+import ./stretches { Measured }
 import ./units { LengthUnit }
 
 // `length` is in meters, and `unit` is the one that it was written in.
@@ -42,54 +42,65 @@ pub fn ends_of(written: [Dimension]) -> List<Int> {
   columns
 }
 
-// Returns the dimensions that have a length, in reading order.
-pub fn read_dimensions(edit drawing: Page, beam_row: Int) -> List<Dimension> {
+// Returns the dimensions that have a length, in reading order, and erases their lines and lengths.
+// The `spaced` heads are read as if they touched their ticks, but any that's left over stays where
+// it was typed, so that it's refused in its own column.
+pub fn read_dimensions(edit drawing: Page, beam_row: Int, spaced: [SpacedHead]) -> List<Dimension> {
   lengths = drawing.take_labels(
     label => label.at.row > beam_row and label.quantity?.unit is some(:length(_))
   )
-  closed = heads.closed_up(drawing, beam_row)
-  footing = Ground(closed, beam_row, lengths)
-  rows = spans.rows_under(closed, beam_row, lengths)
-  var lines = List<Line>()
-  for row in rows {
-    reach.check_row(row, footing)
-    found = lines_in(row)
-    if found.is_empty() { continue }
-    lines.extend(found)
+  (written, lines) = read(heads.closed_up(drawing, spaced), beam_row, lengths)
+  erase_rows(edit drawing, Set.of(lines.map(line => line.whole.row)))
+  written
+}
 
-    // A | stays, since it may also be part of a wall.
-    for at in row.cells {
-      if drawing.strokes.get(at) is some(:dash | :left | :right | :cross) {
-        _ = drawing.strokes.swap_remove(at)
-      }
-    }
-  }
+// Returns the dimensions, and all the lines that were found. The checks are in the order that their
+// refusals are given in.
+fn read(drawing: Page, beam_row: Int, lengths: [Label]) -> (List<Dimension>, List<Line>) {
+  footing = Ground(drawing, beam_row, lengths)
+  rows = spans.rows_under(drawing, beam_row, lengths)
+  for row in rows { reach.check_row(row, footing) }
 
+  lines = rows.flat_map(row => lines_in(row))
   measured = stretches.measure(lines, lengths)
-  var dimensions = List<Dimension>()
   for each in measured {
     reach.check_measured(each)
-    (span, label) = (each.span, each.label)
-    quantity = label.quantity else panic("a dimension's label has a quantity")
-    if quantity.amount.is_zero() { fail mistake(label.at, "a dimension can't be zero") }
-    dimensions.push(Dimension {
-      row: span.row,
-      left: span.left,
-      right: span.right,
-      length: quantity.value(),
-      unit: unit_of(label),
-      label,
-      heads: [span.left, span.right].filter(column => closed.has_head(Cell {
-        row: span.row,
-        column,
-      })),
-    })
+    check_is_not_zero(each.label)
   }
 
-  for index in 1..lengths.size { check_are_apart(closed, lengths[index - 1], lengths[index]) }
-
+  for index in 1..lengths.size { check_are_apart(drawing, lengths[index - 1], lengths[index]) }
   blanks.check_none_is_missed(rows, footing, measured)
-  dimensions
+
+  (measured.map(each => dimension_of(drawing, each)), lines)
+}
+
+fn dimension_of(drawing: Page, measured: Measured) -> Dimension {
+  Measured { span, label, .. } = measured
+  Dimension {
+    row: span.row,
+    left: span.left,
+    right: span.right,
+    length: label.chosen_quantity().value(),
+    unit: unit_of(label),
+    label,
+    heads: [span.left, span.right].filter(column => drawing.has_head(Cell {
+      row: span.row,
+      column,
+    })),
+  }
+}
+
+// A | stays, since it may also be part of a wall.
+fn erase_rows(edit drawing: Page, rows: Set<Int>) {
+  drawing.strokes.retain(
+    (at, stroke) => not (stroke is :dash | :left | :right | :cross and rows.has(at.row))
+  )
+}
+
+fn check_is_not_zero(length: Label) {
+  if length.chosen_quantity().amount.is_zero() {
+    fail mistake(length.at, "a dimension can't be zero")
+  }
 }
 
 // Over two stretches, "5 ft 6 in" would pass for a length for each.

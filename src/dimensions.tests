@@ -1,11 +1,17 @@
 import ./printed { expect_report }
 import ./samples { Stretch }
 
+// Reads a page that has no beam, as if it were all under one.
+pub fn read_all(edit drawing: Page) -> List<Dimension> {
+  spaced = heads.find_spaced(drawing, -1)
+  read_dimensions(edit drawing, -1, spaced)
+}
+
 // Returns each dimension's columns and length, or the refusal.
 fn described(lines: [Str]) -> Text {
   {
     var drawing = page.parse(lines.join("\n"))
-    written = read_dimensions(edit drawing, -1)
+    written = read_all(edit drawing)
     if drawing.cells_where((_, stroke) => stroke != :upright).first() is some(at) {
       fail mistake(at, "this mark is left unread")
     }
@@ -560,7 +566,7 @@ fn mirrored(row: Str) -> Text {
 // Returns the rows that the length is written on and measured on, unless it's refused.
 fn rows_of(length: Str, lines: [Text]) -> (Int, Int)? {
   var drawing = page.parse(lines.join("\n"))
-  written = read_dimensions(edit drawing, -1) catch _ { return none }
+  written = read_all(edit drawing) catch _ { return none }
   found = written.first_where(each => each.label.text == length) else panic("no length is dropped")
   (found.label.at.row, found.row)
 }

@@ -28,9 +28,9 @@ pub fn find_spaced(drawing: Page, beam_row: Int) -> List<SpacedHead> {
 }
 
 // Returns the drawing with each of those arrows a column longer, so that its head touches the tick.
-pub fn closed_up(drawing: Page, beam_row: Int) -> Page {
+pub fn closed_up(drawing: Page, spaced: [SpacedHead]) -> Page {
   var closed = drawing
-  for head in find_spaced(drawing, beam_row) {
+  for head in spaced {
     // A double head, as in <<, moves as one.
     var back = head.at
     while drawing.has(back.moved(0, -head.step), head.stroke) { back = back.moved(0, -head.step) }

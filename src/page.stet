@@ -61,6 +61,11 @@ fn stroke_of(character: Char) -> Stroke? {
 // A name, a quantity or both, as in "A", "10 kN" or "cabin = 10 kN". `last` is its last column.
 pub data Label { at: Cell, last: Int, text: Text, quantity: Quantity?, name: Text = "" }
 
+// This is for a label that was picked out by its unit.
+pub fn Label.chosen_quantity(self) -> Quantity {
+  @quantity else panic("a label with a unit has a quantity")
+}
+
 pub fn Label.end(self) -> Cell { Cell { row: @at.row, column: @last } }
 
 // Each reader removes what it understands, so whatever is left in the end is a mistake.

@@ -49,7 +49,7 @@ pub fn parse(text: Str) -> Sketch {
   var drawing = page.parse(text)
   var outline = frame.read_beam(edit drawing)
   spaced = heads.find_spaced(drawing, outline.row)
-  written = dimensions.read_dimensions(edit drawing, outline.row)
+  written = dimensions.read_dimensions(edit drawing, outline.row, spaced)
   outline.read_supports(edit drawing)
   loads = arrows.read_loads(edit drawing, outline)
   check_all_is_read(drawing, outline.row)

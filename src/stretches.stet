@@ -7,7 +7,6 @@
 // readings and the gaps make a list of slots, and each length is then attached to a slot.
 import ./attach { Area }
 import ./dimension_lines { Kind, Line }
-import ./fraction { Fraction }
 import ./page { Cell, Label, Mistake, mistake }
 import ./spans { Span }
 
@@ -242,17 +241,13 @@ fn check_gaps_match(readings: [Reading]) {
 // An arrow's only length may be an overall one, if the others are shorter and can do without it.
 fn Choice.check_is_not_overall(self, readings: [Reading]) {
   [own] = @inside else return
-  var left_over = meters(own)
+  var left_over = own.chosen_quantity().value()
   for length in readings.filter_map(reading => reading.length) {
     if length.gap is none { return }
-    left_over = left_over.minus(meters(length.label))
+    left_over = left_over.minus(length.label.chosen_quantity().value())
   }
 
   if not left_over.is_negative() { fail doubt(own) }
-}
-
-fn meters(label: Label) -> Fraction {
-  (label.quantity else panic("a length has a quantity")).value()
 }
 
 // A line may go without a length if the gaps just over or under it measure it, whole or in a chain.
