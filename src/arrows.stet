@@ -2,7 +2,8 @@
 import ./attach { Area }
 import ./fraction { Fraction }
 import ./frame { Frame }
-import ./page { Cell, Label, Page, Stroke, mistake }
+import ./heights { Cover }
+import ./page { Cell, Label, Mistake, Page, Stroke, mistake }
 import ./units { Quantity }
 
 // A single arrow, or a row of them. `label` is the text that `quantity` came from, with any name.
@@ -28,25 +29,24 @@ pub fn DrawnLoad.value(self) -> Fraction {
   if @is_upward { @quantity.value().negated() } else { @quantity.value() }
 }
 
-// The shaft may go on unseen past its tail, for `rows_in_label` or `rows_in_wall`. The first
-// includes the space on each side of a label, and `ends_at_space` says that the tail is at one.
-data Arrow {
+// `area` is what's drawn as the arrow. An upward one's shaft may go on for `rows_in_wall`, where it
+// looks like the top of a built-in end.
+pub data Arrow {
   head: Cell,
   area: Area,
   is_upward: Bool,
-  rows_in_label: Int,
   rows_in_wall: Int,
-  ends_at_space: Bool,
   has_force: Bool = false,
 }
 
-fn Arrow.height(self) -> Int { @area.bottom - @area.top + 1 }
+pub fn Arrow.height(self) -> Int { @area.bottom - @area.top + 1 }
 
-fn Arrow.hidden_rows(self) -> Int { @rows_in_label + @rows_in_wall }
-
-fn Arrow.tail_row(self) -> Int {
-  if @is_upward { @area.bottom + @rows_in_wall } else { @area.top }
+// Returns the cell that's some rows beyond the tail that's drawn.
+pub fn Arrow.past_tail(self, rows: Int) -> Cell {
+  Cell { ..@head, row: if @is_upward { @area.bottom + rows } else { @area.top - rows } }
 }
+
+fn Arrow.tail_row(self) -> Int { @past_tail(@rows_in_wall).row }
 
 // A label may be beside any of its shaft, even the part that looks like the top of a wall.
 fn Arrow.whole_area(self) -> Area {
@@ -55,6 +55,7 @@ fn Arrow.whole_area(self) -> Area {
 
 // Returns the loads in order from the left.
 pub fn read_loads(edit drawing: Page, outline: Frame) -> List<DrawnLoad> {
+  cover = Cover(drawing)
   var arrows = read_arrows(edit drawing, outline), loads = List<DrawnLoad>()
   lookalikes =
     Set.of(drawing.labels.flat_map(letters_like_heads).filter(at => outline.spans(at.column)))
@@ -72,7 +73,7 @@ pub fn read_loads(edit drawing: Page, outline: Frame) -> List<DrawnLoad> {
     }
   }
 
-  loads.extend(spread_loads(arrows, intensities, lookalikes))
+  loads.extend(spread_loads(arrows, intensities, cover, lookalikes))
 
   names = drawing.take_labels(label => label.at.row < outline.row and label.quantity is none)
   numbers = loads.map(load => load.label_area)
@@ -109,39 +110,23 @@ fn areas_for_forces(arrows: [Arrow], intensities: [Label]) -> List<Area> {
 }
 
 // Fails unless each arrow with no force is in an even row that has a label.
-fn spread_loads(arrows: [Arrow], intensities: [Label], lookalikes: Set<Cell>) -> List<DrawnLoad> {
+fn spread_loads(
+  arrows: [Arrow],
+  intensities: [Label],
+  cover: Cover,
+  lookalikes: Set<Cell>,
+) -> List<DrawnLoad> {
+  // With no intensity, nothing was meant as a row, and so heights don't matter.
+  if intensities.is_empty() {
+    if first_bare(arrows, []) is some(head) { fail unlabeled(head) }
+    return []
+  }
+
   rows = rows_of(arrows, arrow => arrow.head.row)
-
-  // A taper with level tails has no row of heads. It fails below, and this gives the real reason.
-  var by_tails = List<List<Arrow>>()
-  if not intensities.is_empty() {
-    for row in rows { check_is_even(row) }
-    by_tails = rows_by_tails(arrows)
-  }
-
-  labels = attach.labels_for(rows.map(row => area_of(row)), intensities, :row) catch e {
-    for row in by_tails { check_is_even(row) }
-    fail e
-  }
-
-  var spreads = List<(List<Arrow>, Label)>(), in_spreads = Set<Cell>()
-  for index, label in labels {
-    if label is some(intensity) {
-      in_spreads.extend(rows[index].map(arrow => arrow.head))
-      spreads.push((rows[index], intensity))
-    }
-  }
-
-  if arrows.first_where(arrow => not arrow.has_force and not in_spreads.has(arrow.head))
-      is some(bare) {
-    for row in by_tails {
-      if row.any(arrow => arrow.head == bare.head) { check_is_even(row) }
-    }
-
-    fail mistake(
-      bare.head,
-      "this arrow has no label, such as 10 kN, or 2 kN/m for an evenly spaced row",
-    )
+  heights.check_are_even(rows, cover)
+  spreads = label_rows(rows, arrows, intensities) catch e {
+    check_is_no_taper(arrows, e.bare)
+    fail e.reason
   }
 
   heads = Set.of(arrows.map(arrow => (arrow.head, arrow.is_upward)))
@@ -152,6 +137,51 @@ fn spread_loads(arrows: [Arrow], intensities: [Label], lookalikes: Set<Cell>) ->
     check_step_is_known(row, arrows)
     labeled(area_of(row), row[0].is_upward, intensity)
   })
+}
+
+// Why the rows and the intensities don't pair off. `bare` is the head of an arrow that's left over,
+// or none if it's a label that is.
+data Unmatched { reason: Mistake, bare: Cell? }
+
+// Returns the rows that have an intensity, each with its own.
+fn label_rows(
+  rows: [List<Arrow>],
+  arrows: [Arrow],
+  intensities: [Label],
+) -> List<(List<Arrow>, Label)> {
+  labels = attach.labels_for(rows.map(row => area_of(row)), intensities, :row) catch reason {
+    fail Unmatched { reason, bare: none }
+  }
+
+  var spreads = List<(List<Arrow>, Label)>()
+  for index, label in labels {
+    if label is some(intensity) { spreads.push((rows[index], intensity)) }
+  }
+
+  if first_bare(arrows, spreads.flat_map(((row, _)) => row.map(arrow => arrow.head)))
+      is some(head) {
+    fail Unmatched { reason: unlabeled(head), bare: head }
+  }
+
+  spreads
+}
+
+// Returns the head of the first arrow that has no force, and isn't one of those in spread loads.
+fn first_bare(arrows: [Arrow], in_spreads: [Cell]) -> Cell? {
+  taken = Set.of(in_spreads)
+  arrows.first_where(arrow => not arrow.has_force and not taken.has(arrow.head))?.head
+}
+
+fn unlabeled(head: Cell) -> Mistake {
+  mistake(head, "this arrow has no label, such as 10 kN, or 2 kN/m for an evenly spaced row")
+}
+
+// A taper with level tails has no row of heads, so a label or one of its arrows is left over. Fails
+// with the real reason if that's so. Where the tails are level, no label has cut a shaft short.
+fn check_is_no_taper(arrows: [Arrow], bare: Cell?) {
+  suspects =
+    rows_by_tails(arrows).filter(row => bare is none or row.any(arrow => arrow.head == bare))
+  heights.check_are_even(suspects, Cover.nothing())
 }
 
 fn labeled(area: Area, is_upward: Bool, label: Label) -> DrawnLoad {
@@ -178,17 +208,7 @@ fn labeled(area: Area, is_upward: Bool, label: Label) -> DrawnLoad {
 fn read_arrows(edit drawing: Page, outline: Frame) -> List<Arrow> {
   heads =
     drawing.cells_where((at, stroke) => at.row < outline.row and stroke is :down | :up | :caret)
-  var arrows = List<Arrow>(), written = Set<Cell>(), spaces = Set<Cell>()
-  for label in drawing.labels {
-    for column in label.at.column..=label.last { written.add(Cell { row: label.at.row, column }) }
-    for side in [label.at.moved(0, -1), Cell { row: label.at.row, column: label.last + 1 }] {
-      if not drawing.strokes.has(side) { spaces.add(side) }
-    }
-  }
-
-  spaces = spaces.difference(written)
-  written.add_all(spaces)
-
+  var arrows = List<Arrow>()
   for head in heads {
     if not outline.spans(head.column) { fail mistake(head, "this arrow misses the beam") }
     is_upward = not drawing.has(head, :down)
@@ -210,12 +230,9 @@ fn read_arrows(edit drawing: Page, outline: Frame) -> List<Arrow> {
       right: head.column,
     }
 
-    var rows_in_label = 0
-    while written.has(tail.moved(step * (rows_in_label + 1), 0)) { rows_in_label += 1 }
     meets_wall = is_upward and outline.has_wall_top(tail.moved(1, 0))
     rows_in_wall = if meets_wall { outline.row - tail.row - 1 } else { 0 }
-    ends_at_space = spaces.has(tail.moved(step, 0)) and not meets_wall
-    arrows.push(Arrow { head, area, is_upward, rows_in_label, rows_in_wall, ends_at_space })
+    arrows.push(Arrow { head, area, is_upward, rows_in_wall })
   }
 
   for arrow in arrows {
@@ -255,10 +272,8 @@ fn rows_of(arrows: [Arrow], level: fn(Arrow) -> Int) -> List<List<Arrow>> {
   rows.filter(row => row.size > 1 and not row.all(arrow => arrow.has_force))
 }
 
-// Where the tails are level, no label has cut a shaft short.
 fn rows_by_tails(arrows: [Arrow]) -> List<List<Arrow>> {
-  uncut = arrows.map(arrow => Arrow { ..arrow, rows_in_label: 0 })
-  rows_of(uncut.sorted_by(arrow => arrow.head.column), arrow => arrow.tail_row())
+  rows_of(arrows.sorted_by(arrow => arrow.head.column), arrow => arrow.tail_row())
 }
 
 // An arrow continues a row if the gap before it is no wider than the gaps on either side of that.
@@ -356,47 +371,6 @@ fn check_step_is_known(row: [Arrow], arrows: [Arrow]) {
         + "on a different line",
     )
   }
-}
-
-fn check_is_even(row: [Arrow]) {
-  if odd_one_of(row) is some(odd) {
-    fail mistake(
-      odd,
-      "this arrow differs in height from others in its row: a spread load must be even, and a "
-        + "point load needs its own force",
-    )
-  }
-}
-
-// Returns the head of the first arrow that isn't the row's usual height, and has no excuse.
-fn odd_one_of(row: [Arrow]) -> Cell? {
-  counted =
-    (if is_box(row) { row[1..row.size - 1] } else { row }).filter(arrow => not arrow.has_force)
-  tallest = try counted.map(arrow => arrow.height()).max()
-
-  // One of the tallest is still clear of a label if it only comes up to the space beside it.
-  in_full = counted
-    .filter(
-      arrow => arrow.hidden_rows() == 0 or (arrow.ends_at_space and arrow.height() == tallest)
-    )
-    .map(arrow => arrow.height())
-  commonest = in_full.group_by(height => height).values().max_by(same => same.size)?.first()
-  usual = commonest else tallest
-
-  counted.first_where(arrow => {
-    // A label may just rest on short arrows, so it doesn't excuse a lone one that rises past it.
-    may_be_cut_short = arrow.hidden_rows() > 0
-      and (in_full.size > 1 or arrow.height() + arrow.hidden_rows() >= usual)
-    arrow.height() > usual or (arrow.height() < usual and not may_be_cut_short)
-  })?.head
-}
-
-// A box's end arrows are as tall as each other, and taller than the rest.
-fn is_box(row: [Arrow]) -> Bool {
-  (first, last) = (row[0], row[row.size - 1])
-  height = max(first.height(), last.height())
-  [first, last].all(end => end.height() + end.rows_in_wall >= height)
-    and row[1..row.size - 1].all(arrow => arrow.has_force or arrow.height() < height)
 }
 
 // The area is as tall as the shortest arrow, since a taller one may be a point load.
