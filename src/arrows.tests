@@ -1,3 +1,5 @@
+import ./labeling { read_loads }
+
 // Returns the loads that are drawn over a beam of 30 columns, or the refusal.
 fn described(lines: [Str]) -> Text {
   {

@@ -1,7 +1,6 @@
 // Solves a sketch, and writes out the results for checking.
 import printf
 import unicode
-import ./arrows { DrawnLoad }
 import ./beam { Beam, Load, Reaction }
 import ./diagram { Diagram, Effect, Stretch }
 import ./envelope { Envelope }
@@ -9,6 +8,7 @@ import ./fraction { Fraction }
 import ./frame { DrawnSupport }
 import ./graph
 import ./grid { Step }
+import ./labeling { DrawnLoad }
 import ./page { Cell, Mistake, mistake }
 import ./sketch { Sketch }
 import ./trip { Position, Trip }

@@ -1,10 +1,10 @@
 // Reads a whole sketch, and makes sure that no part of it goes unread.
-import ./arrows { DrawnLoad }
 import ./beam { Beam, Load, Support }
 import ./dimensions { Dimension }
 import ./frame { Frame }
 import ./grid { Step }
 import ./heads
+import ./labeling { DrawnLoad }
 import ./layout { Layout }
 import ./page { Cell, Page, mistake }
 import ./ratio { Ratio }
@@ -51,7 +51,7 @@ pub fn parse(text: Str) -> Sketch {
   spaced = heads.find_spaced(drawing, outline.row)
   written = dimensions.read_dimensions(edit drawing, outline.row, spaced)
   outline.read_supports(edit drawing)
-  loads = arrows.read_loads(edit drawing, outline)
+  loads = labeling.read_loads(edit drawing, outline)
   check_all_is_read(drawing, outline.row)
 
   points = points_of(outline, loads)
