@@ -6,7 +6,7 @@ fn described(lines: [Str]) -> Text {
     var drawing = page.parse(lines.join("\n") + "\n" + "=".repeat(30))
     outline = frame.read_beam(edit drawing)
     loads = read_loads(edit drawing, outline).map(load => {
-      "{load.label} {if load.is_upward { "up" } else { "down" }} {load.area.left}-{load.area.right}"
+      "{load.text()} {if load.is_upward { "up" } else { "down" }} {load.area.left}-{load.area.right}"
     })
 
     loads.join(", ") + if drawing.strokes.is_empty() { "" } else { " (more)" }

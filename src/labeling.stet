@@ -6,29 +6,27 @@ import ./fraction { Fraction }
 import ./frame { Frame }
 import ./heights { Cover }
 import ./page { Cell, Label, Mistake, Page, mistake }
-import ./units { Quantity }
 
-// A single arrow, or a row of them. `label` is the text that `quantity` came from, with any name.
-// `name` includes any words that are written apart from the label, and `own_name` doesn't.
-pub data DrawnLoad {
-  area: Area,
-  is_upward: Bool,
-  label: Text,
-  label_area: Area,
-  name: Text,
-  own_name: Text,
-  quantity: Quantity,
-}
+// A single arrow, or a row of them. `label` has its number, and `words_apart` is any name that's
+// written apart from that, such as on the line above.
+pub data DrawnLoad { area: Area, is_upward: Bool, label: Label, words_apart: Text? = none }
 
-pub fn DrawnLoad.is_spread(self) -> Bool { @quantity.unit is :intensity(_, _) }
+pub fn DrawnLoad.is_spread(self) -> Bool { @label.quantity?.unit is some(:intensity(_, _)) }
 
-pub fn DrawnLoad.label_start(self) -> Cell {
-  Cell { row: @label_area.top, column: @label_area.left }
+// These two put any words that are apart in front of the label's own.
+pub fn DrawnLoad.name(self) -> Text { @after_words_apart(@label.name) }
+
+pub fn DrawnLoad.text(self) -> Text { @after_words_apart(@label.text) }
+
+fn DrawnLoad.after_words_apart(self, own: Str) -> Text {
+  words = @words_apart else return own
+  "{words} {own}".trim_end()
 }
 
 // Returns the force or the intensity, which is positive if it's downward.
 pub fn DrawnLoad.value(self) -> Fraction {
-  if @is_upward { @quantity.value().negated() } else { @quantity.value() }
+  size = @label.chosen_quantity().value()
+  if @is_upward { size.negated() } else { size }
 }
 
 // Returns the loads in order from the left.
@@ -45,21 +43,18 @@ pub fn read_loads(edit drawing: Page, outline: Frame) -> List<DrawnLoad> {
   )
   for index, label in attach.labels_for(areas_for_forces(drawn, intensities), forces, :arrow) {
     if label is some(force) {
-      drawn[index].has_force = true
-      loads.push(labeled(drawn[index].whole_area(), drawn[index].is_upward, force))
+      edit arrow = drawn[index]
+      arrow.has_force = true
+      loads.push(DrawnLoad { area: arrow.whole_area(), is_upward: arrow.is_upward, label: force })
     }
   }
 
   loads.extend(spread_loads(drawn, intensities, cover, lookalikes))
 
   names = drawing.take_labels(label => label.at.row < outline.row and label.quantity is none)
-  numbers = loads.map(load => load.label_area)
+  numbers = loads.map(load => area_of_label(load.label))
   for index, label in attach.names_for(loads.map(load => load.area), numbers, names) {
-    if label is some(name) {
-      edit load = loads[index]
-      load.label = "{name.text} {load.label}"
-      load.name = "{name.text} {load.name}".trim_end()
-    }
+    loads[index].words_apart = label?.text
   }
 
   loads.sorted_by(load => (load.area.left, load.area.right))
@@ -98,7 +93,11 @@ fn spread_loads(
   }
 
   arrow_rows.check_are_clear(spreads.map(((row, _)) => row), drawn, lookalikes)
-  spreads.map(((row, intensity)) => labeled(area_of(row), row[0].is_upward, intensity))
+  spreads.map(((row, label)) => DrawnLoad {
+    area: area_of(row),
+    is_upward: row[0].is_upward,
+    label,
+  })
 }
 
 // Why the rows and the intensities don't pair off. `bare` is the head of an arrow that's left over,
@@ -145,22 +144,6 @@ fn check_is_no_taper(drawn: [Arrow], bare: Cell?) {
   heights.check_are_even(suspects, Cover.nothing())
 }
 
-fn labeled(area: Area, is_upward: Bool, label: Label) -> DrawnLoad {
-  quantity = label.quantity else panic("a load's label was chosen by its unit")
-  label_area = Area {
-    top: label.at.row,
-    bottom: label.at.row,
-    left: label.at.column,
-    right: label.last,
-  }
-
-  DrawnLoad {
-    area,
-    is_upward,
-    label: label.text,
-    label_area,
-    name: label.name,
-    own_name: label.name,
-    quantity,
-  }
+fn area_of_label(label: Label) -> Area {
+  Area { top: label.at.row, bottom: label.at.row, left: label.at.column, right: label.last }
 }

@@ -50,7 +50,7 @@ fn solve(take drawn: Sketch, travel: Str?) -> Report {
     reactions,
     curves: Diagram(subject, reactions),
     length: drawn.written[0].unit.for_results(),
-    force: (drawn.loads.first()?.quantity.unit.force_part() else :kilonewton).for_results(),
+    force: (drawn.loads.first()?.label.quantity?.unit.force_part() else :kilonewton).for_results(),
     cabin: if travel is some(name) { find_cabin(drawn.loads, name) } else { none },
   }
 }
@@ -153,7 +153,7 @@ fn Report.load_row(self, index: Int) -> List<Text> {
     "at {@position(drawn.area.left)}"
   }
 
-  [drawn.label, place, force]
+  [drawn.text(), place, force]
 }
 
 fn Report.support_section(self) -> Text {

@@ -44,7 +44,7 @@ test "a name that's over a load's label is part of that load's name" {
     `^                       o`,
     `|<-------- 6 m -------->|`,
   ]
-  expect parse(lines.join("\n")).loads.map(load => load.name) == ["grip", "full cabin", ""]
+  expect parse(lines.join("\n")).loads.map(load => load.name()) == ["grip", "full cabin", ""]
 }
 
 test "a force under the beam isn't taken for a support, or dropped" {

@@ -4,20 +4,21 @@ part of report
 // `leftmost` is an index into the sketch's loads.
 data Cabin { name: Text, leftmost: Int }
 
-fn Cabin.has(self, load: DrawnLoad) -> Bool { load.name == @name }
+fn Cabin.has(self, load: DrawnLoad) -> Bool { load.name() == @name }
 
 fn find_cabin(loads: [DrawnLoad], name: Str) -> Cabin {
   check_none_is_renamed(loads, name)
-  leftmost = loads.find_where(load => not name.is_empty() and load.name == name) else fail Mistake {
-    at: none,
-    message: "no load is named \"{name}\", so none can travel: give all that's before a load's number",
-  }
+  leftmost = loads.find_where(load => not name.is_empty() and load.name() == name)
+    else fail Mistake {
+      at: none,
+      message: "no load is named \"{name}\", so none can travel: give all that's before a load's number",
+    }
 
   cabin = Cabin { name, leftmost }
   if loads.first_where(load => cabin.has(load) and load.is_spread()) is some(spread) {
     fail mistake(
-      spread.label_start(),
-      "\"{spread.label}\" is a spread load, and only point loads can travel: give it another name",
+      spread.label.at,
+      "\"{spread.text()}\" is a spread load, and only point loads can travel: give it another name",
     )
   }
 
@@ -27,10 +28,10 @@ fn find_cabin(loads: [DrawnLoad], name: Str) -> Cabin {
 // A title with no # joins the name of the load under it, which would then stay behind.
 fn check_none_is_renamed(loads: [DrawnLoad], name: Str) {
   if name.is_empty() { return }
-  if loads.first_where(load => load.own_name == name and load.name != name) is some(renamed) {
+  if loads.first_where(load => load.label.name == name and load.name() != name) is some(renamed) {
     fail mistake(
-      renamed.label_start(),
-      "words apart from this label change its name to \"{renamed.name}\", so it wouldn't travel: "
+      renamed.label.at,
+      "words apart from this label change its name to \"{renamed.name()}\", so it wouldn't travel: "
         + "begin a title with #, or write the whole name in the label if the load stays put",
     )
   }

@@ -166,13 +166,13 @@ fn verdict(plan: Plan, text: Str) -> Text {
     return "wrong dimensions"
   }
 
-  if drawn.loads.map(each => each.name).sorted() != plan.loads.map(each => each.name).sorted() {
+  if drawn.loads.map(each => each.name()).sorted() != plan.loads.map(each => each.name).sorted() {
     return "wrong names of loads"
   }
 
   loads = List.filled_by(
     found.loads.size,
-    index => "{drawn.loads[index].label.replace(" = ", " ")} {found.loads[index]}",
+    index => "{drawn.loads[index].text().replace(" = ", " ")} {found.loads[index]}",
   )
   meant_loads = plan.loads.map(each => "{each.label()} {plan.load(each)}")
   if loads.sorted() == meant_loads.sorted() {
