@@ -1,7 +1,7 @@
 // Reads a whole sketch, and makes sure that no part of it goes unread.
 import ./beam { Beam, Load, Support }
 import ./dimensions { Dimension }
-import ./frame { Frame }
+import ./frame { DrawnSupport, Frame }
 import ./grid { Step }
 import ./heads
 import ./labeling { DrawnLoad }
@@ -216,12 +216,15 @@ pub fn Sketch.beam(self) -> Beam {
 
   Beam {
     length: @scale.position(@outline.right).at,
-    supports: @outline.supports.map(each => Support {
-      kind: each.kind,
-      at: @scale.position(each.column).at,
-    }),
+    supports: @outline.supports.map(support => @placed_support(support)),
     loads: @loads.map(load => @placed(load)),
   }
+}
+
+fn Sketch.placed_support(self, drawn: DrawnSupport) -> Support {
+  claim result.kind == drawn.kind, result.at.value() == @scale.at(drawn.column)
+
+  Support { kind: drawn.kind, at: @scale.position(drawn.column).at }
 }
 
 fn Sketch.placed(self, load: DrawnLoad) -> Load {
