@@ -91,6 +91,31 @@ fn obstacle(supports: [Support]) -> Unsolvable? {
   if unknowns > 2 { :indeterminate(unknowns) } else { none }
 }
 
+// A beam is only called indeterminate if it's stable.
+spec fn Unsolvable.is_true_of(self, supports: [Support]) -> Bool {
+  match self {
+    :no_support => supports.is_empty()
+    :tips => statics.can_tip(supports)
+    :slides => statics.can_slide(supports)
+    :indeterminate(unknowns) => not (statics.can_tip(supports) or statics.can_slide(supports))
+      and unknowns == statics.unknowns(supports) > 2
+  }
+}
+
+// Fails with the reason that `reactions` would, and solves nothing.
+pub fn Beam.check_is_solvable(self) {
+  claim succeeds == statics.is_determinate(@supports)
+  claim if fails reason { reason.is_true_of(@supports) }
+
+  prove every a in @supports {
+    every b in @supports { (a.at == b.at) == (a.at.value() == b.at.value()) }
+  } by {
+    fraction.equality_is_by_value(a.at, b.at)
+  }
+
+  if obstacle(@supports) is some(reason) { fail reason }
+}
+
 // Returns a reaction for each support, in the same order.
 pub fn Beam.reactions(self) -> List<Reaction> {
   claim succeeds == statics.is_determinate(@supports)
@@ -101,23 +126,9 @@ pub fn Beam.reactions(self) -> List<Reaction> {
     statics.total_resistance(result) == statics.total_turning(@loads)
   }
 
-  // The reason for a refusal is true. A beam is only called indeterminate if it's stable.
-  claim if fails :no_support { @supports.is_empty() }
-  claim if fails :tips { statics.can_tip(@supports) }
-  claim if fails :slides { statics.can_slide(@supports) }
-  claim if fails :indeterminate(unknowns) {
-    not (statics.can_tip(@supports) or statics.can_slide(@supports))
-      and unknowns == statics.unknowns(@supports) > 2
-  }
+  claim if fails reason { reason.is_true_of(@supports) }
 
-  prove every a in @supports {
-    every b in @supports { (a.at == b.at) == (a.at.value() == b.at.value()) }
-  } by {
-    fraction.equality_is_by_value(a.at, b.at)
-  }
-
-  if obstacle(@supports) is some(reason) { fail reason }
-
+  @check_is_solvable()
   hold(@supports, total_weight(@loads), total_turning(@loads))
 }
 

@@ -16,54 +16,48 @@ import ./units { Measure }
 
 part travel
 
-data Report {
-  drawn: Sketch,
-  subject: Beam,
-  reactions: List<Reaction>,
-  curves: Diagram,
-  length: Measure,
-  force: Measure,
-  cabin: Cabin?,
+// What's the same whether or not a cabin travels. `length` and `force` are the units of the
+// results.
+data Report { drawn: Sketch, subject: Beam, length: Measure, force: Measure }
+
+fn Report.new(take drawn: Sketch) -> Report {
+  subject = drawn.beam()
+  length = drawn.written[0].unit.for_results()
+  force = (drawn.loads.first()?.label.quantity?.unit.force_part() else :kilonewton).for_results()
+  Report { drawn, subject, length, force }
 }
 
 // `travel` is the name of the loads that travel, if any do. Estimates are snapped to any `step`.
 pub fn write(text: Str, travel: Str? = none, step: Step? = none) -> Text {
-  // It's solved as it's drawn first, so that snapping never hides another reason to refuse it.
-  var report = solve(sketch.parse(text), travel)
-  if step is some(each) { report = solve(report.drawn.snapped(each), travel) }
+  // An option never hides a reason that the sketch would be refused for without it. So refusals
+  // come in this order: the sketch, its supports, the cabin's name, and last of all the snapping.
+  var report = Report(sketch.parse(text))
+  report.subject.check_is_solvable()
+  cabin: Cabin? = if travel is some(name) { find_cabin(report.drawn.loads, name) } else { none }
+  if step is some(each) { report = Report(report.drawn.snapped(each)) }
 
-  results = if report.cabin is some(cabin) {
-    report.travel_sections(cabin)
+  results = if cabin is some(each) {
+    report.travel_sections(each)
   } else {
-    report.sections()
+    report.standing_sections()
   }
 
   ([echo(text)] + results).filter(section => not section.is_empty()).join("\n")
 }
 
-fn solve(take drawn: Sketch, travel: Str?) -> Report {
-  subject = drawn.beam()
-  reactions = subject.reactions()
-  Report {
-    drawn,
-    subject,
-    reactions,
-    curves: Diagram(subject, reactions),
-    length: drawn.written[0].unit.for_results(),
-    force: (drawn.loads.first()?.label.quantity?.unit.force_part() else :kilonewton).for_results(),
-    cabin: if travel is some(name) { find_cabin(drawn.loads, name) } else { none },
-  }
-}
-
-fn Report.sections(self) -> List<Text> {
+// Returns the results with every load where it's drawn.
+fn Report.standing_sections(self) -> List<Text> {
+  reactions = @subject.reactions()
+  curves = Diagram(@subject, reactions)
+  load_places = @drawn.loads.map(load => @place_as_drawn(load))
   [
-    @graph_section(:shear, "Shear"),
-    @graph_section(:moment, "Bending moment"),
-    @beam_section(),
-    @load_section(),
-    @support_section(),
-    @balance_section(),
-    @peak_section(),
+    @graph_section(curves, :shear, "Shear"),
+    @graph_section(curves, :moment, "Bending moment"),
+    @beam_section(load_places),
+    @load_section(load_places),
+    @support_section(reactions),
+    @balance_section(reactions),
+    @peak_section(curves),
   ]
 }
 
@@ -96,8 +90,8 @@ fn Report.places(self) -> List<Fraction> {
   )
 }
 
-fn Report.graph_section(self, effect: Effect, title: Str) -> Text {
-  @under_beam(effect, title, graph.draw(@curves, effect, @places(), @measure(effect).size))
+fn Report.graph_section(self, curves: Diagram, effect: Effect, title: Str) -> Text {
+  @under_beam(effect, title, graph.draw(curves, effect, @places(), @measure(effect).size))
 }
 
 fn Report.under_beam(self, effect: Effect, title: Str, lines: [Text]) -> Text {
@@ -106,15 +100,34 @@ fn Report.under_beam(self, effect: Effect, title: Str, lines: [Text]) -> Text {
     + lines.map(line => "{(margin + line).trim_end()}\n").join("")
 }
 
+fn Report.is_estimate(self, column: Int) -> Bool { @drawn.scale.position(column).is_by_spacing }
+
 fn Report.position(self, column: Int) -> Text {
-  position = @drawn.scale.position(column)
-  @length.show(position.at) + if position.is_by_spacing { "*" } else { "" }
+  @show_length(@drawn.scale.position(column).at, @is_estimate(column))
 }
 
-fn Report.beam_section(self) -> Text {
+fn Report.show_length(self, length: Fraction, is_estimate: Bool) -> Text {
+  @length.show(length) + if is_estimate { "*" } else { "" }
+}
+
+// What the list of loads says about where one is. It `is_estimate` if that has a *.
+data LoadPlace { words: Text, is_estimate: Bool }
+
+fn Report.place_as_drawn(self, load: DrawnLoad) -> LoadPlace {
+  (left, right) = (load.area.left, load.area.right)
+  words = if load.is_spread() {
+    "from {@position(left)} to {@position(right)}"
+  } else {
+    "at {@position(left)}"
+  }
+
+  LoadPlace { words, is_estimate: @is_estimate(left) or @is_estimate(right) }
+}
+
+fn Report.beam_section(self, load_places: [LoadPlace]) -> Text {
   outline = @drawn.outline
   var rows: List<List<Text>> = [["from {@position(outline.left)} to {@position(outline.right)}"]]
-  if @has_estimate() {
+  if @has_estimate(load_places) {
     rows.push([
       "* Estimated from character spacing, as no dimension fixes it. The results depend on it.",
     ])
@@ -123,44 +136,28 @@ fn Report.beam_section(self) -> Text {
   section("Beam", rows)
 }
 
-// Says whether any position is printed with a *. Where a cabin is drawn isn't printed.
-fn Report.has_estimate(self) -> Bool {
+// Says whether any position is printed with a *.
+fn Report.has_estimate(self, load_places: [LoadPlace]) -> Bool {
   outline = @drawn.outline
-  var columns = outline.supports.map(support => support.column) + [outline.left, outline.right]
-  for load in @drawn.loads {
-    if @cabin is some(cabin) and cabin.has(load) {
-      if @is_ahead_by_spacing(cabin, load) { return true }
-    } else {
-      columns.extend([load.area.left, load.area.right])
-    }
-  }
-
-  columns.any(column => @drawn.scale.position(column).is_by_spacing)
+  columns = outline.supports.map(support => support.column) + [outline.left, outline.right]
+  columns.any(column => @is_estimate(column)) or load_places.any(place => place.is_estimate)
 }
 
-fn Report.load_section(self) -> Text {
-  section("Loads", List.filled_by(@drawn.loads.size, index => @load_row(index)))
+fn Report.load_section(self, load_places: [LoadPlace]) -> Text {
+  section("Loads", List.filled_by(@drawn.loads.size, index => @load_row(index, load_places[index])))
 }
 
-fn Report.load_row(self, index: Int) -> List<Text> {
+fn Report.load_row(self, index: Int, place: LoadPlace) -> List<Text> {
   (drawn, load) = (@drawn.loads[index], @subject.loads[index])
   force = "{@force.show(load.weight().abs())} {if drawn.is_upward { "up" } else { "down" }}"
-  place = if @cabin is some(cabin) and cabin.has(drawn) {
-    @place_in_cabin(cabin, index)
-  } else if drawn.is_spread() {
-    "from {@position(drawn.area.left)} to {@position(drawn.area.right)}"
-  } else {
-    "at {@position(drawn.area.left)}"
-  }
-
-  [drawn.text(), place, force]
+  [drawn.text(), place.words, force]
 }
 
-fn Report.support_section(self) -> Text {
+fn Report.support_section(self, reactions: [Reaction]) -> Text {
   supports = @drawn.outline.supports
   section(
     "Support forces",
-    List.filled_by(supports.size, index => @support_row(supports[index], @reactions[index])),
+    List.filled_by(supports.size, index => @support_row(supports[index], reactions[index])),
   )
 }
 
@@ -189,9 +186,9 @@ fn directed(measure: Measure, value: Fraction, positive: Str, negative: Str) -> 
 }
 
 // The supports' side is added up afresh, so that a reader can see the two sides agree.
-fn Report.balance_section(self) -> Text {
-  lift = fraction.sum(@reactions.map(each => each.force))
-  resistance = fraction.sum(@reactions.map(each => each.force.times(each.at).plus(each.couple)))
+fn Report.balance_section(self, reactions: [Reaction]) -> Text {
+  lift = fraction.sum(reactions.map(each => each.force))
+  resistance = fraction.sum(reactions.map(each => each.force.times(each.at).plus(each.couple)))
   moment = @measure(:moment)
   section("Balance", [
     [
@@ -214,10 +211,10 @@ table peak_name(effect: Effect, is_negative: Bool) -> Str {
   :moment | true  => "hogging moment"
 }
 
-fn Report.peak_section(self) -> Text {
+fn Report.peak_section(self, curves: Diagram) -> Text {
   var rows = List<List<Text>>()
   for effect in Effect.all {
-    peaks = @curves.peaks(effect)
+    peaks = curves.peaks(effect)
     if peaks.is_empty() { rows.push(@zero_row(effect)) }
 
     for peak in peaks {

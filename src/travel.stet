@@ -38,7 +38,8 @@ fn check_none_is_renamed(loads: [DrawnLoad], name: Str) {
 }
 
 fn Report.travel_sections(self, cabin: Cabin) -> List<Text> {
-  journey = Trip(@subject, @drawn.loads.map(load => cabin.has(load)))
+  travels = @drawn.loads.map(load => cabin.has(load))
+  journey = Trip(@subject, travels)
   var graphs = List<Text>(), peak_rows = List<List<Text>>()
   for (effect, title) in [(Effect.shear, "Shear envelope"), (:moment, "Bending moment envelope")] {
     seen = Envelope(journey, effect, @places())
@@ -52,24 +53,30 @@ fn Report.travel_sections(self, cabin: Cabin) -> List<Text> {
     }
   }
 
+  load_places = List.filled_by(@drawn.loads.size, index => {
+    if travels[index] {
+      @place_in_cabin(cabin, index)
+    } else {
+      @place_as_drawn(@drawn.loads[index])
+    }
+  })
+
   graphs + [
-    @beam_section(),
-    @load_section(),
+    @beam_section(load_places),
+    @load_section(load_places),
     @extreme_section(cabin, journey),
     section("Peaks", peak_rows),
   ]
 }
 
-fn Report.is_ahead_by_spacing(self, cabin: Cabin, load: DrawnLoad) -> Bool {
-  not @drawn.scale.fixes_distance(@drawn.loads[cabin.leftmost].area.left, load.area.left)
-}
-
-fn Report.place_in_cabin(self, cabin: Cabin, index: Int) -> Text {
-  if index == cabin.leftmost { return "travels" }
-  (leftmost, load) = (@drawn.loads[cabin.leftmost], @drawn.loads[index])
-  ahead =
-    @drawn.scale.position(load.area.left).at.minus(@drawn.scale.position(leftmost.area.left).at)
-  "travels {@length.show(ahead)}{if @is_ahead_by_spacing(cabin, load) { "*" } else { "" }} ahead"
+// Where the cabin is drawn isn't printed, so only a distance within it can be an estimate.
+fn Report.place_in_cabin(self, cabin: Cabin, index: Int) -> LoadPlace {
+  if index == cabin.leftmost { return LoadPlace { words: "travels", is_estimate: false } }
+  scale = @drawn.scale
+  (first, own) = (@drawn.loads[cabin.leftmost].area.left, @drawn.loads[index].area.left)
+  ahead = scale.position(own).at.minus(scale.position(first).at)
+  is_estimate = not scale.fixes_distance(first, own)
+  LoadPlace { words: "travels {@show_length(ahead, is_estimate)} ahead", is_estimate }
 }
 
 fn Report.whereabouts(self, cabin: Cabin, position: Position?) -> Text {
