@@ -3,13 +3,13 @@ import ./beam { Beam, Load, Support }
 import ./ratio { Ratio, difference, product, sum, whole }
 import ./sections { Cut }
 import ./statics
-import ./trip { CabinLoad, Component, Position }
+import ./trip { CabinLoad, Component, CabinPosition }
 
-pub spec fn place_of(load: CabinLoad, position: Position) -> Ratio {
+pub spec fn place_of(load: CabinLoad, position: CabinPosition) -> Ratio {
   sum(position.at.value(), load.ahead.value())
 }
 
-pub spec fn is_on(load: CabinLoad, subject: Beam, position: Position) -> Bool {
+pub spec fn is_on(load: CabinLoad, subject: Beam, position: CabinPosition) -> Bool {
   at = place_of(load, position)
   match position.approach {
     :exactly => ratio.is_within(at, whole(0), subject.length.value())
@@ -25,7 +25,7 @@ pub spec fn burden_of(loads: [Load]) -> Burden {
   Burden { weight: statics.total_weight(loads), turning: statics.total_turning(loads) }
 }
 
-pub spec fn burden(fixed: Beam, cabin: [CabinLoad], position: Position?) -> Burden {
+pub spec fn burden(fixed: Beam, cabin: [CabinLoad], position: CabinPosition?) -> Burden {
   decreases cabin.size
 
   last = cabin.last() else return burden_of(fixed.loads)

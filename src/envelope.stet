@@ -6,7 +6,7 @@
 import ./beam { Load, Support }
 import ./diagram { Diagram, Effect, Segment }
 import ./fraction { Fraction, whole, zero }
-import ./trip { Approach, Position, Trip }
+import ./trip { Approach, CabinPosition, Trip }
 
 // A value that's reached or approached at `place`, as the cabin gets to `cabin` or is off the beam.
 data Sighting { value: Fraction, place: Fraction, cabin: Fraction? }
@@ -54,9 +54,9 @@ pub fn Envelope.new(journey: Trip, effect: Effect, places: [Fraction]) -> Envelo
   stops = journey.stops()
   for index, at in stops {
     // An approach only adds something if it has other loads on the beam.
-    aboard = journey.loads_on(Position { at, approach: :exactly })
+    aboard = journey.loads_on(CabinPosition { at, approach: :exactly })
     for approach in Approach.all {
-      position = Position { at, approach }
+      position = CabinPosition { at, approach }
       if approach == :exactly or journey.loads_on(position) != aboard {
         envelope.look_along(journey, position)
       }
@@ -94,7 +94,7 @@ fn Envelope.widen(
 }
 
 // Takes in the whole beam, with the cabin standing still.
-fn Envelope.look_along(edit self, journey: Trip, position: Position?) {
+fn Envelope.look_along(edit self, journey: Trip, position: CabinPosition?) {
   effect = @effect
   loaded = journey.beam(position)
   for segment in Diagram(loaded, loaded.reactions()).segments {
@@ -105,7 +105,7 @@ fn Envelope.look_along(edit self, journey: Trip, position: Position?) {
 }
 
 // Returns the segment's end if one of the cabin's loads approaches it from inside the segment.
-fn end_behind_load(segment: Segment, journey: Trip, position: Position) -> Fraction? {
+fn end_behind_load(segment: Segment, journey: Trip, position: CabinPosition) -> Fraction? {
   end = match position.approach {
     :exactly => return none
     :from_left => segment.to
@@ -144,7 +144,7 @@ fn Rider.value(self, effect: Effect, segment: Segment, place: Fraction) -> Fract
 // Takes in both sides of each load, as the cabin moves from one stop to the next. `bare` is the
 // diagram with no cabin.
 fn Envelope.ride(edit self, journey: Trip, bare: Diagram, from: Fraction, to: Fraction) {
-  aboard = journey.loads_on(Position { at: from, approach: :from_right })
+  aboard = journey.loads_on(CabinPosition { at: from, approach: :from_right })
   var rider = Rider {
     supports: journey.fixed.supports,
     weight: fraction.sum(aboard.map(load => load.force)),
@@ -203,32 +203,32 @@ fn ends_and_vertex(
 // Returns the lowest and highest values, or zero for a side that the effect never goes to.
 pub fn Envelope.range(self) -> Range { Range { lowest: @lowest.value, highest: @highest.value } }
 
-pub data Peak { value: Fraction, place: Fraction, position: Position? }
+pub data TripPeak { value: Fraction, place: Fraction, position: CabinPosition? }
 
 // Returns the positive peak and then the negative one, leaving out any that never occurs.
-pub fn Envelope.peaks(self, journey: Trip) -> List<Peak> {
+pub fn Envelope.peaks(self, journey: Trip) -> List<TripPeak> {
   [@highest, @lowest]
     .filter(seen => not seen.value.is_zero())
     .map(seen => confirmed(journey, @effect, seen))
 }
 
 // Solves the beam afresh with the cabin there, to find how it has to get there to give the value.
-fn confirmed(journey: Trip, effect: Effect, seen: Sighting) -> Peak {
-  options: List<Position?> = if seen.cabin is some(at) {
-    Approach.all.map(approach => some(Position { at, approach }))
+fn confirmed(journey: Trip, effect: Effect, seen: Sighting) -> TripPeak {
+  options: List<CabinPosition?> = if seen.cabin is some(at) {
+    Approach.all.map(approach => some(CabinPosition { at, approach }))
   } else {
     [none]
   }
 
   for position in options {
-    peak = Peak { value: seen.value, place: seen.place, position }
+    peak = TripPeak { value: seen.value, place: seen.place, position }
     if occurs(journey, effect, peak) { return peak }
   }
 
   panic("a peak occurs with the cabin where it was seen")
 }
 
-fn occurs(journey: Trip, effect: Effect, peak: Peak) -> Bool {
+fn occurs(journey: Trip, effect: Effect, peak: TripPeak) -> Bool {
   loaded = journey.beam(peak.position)
   curves = Diagram(loaded, loaded.reactions())
   (left, right) = curves.sides(effect, peak.place)

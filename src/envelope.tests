@@ -53,7 +53,7 @@ test "no position of the cabin gives a value beyond the peaks, anywhere on the b
   journey = ride.trip()
   peaks = Envelope(journey, effect, []).range()
   for sevenths in -7 * samples.length..=7 * samples.length {
-    loaded = journey.beam(Position { at: fraction.of(sevenths, 7), approach: :exactly })
+    loaded = journey.beam(CabinPosition { at: fraction.of(sevenths, 7), approach: :exactly })
     (lowest, highest) = Diagram(loaded, loaded.reactions()).range(effect)
     expect not (lowest.is_below(peaks.lowest) or peaks.highest.is_below(highest))
   }
@@ -91,7 +91,7 @@ test "a cabin whose loads cancel gives no peak" {
 }
 
 // Says whether the first comes before the second in `rides.positions`, or would if it were there.
-fn is_before(first: Position?, second: Position?) -> Bool {
+fn is_before(first: CabinPosition?, second: CabinPosition?) -> Bool {
   b = second else return false
   a = first else return true
   if a.at == b.at { Int(a.approach) < Int(b.approach) } else { a.at.is_below(b.at) }
@@ -112,7 +112,7 @@ test "each peak occurs where it says, and at no place or position that wins a ti
 
     var positions = rides.positions()
     if peak.position is some(there) {
-      positions.extend(Approach.all.map(approach => some(Position { ..there, approach })))
+      positions.extend(Approach.all.map(approach => some(CabinPosition { ..there, approach })))
     }
 
     for position in positions {

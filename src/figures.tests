@@ -8,7 +8,7 @@ import ./page
 import ./plans { Plan, size_of }
 import ./printed { section_of }
 import ./report
-import ./trip { Position, Trip }
+import ./trip { CabinPosition, Trip }
 import ./typist
 
 // Reads a number as in "-2.5" or "20/3".
@@ -192,7 +192,7 @@ test "every printed figure, in its unit, is that of the beam that was meant" (se
   expect loads.sorted() == meant.loads().sorted()
 }
 
-fn Expected.cabin(self, position: Position?) -> Text {
+fn Expected.cabin(self, position: CabinPosition?) -> Text {
   there = position else return "cabin off the beam"
   words = match there.approach {
     :exactly => "at"

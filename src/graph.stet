@@ -1,6 +1,6 @@
 // Draws a diagram in the same columns as the sketch, so it's stretched wherever the sketch is.
 import ./diagram { Diagram, Effect }
-import ./envelope { Envelope, Peak }
+import ./envelope { Envelope, TripPeak }
 import ./fraction { Fraction, whole, zero }
 
 // From the lowest value to the highest. A row of text holds two steps.
@@ -17,7 +17,7 @@ pub fn draw(curves: Diagram, effect: Effect, positions: [Fraction], unit: Fracti
 }
 
 // The same, for an envelope that has a range for each of the beam's columns.
-pub fn draw_envelope(seen: Envelope, peaks: [Peak], unit: Fraction) -> List<Text> {
+pub fn draw_envelope(seen: Envelope, peaks: [TripPeak], unit: Fraction) -> List<Text> {
   (lowest, highest) = (seen.range().lowest, seen.range().highest)
   range = highest.minus(lowest)
   var bars = List.filled(seen.places.size, Bar {})

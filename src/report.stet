@@ -11,7 +11,7 @@ import ./grid { Step }
 import ./labeling { DrawnLoad }
 import ./page { Cell, Mistake, mistake }
 import ./sketch { Sketch }
-import ./trip { Position, Trip }
+import ./trip { CabinPosition, Trip }
 import ./units { Measure }
 
 part travel

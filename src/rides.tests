@@ -3,7 +3,7 @@ import ./beam { Beam, Load, Reaction }
 import ./diagram { Effect }
 import ./fraction { Fraction, whole, zero }
 import ./samples { Holding, Sample, Station, Stretch, point }
-import ./trip { Approach, Position, Trip }
+import ./trip { Approach, CabinPosition, Trip }
 
 // The forces are small, so that figures often tie. Some are upward, or zero.
 type Force = Int where -2 <= it <= 3
@@ -44,7 +44,7 @@ pub fn Spot.is_on_beam(self) -> Bool {
 // The beam with the cabin in one position. `cabin` has those of its loads that are on the beam.
 pub data Scene { fixed: List<Load>, cabin: List<(Spot, Fraction)>, reactions: List<Reaction> }
 
-pub fn Ride.with_cabin(self, position: Position?) -> Scene {
+pub fn Ride.with_cabin(self, position: CabinPosition?) -> Scene {
   drawn = @sample().beam()
   fixed = copy drawn.loads[..@fixed.size]
   var cabin = List<(Spot, Fraction)>()
@@ -110,11 +110,11 @@ pub fn places() -> List<Fraction> {
 }
 
 // Returns every half meter of the trip and a little more, in the order that settles a tie.
-pub fn positions() -> List<Position?> {
-  var all: List<Position?> = [none]
+pub fn positions() -> List<CabinPosition?> {
+  var all: List<CabinPosition?> = [none]
   for halves in -2 * samples.length - 1..=2 * samples.length + 1 {
     for approach in [Approach.exactly, :from_left, :from_right] {
-      all.push(Position { at: fraction.of(halves, 2), approach })
+      all.push(CabinPosition { at: fraction.of(halves, 2), approach })
     }
   }
 

@@ -79,7 +79,7 @@ fn Report.place_in_cabin(self, cabin: Cabin, index: Int) -> LoadPlace {
   LoadPlace { words: "travels {@show_length(ahead, is_estimate)} ahead", is_estimate }
 }
 
-fn Report.whereabouts(self, cabin: Cabin, position: Position?) -> Text {
+fn Report.whereabouts(self, cabin: Cabin, position: CabinPosition?) -> Text {
   there = position else return "{cabin.name} off the beam"
   "{cabin.name} {there.approach.words} {@length.show(there.at)}"
 }

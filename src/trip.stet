@@ -18,7 +18,7 @@ pub table Approach | words: Str {
 }
 
 // Where the cabin's leftmost load is. A position of none has the cabin off the beam.
-pub data Position { at: Fraction, approach: Approach }
+pub data CabinPosition { at: Fraction, approach: Approach }
 
 // `fixed` has the loads that stay put. The cabin's are in order from the left, and all apart.
 pub type Trip { pub readonly fixed: Beam, pub readonly cabin: List<CabinLoad> }
@@ -49,7 +49,7 @@ pub fn Trip.new(subject: Beam, travels: [Bool]) -> Trip {
 }
 
 // A load that's right at an end is on the beam, but not one that's only come up to it from outside.
-fn Trip.is_on(self, load: CabinLoad, position: Position) -> Bool {
+fn Trip.is_on(self, load: CabinLoad, position: CabinPosition) -> Bool {
   claim result == crossing.is_on(load, @fixed, position)
 
   place = position.at.plus(load.ahead)
@@ -60,19 +60,19 @@ fn Trip.is_on(self, load: CabinLoad, position: Position) -> Bool {
   }
 }
 
-pub fn Trip.loads_on(self, position: Position) -> List<CabinLoad> {
+pub fn Trip.loads_on(self, position: CabinPosition) -> List<CabinLoad> {
   @cabin.filter(load => @is_on(load, position))
 }
 
 // Returns the force of the cabin's load that's at a place, if there's one there.
-pub fn Trip.force_at(self, place: Fraction, position: Position) -> Fraction? {
+pub fn Trip.force_at(self, place: Fraction, position: CabinPosition) -> Fraction? {
   ahead = place.minus(position.at)
   load = try @cabin.get(@cabin.partition_point(each => each.ahead.is_below(ahead)))
   if load.ahead == ahead { load.force } else { none }
 }
 
 // Returns the beam with the cabin there. For an approach, it's the beam that's approached.
-pub fn Trip.beam(self, position: Position?) -> Beam {
+pub fn Trip.beam(self, position: CabinPosition?) -> Beam {
   claim result.length == @fixed.length, result.supports == @fixed.supports
   claim crossing.burden_of(result.loads) == @burden(position)
 
@@ -88,7 +88,7 @@ pub fn Trip.beam(self, position: Position?) -> Beam {
   Beam { length: @fixed.length, supports: @fixed.supports, loads }
 }
 
-pub spec fn Trip.burden(self, position: Position?) -> Burden {
+pub spec fn Trip.burden(self, position: CabinPosition?) -> Burden {
   crossing.burden(@fixed, @cabin, position)
 }
 
@@ -114,20 +114,20 @@ pub fn Trip.stops(self) -> List<Fraction> {
 // A support's upward force, or its anticlockwise moment.
 pub type Component = force | couple
 
-pub data Extreme { value: Fraction, position: Position? }
+pub data Extreme { value: Fraction, position: CabinPosition? }
 
 // With the cabin there, that's what balance needs of the support.
 pub spec fn Trip.gives(
   self,
   support: Int,
   component: Component,
-  position: Position?,
+  position: CabinPosition?,
   value: Ratio,
 ) -> Bool {
   @burden(position).needs(@fixed.supports, support, component, value)
 }
 
-fn Trip.reaction(self, support: Int, component: Component, position: Position?) -> Extreme {
+fn Trip.reaction(self, support: Int, component: Component, position: CabinPosition?) -> Extreme {
   claim if succeeds {
     result.position == position and @gives(support, component, position, result.value.value())
   }
@@ -143,7 +143,7 @@ fn Trip.reaction(self, support: Int, component: Component, position: Position?) 
 pub fn Trip.extremes(self, support: Int, component: Component) -> (Extreme, Extreme) {
   // No position of the cabin needs more of the support, or less.
   claim if succeeds {
-    every position: Position? {
+    every position: CabinPosition? {
       every value: Ratio {
         if @gives(support, component, position, value) {
           ratio.is_within(value, result.1.value.value(), result.0.value.value())
@@ -164,7 +164,7 @@ pub fn Trip.extremes(self, support: Int, component: Component) -> (Extreme, Extr
   for position in positions { seen.push(@reaction(support, component, position)) }
 
   (highest, lowest) = first_extremes(seen)
-  prove every position: Position? {
+  prove every position: CabinPosition? {
     every value: Ratio {
       if @gives(support, component, position, value) {
         ratio.is_within(value, lowest.value.value(), highest.value.value())
@@ -187,16 +187,16 @@ pub fn Trip.extremes(self, support: Int, component: Component) -> (Extreme, Extr
 }
 
 // Returns the positions that are worth trying, in the order that settles a tie.
-fn positions_at(stops: [Fraction]) -> List<Position?> {
-  claim every position: Position? {
+fn positions_at(stops: [Fraction]) -> List<CabinPosition?> {
+  claim every position: CabinPosition? {
     if is_tried(position, stops) { result.has(position) }
   }
 
-  var positions: List<Position?> = [none]
+  var positions: List<CabinPosition?> = [none]
   for at in stops {
-    positions.push(Position { at, approach: :exactly })
-    positions.push(Position { at, approach: :from_left })
-    positions.push(Position { at, approach: :from_right })
+    positions.push(CabinPosition { at, approach: :exactly })
+    positions.push(CabinPosition { at, approach: :from_left })
+    positions.push(CabinPosition { at, approach: :from_right })
   }
 
   positions

@@ -2,9 +2,13 @@ import ./fraction { whole }
 import ./rides { Ride }
 import ./samples { point, spread, support }
 
-fn at(position: Int, approach: Approach) -> Position { Position { at: whole(position), approach } }
+fn at(position: Int, approach: Approach) -> CabinPosition {
+  CabinPosition { at: whole(position), approach }
+}
 
-fn extreme(value: Int, position: Position?) -> Extreme { Extreme { value: whole(value), position } }
+fn extreme(value: Int, position: CabinPosition?) -> Extreme {
+  Extreme { value: whole(value), position }
+}
 
 fn cantilever(loads: [Load], travels: [Bool]) -> Trip {
   Trip(Beam { length: whole(6), supports: [support(:wall, 0)], loads }, travels)

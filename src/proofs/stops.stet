@@ -44,7 +44,7 @@ spec fn has_stops(stops: [Fraction], fixed: Beam, cabin: [CabinLoad]) -> Bool {
   }
 }
 
-proof fn is_on_between_stops(load: CabinLoad, fixed: Beam, position: Position) {
+proof fn is_on_between_stops(load: CabinLoad, fixed: Beam, position: CabinPosition) {
   spec at = position.at.value()
   claim crossing.is_on(load, fixed, position) == match position.approach {
     :exactly => ratio.is_within(at, comes_on(load), leaves(load, fixed))
@@ -104,7 +104,7 @@ spec fn stop_after(stops: [Fraction], at: Ratio) -> Int? {
   }
 }
 
-proof fn weighs_nothing(fixed: Beam, cabin: [CabinLoad], position: Position) {
+proof fn weighs_nothing(fixed: Beam, cabin: [CabinLoad], position: CabinPosition) {
   require every load in cabin { not crossing.is_on(load, fixed, position) }
   decreases cabin.size
   claim crossing.burden(fixed, cabin, position) == crossing.burden(fixed, cabin, none)
@@ -112,20 +112,25 @@ proof fn weighs_nothing(fixed: Beam, cabin: [CabinLoad], position: Position) {
   if cabin.size > 0 { weighs_nothing(fixed, cabin[..cabin.size - 1], position) }
 }
 
-spec fn weight_aboard(fixed: Beam, cabin: [CabinLoad], position: Position) -> Ratio {
+spec fn weight_aboard(fixed: Beam, cabin: [CabinLoad], position: CabinPosition) -> Ratio {
   last = cabin.last() else return ratio.whole(0)
   rest = weight_aboard(fixed, cabin[..cabin.size - 1], position)
   if crossing.is_on(last, fixed, position) { ratio.sum(rest, last.force.value()) } else { rest }
 }
 
-spec fn have_same_loads(fixed: Beam, cabin: [CabinLoad], a: Position, b: Position) -> Bool {
+spec fn have_same_loads(
+  fixed: Beam,
+  cabin: [CabinLoad],
+  a: CabinPosition,
+  b: CabinPosition,
+) -> Bool {
   every load in cabin {
     crossing.is_on(load, fixed, a) == crossing.is_on(load, fixed, b)
   }
 }
 
 // While the same loads are on the beam, their turning effect changes at a steady rate.
-proof fn slides(fixed: Beam, cabin: [CabinLoad], from: Position, to: Position) {
+proof fn slides(fixed: Beam, cabin: [CabinLoad], from: CabinPosition, to: CabinPosition) {
   require have_same_loads(fixed, cabin, from, to)
   decreases cabin.size
 
@@ -168,13 +173,13 @@ spec fn is_burden_between(a: Burden, b: Burden, c: Burden) -> Bool {
 }
 
 // The position is a stop, or has the cabin off the beam.
-spec fn is_tried(position: Position?, stops: [Fraction]) -> Bool {
+spec fn is_tried(position: CabinPosition?, stops: [Fraction]) -> Bool {
   there = position else return true
   stops.has(there.at)
 }
 
 // Returns the positions on either side that have been tried.
-spec fn neighbors(stops: [Fraction], position: Position?) -> (Position?, Position?) {
+spec fn neighbors(stops: [Fraction], position: CabinPosition?) -> (CabinPosition?, CabinPosition?) {
   claim is_tried(result.0, stops), is_tried(result.1, stops)
 
   there = position else return (none, none)
@@ -182,12 +187,12 @@ spec fn neighbors(stops: [Fraction], position: Position?) -> (Position?, Positio
   before = stop_before(stops, there.at.value()) else return (none, none)
   after = stop_after(stops, there.at.value()) else return (none, none)
   (
-    Position { at: stops[before], approach: :from_right },
-    Position { at: stops[after], approach: :from_left },
+    CabinPosition { at: stops[before], approach: :from_right },
+    CabinPosition { at: stops[after], approach: :from_left },
   )
 }
 
-proof fn Trip.is_between_neighbors(self, stops: [Fraction], position: Position?) {
+proof fn Trip.is_between_neighbors(self, stops: [Fraction], position: CabinPosition?) {
   require has_stops(stops, @fixed, @cabin)
 
   spec (before, after) = (neighbors(stops, position).0, neighbors(stops, position).1)
@@ -266,13 +271,13 @@ proof fn Trip.is_ruled_by_stops(
   seen: [Extreme],
   support: Int,
   component: Component,
-  position: Position?,
+  position: CabinPosition?,
   value: Ratio,
   lowest: Ratio,
   highest: Ratio,
 ) {
   require has_stops(stops, @fixed, @cabin), @gives(support, component, position, value)
-  require every tried: Position? {
+  require every tried: CabinPosition? {
     if is_tried(tried, stops) {
       any each in seen { each.position == tried }
     }
