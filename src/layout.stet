@@ -76,12 +76,7 @@ pub fn Layout.new(points: [Int], written: [Dimension], step: Step? = none) -> La
 
   lined_up = line_up_all(points, written)
   var placed = ticks.place(written)
-  if step is some(each) {
-    spec drawn = placed.all
-    add_ticks(edit placed, lined_up.values())
-    proof extra_ticks_keep(drawn, placed.all, written)
-    placed.all = each.snap(placed, written)
-  }
+  if step is some(each) { snap_points(edit placed, lined_up.values(), written, each) }
 
   columns = (placed.all.map(tick => tick.column) + points).sorted()
   (first, last) = (columns[0], columns[columns.size - 1])
@@ -93,19 +88,34 @@ pub fn Layout.new(points: [Int], written: [Dimension], step: Step? = none) -> La
   layout
 }
 
-// Gives each column that has no tick one of its own, where spacing puts it. When that moves, the
-// columns beside it follow, as they would if it had a dimension.
-fn add_ticks(edit placed: Ticks, columns: [Int]) {
+// Snaps the points that are in these columns. A snapped sketch has to come out as if dimensions had
+// put its points there, and every column is placed from the ticks on each side of it. So a point
+// that has no tick is first given a stand-in, which takes the columns beside it along when it
+// moves.
+fn snap_points(edit placed: Ticks, columns: [Int], written: [Dimension], step: Step) {
+  proved require ticks.are_ends_of(placed.all, written), ticks.keep(placed.all, written)
+  claim if succeeds {
+    ticks.are_ends_of(placed.all, written) and ticks.keep(placed.all, written)
+  }
+
+  spec drawn = placed.all
+  add_stand_ins(edit placed, columns)
+  proof extra_ticks_keep(drawn, placed.all, written)
+  placed.all = step.snap(placed, written)
+}
+
+fn add_stand_ins(edit placed: Ticks, columns: [Int]) {
   proved require ticks.is_in_order(placed.all)
   claim ticks.is_in_order(placed.all), every tick in old placed.all { placed.all.has(tick) }
 
   var all_columns = (placed.all.map(tick => tick.column) + columns).sorted()
   all_columns.dedup()
   prove every tick in placed.all { all_columns.has(tick.column) }
-  placed.all = all_columns.map(column => tick_in(column, placed))
+  placed.all = all_columns.map(column => tick_or_stand_in(column, placed))
 }
 
-fn tick_in(column: Int, placed: Ticks) -> Tick {
+// A stand-in is where spacing puts it. No dimension ties it to another tick, so it keeps its *.
+fn tick_or_stand_in(column: Int, placed: Ticks) -> Tick {
   claim result.column == column
   claim if ticks.is_in_order(placed.all) {
     every tick in placed.all {
@@ -114,7 +124,8 @@ fn tick_in(column: Int, placed: Ticks) -> Tick {
   }
 
   position = position_among(placed, column)
-  Tick { column, group: position.group else column, at: position.at }
+  group = position.group else return Tick.untied(column, position.at)
+  Tick { column, group, at: position.at }
 }
 
 fn positions_from(

@@ -9,7 +9,11 @@ import ./ratio
 
 part proofs/groups
 
-pub data Tick { column: Int, group: Int, at: Fraction = zero }
+// A group takes its number from the column of one of its ticks, so no two groups share a number.
+pub data Tick { column: Int, group: Int, at: Fraction }
+
+// Returns a tick that's tied to no other, and so is a group by itself.
+pub fn Tick.untied(column: Int, at: Fraction) -> Tick { Tick { column, group: column, at } }
 
 // `all` is in order from the left, and its positions are from an arbitrary origin. `per_column` is
 // the average scale of the main group, which is the widest.
@@ -90,7 +94,7 @@ fn tie_together(written: [Dimension]) -> List<Tick> {
   claim if succeeds { are_ends_of(result, written) and keep(result, written) }
 
   columns = dimensions.ends_of(written)
-  var ticks = columns.map(column => Tick { column, group: column })
+  var ticks = columns.map(column => Tick.untied(column, zero))
   prove every dimension in written { columns.has(dimension.left) and columns.has(dimension.right) }
   for index in 0..written.size { tie(edit ticks, written, index) }
 
