@@ -1,5 +1,5 @@
+import ./drafts { Extensions, Gap, overwrite }
 import ./printed { expect_report }
-import ./samples { Stretch }
 
 // Reads a page that has no beam, as if it were all under one.
 pub fn read_all(edit drawing: Page) -> List<Dimension> {
@@ -8,7 +8,7 @@ pub fn read_all(edit drawing: Page) -> List<Dimension> {
 }
 
 // Returns each dimension's columns and length, or the refusal.
-fn described(lines: [Str]) -> Text {
+pub fn described(lines: [Str]) -> Text {
   {
     var drawing = page.parse(lines.join("\n"))
     written = read_all(edit drawing)
@@ -74,298 +74,9 @@ test "a length in two units is refused anywhere over or under a line, but two le
   expect described([each("      1 m  50 cm", "       1 m|50 cm"), line]) == "0-10: 1, 10-20: 0.5"
 }
 
-type Gap = Int where 7 <= it <= 12
-type Place = inside | over | under
-
-// The stations where a row has an extension line.
-type Extensions = [Bool; 7]
-
-// An arrow between two stations, with its length anywhere along it. Each end has a tick if an
-// extension line is there, and otherwise just its head.
-data DrawnArrow {
-  stretch: Stretch,
-  place: Place,
-  offset: u8,
-  on_line: Extensions,
-  by_length: Extensions,
-  has_crosses: Bool,
-}
-
-type DrawnArrows = List<DrawnArrow> where 1 <= it.size <= 4
-
-fn overwrite(edit row: Text, column: Int, text: Str) {
-  row = "{row[..column]}{text}{row[column + text.size..]}"
-}
-
-// `heads` is the left and the right one, with a dash for one that's missing.
-fn DrawnArrow.typed(self, columns: [Int], heads: Str, length: Str) -> List<Text> {
-  (from, to) = (@stretch.from, @stretch.to)
-  (left, right) = (columns[from], columns[to])
-  var line = " ".repeat(columns[6] + 1), beside = " ".repeat(columns[6] + 1)
-  overwrite(edit line, left, "-".repeat(right - left + 1))
-  for station, column in columns {
-    if @on_line[station] {
-      overwrite(edit line, column, if @has_crosses { "+" } else { "|" })
-    }
-
-    if @by_length[station] { overwrite(edit beside, column, "|") }
-  }
-
-  overwrite(edit line, if @on_line[from] { left + 1 } else { left }, heads[..1])
-  overwrite(edit line, if @on_line[to] { right - 1 } else { right }, heads[1..])
-  column = left + 2 + Int(@offset) % (right - left - 2 - length.size)
-  if @place == :inside {
-    overwrite(edit line, column, length)
-  } else {
-    overwrite(edit beside, column, length)
-  }
-
-  if @place == :over { [beside, line] } else { [line, beside] }
-}
-
-// With no heads, a line has a tick at each end and none between, and its length's ticks don't reach
-// beyond those ends.
-fn DrawnArrow.as_plain(self) -> DrawnArrow {
-  (from, to) = (@stretch.from, @stretch.to)
-  var plain = self
-  for station in from..=to { plain.on_line[station] = station == from or station == to }
-  plain.by_length[from] = @by_length[..from + 1].has(true)
-  plain.by_length[to] = @by_length[to..].has(true)
-  plain
-}
-
-// Returns the lines of a sketch, and how its dimensions should be described. The lengths are all
-// different, so that they can't be swapped unseen. The lines take turns at the styles of heads.
-fn stacked(drawn: [DrawnArrow], gaps: [Gap], styles: [Str]) -> (List<Text>, List<Text>) {
-  columns = List.filled_by(7, station => gaps[..station].sum())
-  var lines = List<Text>(), meant = List<Text>()
-  for index, arrow in drawn {
-    heads = styles[index % styles.size]
-    styled = if heads == "--" { arrow.as_plain() } else { arrow }
-    lines.extend(styled.typed(columns, heads, "{index + 1} m"))
-    meant.push("{columns[arrow.stretch.from]}-{columns[arrow.stretch.to]}: {index + 1}")
-  }
-
-  (lines.filter(line => line.chars.any(each => each is not ' ' | '|')), meant)
-}
-
-test "a length measures from head to head, whatever extension lines pass by" (
-  drawn: DrawnArrows,
-  gaps: [Gap; 6],
-) {
-  (lines, meant) = stacked(drawn, gaps, ["<>"])
-  expect described([lines.join("\n")]) == meant.join(", ")
-}
-
-test "a length measures the whole of a plain line, whatever extension lines pass by" (
-  drawn: DrawnArrows,
-  gaps: [Gap; 6],
-) {
-  (lines, meant) = stacked(drawn, gaps, each(["--", "--"], ["--", "<>"], ["<>", "--"]))
-  expect described([lines.join("\n")]) == meant.join(", ")
-}
-
-test "an arrow with one head measures its own stretch, or is refused" (
-  drawn: DrawnArrows,
-  gaps: [Gap; 6],
-) {
-  (lines, meant) = stacked(drawn, gaps, [each("<-", "->")])
-  found = described([lines.join("\n")])
-  if not found.starts_with("line ") { expect found == meant.join(", ") }
-}
-
-// Moves some of the heads that touch a tick one column back from it, as the bits choose.
-fn spaced_out(sketch: Str, bits: u16) -> Text {
-  var spaced = copy sketch.bytes, count = 0
-  for (touching, apart) in [("|<-", "| <"), ("+<-", "+ <"), ("->|", "> |"), ("->+", "> +")] {
-    for at in 0..sketch.size {
-      if not sketch[at..].starts_with(touching) { continue }
-      if (bits >> (count % 16)) & 1 == 0 {
-        for step in 0..3 { spaced[at + step] = apart[step] }
-      }
-
-      count += 1
-    }
-  }
-
-  spaced.utf8_lossy()
-}
-
-test "a space between a head and its tick changes nothing" (
-  drawn: DrawnArrows,
-  gaps: [Gap; 6],
-  bits: u16,
-) {
-  sketch = stacked(drawn, gaps, [each("<>", "<-", "->")]).0.join("\n")
-  spaced = spaced_out(sketch, bits)
-
-  // If a stray head is refused, it's at the place where it's typed.
-  var meant = described([sketch])
-  for row, line in spaced.lines() {
-    column = line.find('<') else continue
-    if line[..column].ends_with("| ")
-        and meant == "line {row + 1}, column {column}: this mark is left unread" {
-      meant = "line {row + 1}, column {column + 1}: this mark is left unread"
-    }
-  }
-
-  expect described([spaced]) == meant
-}
-
-type Dashes = Int where 1 <= it <= 10
-type Spaces = Int where 0 <= it <= 12
-
-// A length that's in the middle of two ticks, beside a line that could have held it, is theirs.
-test "a length that's up against a blank line is refused, if it's between two ticks as well" (
-  dashes: Dashes,
-  far: Spaces,
-  is_on_left: Bool,
-) {
-  for (start, end) in [("|<", ">|"), ("|<", "-|"), ("|-", ">|"), ("|-", "-|"), ("+-", "-+")] {
-    for near in 0..=2 {
-      line = start + "-".repeat(dashes) + end
-      (by_line, by_tick) = (" ".repeat(near), " ".repeat(far))
-      sketch = if is_on_left {
-        "|{by_tick}0.5 m{by_line}{line}"
-      } else {
-        "{line}{by_line}0.5 m{by_tick}|"
-      }
-
-      (left, found) = (if is_on_left { sketch.size - line.size } else { 0 }, described([sketch]))
-      if dashes >= "0.5 m".size and far <= near + 1 {
-        gap = if is_on_left { "0-{left}" } else { "{line.size - 1}-{sketch.size - 1}" }
-        expect (sketch, found) == (sketch, "{gap}: 0.5")
-      } else {
-        expect (sketch, found.contains("it isn't clear which stretch")) == (sketch, true)
-      }
-    }
-  }
-}
-
-test "an arrow ends at the tick that its head touches or is a space from, or else at the head" {
-  expect described([each("|<- 2 m -->|", "|<<-|2 m->>|", "<-+ 2 m --->   |")]) == "0-11: 2"
-  expect described(["<|--|2 m--|>"]) == "1-10: 2"
-  expect described([each("| <- 2 m -> |", "| <<-2 m->> |", "+ <|-2 m-|> +")]) == "0-12: 2"
-  expect described([each("|  <- 2 m ->  |", " |-<- 2 m ->-|", " |A<- 2 m ->B|")]) == "3-11: 2"
-  expect described(["|<- 2 m --><- 3 m -->|"]) == "0-10: 2, 10-21: 3"
-}
-
-test "a stray head is refused in its own column, even a space from a tick" {
-  expect described(["| <----"]) == "line 1, column 3: this mark is left unread"
-}
-
-test "each part of a crossed arrow may have its length in, over or under it" {
-  expect described(
-    each(
-      ["|<- 2 m -|- 4 m ->|", ""],
-      ["|<- 2 m -|------->|", "            4 m"],
-      ["|<- 2 m -|------->|", "|        |  4 m   |"],
-      ["|  2 m   |  4 m   |", "|<-------|------->|"],
-      ["   2 m      4 m", "|<-------+------->|"],
-    )
-  ) == "0-9: 2, 9-18: 4"
-}
-
-test "lengths between ticks keep their own stretches if no arrow needs them" {
-  chain = "|  2 m   |  4 m   |"
-  expect described([chain, "|<--------------->|"]) == "0-9: 2, 9-18: 4"
-  expect described([chain, "|<-------|- 6 m ->|"]) == "0-9: 2, 9-18: 4, 0-18: 6"
-  expect described([chain, "|<--------------->|", "  6 m"]) == "0-9: 2, 9-18: 4, 0-18: 6"
-  expect described(["|--2 m---|--------|", "|          6 m    |", "|<--------------->|"])
-    == "0-9: 2, 0-18: 6"
-}
-
-test "one head is enough from a tick to the next, and heads may point in from outside" {
-  expect described([each("|- 2 m ->|- 4 m ->|", "|- 2 m --|- 4 m ->|")]) == "0-9: 2, 9-18: 4"
-  expect described(["|<- 2 m -|   |- 4 m ->|"]) == "0-9: 2, 13-22: 4"
-  expect described([each("-->|1 m|<--", "|->|1 m|<-|")]) == "3-7: 1"
-}
-
-test "a length whose stretch is in doubt is refused, with its place" {
-  cases: List<(Text, Text)> = [
-    // Some parts have a length, but not all.
-    ("|<-2 m-|---|-3 m->|", "line 1, column 14"),
-    // The 6 m could be the whole arrow's, or that of a part.
-    ("|<-----|- 6 m --->|\n| 2 m  |", "line 1, column 11"),
-    ("|<-2 m-|--------->|\n|         6 m     |", "line 2, column 11"),
-    // Either length could be the arrow's.
-    ("|      |  6 m     |\n|<--------------->|\n| 2 m  |", "line 1, column 11"),
-    ("|<---->|\n| 2 m  |  6 m     |\n|<--------------->|", "line 2, column 11"),
-    // The length could be the arrow's, or that of the gap beside it.
-    (each("|<->| 1 m        |", "|<->  1 m        |"), "line 1, column 7"),
-    // It could be two arrows, or one with a piece missing.
-    ("|<---|    |-6 m-->|", "line 1, column 13"),
-    // There's one head, and the line doesn't run from a tick to the next.
-    (each("|-2 m-->    |", "|-2 m-|---->|", "|<2 m-----|--", "|-2 m-|---->"), "line 1, column 3"),
-  ]
-
-  for (sketch, place) in cases {
-    expect described([sketch]).starts_with("{place}: it isn't clear which stretch")
-  }
-
-  expect described(["|<--------------->|", "| 2 m  |", each("|<---->|", "|------|")])
-    .starts_with("line 2, column 3: \"2 m\" could belong to more than one dimension line")
-}
-
-test "a length beside its line doesn't go to the next stretch because an extension line follows" {
-  line = each("|----|", "|--->|", "|<--------->|")
-  expect described(["{line} 0.5 m"]) == "0-{line.size - 1}: 0.5"
-  expect described(["{line} 0.5 m        |"])
-    .starts_with("line 1, column {line.size + 2}: it isn't clear which stretch")
-}
-
-test "a plain line takes the one length that no other line needs" {
-  (length, line) = ("|      |  6 m     |", "|-----------------|")
-  expect described([length, each(line, "| --------------- |")]) == "0-18: 6"
-  expect described([length, line, "| 2 m  |", "|------|"]) == "0-18: 6, 0-7: 2"
-  expect described(["|------|----------|", "| 2 m  |  4 m     |", line, length])
-    == "0-7: 2, 7-18: 4, 0-18: 6"
-}
-
 test "a line that stops a space short of its ticks isn't lost beside another" {
   expect described(["|       |   | 4 m |", each("|--2 m--| ------- |", "|<-2 m->| ------> |")])
     == "0-8: 2, 8-18: 4"
-}
-
-test "a tick in a plain line ends it" {
-  expect described(["|      |  6 m     |", each("|------|----------|", "+------+----------+")])
-    == "7-18: 6"
-  expect described(["|------|- 6 m ----|"]) == "7-18: 6"
-}
-
-test "a length whose ticks reach beyond a plain line isn't that line's" {
-  expect described(["|      | 6 m          |", "|-----------------|"])
-    .starts_with("line 1, column 10: \"6 m\" {missed} 2")
-  expect described(["|      |           6 m  |", "|-----------------|"]) == "7-24: 6"
-  expect described(["|      |  6 m     |", "|-----------------|", "|    8 m              |"])
-    == "0-18: 6, 0-22: 8"
-  expect described([
-    "|------|",
-    "| 6 m      |      |",
-    each("|-----------------|", "|<--------------->|"),
-  ]) == "0-18: 6"
-}
-
-test "lengths between ticks keep their own stretches if no plain line needs them" {
-  chain = "|  2 m   |  4 m   |"
-  expect described([chain, "|-----------------|"]) == "0-9: 2, 9-18: 4"
-  expect described([chain, "|------ 6 m ------|"]) == "0-9: 2, 9-18: 4, 0-18: 6"
-  expect described([chain, "|-----------------|", "  6 m"]) == "0-9: 2, 9-18: 4, 0-18: 6"
-  expect described(["|  2 m   |", "|--------<- 4 m ->|"]) == "0-9: 2, 9-18: 4"
-  expect described(["|  2 m   |", "|---     |<-4 m-->|"])
-    .starts_with("line 2, column 4: this line stops short of a tick")
-}
-
-test "a length that may or may not be a plain line's is refused, with its place" {
-  line = "|-----------------|"
-  expect described(["|      |  6 m     |", line, "| 2 m  |"])
-    .starts_with("line 1, column 11: it isn't clear which stretch")
-  expect described([each("| 2 m  | 3 m  |   |", "| 2 m  | 3 m          |"), line])
-    .starts_with("line 1, column 3: it isn't clear which stretch")
-  expect described(["| 2 m  |          |", "|------           |"])
-    .starts_with("line 2, column 7: this line stops short of a tick")
-  expect described([line, "| 2 m  |", "|------|"])
-    .starts_with("line 2, column 3: \"2 m\" could belong to more than one dimension line")
 }
 
 // Where a line's length is written. A ticked one is between the line's own two extension lines.

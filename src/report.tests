@@ -130,48 +130,6 @@ test "a damaged sketch is solved or refused" (damage: [(u16, u8, Bool); 3]) {
   )
 }
 
-test "an extension line that crosses a dimension doesn't end it" {
-  expect forces_of(printed.ten_kn_on_bare_beam, [
-    "  ^       |           o",
-    "  |<------|- 6 m ---->|",
-    "  |       |           |",
-    "  |<-2 m->|           |",
-  ]) == printed.forces_for_ten_kn
-}
-
-test "an extension line that passes beside a length doesn't take it from its arrow" {
-  expect forces_of(printed.ten_kn_on_bare_beam, [
-    "  ^       |           o",
-    "  |       |  6 m      |",
-    "  |<----------------->|",
-    "  |  2 m  |           |",
-    "  |<----->|           |",
-  ]) == printed.forces_for_ten_kn
-}
-
-test "a dimension ends at its arrowhead, short of the next extension line" {
-  expect forces_of(printed.ten_kn_on_bare_beam, [
-    "  ^                   o",
-    "  |<-2 m-->           |",
-    "  |<------ 6 m ------>|",
-  ]) == printed.forces_for_ten_kn
-  expect forces_of(printed.ten_kn_on_bare_beam, [
-    "  ^                   o",
-    "  |<-2 m-->           |",
-  ]) == ["pin     at 0 m   6 kN up", "roller  at 5 m*  4 kN up"]
-  expect forces_of(printed.ten_kn_on_bare_beam, [
-    "  ^                   o",
-    "  |       <--- 3 m -->|",
-  ]) == ["pin     at 0 m*  6 kN up", "roller  at 5 m   4 kN up"]
-}
-
-test "a crossed dimension is two, if each part has a length" {
-  expect forces_of(printed.ten_kn_on_bare_beam, [
-    "  ^                   o",
-    "  |<-2 m--|--- 4 m -->|",
-  ]) == printed.forces_for_ten_kn
-}
-
 test "a boxed spread load may have a taller point load in it" {
   expect lines_under("Loads", [
     "         10 kN",
@@ -185,61 +143,10 @@ test "a boxed spread load may have a taller point load in it" {
   ]) == ["2 kN/m  from 0 m to 6 m  12 kN down", "10 kN   at 2 m           10 kN down"]
 }
 
-test "an arrowhead ends at the tick that's one space away" {
-  expect forces_of(printed.row_on_span, ["  | <------- 6 m -------> |"]) == printed.forces_for_row
-  expect lines_under("Support forces", [
-    "            12 kN             3 kN",
-    "              v                 v",
-    "  ===============================",
-    "  ^           |         o",
-    "  |    2 m    |",
-    "  | <-------> | <- 3 m->|",
-    "  |           |",
-    "  |<----------|- 7 m ---------> |",
-  ]) == ["pin     at 0 m  6 kN up", "roller  at 5 m  9 kN up"]
-}
-
-test "an arrowhead that could mean its tick or the end of a row is refused" {
-  load = "            2 kN/m\n    v v v v v v v v v v v"
-  expect forces_of(load, [printed.bare_span, "  | <------- 6 m -------> |"]) fails page.Mistake {
-    at: some(page.Cell { row: 4, column: 4 }),
-    ..,
-  }
-}
-
-test "an arrowhead that's two spaces from a tick and marks nothing is called an arrowhead" {
-  expect forces_of(printed.row_on_span, ["  |  <------ 6 m ------>  |"]) fails page.Mistake {
-    at: some(page.Cell { row: 4, column: 5 }),
-    message: "this arrowhead isn't under an end of the beam, a support, an arrow or an end of a row",
-  }
-}
-
 test "a label with a space on each side doesn't make a spread load uneven" {
   load = "  |||||||| 2 kN/m |||||||||\n  vvvvvvvvvvvvvvvvvvvvvvvvv"
   expect forces_of(load, [printed.bare_span, "  |<-------- 6 m -------->|"])
     == printed.forces_for_row
-}
-
-test "an extension line that passes beside a length doesn't take it from its plain line" {
-  expect forces_of(printed.ten_kn_on_bare_beam, [
-    "  ^       |           o",
-    "  |       |  6 m      |",
-    "  |-------------------|",
-    "  |  2 m  |           |",
-    "  |-------|           |",
-  ]) == printed.forces_for_ten_kn
-  expect lines_under("Support forces", [
-    "       5 kN       8 kN",
-    "         v         v",
-    "  ===========================",
-    "  ^      |         |        o",
-    "  +------+         |        |",
-    "  | 2 m  |         |        |",
-    "  +----------------+        |",
-    "  |      |  5 m    |        |",
-    "  +-------------------------+",
-    "  |      |   7 m   |        |",
-  ]) == ["pin     at 0 m  41/7 ≈ 5.857 kN up", "roller  at 7 m  50/7 ≈ 7.143 kN up"]
 }
 
 test "the sketches that README.md gives as limits are read as it says" {

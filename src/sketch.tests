@@ -3,7 +3,7 @@ import ./fraction { whole }
 import ./main { expect_refusal }
 import ./samples { Sample, Typing, point, spread, support }
 
-fn refusal_of(lines: [Str]) -> Text {
+pub fn refusal_of(lines: [Str]) -> Text {
   _ = parse(lines.join("\n")) catch e { return "{e}" }
   "accepted"
 }
@@ -76,67 +76,10 @@ test "a label may be beside a shaft that runs into a wall" {
   expect refusal_of([load, "|========", "|--4 m--|"]) == "accepted"
 }
 
-test "a wide support over a spaced head is a doubt, unless the tick marks it" {
-  expect refusal_of(["===============", each(`^          /\`, `^         /_\`), "|---- 4 m --> |"])
-    .starts_with("line 3, column 13: this arrowhead could mean")
-  expect refusal_of(["===============", `^           /_\`, "|---- 4 m --> |"]) == "accepted"
-}
-
 test "an arrowhead that marks nothing isn't called a tick" {
   dimension = each("|--4 m-->   |", "|<-4 m-->   |", "<--4 m-->", "   <--4 m-->|")
   refusal = refusal_of(["=============", "^           o", dimension])
   expect refusal.contains("arrowhead") and not refusal.contains("tick")
-}
-
-// What may be drawn near an end of a dimension.
-type Point = force | support | row_start | row_end | beam_start | beam_end
-
-// Returns a beam whose pin and roller are in columns 4 and 20, with one more point at the column.
-// Returns none if that kind of point can't be there.
-fn beam_with(point_kind: Point, column: Int) -> Text? {
-  (indent, bar, supports) = (" ".repeat(column), "=".repeat(25), "    ^               o")
-  lines: List<Text> = match point_kind {
-    :force => ["{indent}v 1 kN", bar, supports]
-    :support if column < 12 => [bar, "{indent}^".pad_end(20) + "o"]
-    :support => [bar, "    ^".pad_end(column) + "o"]
-    :row_start if column < 24 => [
-      "{indent}1 kN/m",
-      "{indent}{"v".repeat(25 - column)}",
-      bar,
-      supports,
-    ]
-    :row_end if column > 0 => ["1 kN/m", "v".repeat(column + 1), bar, supports]
-    :beam_start if column < 12 => ["{indent}{bar[column..]}", "            ^       o"]
-    :beam_end if column > 12 => [bar[..column + 1], "    ^       o"]
-    else => return none
-  }
-
-  lines.join("\n") + "\n"
-}
-
-test "a head that's a space from its tick gives the same beam, unless it's under another point" {
-  column = each(0..25)
-  top = beam_with(each(Point.all), column) else return
-  spaced = each(
-    "    | <--- 6 m ---> |",
-    "    | <--- 6 m ---->|",
-    "    |<---- 6 m ---> |",
-    "    | <--- 6 m -----|",
-    "    |----- 6 m ---> |",
-    "    | <-----------> |\n           6 m",
-    "    | <-----------> |\n    |      6 m      |",
-  )
-
-  touching = spaced.replace("| <", "|<-").replace("> |", "->|")
-  refusal = refusal_of([top + spaced])
-  if (column == 6 and spaced.contains("| <")) or (column == 18 and spaced.contains("> |")) {
-    expect refusal.starts_with("line {top.count("\n") + 1}, column {column + 1}: this arrowhead")
-  } else {
-    expect refusal == refusal_of([top + touching])
-    if refusal == "accepted" {
-      expect parse(top + spaced).beam() == parse(top + touching).beam()
-    }
-  }
 }
 
 // A support that acts in column 20. `left` is its first column.
