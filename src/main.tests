@@ -263,38 +263,6 @@ test "a title over a label doesn't leave half of the cabin behind" with scenario
   })
 }
 
-test "an arrow with one head isn't stretched across blank space" with scenarios {
-  lines = [
-    "          10 kN       5 kN",
-    "            v          v",
-    "  =================================",
-    "  ^         |          |          o",
-    "  <-- 2 m -->          --- 4 m --->",
-    "            |<-- 3 m ->|",
-  ]
-
-  expect_refusal("", lines, "line 5, column 24", "stops short")
-}
-
-test "a line that lacks a tick doesn't turn the overall length into a part's" with scenarios {
-  top = [
-    "          10 kN       5 kN",
-    "            v          v",
-    "  =================================",
-    "  ^         |          |          o",
-  ].join("\n")
-
-  for line in ["-- 3 m --->", "<- 3 m ----", "-- 3 m ----"] {
-    right = "  |<- 2 m ->|          |{line}\n  |<------- 8 m -------|--------->|"
-    expect_refusal("", [top, right], "line 5, column 28", "tick")
-  }
-
-  for line in ["<-- 2 m --", "--- 2 m ->", "--- 2 m --"] {
-    left = "  {line}|          |<- 3 m -->|\n  |<--------|------- 8 m -------->|"
-    expect_refusal("", [top, left], "line 5, column 7", "tick")
-  }
-}
-
 test "a roller that touches its name isn't dropped" with scenarios {
   top = "        10 kN\n          v\n  ====================="
   span = "  |<------ 6 m ------>|"

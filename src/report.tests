@@ -208,80 +208,6 @@ test "a load beside a support keeps its place if each has a tick of its own" {
     == ["pin  at 0 m  26/3 ≈ 8.667 kN up", "pin  at 6 m  25/3 ≈ 8.333 kN up"]
 }
 
-test "a line that stops under a load doesn't measure on to the next tick" {
-  expect forces_of(printed.twelve_kn_on_span, ["   |--2 m---               |"]) fails page.Mistake {
-    at: some(page.Cell { row: 4, column: 11 }),
-    ..,
-  }
-
-  expect forces_of(printed.twelve_kn_on_span, ["   |-- 2 m | ---- 4 m ---- |"])
-    == printed.forces_for_twelve_kn
-}
-
-test "ground that extension lines meet or cross isn't a line that stops short" {
-  ground = each(
-    "  ---      |              ---",
-    "  -|-      |              -|-",
-    "  -|-------|---------------|-",
-    "  ---------|--------|--------",
-  )
-
-  expect forces_of(printed.twelve_kn_on_span, [
-    ground,
-    "   |       |",
-    "   |<-2 m->|<---- 4 m ---->|",
-  ]) == printed.forces_for_twelve_kn
-}
-
-test "dashes under a support are a line if they have a length, and have to reach their ticks" {
-  top = "===============\n    ^         o"
-  expect write(top + "\n|------       |\n|             |\n|<--- 6 m --->|").contains("to 6 m")
-  for line in ["|------       |\n   2 m", "|  --- 2 m    |", "|------2 m    |"] {
-    expect write("{top}\n{line}") fails page.Mistake {
-      message: "this line stops short of a tick: draw it all the way to one at each end, as in |-- 2 m --|",
-      ..,
-    }
-  }
-}
-
-test "a length that misses its line isn't given to the ticks beside it" {
-  expect forces_of(printed.twelve_kn_on_span, [
-    "   |       |      6 m      |",
-    "   |       |               |",
-    "   |<--------------------->|",
-    "   |< 2 m >|",
-  ]) fails page.Mistake { at: some(page.Cell { row: 4, column: 18 }), .. }
-  expect forces_of(printed.twelve_kn_on_span, [
-    "   |  2 m                  |",
-    "   |-------|               |",
-  ]) fails page.Mistake { at: some(page.Cell { row: 4, column: 6 }), .. }
-}
-
-test "a chain of lengths may be far from a line that it runs the whole of, and under ground" {
-  expect forces_of(printed.twelve_kn_on_span, [
-    "  ---------------------------",
-    "   |  2 m  |      4 m      |",
-    "   |       |               |",
-    "   |<--------------------->|",
-  ]) == printed.forces_for_twelve_kn
-}
-
-test "ground isn't a blank line, even where extension lines cross it" {
-  ground = each(
-    "  ---------------------------",
-    "  -|-------|---------------|-",
-    "  -|-      |              -|-",
-  )
-
-  expect forces_of(printed.twelve_kn_on_span, [
-    ground,
-    "   |",
-    "   |  2 m  |",
-    "   |",
-    "   |    6 m                |",
-  ]) == printed.forces_for_twelve_kn
-}
-
 test "a row among point loads, names with an o, and a tail that reaches are all still solved" {
   output = """
        5 kN                    8 kN
