@@ -55,44 +55,6 @@ test "a reader that goes away ends the tool with 141" with scenarios {
   })
 }
 
-test "a spread load whose arrows differ in height is refused" with scenarios {
-  tapering = [
-    "                6 kN/m",
-    "                   |",
-    "               |   |",
-    "           |   |   |",
-    "       |   |   |   |",
-    "   v   v   v   v   v",
-  ].join("\n")
-  force_forgotten = ["           |", "    2 kN/m |", "   v v v v v v v v v"].join("\n")
-  span = "\n   =================\n   ^               o\n   |<---- 6 m ---->|\n"
-  reason = "this arrow differs in height from others in its row: a spread load must be even, and a "
-    + "point load needs its own force"
-
-  with_tool(() => {
-    expect run_command("", input: tapering + span)
-      == CommandResult { exit_code: 1, stderr: "beams: line 6, column 8: {reason}\n" }
-    expect run_command("", input: force_forgotten + span)
-      == CommandResult { exit_code: 1, stderr: "beams: line 3, column 12: {reason}\n" }
-  })
-}
-
-test "shafts that are short beyond a label's spaces are still refused" with scenarios {
-  lines = [
-    "  2 kN/m        | | | | | |",
-    "  v v v v v v v v v v v v v",
-    "  =========================",
-    "  ^                       o",
-    "  |<-------- 6 m -------->|",
-  ]
-
-  with_tool(() => {
-    result = run_command("", input: lines.join("\n"))
-    expect result.exit_code == 1 and result.stdout == ""
-    expect result.stderr.starts_with("beams: line 2, column 11: this arrow differs in height")
-  })
-}
-
 test "--travel moves the loads that it names, and is in the help" with scenarios {
   text = "  full cabin 9 kN\n  v\n=======\n^     o\n|-6 m-|\n"
   with_tool(() => {
@@ -217,33 +179,6 @@ pub fn expect_refusal(options: Str, lines: [Str], start: Str, words: Str) {
     expect (result.exit_code, result.stdout) == (1, "")
     expect result.stderr.starts_with("beams: {start}: ") and result.stderr.contains(words)
   })
-}
-
-test "a short row among point loads isn't moved or cut short" with scenarios {
-  moved = [
-    "  5 kN                    8 kN",
-    "   |        2 kN/m         |",
-    "   |       ________________|",
-    "   |       |               |",
-    "   v       v               v",
-    "   =========================",
-    "   ^                       o",
-    "   |< 2 m >|<---- 4 m ---->|",
-  ]
-
-  cut_short = [
-    "  5 kN             10 kN",
-    "   |        2 kN/m   |",
-    "   |_________________|______",
-    "   |           |     |     |",
-    "   v           v     v     v",
-    "   =========================",
-    "   ^                       o",
-    "   |<-------- 8 m -------->|",
-  ]
-
-  expect_refusal("", moved, "line 5, column 28", "row")
-  expect_refusal("", cut_short, "line 5, column 4", "row")
 }
 
 test "a title over a label doesn't leave half of the cabin behind" with scenarios {

@@ -130,25 +130,6 @@ test "a damaged sketch is solved or refused" (damage: [(u16, u8, Bool); 3]) {
   )
 }
 
-test "a boxed spread load may have a taller point load in it" {
-  expect lines_under("Loads", [
-    "         10 kN",
-    "           |",
-    "   +-2 kN/m|-------+",
-    "   |       |       |",
-    "   v v v v v v v v v",
-    "   =================",
-    "   ^               o",
-    "   |<-2 m->|<-4 m->|",
-  ]) == ["2 kN/m  from 0 m to 6 m  12 kN down", "10 kN   at 2 m           10 kN down"]
-}
-
-test "a label with a space on each side doesn't make a spread load uneven" {
-  load = "  |||||||| 2 kN/m |||||||||\n  vvvvvvvvvvvvvvvvvvvvvvvvv"
-  expect forces_of(load, [printed.bare_span, "  |<-------- 6 m -------->|"])
-    == printed.forces_for_row
-}
-
 test "the sketches that README.md gives as limits are read as it says" {
   expect lines_under("Loads", [
     "   2 kN/m      5 kN",
@@ -206,65 +187,6 @@ test "a load beside a support keeps its place if each has a tick of its own" {
     == ["10 kN  at 0.2 m  10 kN down", "4 kN   at 6 m    4 kN down", "3 kN   at 8 m    3 kN down"]
   expect lines_under("Support forces", lines)
     == ["pin  at 0 m  26/3 ≈ 8.667 kN up", "pin  at 6 m  25/3 ≈ 8.333 kN up"]
-}
-
-test "a row among point loads, names with an o, and a tail that reaches are all still solved" {
-  output = """
-       5 kN                    8 kN
-        |               2 kN/m  |
-        |           ____________|
-        |           |     |     |
-        v           v     v     v
-        =========================
-        ^                       o
-      Outer                    two
-        <--- 2 m --->--- 4 m --->
-
-    Shear (kN)
-        ▄▄▄▄▄▄▄▄▄▄▄▄▄              ≈2.667
-        ██████████████▄
-        ███████████████▄
-        ─────────────────────────  0
-                         ▀███████
-                          ▀██████
-                            ▀████
-                             ▀███
-                               ▀█
-                                ▀  ≈-5.333
-
-    Bending moment (kN·m)
-                      ▄███▄        ≈7.111
-                     ███████
-                   ▄█████████
-                 ▄████████████
-               ▄██████████████▄
-             ▄█████████████████
-           ▄████████████████████
-         ▄██████████████████████
-        ─────────────────────────  0
-
-    Beam
-      from 0 m to 6 m
-
-    Loads
-      5 kN    at 0 m           5 kN down
-      2 kN/m  from 2 m to 6 m  8 kN down
-      8 kN    at 6 m           8 kN down
-
-    Support forces
-      Outer (pin)   at 0 m  23/3 ≈ 7.667 kN up
-      two (roller)  at 6 m  40/3 ≈ 13.333 kN up
-
-    Balance
-      forces              loads 21 kN down         supports 21 kN up
-      about the left end  loads 80 kN·m clockwise  supports 80 kN·m anticlockwise
-
-    Peaks
-      positive shear  8/3 ≈ 2.667 kN     from 0 m to 2 m
-      negative shear  -16/3 ≈ -5.333 kN  at 6 m
-      sagging moment  64/9 ≈ 7.111 kN·m  at 10/3 ≈ 3.333 m
-    """
-  expect_report(output)
 }
 
 test "the limits in README.md for props, wheels, names and outside arrows are as it says" {

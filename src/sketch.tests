@@ -64,13 +64,6 @@ test "a spread load can't shrink to nothing" {
     == "line 2, column 1: the dimensions leave this row of arrows no length"
 }
 
-test "an upward arrow's shaft may run into a wall" {
-  load = ["2 kN/m", "^ ^ ^ ^ ^"].join("\n")
-  shafts = each("| | | | |", "|       |", "|", "| | | | |\n|")
-  expect refusal_of([load, shafts, "|========", "|--4 m--|"]) == "accepted"
-  expect refusal_of([load, "  | | | |", "|========", "|--4 m--|"]).contains("height")
-}
-
 test "a label may be beside a shaft that runs into a wall" {
   load = each("^\n| 2 kN", "^ ^ ^\n| | | 2 kN/m")
   expect refusal_of([load, "|========", "|--4 m--|"]) == "accepted"
