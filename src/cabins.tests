@@ -1,6 +1,6 @@
 // Whole reports of a cabin's trip.
-import server/scenarios
-import ./main { expect_refusal }
+import server/scenarios { run_command }
+import ./main { expect_refusal, with_tool }
 import ./page
 import ./printed { expect_report, lines_under, section_of }
 import ./report
@@ -473,4 +473,21 @@ test "an unstable beam is refused before a name that no load has" with scenarios
   ]
 
   expect_refusal("--travel cabin", lines, "the beam is unstable", "only on rollers")
+}
+
+test "a title over a label doesn't leave half of the cabin behind" with scenarios {
+  lines = [
+    "                Station beam",
+    "   cabin 5 kN   cabin 5 kN",
+    "            v     v",
+    "  ===============================",
+    "  ^                             o",
+    "  |<- 2 m ->|1.2 m|",
+    "  |<----------- 6 m ----------->|",
+  ]
+
+  expect_refusal("--travel cabin", lines, "line 2, column 17", "\"Station beam cabin\"")
+  with_tool(() => {
+    expect run_command("", input: lines.join("\n")).stdout.contains("Station beam cabin 5 kN")
+  })
 }

@@ -126,6 +126,18 @@ test "wheels are read as a roller or refused, however near to them a name is wri
   }
 }
 
+test "a roller that touches its name isn't dropped" with scenarios {
+  top = "        10 kN\n          v\n  ====================="
+  span = "  |<------ 6 m ------>|"
+  expect_refusal("", [top, "  ^                ^  oC", span], "line 4, column 23", "wheel")
+  expect_refusal(
+    "",
+    [top, "  ^                   ^", "  oA                  oB", span],
+    "line 5, column 3",
+    "wheel",
+  )
+}
+
 test "a name may have an o that touches no capital, or that isn't at either end" {
   name = each("Outer", "two", "O1", "Ooze", "o1", "A1o", "Tower", "BoB", "To town", "O\u{308}L")
   expect described(["=======", "^", name]) == "0-6 {name}:pin@0 (0 unread)"

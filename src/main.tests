@@ -8,6 +8,16 @@ pub fn with_tool(scene: fn()) {
   scenarios.run(main, autostart: false, files: [("in", simple)], scene)
 }
 
+// Runs the command, which has to refuse the sketch. Its reason has to begin with `start`, and hold
+// the words.
+pub fn expect_refusal(options: Str, lines: [Str], start: Str, words: Str) {
+  with_tool(() => {
+    result = run_command(options, input: lines.join("\n"))
+    expect (result.exit_code, result.stdout) == (1, "")
+    expect result.stderr.starts_with("beams: {start}: ") and result.stderr.contains(words)
+  })
+}
+
 test "a sketch comes from a file or standard input, with any line endings" with scenarios {
   with_tool(() => {
     solved = CommandResult { stdout: report.write(simple) }
@@ -169,43 +179,4 @@ test "a sketch that's refused is refused for the same reason with --snap" with s
       expect run_command("--snap 2m {options}", input: input) == plain
     }
   })
-}
-
-// Runs the command, which has to refuse the sketch. Its reason has to begin with `start`, and hold
-// the words.
-pub fn expect_refusal(options: Str, lines: [Str], start: Str, words: Str) {
-  with_tool(() => {
-    result = run_command(options, input: lines.join("\n"))
-    expect (result.exit_code, result.stdout) == (1, "")
-    expect result.stderr.starts_with("beams: {start}: ") and result.stderr.contains(words)
-  })
-}
-
-test "a title over a label doesn't leave half of the cabin behind" with scenarios {
-  lines = [
-    "                Station beam",
-    "   cabin 5 kN   cabin 5 kN",
-    "            v     v",
-    "  ===============================",
-    "  ^                             o",
-    "  |<- 2 m ->|1.2 m|",
-    "  |<----------- 6 m ----------->|",
-  ]
-
-  expect_refusal("--travel cabin", lines, "line 2, column 17", "\"Station beam cabin\"")
-  with_tool(() => {
-    expect run_command("", input: lines.join("\n")).stdout.contains("Station beam cabin 5 kN")
-  })
-}
-
-test "a roller that touches its name isn't dropped" with scenarios {
-  top = "        10 kN\n          v\n  ====================="
-  span = "  |<------ 6 m ------>|"
-  expect_refusal("", [top, "  ^                ^  oC", span], "line 4, column 23", "wheel")
-  expect_refusal(
-    "",
-    [top, "  ^                   ^", "  oA                  oB", span],
-    "line 5, column 3",
-    "wheel",
-  )
 }

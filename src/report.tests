@@ -1,7 +1,7 @@
 import tasks
 import ./fraction { whole }
 import ./page
-import ./printed { expect_report, forces_of, lines_under, section_of }
+import ./printed { expect_report, lines_under, section_of }
 import ./samples { Sample, Typing }
 
 const station: [u8] = embed "../examples/station.txt"
@@ -154,39 +154,6 @@ test "the sketches that README.md gives as limits are read as it says" {
   ]) == ["from 0 m to 8 m"]
   expect lines_under("Loads", ["6 kN/m| |", "v v v v v", "=========", "^       o", "|--4 m--|"])
     == ["6 kN/m  from 0 m to 4 m  24 kN down"]
-}
-
-test "a load beside a support isn't put on it by the support's tick" {
-  expect forces_of("  10 kN\n   v", [
-    printed.bare_span,
-    "  |<-------- 6 m -------->|",
-  ]) fails page.Mistake { at: some(page.Cell { row: 4, column: 2 }), .. }
-
-  expect write(
-    [
-      "             6 kN         10 kN",
-      "               v            v",
-      "   ==========================",
-      "   ^                       o",
-      "   |<-- 3 m -->|<-- 3 m -->|",
-    ].join("\n")
-  ) fails page.Mistake { at: some(page.Cell { row: 4, column: 27 }), .. }
-}
-
-test "a load beside a support keeps its place if each has a tick of its own" {
-  lines = [
-    "   10 kN                 4 kN         3 kN",
-    "    v                     v            v",
-    "   ======================================",
-    `   ^                      /_\`,
-    "   ||<------- 5.8 m ------>|<--- 2 m -->|",
-    "   |<-------- 6 m -------->|",
-  ]
-
-  expect lines_under("Loads", lines)
-    == ["10 kN  at 0.2 m  10 kN down", "4 kN   at 6 m    4 kN down", "3 kN   at 8 m    3 kN down"]
-  expect lines_under("Support forces", lines)
-    == ["pin  at 0 m  26/3 ≈ 8.667 kN up", "pin  at 6 m  25/3 ≈ 8.333 kN up"]
 }
 
 test "the limits in README.md for props, wheels, names and outside arrows are as it says" {

@@ -1,6 +1,8 @@
 import server/scenarios
 import ./fraction { whole }
 import ./main { expect_refusal }
+import ./printed { forces_of, lines_under }
+import ./report
 import ./samples { Sample, Typing, point, spread, support }
 
 pub fn refusal_of(lines: [Str]) -> Text {
@@ -73,6 +75,39 @@ test "an arrowhead that marks nothing isn't called a tick" {
   dimension = each("|--4 m-->   |", "|<-4 m-->   |", "<--4 m-->", "   <--4 m-->|")
   refusal = refusal_of(["=============", "^           o", dimension])
   expect refusal.contains("arrowhead") and not refusal.contains("tick")
+}
+
+test "a load beside a support isn't put on it by the support's tick" {
+  expect forces_of("  10 kN\n   v", [
+    printed.bare_span,
+    "  |<-------- 6 m -------->|",
+  ]) fails page.Mistake { at: some(page.Cell { row: 4, column: 2 }), .. }
+
+  expect report.write(
+    [
+      "             6 kN         10 kN",
+      "               v            v",
+      "   ==========================",
+      "   ^                       o",
+      "   |<-- 3 m -->|<-- 3 m -->|",
+    ].join("\n")
+  ) fails page.Mistake { at: some(page.Cell { row: 4, column: 27 }), .. }
+}
+
+test "a load beside a support keeps its place if each has a tick of its own" {
+  lines = [
+    "   10 kN                 4 kN         3 kN",
+    "    v                     v            v",
+    "   ======================================",
+    `   ^                      /_\`,
+    "   ||<------- 5.8 m ------>|<--- 2 m -->|",
+    "   |<-------- 6 m -------->|",
+  ]
+
+  expect lines_under("Loads", lines)
+    == ["10 kN  at 0.2 m  10 kN down", "4 kN   at 6 m    4 kN down", "3 kN   at 8 m    3 kN down"]
+  expect lines_under("Support forces", lines)
+    == ["pin  at 0 m  26/3 ≈ 8.667 kN up", "pin  at 6 m  25/3 ≈ 8.333 kN up"]
 }
 
 // A support that acts in column 20. `left` is its first column.
