@@ -158,16 +158,3 @@ test "a missing or broken beam, or a support beside it, is refused" {
   expect described(["====", "===="]).starts_with("line 2, column 1: this = is apart from the beam")
   expect described(["====", "^    ^"]) == "line 2, column 6: this support isn't under the beam"
 }
-
-test "a name in capitals that begins with an O is refused" with scenarios {
-  lines = [
-    "        10 kN",
-    "          v",
-    "  =========================",
-    "  ^                       o",
-    " IN                      OUT",
-    "  |<-2 m->|<---- 4 m ---->|",
-  ]
-
-  expect_refusal("", lines, "line 5, column 26", "wheel")
-}

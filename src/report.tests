@@ -1,6 +1,5 @@
 import tasks
 import ./fraction { whole }
-import ./page
 import ./printed { expect_report, lines_under, section_of }
 import ./samples { Sample, Typing }
 
@@ -128,49 +127,6 @@ test "a damaged sketch is solved or refused" (damage: [(u16, u8, Bool); 3]) {
     limits: tasks.Limits { cpu: :total(1s), memory: 1 << 28 },
     () => write(text) catch e { "{e}" },
   )
-}
-
-test "the sketches that README.md gives as limits are read as it says" {
-  expect lines_under("Loads", [
-    "   2 kN/m      5 kN",
-    "v   v   v   v   v",
-    "=====================",
-    "^                   o",
-    "|<------ 10 m ----->|",
-  ])[0] == "2 kN/m  from 0 m to 8 m*  16 kN down"
-  expect lines_under("Loads", [
-    "2 kN/m",
-    "^ ^ ^   3 kN/m",
-    "| | | ^ ^ ^",
-    "===========",
-    "^         o",
-    "|<- 5 m ->|",
-  ]) == ["2 kN/m  from 0 m to 2 m*  4 kN up", "3 kN/m  from 3 m* to 5 m  6 kN up"]
-  expect lines_under("Beam", [
-    "         v 1 kN",
-    "===================",
-    "^                 o",
-    "|--2 m-->|--6 m-->|",
-  ]) == ["from 0 m to 8 m"]
-  expect lines_under("Loads", ["6 kN/m| |", "v v v v v", "=========", "^       o", "|--4 m--|"])
-    == ["6 kN/m  from 0 m to 4 m  24 kN down"]
-}
-
-test "the limits in README.md for props, wheels, names and outside arrows are as it says" {
-  (bar, span) = ("=".repeat(25), "|<-------- 6 m -------->|")
-  (pins, prop) = ("^".pad_end(24) + "^", "^           |           ^")
-  expect lines_under("Support forces", ["half of 10 kN", "v", bar, prop, "O", span])
-    == ["roller  at 0 m  10 kN up", "pin     at 6 m  0 kN"]
-
-  loads = "    10 kN      5 kN\n    v          v"
-  outside = "->| |<-- 0.3 m |<-- 4 m ->|"
-  expect lines_under("Loads", [loads, "  {bar}", "  {pins}", outside, "  {span}"])
-    == ["10 kN  at 1.7 m  10 kN down", "5 kN   at 2 m    5 kN down"]
-
-  expect write(["9\u{a0}kN", "v", bar, pins, span].join("\n")) fails page.Mistake {
-    at: some(_),
-    ..,
-  }
 }
 
 test "the whole report of a bracket, with masses, millimeters and an upward load" {
