@@ -62,7 +62,6 @@
   if it's blank there, and not if it has a bar.
 
 ### Dimensions
-- A sketch with no dimension at all has no scale, and is refused.
 - Dimensions may put two points in the same place, but not in the opposite order to the drawing.
 - Spacing decides where a dimension sits if it isn't tied to the others.
 - A tick or an arrowhead that marks no end, support or load is refused, since it was probably meant

@@ -4,6 +4,7 @@ import ./printed { expect_report, lines_under, section_of }
 import ./samples { Sample, Typing }
 
 const station: [u8] = embed "../examples/station.txt"
+const by_eye: [u8] = embed "../examples/by_eye.txt"
 const readme: [u8] = embed "../README.md"
 
 test "an overhanging beam matches a calculation by hand" {
@@ -35,6 +36,14 @@ test "the README shows all the results for its example's trip" {
   results =
     write(station.utf8_lossy(), "cabin").cut_text("\n\n").1 else panic("results follow the sketch")
   expect readme.contains("```text\n{results}```")
+}
+
+test "the README shows where its example's load is, with and without a step" {
+  for (step, place) in [(none, "at 126/29 ≈ 4.345 m*"), (some(grid.step_of("0.5m")), "at 4.5 m*")] {
+    expect section_of(write(by_eye.utf8_lossy(), step: step), "Loads")
+      == ["  10 kN  {place}  10 kN down"]
+    expect readme.contains("`{place}`")
+  }
 }
 
 test "a wall gives a moment, and results are in the sketch's units" {

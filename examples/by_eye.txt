@@ -1,0 +1,5 @@
+                     10 kN
+                       v
+  ==============================
+  ^                            o
+  |<---------- 6 m ----------->|
