@@ -98,9 +98,7 @@ fn snap_points(edit placed: Ticks, columns: [Int], written: [Dimension], step: S
     ticks.are_ends_of(placed.all, written) and ticks.keep(placed.all, written)
   }
 
-  spec drawn = placed.all
   add_stand_ins(edit placed, columns)
-  proof extra_ticks_keep(drawn, placed.all, written)
   placed.all = step.snap(placed, written)
 }
 

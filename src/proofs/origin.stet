@@ -23,9 +23,3 @@ proof fn follows_ticks(
 
   ratio.shift_keeps_lengths(ratio.negative(origin))
 }
-
-proof fn extra_ticks_keep(before: [Tick], after: [Tick], written: [Dimension]) {
-  require ticks.are_ends_of(before, written), ticks.keep(before, written)
-  require ticks.is_in_order(after), every tick in before { after.has(tick) }
-  claim ticks.are_ends_of(after, written), ticks.keep(after, written)
-}
