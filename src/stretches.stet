@@ -49,7 +49,7 @@ pub fn measure(lines: [Line], lengths: [Label]) -> List<Measured> {
   for choice in choices { choice.check_none_is_beside(gap_lines, lengths) }
 
   slots = slots_for(gaps, choices.flat_map(choice => choice.readings()))
-  fill(slots, lengths, barred_lines(choices))
+  fill(slots, lengths, barred_lines(choices, slots))
 }
 
 // Returns the slots in reading order. A gap and a line that needs its length make one slot. The gap
@@ -78,11 +78,15 @@ fn can_stand_in(gap: Span, line: Span) -> Bool {
   gap.is_clear and line.is_clear and gap.ends() == line.ends()
 }
 
-// Returns the lines that each length is near to, but can't belong to, by where the length is.
-fn barred_lines(choices: [Choice]) -> Map<Cell, List<Span>> {
+// Returns the lines that each length is near to, but can't belong to, by where the length is. That
+// only matters once its gap has given way, since a length that's in a slot goes to that one.
+fn barred_lines(choices: [Choice], slots: [Slot]) -> Map<Cell, List<Span>> {
+  slot_spans = Set.of(slots.map(slot => slot.span))
   var barred = Map<Cell, List<Span>>()
   for choice in choices {
-    for length in choice.nearby.filter(each => not may_have(choice.line, each)) {
+    for length in choice.nearby {
+      gap = length.gap else continue
+      if slot_spans.has(gap) or may_have(choice.line, length) { continue }
       barred.get_or_insert(length.label.at, []).push(choice.line.whole)
     }
   }
